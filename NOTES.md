@@ -1,0 +1,18 @@
+# Notes
+
+## Open questions
+- **What if a hazard or a coordinate can't fit on one page** beside the incident number and the meeting point? Half a hazard is a shortened one, so the callout is refused, with a message that says how much room there is. Nobody is paged until the dispatcher rewords it.
+- **How many parts may a callout have?** SPEC.md sets no limit, so there's none without `--max-parts`. Coordinates and hazards go past even that, with a warning, since an extra page does less harm than no callout.
+- **Does a meaning in another language count as a second meaning?** Not here: only the recipient's language counts, as nothing says whether "helicopter" and "Helikopter" are one meaning or two.
+- **Is the ranking the team's?** SPEC.md gives none. It's casualty, situation, access, equipment, weather, contact, note.
+
+## Rules that must always hold
+1. Whichever part reaches me, it tells me the incident number and where to meet.
+2. I get every coordinate and every hazard in full, each on one page.
+3. I'm never sent an abbreviation that could mean two things.
+4. A callout that fitted before looks exactly as it did, byte for byte.
+5. My pager never cuts a page off, and the station's display reads each page as it was meant.
+6. No detail is left out without the dispatcher being told.
+7. A detail is never left out to make room for a less important one.
+
+## Other rules

@@ -1,0 +1,12 @@
+// Writes the pagers' format, which legacy/pager.py describes.
+
+pub data Field { tag: Char, text: Text }
+pub data Page { incident: Text, fields: List<Field> }
+
+fn escaped(text: Str) -> Text { text.replace("\\", "\\\\").replace("|", "\\|") }
+
+fn Field.encoded(self) -> Text { "|{@tag}:{escaped(@text)}" }
+
+pub fn Page.encoded(self) -> Text {
+  "#{escaped(@incident)}" + @fields.map(field => field.encoded()).join("")
+}

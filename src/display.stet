@@ -1,0 +1,35 @@
+// Checks pages through the old parser, which the station's display uses.
+import ./old_pager { OldPager }
+import ./page { Page }
+
+pub data Misread { line: Text, reason: Text }
+
+pub Misread is Shown {
+  fn text(self) -> LogLine { "the station's display would misread {@line}: {@reason}" }
+}
+
+fn checked_line(page: Page) -> Text {
+  claim if succeeds { result == page.encoded() }
+  claim if succeeds {
+    any OldPager.parse(line) returned seen { line == result and seen == page }
+  }
+
+  line = page.encoded()
+  seen = OldPager.parse(line) catch e { fail Misread { line, reason: e.reason } }
+  if seen != page {
+    fail Misread { line, reason: "it reads as a different page" }
+  }
+
+  line
+}
+
+// Returns a line for each page, or fails if the display would misread any of them.
+pub fn checked_lines(pages: [Page]) -> Text {
+  claim if succeeds {
+    every page in pages { checked_line(page: page) returned _ }
+  }
+
+  var lines = ""
+  for page in pages { lines.add("{checked_line(page)}\n") }
+  lines
+}

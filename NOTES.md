@@ -1,7 +1,7 @@
 # Notes
 
 ## Open questions
-- **What if a hazard or a coordinate can't fit on one page** beside the incident number and the meeting point? Half a hazard is a shortened one, so the callout is refused, with a message that says how much room there is. Nobody is paged until the dispatcher rewords it.
+- **What if a hazard or a coordinate can't fit on one page** beside the incident number and the meeting point? Half a hazard is a shortened one, so the callout is refused, with a message that says how many bytes to remove. Nobody is paged until the dispatcher rewords it.
 - **How many parts may a callout have?** SPEC.md sets no limit, so there's none without `--max-parts`. Coordinates and hazards go past even that, with a warning, since an extra page does less harm than no callout.
 - **Does a meaning in another language count as a second meaning?** Not here: only the recipient's language counts, as nothing says whether "helicopter" and "Helikopter" are one meaning or two.
 - **Is the ranking the team's?** SPEC.md gives none. It's casualty, situation, access, equipment, weather, contact, note.
@@ -16,3 +16,7 @@
 7. A detail is never left out to make room for a less important one.
 
 ## Other rules
+- As in the old formatter, each run of spaces and control characters becomes one space, even in a hazard, and a blank coordinate, hazard or detail is dropped with no report.
+- Details of one kind rank in the order that they were given.
+- Each field goes in the first part that has room, so a short, minor detail may come before a long, important one, or be sent when that one can't be. The parts aren't always the fewest possible.
+- A part number takes room, and more from the tenth part on. If that would squeeze out a coordinate, a hazard or a more important detail, there are fewer parts instead, and lesser details are omitted even without `--max-parts`.

@@ -3,13 +3,14 @@ import cli
 import io
 import ./callout { Callout }
 import ./display
-
-type Count = Int where it >= 1
+import ./layout { Count, Limits, Reason }
+import ./writer { Omission }
 
 // Writes a mountain rescue callout as pager messages, one to a line.
 data Options {
   callout: cli.File?,      // the callout in JSON, or else standard input
   page_bytes: Count = 80,  // how many bytes a page holds
+  max_parts: Count?,       // omit the details that don't fit in this many parts
 }
 
 Options is cli.Cli { callout as "CALLOUT" }
@@ -22,15 +23,28 @@ fn read_callout(options: Options) -> Callout {
   Callout.parse(io.reader_or_stdin(options.callout?.path()).read_all())
 }
 
+table explanation(reason: Reason) -> Str {
+  :too_long => "too long for a part"
+  :no_room  => "no room"
+}
+
+fn report_omission(omission: Omission) {
+  detail = omission.detail
+  io.print_error("omitted {detail.kind.name} ({explanation(omission.reason)}): {detail.text}")
+}
+
 fn main() -> u8 {
   options = cli.read<Options>("pager") catch e { return cli.report(e) }
   callout = read_callout(options) catch e { return io.report(bad_input, "pager: callout: {e}") }
-  page = callout.uncut_page()
-  if page.encoded().size > options.page_bytes {
-    return io.report(refused, "pager: the callout doesn't fit on one page")
+  limits = Limits { page_bytes: options.page_bytes, max_parts: options.max_parts }
+  message = writer.write(callout, limits) catch e { return io.report(refused, "pager: {e}") }
+  lines = display.checked_lines(message.pages) catch e { return io.report(refused, "pager: {e}") }
+  io.write_stdout(lines) catch e { return io.report(output_lost, "pager: pages were lost: {e}") }
+
+  for omission in message.omissions { report_omission(omission) }
+  if limits.max_parts is some(max_parts) and message.pages.size > max_parts {
+    Log.line("warning: the coordinates and hazards took {message.pages.size} parts")
   }
 
-  lines = display.checked_lines([page]) catch e { return io.report(refused, "pager: {e}") }
-  io.write_stdout(lines) catch e { return io.report(output_lost, "pager: pages were lost: {e}") }
   0
 }

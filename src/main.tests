@@ -42,3 +42,26 @@ test "pages that can't be written end with 3" with scenarios {
     expect process.wait_for_exit(1m) == 3
   })
 }
+
+const long = `{"incident":"7","meeting_point":"hut","hazards":["avalanche","rockfall"],`
+  + `"details":[{"kind":"access","text":"by helicopter"}]}`
+
+test "omissions and extra parts are reported beside the pages" with scenarios {
+  with_tool(() => {
+    expect run_command("--page-bytes 30 --max-parts 1", input: long) == CommandResult {
+      stdout: "#7|P:1/2|M:hut|H:avalanche\n#7|P:2/2|M:hut|H:rockfall\n",
+      stderr: "omitted access (no room): by helicopter\n"
+        + "warning: the coordinates and hazards took 2 parts\n",
+    }
+  })
+}
+
+test "a refused callout prints no page, and ends with 1" with scenarios {
+  with_tool(() => {
+    expect run_command("--page-bytes 25", input: long) == CommandResult {
+      exit_code: 1,
+      stderr: "pager: \"avalanche\" overfills a part, and may not be shortened for you. "
+        + "Bytes to remove: 1\n",
+    }
+  })
+}

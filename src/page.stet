@@ -10,3 +10,6 @@ fn Field.encoded(self) -> Text { "|{@tag}:{escaped(@text)}" }
 pub fn Page.encoded(self) -> Text {
   "#{escaped(@incident)}" + @fields.map(field => field.encoded()).join("")
 }
+
+// How many bytes of a page the field takes up.
+pub fn Field.width(self) -> Size { @encoded().size }

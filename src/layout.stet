@@ -1,0 +1,102 @@
+// Divides a callout into numbered parts.
+import ./callout { Callout }
+import ./page { Field, Page }
+import ./parts { Parts }
+
+pub type Count = Int where it >= 1
+
+// Details never add a part beyond `max_parts`, but coordinates and hazards may.
+pub data Limits { page_bytes: Count, max_parts: Count? = none }
+
+pub type Reason = too_long | no_room
+pub type Fate = sent | omitted(Reason)
+
+// There's a fate for each detail, in the order that the details were given.
+pub data Layout { pages: List<Page>, fates: List<Fate> }
+
+pub type Refusal = heading_too_long(excess: Int) | essential_too_long(field: Field, excess: Int)
+
+pub Refusal is Shown {
+  fn text(self) -> LogLine {
+    match self {
+      :heading_too_long(excess) =>
+        "the incident number and meeting point overfill a part. Bytes to remove: {excess}"
+      :essential_too_long(field, excess) =>
+        "{field.text} overfills a part, and may not be shortened for you. Bytes to remove: {excess}"
+    }
+  }
+}
+
+// A page that stands alone has no part number.
+fn part_page(callout: Callout, number: Int, total: Int, body: [Field]) -> Page {
+  var fields = List<Field>()
+  if total > 1 { fields.push(Field { tag: 'P', text: "{number}/{total}" }) }
+  fields.push(callout.meeting_field())
+  fields.extend(body)
+  Page { incident: callout.incident, fields }
+}
+
+// The bytes that are left after the longest heading of `total` parts. It's negative if that heading
+// doesn't fit.
+fn room(callout: Callout, limits: Limits, total: Int) -> Int {
+  limits.page_bytes - part_page(callout, total, total, []).encoded().size
+}
+
+fn refusal(callout: Callout, room: Int) -> Refusal? {
+  if callout.essentials().max_by(field => field.width()) is some(widest) and widest.width() > room {
+    return :essential_too_long(widest, widest.width() - room)
+  }
+
+  if room < 0 { :heading_too_long(-room) } else { none }
+}
+
+fn place_detail(edit parts: Parts, detail: Field, max_parts: Int) -> Fate {
+  if detail.width() > parts.room { return :omitted(:too_long) }
+  if parts.place(detail, max_parts) { :sent } else { :omitted(:no_room) }
+}
+
+fn numbered_pages(callout: Callout, parts: Parts) -> List<Page> {
+  var pages = List<Page>()
+  for at, part in parts.list {
+    pages.push(part_page(callout, at + 1, parts.list.size, part.fields))
+  }
+
+  pages
+}
+
+// Lays the callout out in at most `most` parts. Returns none if its essentials don't fit in those.
+fn attempt(callout: Callout, details: [Field], limits: Limits, most: Int) -> Layout? {
+  var parts = Parts(try Size.of(room(callout, limits, most)))
+  for field in callout.essentials() {
+    if not parts.place(field, most) { return none }
+  }
+
+  max_parts = min(most, limits.max_parts else most)
+  var fates = List<Fate>()
+  for detail in details { fates.push(place_detail(edit parts, detail, max_parts)) }
+  Layout { pages: numbered_pages(callout, parts), fates }
+}
+
+// The most important detail that only one of the layouts sends decides between them.
+fn Layout.beats(self, other: Layout) -> Bool {
+  @fates.map(fate => fate is :sent) > other.fates.map(fate => fate is :sent)
+}
+
+// Lays out the callout's essentials, and then `details`, which are in order of importance.
+//
+// The part number takes room from every page, and its width depends on how many pages there are. So
+// this tries one page, then up to 9, then up to 99 and so on, and keeps the best.
+pub fn lay_out(callout: Callout, details: [Field], limits: Limits) -> Layout {
+  var best: Layout? = none, most = 1
+  loop {
+    if attempt(callout, details, limits, most) is some(layout) {
+      better = if best is some(earlier) and not layout.beats(earlier) { earlier } else { layout }
+      is_at_limit = limits.max_parts is some(max_parts) and most >= max_parts
+      if is_at_limit or not layout.fates.has(:omitted(:no_room)) { return better }
+      best = better
+    }
+
+    most = if most == 1 { 9 } else { most * 10 + 9 }
+    if refusal(callout, room(callout, limits, most)) is some(why) { return best else fail why }
+  }
+}

@@ -1,0 +1,148 @@
+import ./callout { Kind }
+import ./layout { Refusal }
+import ./old_pager { OldPager }
+import ./page { Field }
+import ./samples { Sample }
+
+fn at_hut(details: [(Kind, Text)], hazards: [Text] = []) -> Callout {
+  Callout {
+    incident: "7",
+    meeting_point: "hut",
+    hazards: copy hazards,
+    details: details.map(((kind, text)) => Detail { kind, text }),
+  }
+}
+
+fn written(callout: Callout, page_bytes: Int, max_parts: layout.Count? = none) -> Message {
+  write(callout, Limits { page_bytes, max_parts })
+}
+
+fn Message.lines(self) -> List<Text> { @pages.map(page => page.encoded()) }
+
+fn Message.omitted(self) -> List<(Text, Reason)> {
+  @omissions.map(omission => (copy omission.detail.text, omission.reason))
+}
+
+test "details are ranked only when the callout doesn't fit" {
+  callout = at_hut([(:note, "has a dog"), (:casualty, "very cold")], hazards: ["ice"])
+  expect written(callout, 38).lines() == ["#7|M:hut|H:ice|N:has a dog|C:very cold"]
+  expect written(callout, 37).lines()
+    == ["#7|P:1/2|M:hut|H:ice|C:very cold", "#7|P:2/2|M:hut|N:has a dog"]
+}
+
+test "the least important detail is omitted, and of two alike the later" {
+  callout = at_hut([(:note, "dog"), (:access, "ski"), (:access, "4x4"), (:casualty, "leg")])
+  message = written(callout, 20, max_parts: 1)
+  expect message.lines() == ["#7|M:hut|C:leg|A:ski"]
+  expect message.omitted() == [("4x4", :no_room), ("dog", :no_room)]
+}
+
+test "hazards go past the limit on parts, and details only fill the gaps" {
+  callout = at_hut([(:casualty, "very cold"), (:note, "dog")], hazards: ["avalanche", "ice"])
+  message = written(callout, 26, max_parts: 1)
+  expect message.lines() == ["#7|M:hut|H:avalanche|H:ice"]
+
+  longer = written(Callout { ..callout, hazards: ["avalanche", "rockfall", "ice"] }, 26, 1)
+  expect longer.lines()
+    == ["#7|P:1/3|M:hut|H:avalanche", "#7|P:2/3|M:hut|H:rockfall", "#7|P:3/3|M:hut|H:ice|N:dog"]
+  expect longer.omitted() == [("very cold", :no_room)]
+}
+
+test "a hazard or a heading that no part can hold is refused" {
+  expect written(at_hut([], hazards: ["ice", "avalanche"]), 24) fails Refusal.essential_too_long(
+    Field { text: "avalanche", .. },
+    2,
+  )
+  expect written(at_hut([]), 7) fails Refusal.heading_too_long(7)
+}
+
+test "a hazard that only fits without a part number is sent on one page" {
+  message = written(at_hut([(:note, "dog")], hazards: ["avalanche"]), 20)
+  expect message.lines() == ["#7|M:hut|H:avalanche"]
+  expect message.omitted() == [("dog", :no_room)]
+}
+
+test "a tenth part leaves room for its wider number" {
+  callout = at_hut(List.filled(10, (Kind.note, "dog")))
+  expect written(callout, 22).lines().last() == "#7|P:10/10|M:hut|N:dog"
+  expect written(callout, 21).lines().last() == "#7|P:9/9|M:hut|N:dog"
+  expect written(callout, 21).omitted() == [("dog", :no_room)]
+}
+
+test "notes can't push out a casualty by widening the part number" {
+  callout = at_hut(List.filled(12, (Kind.note, "dog")) + [(:casualty, "ankle")])
+  expect written(callout, 22).lines()[0] == "#7|P:1/9|M:hut|C:ankle"
+}
+
+type PageBytes = Int where 1 <= it <= 240
+type MaxParts = Int where 1 <= it <= 12
+
+fn texts_tagged(pages: [Page], tag: Char) -> List<Text> {
+  pages.flat_map(
+    page => page.fields.filter(field => field.tag == tag).map(field => copy field.text)
+  )
+}
+
+fn sorted_words(texts: [Text]) -> List<Text> {
+  texts.flat_map(text => text.words().map(word => copy word)).sorted()
+}
+
+fn escaped_size(text: Str) -> Int { text.size + text.count("|") + text.count("\\") }
+
+// Works out from the format alone whether each essential would fit on a part of its own.
+fn can_be_sent(callout: Callout, page_bytes: Int) -> Bool {
+  essentials = callout.coordinates + callout.hazards
+  heading = "#|P:{essentials.size}/{essentials.size}|M:".size
+    + escaped_size(callout.incident + callout.meeting_point)
+  heading <= page_bytes and essentials.all(text => heading + 3 + escaped_size(text) <= page_bytes)
+}
+
+test "what the display reads keeps the rules" (
+  sample: Sample,
+  page_bytes: PageBytes,
+  max_parts: MaxParts?,
+) {
+  callout = Callout.parse(sample.source())
+  message = written(callout, page_bytes, max_parts) catch _ {
+    expect not can_be_sent(callout, page_bytes)
+    return
+  }
+
+  expect message.lines().all(line => line.size <= page_bytes)
+  seen = message.lines().map(line => OldPager.parse(line))
+  for at, page in seen {
+    expect page.incident == callout.incident
+    expect texts_tagged([page], 'M') == [callout.meeting_point]
+    number = if seen.size == 1 { "" } else { "{at + 1}/{seen.size}" }
+    expect texts_tagged([page], 'P').join(" ") == number
+    if max_parts is some(limit) and at >= limit {
+      expect page.fields.any(field => field.tag is 'G' | 'H')
+    }
+  }
+
+  expect texts_tagged(seen, 'G').sorted() == callout.coordinates.sorted()
+  expect texts_tagged(seen, 'H').sorted() == callout.hazards.sorted()
+
+  // Each word of each detail is either sent or reported, and not both.
+  for kind in Kind.all {
+    given = callout.details.filter(detail => detail.kind == kind)
+    omitted = message.omissions.filter(omission => omission.detail.kind == kind)
+    accounted = texts_tagged(seen, kind.tag) + omitted.map(omission => copy omission.detail.text)
+    expect sorted_words(accounted) == sorted_words(given.map(detail => copy detail.text))
+  }
+}
+
+test "less important details don't change which of the others are omitted" (
+  sample: Sample,
+  page_bytes: PageBytes,
+  max_parts: MaxParts?,
+  cutoff: Kind,
+) {
+  callout = Callout.parse(sample.source())
+  if not can_be_sent(callout, page_bytes) { return }
+  important = callout.details.filter(detail => Int(detail.kind) <= Int(cutoff))
+  alone = written(Callout { ..callout, details: important }, page_bytes, max_parts)
+  together = written(callout, page_bytes, max_parts)
+  expect alone.omissions.map(omission => omission.detail)
+    == together.omissions.map(omission => omission.detail).filter(detail => important.has(detail))
+}

@@ -20,3 +20,4 @@
 - Details of one kind rank in the order that they were given.
 - Each field goes in the first part that has room, so a short, minor detail may come before a long, important one, or be sent when that one can't be. The parts aren't always the fewest possible.
 - A part number takes room, and more from the tenth part on. If that would squeeze out a coordinate, a hazard or a more important detail, there are fewer parts instead, and lesser details are omitted even without `--max-parts`.
+- A detail is cut up only if no part could hold it whole. It goes on consecutive parts, is cut after a clause where room allows and never inside a word, and is sent in full or not at all.

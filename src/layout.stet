@@ -2,13 +2,14 @@
 import ./callout { Callout }
 import ./page { Field, Page }
 import ./parts { Parts }
+import ./pieces
 
 pub type Count = Int where it >= 1
 
 // Details never add a part beyond `max_parts`, but coordinates and hazards may.
 pub data Limits { page_bytes: Count, max_parts: Count? = none }
 
-pub type Reason = too_long | no_room
+pub type Reason = word_too_long | no_room
 pub type Fate = sent | omitted(Reason)
 
 // There's a fate for each detail, in the order that the details were given.
@@ -50,8 +51,22 @@ fn refusal(callout: Callout, room: Int) -> Refusal? {
   if room < 0 { :heading_too_long(-room) } else { none }
 }
 
+// Tries the ways to cut the detail up, beginning with the one that reads best.
+fn place_long_detail(edit parts: Parts, detail: Field, max_parts: Int) -> Fate {
+  ways = [
+    pieces.cut(detail, parts.room, parts.room, :at_clauses),
+    pieces.cut(detail, parts.room, parts.room, :at_words),
+    pieces.cut(detail, parts.free_in_last(), parts.room, :at_words),
+  ]
+  for way in ways {
+    if way is some(cut_up) and parts.place_in_turn(cut_up, max_parts) { return :sent }
+  }
+
+  :omitted(if ways.all(way => way is none) { :word_too_long } else { :no_room })
+}
+
 fn place_detail(edit parts: Parts, detail: Field, max_parts: Int) -> Fate {
-  if detail.width() > parts.room { return :omitted(:too_long) }
+  if detail.width() > parts.room { return place_long_detail(edit parts, detail, max_parts) }
   if parts.place(detail, max_parts) { :sent } else { :omitted(:no_room) }
 }
 

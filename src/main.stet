@@ -24,8 +24,8 @@ fn read_callout(options: Options) -> Callout {
 }
 
 table explanation(reason: Reason) -> Str {
-  :too_long => "too long for a part"
-  :no_room  => "no room"
+  :word_too_long => "a word is too long"
+  :no_room       => "no room"
 }
 
 fn report_omission(omission: Omission) {

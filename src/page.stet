@@ -13,3 +13,6 @@ pub fn Page.encoded(self) -> Text {
 
 // How many bytes of a page the field takes up.
 pub fn Field.width(self) -> Size { @encoded().size }
+
+// How many bytes the text takes up inside a field.
+pub fn text_width(text: Str) -> Size { escaped(text).size }

@@ -7,17 +7,43 @@ pub type Parts { pub readonly room: Size, pub readonly list: List<Part> }
 // There is always a first part, even if it has nothing but its heading.
 pub fn Parts.new(room: Size) -> Parts { Parts { room, list: [Part { fields: [], free: room }] } }
 
+fn Parts.add_to(edit self, at: Size, field: Field) {
+  edit part = @list[at]
+  part.fields.push(field)
+  part.free -= field.width()
+}
+
+fn Parts.add_part(edit self, field: Field) {
+  @list.push(Part { fields: [field], free: @room - field.width() })
+}
+
 // Puts the field in the first part that has room, or else in a new one if there are fewer than
 // `max_parts`. Returns false if neither can take it.
 pub fn Parts.place(edit self, field: Field, max_parts: Int) -> Bool {
   width = field.width()
   if @list.find_where(part => width <= part.free) is some(at) {
-    @list[at].fields.push(field)
-    @list[at].free -= width
+    @add_to(at, field)
     return true
   }
 
   if width > @room or @list.size >= max_parts { return false }
-  @list.push(Part { fields: [field], free: @room - width })
+  @add_part(field)
+  true
+}
+
+pub fn Parts.free_in_last(self) -> Int { @list[@list.size - 1].free }
+
+// Puts the pieces on consecutive parts, beginning with the last one if that has room. If that would
+// add a part beyond `max_parts`, it returns false and places none of them.
+pub fn Parts.place_in_turn(edit self, pieces: [Field], max_parts: Int) -> Bool {
+  require pieces.all(piece => piece.width() <= @room)
+
+  first = pieces.first() else return true
+  shares_last = first.width() <= @free_in_last()
+  on_new_parts = if shares_last { pieces[1..] } else { pieces }
+  if on_new_parts.size > max(max_parts - @list.size, 0) { return false }
+
+  if shares_last { @add_to(@list.size - 1, first) }
+  for piece in on_new_parts { @add_part(piece) }
   true
 }

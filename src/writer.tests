@@ -74,6 +74,29 @@ test "notes can't push out a casualty by widening the part number" {
   expect written(callout, 22).lines()[0] == "#7|P:1/9|M:hut|C:ankle"
 }
 
+test "a long detail is cut at a clause, or more tightly if parts are short" {
+  callout = at_hut([(:casualty, "man of 60, very cold, hip injury")], hazards: ["ice"])
+  expect written(callout, 44).lines() == [
+    "#7|P:1/3|M:hut|H:ice",
+    "#7|P:2/3|M:hut|C:man of 60, very cold,...",
+    "#7|P:3/3|M:hut|C:...hip injury",
+  ]
+  expect written(callout, 44, max_parts: 2).lines()
+    == ["#7|P:1/2|M:hut|H:ice|C:man of 60, very...", "#7|P:2/2|M:hut|C:...cold, hip injury"]
+}
+
+test "a long detail is sent in full or not at all" {
+  text = "man of 60, very cold, hip injury"
+  message = written(at_hut([(:casualty, text)]), 30, max_parts: 2)
+  expect message.lines() == ["#7|M:hut"] and message.omitted() == [(text, :no_room)]
+}
+
+test "a word is never cut" {
+  message = written(at_hut([(:equipment, "Lawinenverschüttetensuchgerät"), (:note, "dog")]), 30)
+  expect message.lines() == ["#7|M:hut|N:dog"]
+  expect message.omitted() == [("Lawinenverschüttetensuchgerät", :word_too_long)]
+}
+
 type PageBytes = Int where 1 <= it <= 240
 type MaxParts = Int where 1 <= it <= 12
 
@@ -83,8 +106,9 @@ fn texts_tagged(pages: [Page], tag: Char) -> List<Text> {
   )
 }
 
+// Leaves out the marks at a long detail's cuts.
 fn sorted_words(texts: [Text]) -> List<Text> {
-  texts.flat_map(text => text.words().map(word => copy word)).sorted()
+  texts.flat_map(text => text.words().map(word => word.replace("...", ""))).sorted()
 }
 
 fn escaped_size(text: Str) -> Int { text.size + text.count("|") + text.count("\\") }

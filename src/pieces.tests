@@ -1,0 +1,30 @@
+import ./callout
+import ./samples
+
+// The pieces of a note, with a slash between them.
+fn cut_note(text: Str, room: Int, cuts: Cuts) -> Text? {
+  pieces = try cut(Field { tag: 'N', text }, room, room, cuts)
+  pieces.map(piece => copy piece.text).join("/")
+}
+
+expect cut_note("very cold, not moving", 20, :at_clauses) == "very cold,.../...not moving"
+expect cut_note("very cold, not moving", 20, :at_words) == "very cold, not.../...moving"
+expect cut_note("so, go to the top gate", 20, :at_clauses) == "so, go to the.../...top gate"
+expect cut_note("a Lawinensuchgerät", 20, :at_words) is none
+
+type Room = Int where 0 <= it <= 60
+
+test "the pieces fit, and join up into the detail" (
+  phrase: samples.Phrase,
+  first_room: Room,
+  room: Room,
+  cuts: Cuts,
+) {
+  text = callout.one_line(samples.spelled(phrase))
+  pieces = cut(Field { tag: 'N', text }, first_room, room, cuts) else return
+  for at, piece in pieces {
+    expect piece.width() <= if at == 0 { first_room } else { room }
+  }
+
+  expect pieces.map(piece => copy piece.text).join("").replace("......", " ") == text
+}

@@ -1,0 +1,81 @@
+// Chooses which of the team's abbreviations are safe in a callout, and applies them.
+import csv
+import unicode
+import ./callout { one_line }
+import ./phrases
+
+pub type Cell = Text where not one_line(it).is_empty(), "can't be blank"
+
+// A row of the team's table.
+pub data Entry { language: Cell, phrase: Cell, abbreviation: Cell }
+
+Entry is csv.Csv
+
+// Reads the team's table, and returns its entries in one language.
+pub fn entries_in(source: Str, language: Str) -> List<Entry> {
+  wanted = unicode.name_key(language)
+  csv.decode<Entry>(source, ',').filter(entry => unicode.name_key(entry.language) == wanted)
+}
+
+// How text looks to a hurried reader, who won't tell "N.E." from "ne".
+fn look(text: Str) -> Text {
+  unicode.name_key(phrases.without_punctuation(text)).replace(".", "").replace(" ", "")
+}
+
+// An entry, in the forms by which it's compared.
+data Abbreviation { text: Text, look: Text, meaning: Text, meaning_look: Text }
+
+fn Abbreviation.new(entry: Entry) -> Abbreviation {
+  text = one_line(entry.abbreviation)
+  phrase = one_line(entry.phrase)
+  Abbreviation { text, look: look(text), meaning: phrases.key(phrase), meaning_look: look(phrase) }
+}
+
+// If the callout already has something that looks like the abbreviation, nothing says that the
+// dispatcher meant the same by it: "no" may be short for "north", but not in "no pulse".
+fn Abbreviation.has_one_meaning(self, approved: [Abbreviation], in_callout: Set<Text>) -> Bool {
+  not in_callout.has(@look)
+    and approved.all(
+      other => other.meaning == @meaning or (other.look != @look and other.meaning_look != @look)
+    )
+}
+
+// The shortest safe abbreviation for each meaning that has one.
+fn choose(approved: [Abbreviation], in_callout: Set<Text>) -> Map<Text, Abbreviation> {
+  var chosen = Map<Text, Abbreviation>()
+  for candidate in approved {
+    if not candidate.has_one_meaning(approved, in_callout) { continue }
+    if chosen.get(candidate.meaning) is some(best) and best.text.size <= candidate.text.size {
+      continue
+    }
+
+    chosen[candidate.meaning] = candidate
+  }
+
+  chosen
+}
+
+pub type Glossary { by_meaning: Map<Text, Abbreviation>, max_words: Size }
+
+// `entries` are in the recipient's language, and `callout_texts` are all of the callout's texts.
+pub fn Glossary.new(entries: [Entry], callout_texts: [Text]) -> Glossary {
+  approved = entries.map(entry => Abbreviation(entry))
+
+  // The dispatcher may have put a space after each letter of an abbreviation.
+  max_letters = approved.map(abbreviation => abbreviation.text.char_count()).max() else 0
+  var in_callout = Set<Text>()
+  for text in callout_texts {
+    for phrase in phrases.all_in(text, max_letters) { in_callout.add(look(phrase)) }
+  }
+
+  by_meaning = choose(approved, in_callout)
+  max_words = by_meaning.keys().map(meaning => meaning.words().count()).max() else 0
+  Glossary { by_meaning, max_words }
+}
+
+pub fn Glossary.shorten(self, line: Str) -> Text {
+  phrases.replace_all(line, @max_words, phrase => {
+    abbreviation = try @by_meaning.get(phrases.key(phrase))
+    if abbreviation.text.size < phrase.size { abbreviation.text } else { none }
+  })
+}

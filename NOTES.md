@@ -21,3 +21,6 @@
 - Each field goes in the first part that has room, so a short, minor detail may come before a long, important one, or be sent when that one can't be. The parts aren't always the fewest possible.
 - A part number takes room, and more from the tenth part on. If that would squeeze out a coordinate, a hazard or a more important detail, there are fewer parts instead, and lesser details are omitted even without `--max-parts`.
 - A detail is cut up only if no part could hold it whole. It goes on consecutive parts, is cut after a clause where room allows and never inside a word, and is sent in full or not at all.
+- A phrase matches whole words in any case, even in a name, and the longest phrase wins. Punctuation around it is kept, so a phrase in the table that begins or ends with punctuation never matches. A hyphenated word is one word.
+- Of a phrase's safe abbreviations, the shortest is used, and only if it's shorter than the phrase. One that isn't safe is passed over with no message.
+- A language with no abbreviations gets a warning and unabbreviated pages. A damaged table is an error, even if the callout fits.

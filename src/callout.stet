@@ -71,6 +71,12 @@ pub fn Callout.parse(source: [u8]) -> Callout {
   }
 }
 
+pub fn Callout.texts(self) -> List<Text> {
+  var texts: List<Text> = [@incident, @meeting_point]
+  texts += @coordinates + @hazards + @details.map(detail => copy detail.text)
+  texts
+}
+
 pub fn Detail.field(self) -> Field { Field { tag: @kind.tag, text: @text } }
 
 pub fn Callout.meeting_field(self) -> Field { Field { tag: 'M', text: @meeting_point } }

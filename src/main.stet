@@ -3,15 +3,18 @@ import cli
 import io
 import ./callout { Callout }
 import ./display
+import ./glossary { Entry }
 import ./layout { Count, Limits, Reason }
 import ./writer { Omission }
 
 // Writes a mountain rescue callout as pager messages, one to a line.
 data Options {
-  callout: cli.File?,      // the callout in JSON, or else standard input
-  page_bytes: Count = 80,  // how many bytes a page holds
-  max_parts: Count?,       // omit the details that don't fit in this many parts
-}
+  callout: cli.File?,        // the callout in JSON, or else standard input
+  abbreviations: cli.File?,  // the team's abbreviations, in CSV
+  language: Text?,           // the recipient's language
+  page_bytes: Count = 80,    // how many bytes a page holds
+  max_parts: Count?,         // omit the details that don't fit in this many parts
+} where (abbreviations is none) == (language is none), "--abbreviations and --language go together"
 
 Options is cli.Cli { callout as "CALLOUT" }
 
@@ -21,6 +24,17 @@ const output_lost: u8 = 3
 
 fn read_callout(options: Options) -> Callout {
   Callout.parse(io.reader_or_stdin(options.callout?.path()).read_all())
+}
+
+// A language that the team has no abbreviations for is no reason to hold a callout back.
+fn read_abbreviations(options: Options) -> List<Entry> {
+  (some(file), some(language)) = (options.abbreviations, options.language) else return []
+  entries = glossary.entries_in(io.read_text(file.path()), language)
+  if entries.is_empty() {
+    Log.line("warning: there are no abbreviations for {language}")
+  }
+
+  entries
 }
 
 table explanation(reason: Reason) -> Str {
@@ -36,8 +50,15 @@ fn report_omission(omission: Omission) {
 fn main() -> u8 {
   options = cli.read<Options>("pager") catch e { return cli.report(e) }
   callout = read_callout(options) catch e { return io.report(bad_input, "pager: callout: {e}") }
+  abbreviations = read_abbreviations(options) catch e {
+    return io.report(bad_input, "pager: abbreviations: {e}")
+  }
+
   limits = Limits { page_bytes: options.page_bytes, max_parts: options.max_parts }
-  message = writer.write(callout, limits) catch e { return io.report(refused, "pager: {e}") }
+  message = writer.write(callout, abbreviations, limits) catch e {
+    return io.report(refused, "pager: {e}")
+  }
+
   lines = display.checked_lines(message.pages) catch e { return io.report(refused, "pager: {e}") }
   io.write_stdout(lines) catch e { return io.report(output_lost, "pager: pages were lost: {e}") }
 

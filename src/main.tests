@@ -4,9 +4,10 @@ import ./old_pager { OldPager }
 import ./samples { Sample }
 
 const short = `{"incident":"7","meeting_point":"hut","hazards":["ice"]}`
+const team = "language,phrase,abbreviation\nen,helicopter,heli\nen,ridge,rdg\n"
 
 fn with_tool(scene: fn()) {
-  scenarios.run(main, autostart: false, files: [("short.json", short)], scene)
+  scenarios.run(main, autostart: false, files: [("short.json", short), ("team.csv", team)], scene)
 }
 
 test "a callout comes from a file or from standard input" with scenarios {
@@ -20,8 +21,10 @@ test "a callout that fits matches the old formatter" (sample: Sample, spare: u8)
   page_bytes = OldPager.format(sample.source(), 1 << 40).size + spare
   expected = OldPager.format(sample.source(), page_bytes)
   with_tool(() => {
-    expect run_command("--page-bytes {page_bytes}", input: sample.source())
-      == CommandResult { stdout: "{expected}\n" }
+    expect run_command(
+      "--abbreviations team.csv --language en --page-bytes {page_bytes}",
+      input: sample.source(),
+    ) == CommandResult { stdout: "{expected}\n" }
   })
 }
 
@@ -32,6 +35,8 @@ test "bad input ends with 2" with scenarios {
     expect run_command("", input: short.replace("hut", ""))
       == CommandResult { exit_code: 2, stderr: "pager: callout: the meeting point is blank\n" }
     expect run_command("short.json --page-bytes 0").exit_code == 2
+    expect run_command("short.json --language en").exit_code == 2
+    expect run_command("short.json --language en --abbreviations short.json").exit_code == 2
   })
 }
 
@@ -62,6 +67,18 @@ test "a refused callout prints no page, and ends with 1" with scenarios {
       exit_code: 1,
       stderr: "pager: \"avalanche\" overfills a part, and may not be shortened for you. "
         + "Bytes to remove: 1\n",
+    }
+  })
+}
+
+test "the recipient's language chooses the abbreviations" with scenarios {
+  options = "--page-bytes 41 --abbreviations team.csv --language"
+  with_tool(() => {
+    expect run_command("{options} en", input: long)
+      == CommandResult { stdout: "#7|M:hut|H:avalanche|H:rockfall|A:by heli\n" }
+    expect run_command("{options} cy", input: long) == CommandResult {
+      stdout: "#7|P:1/2|M:hut|H:avalanche|H:rockfall\n#7|P:2/2|M:hut|A:by helicopter\n",
+      stderr: "warning: there are no abbreviations for cy\n",
     }
   })
 }

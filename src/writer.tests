@@ -14,7 +14,7 @@ fn at_hut(details: [(Kind, Text)], hazards: [Text] = []) -> Callout {
 }
 
 fn written(callout: Callout, page_bytes: Int, max_parts: layout.Count? = none) -> Message {
-  write(callout, Limits { page_bytes, max_parts })
+  write(callout, [], Limits { page_bytes, max_parts })
 }
 
 fn Message.lines(self) -> List<Text> { @pages.map(page => page.encoded()) }
@@ -95,6 +95,42 @@ test "a word is never cut" {
   message = written(at_hut([(:equipment, "Lawinenverschüttetensuchgerät"), (:note, "dog")]), 30)
   expect message.lines() == ["#7|M:hut|N:dog"]
   expect message.omitted() == [("Lawinenverschüttetensuchgerät", :word_too_long)]
+}
+
+const north = [Entry { language: "en", phrase: "north", abbreviation: "N" }]
+
+fn all_north() -> Callout {
+  Callout {
+    ..at_hut([(:access, "north")], hazards: ["north"]),
+    meeting_point: "north",
+    coordinates: ["north"],
+  }
+}
+
+test "only details are abbreviated, and only if the callout doesn't fit" {
+  expect write(all_north(), north, Limits { page_bytes: 34 }).lines()
+    == ["#7|M:north|G:north|H:north|A:north"]
+  expect write(all_north(), north, Limits { page_bytes: 33 }).lines()
+    == ["#7|M:north|G:north|H:north|A:N"]
+}
+
+test "an omission is reported in the dispatcher's own words" {
+  expect write(all_north(), north, Limits { page_bytes: 26, max_parts: 1 }).omitted()
+    == [("north", :no_room)]
+}
+
+test "an abbreviation isn't used if any field already has it" {
+  var callout = all_north()
+  match each(0..5) {
+    0 => callout.incident = "N"
+    1 => callout.meeting_point = "hut N"
+    2 => callout.coordinates.push("N 12 34")
+    3 => callout.hazards.push("gully N")
+    else => callout.details.push(Detail { kind: :note, text: "team N" })
+  }
+
+  message = write(callout, north, Limits { page_bytes: 30 })
+  expect texts_tagged(message.pages, 'A') == ["north"]
 }
 
 type PageBytes = Int where 1 <= it <= 240

@@ -23,6 +23,17 @@ echo '#7|M:Hütte|H:Eis' > expected
 expect_exit 0 "$PROGRAM" in
 diff expected out
 
+# The example in README.md.
+examples=$(dirname "$0")/../examples
+expect_exit 0 "$PROGRAM" "$examples/callout.json" \
+  --abbreviations "$examples/abbreviations.csv" --language en --max-parts 3
+diff - out <<'END'
+#2417|P:1/3|M:Torlundy car park|G:NN 166 712|H:rockfall in north gully|A:no heli
+#2417|P:2/3|M:Torlundy car park|C:man, susp ankle fx|E:stretcher
+#2417|P:3/3|M:Torlundy car park|W:vis approx 20 m
+END
+expect_text err 'omitted note (no room): his friend is waiting at the hut'
+
 expect_exit 2 "$PROGRAM" missing
 expect_text err 'no such file or folder'
 

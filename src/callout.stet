@@ -83,6 +83,9 @@ pub fn Callout.meeting_field(self) -> Field { Field { tag: 'M', text: @meeting_p
 
 // The fields that may never be shortened or omitted.
 pub fn Callout.essentials(self) -> List<Field> {
+  claim every text in @coordinates { result.has(Field { tag: 'G', text }) }
+  claim every text in @hazards { result.has(Field { tag: 'H', text }) }
+
   @coordinates.map(text => Field { tag: 'G', text })
     + @hazards.map(text => Field { tag: 'H', text })
 }

@@ -42,6 +42,18 @@ fn Abbreviation.has_one_meaning(self, approved: [Abbreviation], in_callout: Set<
 
 // The shortest safe abbreviation for each meaning that has one.
 fn choose(approved: [Abbreviation], in_callout: Set<Text>) -> Map<Text, Abbreviation> {
+  // The team approved each one for this meaning.
+  claim every meaning, used in result { approved.has(used) and used.meaning == meaning }
+
+  // A reader who looks one up, in either column of the table, finds no other meaning.
+  claim every meaning, used in result {
+    every row in approved {
+      if row.look == used.look or row.meaning_look == used.look { row.meaning == meaning }
+    }
+  }
+
+  claim every _, used in result { not in_callout.has(used.look) }
+
   var chosen = Map<Text, Abbreviation>()
   for candidate in approved {
     if not candidate.has_one_meaning(approved, in_callout) { continue }

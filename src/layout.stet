@@ -1,7 +1,7 @@
 // Divides a callout into numbered parts.
 import ./callout { Callout }
 import ./page { Field, Page }
-import ./parts { Parts }
+import ./parts { Parts, holds }
 import ./pieces
 
 pub type Count = Int where it >= 1
@@ -26,6 +26,20 @@ pub Refusal is Shown {
         "{field.text} overfills a part, and may not be shortened for you. Bytes to remove: {excess}"
     }
   }
+}
+
+// Every page has the heading, and each essential is on some page.
+pub spec fn delivers(pages: [Page], callout: Callout) -> Bool {
+  pages.size >= 1
+    and every page in pages {
+      page.incident == callout.incident and page.fields.has(callout.meeting_field())
+    }
+    and every text in callout.coordinates { carries(pages, Field { tag: 'G', text }) }
+    and every text in callout.hazards { carries(pages, Field { tag: 'H', text }) }
+}
+
+pub spec fn carries(pages: [Page], field: Field) -> Bool {
+  any page in pages { page.fields.has(field) }
 }
 
 // A page that stands alone has no part number.
@@ -53,6 +67,10 @@ fn refusal(callout: Callout, room: Int) -> Refusal? {
 
 // Tries the ways to cut the detail up, beginning with the one that reads best.
 fn place_long_detail(edit parts: Parts, detail: Field, max_parts: Int) -> Fate {
+  claim every kept: Field {
+    if holds(old parts.list, kept) { holds(parts.list, kept) }
+  }
+
   ways = [
     pieces.cut(detail, parts.room, parts.room, :at_clauses),
     pieces.cut(detail, parts.room, parts.room, :at_words),
@@ -66,11 +84,24 @@ fn place_long_detail(edit parts: Parts, detail: Field, max_parts: Int) -> Fate {
 }
 
 fn place_detail(edit parts: Parts, detail: Field, max_parts: Int) -> Fate {
+  claim every kept: Field {
+    if holds(old parts.list, kept) { holds(parts.list, kept) }
+  }
+
   if detail.width() > parts.room { return place_long_detail(edit parts, detail, max_parts) }
   if parts.place(detail, max_parts) { :sent } else { :omitted(:no_room) }
 }
 
 fn numbered_pages(callout: Callout, parts: Parts) -> List<Page> {
+  claim result.size == parts.list.size
+  claim every page in result {
+    page.incident == callout.incident and page.fields.has(callout.meeting_field())
+  }
+
+  claim every field: Field {
+    if holds(parts.list, field) { carries(result, field) }
+  }
+
   var pages = List<Page>()
   for at, part in parts.list {
     pages.push(part_page(callout, at + 1, parts.list.size, part.fields))
@@ -81,14 +112,24 @@ fn numbered_pages(callout: Callout, parts: Parts) -> List<Page> {
 
 // Lays the callout out in at most `most` parts. Returns none if its essentials don't fit in those.
 fn attempt(callout: Callout, details: [Field], limits: Limits, most: Int) -> Layout? {
+  claim if result is some(layout) { delivers(layout.pages, callout) }
+
   var parts = Parts(try Size.of(room(callout, limits, most)))
-  for field in callout.essentials() {
+  essentials = callout.essentials()
+  for at, field in essentials {
+    invariant every placed in essentials[..at] { holds(parts.list, placed) }
+
     if not parts.place(field, most) { return none }
   }
 
   max_parts = min(most, limits.max_parts else most)
   var fates = List<Fate>()
-  for detail in details { fates.push(place_detail(edit parts, detail, max_parts)) }
+  for detail in details {
+    invariant every placed in essentials { holds(parts.list, placed) }
+
+    fates.push(place_detail(edit parts, detail, max_parts))
+  }
+
   Layout { pages: numbered_pages(callout, parts), fates }
 }
 
@@ -102,6 +143,8 @@ fn Layout.beats(self, other: Layout) -> Bool {
 // The part number takes room from every page, and its width depends on how many pages there are. So
 // this tries one page, then up to 9, then up to 99 and so on, and keeps the best.
 pub fn lay_out(callout: Callout, details: [Field], limits: Limits) -> Layout {
+  claim if succeeds { delivers(result.pages, callout) }
+
   var best: Layout? = none, most = 1
   loop {
     if attempt(callout, details, limits, most) is some(layout) {

@@ -48,6 +48,19 @@ fn report_omission(omission: Omission) {
 }
 
 fn main() -> u8 {
+  // What's printed is the callout's pages, and only after the old parser has read them all back.
+  claim before io.write_stdout(bytes) {
+    any read_callout(_) returned given {
+      any writer.write(from, _, _) returned written {
+        any display.checked_lines(pages) returned checked {
+          from == given and pages == written.pages and bytes == checked.bytes
+        }
+      }
+    }
+  }
+
+  claim never uses Stdout except [io.write_stdout, cli.read, cli.report]
+
   options = cli.read<Options>("pager") catch e { return cli.report(e) }
   callout = read_callout(options) catch e { return io.report(bad_input, "pager: callout: {e}") }
   abbreviations = read_abbreviations(options) catch e {

@@ -2,24 +2,45 @@
 import ./page { Field }
 
 pub data Part { fields: List<Field>, free: Int }
+
 pub type Parts { pub readonly room: Size, pub readonly list: List<Part> }
+  claim @list.size >= 1
+
+pub spec fn holds(list: [Part], field: Field) -> Bool {
+  any part in list { part.fields.has(field) }
+}
 
 // There is always a first part, even if it has nothing but its heading.
 pub fn Parts.new(room: Size) -> Parts { Parts { room, list: [Part { fields: [], free: room }] } }
 
 fn Parts.add_to(edit self, at: Size, field: Field) {
+  claim holds(@list, field)
+  claim every kept: Field {
+    if holds(old @list, kept) { holds(@list, kept) }
+  }
+
   edit part = @list[at]
   part.fields.push(field)
   part.free -= field.width()
 }
 
 fn Parts.add_part(edit self, field: Field) {
+  claim holds(@list, field)
+  claim every kept: Field {
+    if holds(old @list, kept) { holds(@list, kept) }
+  }
+
   @list.push(Part { fields: [field], free: @room - field.width() })
 }
 
 // Puts the field in the first part that has room, or else in a new one if there are fewer than
 // `max_parts`. Returns false if neither can take it.
 pub fn Parts.place(edit self, field: Field, max_parts: Int) -> Bool {
+  claim if result { holds(@list, field) }
+  claim every kept: Field {
+    if holds(old @list, kept) { holds(@list, kept) }
+  }
+
   width = field.width()
   if @list.find_where(part => width <= part.free) is some(at) {
     @add_to(at, field)
@@ -37,6 +58,9 @@ pub fn Parts.free_in_last(self) -> Int { @list[@list.size - 1].free }
 // add a part beyond `max_parts`, it returns false and places none of them.
 pub fn Parts.place_in_turn(edit self, pieces: [Field], max_parts: Int) -> Bool {
   require pieces.all(piece => piece.width() <= @room)
+  claim every kept: Field {
+    if holds(old @list, kept) { holds(@list, kept) }
+  }
 
   first = pieces.first() else return true
   shares_last = first.width() <= @free_in_last()

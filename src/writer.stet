@@ -9,6 +9,32 @@ pub data Message { pages: List<Page>, omissions: List<Omission> }
 
 // `abbreviations` are the team's, in the recipient's language.
 pub fn write(callout: Callout, abbreviations: [Entry], limits: Limits) -> Message {
+  // Whichever part arrives, it has the incident number and the meeting point.
+  claim if succeeds {
+    result.pages.size >= 1 and every page in result.pages {
+      page.incident == callout.incident
+        and page.fields.has(Field { tag: 'M', text: callout.meeting_point })
+    }
+  }
+
+  // Each coordinate and each hazard is on one page, in full.
+  claim if succeeds {
+    every text in callout.coordinates {
+      any page in result.pages { page.fields.has(Field { tag: 'G', text }) }
+    }
+  }
+
+  claim if succeeds {
+    every text in callout.hazards {
+      any page in result.pages { page.fields.has(Field { tag: 'H', text }) }
+    }
+  }
+
+  // A callout that fits isn't refused, ranked, abbreviated or numbered.
+  claim if callout.uncut_page().encoded().size <= limits.page_bytes {
+    succeeds and result.pages == [callout.uncut_page()] and result.omissions.is_empty()
+  }
+
   uncut = callout.uncut_page()
   if uncut.encoded().size <= limits.page_bytes { return Message { pages: [uncut], omissions: [] } }
 

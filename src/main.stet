@@ -52,7 +52,7 @@ fn main() -> u8 {
   claim before io.write_stdout(bytes) {
     any read_callout(_) returned given {
       any writer.write(from, _, _) returned written {
-        any display.checked_lines(pages) returned checked {
+        any display.checked_lines(pages, _) returned checked {
           from == given and pages == written.pages and bytes == checked.bytes
         }
       }
@@ -72,7 +72,10 @@ fn main() -> u8 {
     return io.report(refused, "pager: {e}")
   }
 
-  lines = display.checked_lines(message.pages) catch e { return io.report(refused, "pager: {e}") }
+  lines = display.checked_lines(message.pages, limits.page_bytes) catch e {
+    return io.report(refused, "pager: {e}")
+  }
+
   io.write_stdout(lines) catch e { return io.report(output_lost, "pager: pages were lost: {e}") }
 
   for omission in message.omissions { report_omission(omission) }

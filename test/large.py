@@ -1,0 +1,35 @@
+#!/usr/bin/env python3
+"""Runs a callout and a table far larger than any real ones through the built program."""
+
+import json
+import os
+import subprocess
+from pathlib import Path
+
+COUNT = 5_000
+
+rows = [f"en,long phrase {n},p{n}\n" for n in range(COUNT)]
+Path("team.csv").write_text("language,phrase,abbreviation\n" + "".join(rows))
+hazards = [f"crevasse by long phrase {n}" for n in range(COUNT)]
+notes = [{"kind": "note", "text": f"long phrase {n}"} for n in range(COUNT)]
+callout = {
+    "incident": "7",
+    "meeting_point": "hut",
+    "hazards": hazards,
+    "details": [*notes, {"kind": "casualty", "text": "cold " * 100_000}],
+}
+
+run = subprocess.run(
+    [os.environ["PROGRAM"], "--abbreviations", "team.csv", "--language", "en"],
+    input=json.dumps(callout), capture_output=True, text=True, timeout=120,
+)
+assert (run.returncode, run.stderr) == (0, ""), run.stderr
+
+pages = run.stdout.splitlines()
+for number, page in enumerate(pages, 1):
+    assert page.startswith(f"#7|P:{number}/{len(pages)}|M:hut|") and len(page) <= 80, page
+
+fields = {field for page in pages for field in page.split("|")}
+assert all(f"H:{hazard}" in fields for hazard in hazards)
+assert all(f"N:p{n}" in fields for n in range(COUNT))
+assert run.stdout.count("cold") == 100_000

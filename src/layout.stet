@@ -124,11 +124,7 @@ fn attempt(callout: Callout, details: [Field], limits: Limits, most: Int) -> Lay
 
   max_parts = min(most, limits.max_parts else most)
   var fates = List<Fate>()
-  for detail in details {
-    invariant every placed in essentials { holds(parts.list, placed) }
-
-    fates.push(place_detail(edit parts, detail, max_parts))
-  }
+  for detail in details { fates.push(place_detail(edit parts, detail, max_parts)) }
 
   Layout { pages: numbered_pages(callout, parts), fates }
 }

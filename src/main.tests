@@ -82,3 +82,30 @@ test "the recipient's language chooses the abbreviations" with scenarios {
     }
   })
 }
+
+fn at_north_face(kind: Str, text: Str) -> Text {
+  `{"incident":"2027-014","meeting_point":"North Face car park","details":[`
+    + "\{\"kind\":\"{kind}\",\"text\":\"{text}\"}]}"
+}
+
+// The output that has one of these fields on each part.
+fn north_face_parts(fields: [Str]) -> Text {
+  var lines = ""
+  for at, field in fields {
+    lines.add("#2027-014|P:{at + 1}/{fields.size}|M:North Face car park|{field}\n")
+  }
+
+  lines
+}
+
+test "a cut moves back to just before a negation" with scenarios {
+  (before, after) = each(
+    ("woman of 34 found at the foot is", "not breathing normally"),
+    ("man with a sore ankle and", "no head or neck injury"),
+    ("climber hanging on a rope", "ISN’T conscious, wet"),
+  )
+  with_tool(() => {
+    expect run_command("", input: at_north_face("casualty", "{before} {after}"))
+      == CommandResult { stdout: north_face_parts(["C:{before}...", "C:...{after}"]) }
+  })
+}

@@ -1,7 +1,8 @@
 // These tests run the real main, and the real Python, on a simulated machine.
-import server/scenarios { CommandResult, run_command, start_command }
+import server/scenarios { CommandResult, run_command, start_command, write_file }
 import ./old_pager { OldPager }
 import ./samples { Sample }
+import ./sentences { Sentence }
 
 const short = `{"incident":"7","meeting_point":"hut","hazards":["ice"]}`
 const team = "language,phrase,abbreviation\nen,helicopter,heli\nen,ridge,rdg\n"
@@ -107,5 +108,45 @@ test "a cut moves back to just before a negation" with scenarios {
   with_tool(() => {
     expect run_command("", input: at_north_face("casualty", "{before} {after}"))
       == CommandResult { stdout: north_face_parts(["C:{before}...", "C:...{after}"]) }
+  })
+}
+
+// Every word of a sentence fits on a page of this size, so none is omitted.
+type PageBytes = Int where 63 <= it <= 100
+
+test "a negation is divided only if no part could hold it, and then with a warning" (
+  sentence: Sentence,
+  page_bytes: PageBytes,
+) with scenarios {
+  typed = sentences.typed(sentence)
+  sent = sentences.sent(sentence)
+  with_tool(() => {
+    write_file("team.csv", sentences.team)
+    run = run_command(
+      "--abbreviations team.csv --language en --page-bytes {page_bytes}",
+      input: at_north_face("casualty", typed),
+    )
+    pieces = run.stdout.lines().filter_map(line => line.cut_text("|C:").1)
+    expect run.exit_code == 0
+    if pieces.size == 1 {
+      expect run.stderr == ""
+      return
+    }
+
+    unmarked = pieces.map(piece => piece.trim_prefix("...").trim_suffix("..."))
+    expect unmarked.join(" ") == sent
+    cuts = List.filled_by(pieces.size - 1, at => unmarked[..at + 1].join(" ").size)
+    heading = "#2027-014|P:{pieces.size}/{pieces.size}|M:North Face car park|C:"
+
+    var warning = ""
+    for (start, end) in sentences.negations(sentence) {
+      if not cuts.any(cut => start < cut < end) { continue }
+      marks = (if start > 0 { 3 } else { 0 }) + (if end < sent.size { 3 } else { 0 })
+      expect heading.size + end - start + marks > page_bytes
+      expect start == 0 or cuts.has(start - 1)
+      warning = "warning: a negation was cut in casualty: {typed}\n"
+    }
+
+    expect run.stderr == warning
   })
 }

@@ -2,7 +2,7 @@
 import csv
 import unicode
 import ./callout { one_line }
-import ./phrases
+import ./phrases { Rewrite }
 
 pub type Cell = Text where not one_line(it).is_empty(), "can't be blank"
 
@@ -85,7 +85,7 @@ pub fn Glossary.new(entries: [Entry], callout_texts: [Text]) -> Glossary {
   Glossary { by_meaning, max_words }
 }
 
-pub fn Glossary.shorten(self, line: Str) -> Text {
+pub fn Glossary.shorten(self, line: Str) -> List<Rewrite> {
   phrases.replace_all(line, @max_words, phrase => {
     abbreviation = try @by_meaning.get(phrases.key(phrase))
     if abbreviation.text.size < phrase.size { abbreviation.text } else { none }

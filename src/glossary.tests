@@ -1,7 +1,11 @@
 const header = "language,phrase,abbreviation\n"
 
+fn Glossary.shown(self, line: Str) -> Text {
+  @shorten(line).map(rewrite => copy rewrite.sent).join(" ")
+}
+
 fn shortened(line: Str, rows: [Str], language: Str = "en") -> Text {
-  Glossary(entries_in(header + rows.join("\n"), language), [line]).shorten(line)
+  Glossary(entries_in(header + rows.join("\n"), language), [line]).shown(line)
 }
 
 test "whole words are abbreviated, whatever their case and the punctuation around them" {
@@ -57,7 +61,7 @@ test "a reader can tell what each abbreviation stands for" (
 ) {
   source = header + rows.map(((phrase, short)) => "en,{phrase.name},{short.name}\n").join("")
   line = words.map(word => word.name).join(" ")
-  shown = Glossary(entries_in(source, "en"), [line]).shorten(line)
+  shown = Glossary(entries_in(source, "en"), [line]).shown(line)
   expect shown.words().count() == words.size
 
   for at, word in shown.words().list() {

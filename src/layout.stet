@@ -2,7 +2,7 @@
 import ./callout { Callout }
 import ./page { Field, Page }
 import ./parts { Parts, holds }
-import ./pieces
+import ./pieces { Wording }
 
 pub type Count = Int where it >= 1
 
@@ -66,7 +66,7 @@ fn refusal(callout: Callout, room: Int) -> Refusal? {
 }
 
 // Tries the ways to cut the detail up, beginning with the one that reads best.
-fn place_long_detail(edit parts: Parts, detail: Field, max_parts: Int) -> Fate {
+fn place_long_detail(edit parts: Parts, detail: Wording, max_parts: Int) -> Fate {
   claim every kept: Field {
     if holds(old parts.list, kept) { holds(parts.list, kept) }
   }
@@ -83,13 +83,14 @@ fn place_long_detail(edit parts: Parts, detail: Field, max_parts: Int) -> Fate {
   :omitted(if ways.all(way => way is none) { :word_too_long } else { :no_room })
 }
 
-fn place_detail(edit parts: Parts, detail: Field, max_parts: Int) -> Fate {
+fn place_detail(edit parts: Parts, detail: Wording, max_parts: Int) -> Fate {
   claim every kept: Field {
     if holds(old parts.list, kept) { holds(parts.list, kept) }
   }
 
-  if detail.width() > parts.room { return place_long_detail(edit parts, detail, max_parts) }
-  if parts.place(detail, max_parts) { :sent } else { :omitted(:no_room) }
+  whole = detail.whole()
+  if whole.width() > parts.room { return place_long_detail(edit parts, detail, max_parts) }
+  if parts.place(whole, max_parts) { :sent } else { :omitted(:no_room) }
 }
 
 fn numbered_pages(callout: Callout, parts: Parts) -> List<Page> {
@@ -111,7 +112,7 @@ fn numbered_pages(callout: Callout, parts: Parts) -> List<Page> {
 }
 
 // Lays the callout out in at most `most` parts. Returns none if its essentials don't fit in those.
-fn attempt(callout: Callout, details: [Field], limits: Limits, most: Int) -> Layout? {
+fn attempt(callout: Callout, details: [Wording], limits: Limits, most: Int) -> Layout? {
   claim if result is some(layout) { delivers(layout.pages, callout) }
 
   var parts = Parts(try Size.of(room(callout, limits, most)))
@@ -138,7 +139,7 @@ fn Layout.beats(self, other: Layout) -> Bool {
 //
 // The part number takes room from every page, and its width depends on how many pages there are. So
 // this tries one page, then up to 9, then up to 99 and so on, and keeps the best.
-pub fn lay_out(callout: Callout, details: [Field], limits: Limits) -> Layout {
+pub fn lay_out(callout: Callout, details: [Wording], limits: Limits) -> Layout {
   claim if succeeds { delivers(result.pages, callout) }
 
   var best: Layout? = none, most = 1

@@ -51,17 +51,20 @@ fn replace_first(words: [Str], max_words: Size, replacement: fn(Str) -> Text?) -
   (words[0], 1)
 }
 
+// One or more of a line's words, and what's sent for them, which may be the same.
+pub data Rewrite { typed: Text, sent: Text }
+
 // Replaces phrases from left to right. What's put in is never replaced again.
-pub fn replace_all(line: Str, max_words: Size, replacement: fn(Str) -> Text?) -> Text {
+pub fn replace_all(line: Str, max_words: Size, replacement: fn(Str) -> Text?) -> List<Rewrite> {
   words = line.words().list()
-  var rewritten = List<Text>(), from = 0
+  var rewrites = List<Rewrite>(), from = 0
   while from < words.size {
-    (text, count) = replace_first(words[from..], max_words, replacement)
-    rewritten.push(text)
+    (sent, count) = replace_first(words[from..], max_words, replacement)
+    rewrites.push(Rewrite { typed: words[from..from + count].join(" "), sent })
     from += count
   }
 
-  rewritten.join(" ")
+  rewrites
 }
 
 expect all_in("(car park), ok", 2) == ["car", "car park", "park", "park), ok", "ok"]

@@ -1,9 +1,15 @@
 import ./callout
+import ./phrases { Rewrite }
 import ./samples
+
+fn note(text: Str) -> Wording {
+  rewrites = text.words().map(word => Rewrite { typed: word, sent: word })
+  Wording { tag: 'N', words: negations.tied_words(rewrites) }
+}
 
 // The pieces of a note, with a slash between them.
 fn cut_note(text: Str, room: Int, cuts: Cuts) -> Text? {
-  pieces = try cut(Field { tag: 'N', text }, room, room, cuts)
+  pieces = try cut(note(text), room, room, cuts)
   pieces.map(piece => copy piece.text).join("/")
 }
 
@@ -21,7 +27,7 @@ test "the pieces fit, and join up into the detail" (
   cuts: Cuts,
 ) {
   text = callout.one_line(samples.spelled(phrase))
-  pieces = cut(Field { tag: 'N', text }, first_room, room, cuts) else return
+  pieces = cut(note(text), first_room, room, cuts) else return
   for at, piece in pieces {
     expect piece.width() <= if at == 0 { first_room } else { room }
   }

@@ -2,7 +2,9 @@
 import ./callout { Callout, Detail }
 import ./glossary { Entry, Glossary }
 import ./layout { Limits, Reason }
+import ./negations
 import ./page { Field, Page }
+import ./pieces { Wording }
 
 pub data Omission { detail: Detail, reason: Reason }
 pub data Message { pages: List<Page>, omissions: List<Omission> }
@@ -40,7 +42,11 @@ pub fn write(callout: Callout, abbreviations: [Entry], limits: Limits) -> Messag
 
   ranked = callout.details.sorted_by(detail => Int(detail.kind))
   safe = Glossary(abbreviations, callout.texts())
-  shortened = ranked.map(detail => Field { tag: detail.kind.tag, text: safe.shorten(detail.text) })
+  shortened = ranked.map(detail => Wording {
+    tag: detail.kind.tag,
+    words: negations.tied_words(safe.shorten(detail.text)),
+  })
+
   laid_out = layout.lay_out(callout, shortened, limits)
 
   var omissions = List<Omission>()

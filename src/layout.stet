@@ -10,7 +10,7 @@ pub type Count = Int where it >= 1
 pub data Limits { page_bytes: Count, max_parts: Count? = none }
 
 pub type Reason = word_too_long | no_room
-pub type Fate = sent | omitted(Reason)
+pub type Fate = sent(divides_negation: Bool) | omitted(Reason)
 
 // There's a fate for each detail, in the order that the details were given.
 pub data Layout { pages: List<Page>, fates: List<Fate> }
@@ -77,7 +77,13 @@ fn place_long_detail(edit parts: Parts, detail: Wording, max_parts: Int) -> Fate
     pieces.cut(detail, parts.free_in_last(), parts.room, :at_words),
   ]
   for way in ways {
-    if way is some(cut_up) and parts.place_in_turn(cut_up, max_parts) { return :sent }
+    cut_up = way else continue
+    fields = cut_up.map(piece => piece.field)
+
+    // A negation that has to be divided begins a part.
+    if parts.place_in_turn(fields, max_parts, may_share: not cut_up[0].divides_negation) {
+      return :sent(cut_up.any(piece => piece.divides_negation))
+    }
   }
 
   :omitted(if ways.all(way => way is none) { :word_too_long } else { :no_room })
@@ -90,7 +96,7 @@ fn place_detail(edit parts: Parts, detail: Wording, max_parts: Int) -> Fate {
 
   whole = detail.whole()
   if whole.width() > parts.room { return place_long_detail(edit parts, detail, max_parts) }
-  if parts.place(whole, max_parts) { :sent } else { :omitted(:no_room) }
+  if parts.place(whole, max_parts) { :sent(divides_negation: false) } else { :omitted(:no_room) }
 }
 
 fn numbered_pages(callout: Callout, parts: Parts) -> List<Page> {
@@ -132,7 +138,7 @@ fn attempt(callout: Callout, details: [Wording], limits: Limits, most: Int) -> L
 
 // The most important detail that only one of the layouts sends decides between them.
 fn Layout.beats(self, other: Layout) -> Bool {
-  @fates.map(fate => fate is :sent) > other.fates.map(fate => fate is :sent)
+  @fates.map(fate => fate is :sent(_)) > other.fates.map(fate => fate is :sent(_))
 }
 
 // Lays out the callout's essentials, and then `details`, which are in order of importance.

@@ -79,6 +79,10 @@ fn main() -> u8 {
   io.write_stdout(lines) catch e { return io.report(output_lost, "pager: pages were lost: {e}") }
 
   for omission in message.omissions { report_omission(omission) }
+  for detail in message.with_divided_negation {
+    io.print_error("warning: a negation was cut in {detail.kind.name}: {detail.text}")
+  }
+
   if limits.max_parts is some(max_parts) and message.pages.size > max_parts {
     Log.line("warning: the coordinates and hazards took {message.pages.size} parts")
   }

@@ -111,6 +111,59 @@ test "a cut moves back to just before a negation" with scenarios {
   })
 }
 
+test "an abbreviation neither hides a negation nor ends it" with scenarios {
+  with_tool(() => {
+    write_file("team.csv", "language,phrase,abbreviation\nen,without,w/o\nde,ungefähr,ca.\n")
+    lost = at_north_face("situation", "three walkers lost in cloud without torch or shelter")
+    expect run_command("--abbreviations team.csv --language en", input: lost) == CommandResult {
+      stdout: north_face_parts(["S:three walkers lost in cloud...", "S:...w/o torch or shelter"]),
+    }
+
+    no_pulse = at_north_face("casualty", "Frau 34 hat keinen Puls seit ungefähr zwanzig Minuten")
+      .replace("North Face car park", "Parkplatz am Eibsee")
+    expect run_command("--abbreviations team.csv --language de", input: no_pulse) == CommandResult {
+      stdout: "#2027-014|P:1/2|M:Parkplatz am Eibsee|C:Frau 34 hat...\n"
+        + "#2027-014|P:2/2|M:Parkplatz am Eibsee|C:...keinen Puls seit ca. zwanzig Minuten\n",
+    }
+  })
+}
+
+test "a cut after a negation's clause stays where it is" with scenarios {
+  text = "no heli, go by the north track past the notice board to the dam"
+  fields = ["A:no heli, go by the north track past...", "A:...the notice board to the dam"]
+  with_tool(() => {
+    expect run_command("", input: at_north_face("access", text))
+      == CommandResult { stdout: north_face_parts(fields) }
+  })
+}
+
+test "a negation that no part could hold is cut, with a warning if it's sent" with scenarios {
+  text = "he is not conscious and is hanging on the rope below the second pitch"
+  with_tool(() => {
+    expect run_command("", input: at_north_face("casualty", text)) == CommandResult {
+      stdout: north_face_parts([
+        "C:he is...",
+        "C:...not conscious and is hanging on...",
+        "C:...the rope below the second pitch",
+      ]),
+      stderr: "warning: a negation was cut in casualty: {text}\n",
+    }
+  })
+}
+
+test "a detail is omitted if moving its cut takes too many parts" with scenarios {
+  text = each(
+    "man 61 with chest pain is not able to walk, very cold and wet since noon",
+    "he is not conscious and is hanging on the rope below the second pitch",
+  )
+  with_tool(() => {
+    expect run_command("--max-parts 2", input: at_north_face("casualty", text)) == CommandResult {
+      stdout: "#2027-014|M:North Face car park\n",
+      stderr: "omitted casualty (no room): {text}\n",
+    }
+  })
+}
+
 // Every word of a sentence fits on a page of this size, so none is omitted.
 type PageBytes = Int where 63 <= it <= 100
 

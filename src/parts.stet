@@ -54,16 +54,16 @@ pub fn Parts.place(edit self, field: Field, max_parts: Int) -> Bool {
 
 pub fn Parts.free_in_last(self) -> Int { @list[@list.size - 1].free }
 
-// Puts the pieces on consecutive parts, beginning with the last one if that has room. If that would
-// add a part beyond `max_parts`, it returns false and places none of them.
-pub fn Parts.place_in_turn(edit self, pieces: [Field], max_parts: Int) -> Bool {
+// Puts the pieces on consecutive parts, beginning with the last one if that has room, and is empty
+// or may be shared. If that would add a part beyond `max_parts`, it returns false and places none.
+pub fn Parts.place_in_turn(edit self, pieces: [Field], max_parts: Int, may_share: Bool) -> Bool {
   require pieces.all(piece => piece.width() <= @room)
   claim every kept: Field {
     if holds(old @list, kept) { holds(@list, kept) }
   }
 
   first = pieces.first() else return true
-  shares_last = first.width() <= @free_in_last()
+  shares_last = first.width() <= @free_in_last() and (may_share or @free_in_last() == @room)
   on_new_parts = if shares_last { pieces[1..] } else { pieces }
   if on_new_parts.size > max(max_parts - @list.size, 0) { return false }
 

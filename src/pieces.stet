@@ -33,21 +33,38 @@ fn clause_count(words: [Word]) -> Size {
   if last is some(at) and 2 * (at + 1) >= words.size { at + 1 } else { words.size }
 }
 
-// Returns pieces that fit in `room`, or for the first in `first_room`. A word is never cut, so it
-// returns none if one doesn't fit.
-pub fn cut(detail: Wording, first_room: Int, room: Int, cuts: Cuts) -> List<Field>? {
-  words = detail.words
-  var pieces = List<Field>(), from = 0
-  while from < words.size {
-    var piece = Field { tag: detail.tag, text: if from == 0 { "" } else { mark } }
-    rest = words[from..]
-    var count = fitting_count(rest, (if from == 0 { first_room } else { room }) - piece.width())
-    if count == 0 { return none }
-    if count < rest.size and cuts is :at_clauses { count = clause_count(rest[..count]) }
+// How many of the first words make the next piece. It's 0 if not even one fits.
+fn piece_count(words: [Word], room: Int, cuts: Cuts) -> Size {
+  fitting = fitting_count(words, room)
+  if fitting == words.size { return fitting }
+  wanted = if cuts is :at_clauses { clause_count(words[..fitting]) } else { fitting }
 
-    piece.text.add(joined(rest[..count]))
-    if count < rest.size { piece.text.add(mark) }
-    pieces.push(piece)
+  // A cut inside a negation moves back to just before it. If the negation begins the piece, the cut
+  // moves on past it instead, or stays where it is if the negation doesn't fit.
+  last = words[..wanted].find_last_where(word => not word.is_tied)
+    else words[..fitting].find_where(word => not word.is_tied)
+  if last is some(at) { at + 1 } else { wanted }
+}
+
+pub data Piece { field: Field, divides_negation: Bool }
+
+// Returns pieces that fit in `room`, or for the first in `first_room`. A word is never cut, so it
+// returns none if one doesn't fit. It does so too rather than divide a negation to fit
+// `first_room`.
+pub fn cut(detail: Wording, first_room: Int, room: Int, cuts: Cuts) -> List<Piece>? {
+  var pieces = List<Piece>(), from = 0
+  while from < detail.words.size {
+    var field = Field { tag: detail.tag, text: if from == 0 { "" } else { mark } }
+    rest = detail.words[from..]
+    piece_room = if from == 0 { first_room } else { room }
+    count = piece_count(rest, piece_room - field.width(), cuts)
+    if count == 0 { return none }
+    divides_negation = rest[count - 1].is_tied
+    if divides_negation and piece_room < room { return none }
+
+    field.text.add(joined(rest[..count]))
+    if count < rest.size { field.text.add(mark) }
+    pieces.push(Piece { field, divides_negation })
     from += count
   }
 

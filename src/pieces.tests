@@ -10,11 +10,13 @@ fn note(text: Str) -> Wording {
 // The pieces of a note, with a slash between them.
 fn cut_note(text: Str, room: Int, cuts: Cuts) -> Text? {
   pieces = try cut(note(text), room, room, cuts)
-  pieces.map(piece => copy piece.text).join("/")
+  pieces.map(piece => copy piece.field.text).join("/")
 }
 
 expect cut_note("very cold, not moving", 20, :at_clauses) == "very cold,.../...not moving"
-expect cut_note("very cold, not moving", 20, :at_words) == "very cold, not.../...moving"
+expect cut_note("very cold, not moving", 20, :at_words) == "very cold,.../...not moving"
+expect cut_note("very cold, now moving", 20, :at_clauses) == "very cold,.../...now moving"
+expect cut_note("very cold, now moving", 20, :at_words) == "very cold, now.../...moving"
 expect cut_note("so, go to the top gate", 20, :at_clauses) == "so, go to the.../...top gate"
 expect cut_note("a Lawinensuchgerät", 20, :at_words) is none
 
@@ -29,8 +31,8 @@ test "the pieces fit, and join up into the detail" (
   text = callout.one_line(samples.spelled(phrase))
   pieces = cut(note(text), first_room, room, cuts) else return
   for at, piece in pieces {
-    expect piece.width() <= if at == 0 { first_room } else { room }
+    expect piece.field.width() <= if at == 0 { first_room } else { room }
   }
 
-  expect pieces.map(piece => copy piece.text).join("").replace("......", " ") == text
+  expect pieces.map(piece => copy piece.field.text).join("").replace("......", " ") == text
 }

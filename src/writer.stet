@@ -7,7 +7,12 @@ import ./page { Field, Page }
 import ./pieces { Wording }
 
 pub data Omission { detail: Detail, reason: Reason }
-pub data Message { pages: List<Page>, omissions: List<Omission> }
+
+pub data Message {
+  pages: List<Page>,
+  omissions: List<Omission> = [],
+  with_divided_negation: List<Detail> = [],
+}
 
 // `abbreviations` are the team's, in the recipient's language.
 pub fn write(callout: Callout, abbreviations: [Entry], limits: Limits) -> Message {
@@ -38,7 +43,7 @@ pub fn write(callout: Callout, abbreviations: [Entry], limits: Limits) -> Messag
   }
 
   uncut = callout.uncut_page()
-  if uncut.encoded().size <= limits.page_bytes { return Message { pages: [uncut], omissions: [] } }
+  if uncut.encoded().size <= limits.page_bytes { return Message { pages: [uncut] } }
 
   ranked = callout.details.sorted_by(detail => Int(detail.kind))
   safe = Glossary(abbreviations, callout.texts())
@@ -49,10 +54,14 @@ pub fn write(callout: Callout, abbreviations: [Entry], limits: Limits) -> Messag
 
   laid_out = layout.lay_out(callout, shortened, limits)
 
-  var omissions = List<Omission>()
+  var message = Message { pages: laid_out.pages }
   for at, fate in laid_out.fates {
-    if fate is :omitted(reason) { omissions.push(Omission { detail: ranked[at], reason }) }
+    detail = ranked[at]
+    match fate {
+      :sent(divides_negation) => if divides_negation { message.with_divided_negation.push(detail) }
+      :omitted(reason) => message.omissions.push(Omission { detail, reason })
+    }
   }
 
-  Message { pages: laid_out.pages, omissions }
+  message
 }

@@ -97,6 +97,38 @@ test "a word is never cut" {
   expect message.omitted() == [("Lawinenverschüttetensuchgerät", :word_too_long)]
 }
 
+test "a negation isn't divided to fill the end of a part" {
+  text = "no head or neck injury, very cold"
+  callout = at_hut([(:casualty, text)], hazards: ["ice"])
+  expect texts_tagged(written(callout, 44).pages, 'C')
+    == ["no head or neck injury,...", "...very cold"]
+  expect written(callout, 44, max_parts: 2).omitted() == [(text, :no_room)]
+}
+
+test "a negation that has to be divided begins a part, however short its first piece is" {
+  callout = at_hut([(:note, "no working Lawinensuchgerät")], hazards: ["ice"])
+  expect written(callout, 40).lines() == [
+    "#7|P:1/3|M:hut|H:ice",
+    "#7|P:2/3|M:hut|N:no working...",
+    "#7|P:3/3|M:hut|N:...Lawinensuchgerät",
+  ]
+}
+
+test "a detail is reported once, however many of its negations are divided" {
+  callout = at_hut([(:note, "no map or torch or tent, no food or hot drink"), (:access, "no heli")])
+  expect written(callout, 32).with_divided_negation == [callout.details[0]]
+}
+
+test "a negation that begins a piece isn't divided at an abbreviation's dot" {
+  team = [
+    Entry { language: "en", phrase: "about", abbreviation: "ca." },
+    Entry { language: "en", phrase: "St. Anton", abbreviation: "StA" },
+  ]
+  callout = at_hut([(:access, "no way on for about 2km to St. Anton so take skis")])
+  expect texts_tagged(write(callout, team, Limits { page_bytes: 48 }).pages, 'A')
+    == ["no way on for ca. 2km to StA...", "...so take skis"]
+}
+
 const north = [Entry { language: "en", phrase: "north", abbreviation: "N" }]
 
 fn all_north() -> Callout {

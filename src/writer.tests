@@ -129,6 +129,26 @@ test "a negation that begins a piece isn't divided at an abbreviation's dot" {
     == ["no way on for ca. 2km to StA...", "...so take skis"]
 }
 
+test "a negation isn't divided to leave room for a tenth part that never comes" {
+  // These take ten parts if "9/9" is allowed for, but happen to pack into nine if "99/99" is.
+  last = "breathing ice moving, not ice not never cold, ridge"
+  var callout = at_hut([
+    (:casualty, "man"),
+    (:casualty, "helmet leg, helmet a ridge ice breathing ice injury cold,"),
+    (:casualty, "wet, no leg, never helmet cold, by cold, never a cold,"),
+    (:casualty, last),
+  ])
+  page_bytes = "#7|P:9/9|M:hut|C:...not ice not never cold,...".size
+  expect written(callout, page_bytes).with_divided_negation.is_empty()
+  expect written(callout, page_bytes).omissions.map(omission => omission.detail)
+    == [callout.details[3]]
+
+  callout.details.push(Detail { kind: :note, text: "his friend is at the hut" })
+  ten = written(callout, page_bytes)
+  expect ten.pages.size == 10 and ten.omissions.is_empty()
+  expect ten.with_divided_negation == [callout.details[3]]
+}
+
 const north = [Entry { language: "en", phrase: "north", abbreviation: "N" }]
 
 fn all_north() -> Callout {

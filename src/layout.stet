@@ -9,7 +9,7 @@ pub type Count = Int where it >= 1
 // Details never add a part beyond `max_parts`, but coordinates and hazards may.
 pub data Limits { page_bytes: Count, max_parts: Count? = none }
 
-pub type Reason = word_too_long | no_room
+pub type Reason = word_too_long | negation_too_long | no_room
 pub type Fate = sent(divides_negation: Bool) | omitted(Reason)
 
 // There's a fate for each detail, in the order that the details were given.
@@ -99,6 +99,42 @@ fn place_detail(edit parts: Parts, detail: Wording, max_parts: Int) -> Fate {
   if parts.place(whole, max_parts) { :sent(divides_negation: false) } else { :omitted(:no_room) }
 }
 
+// `withheld` has the positions of the details to leave out.
+fn place_details(
+  edit parts: Parts,
+  details: [Wording],
+  withheld: Set<Int>,
+  max_parts: Int,
+) -> List<Fate> {
+  claim every kept: Field {
+    if holds(old parts.list, kept) { holds(parts.list, kept) }
+  }
+
+  var fates = List<Fate>()
+  for at, detail in details {
+    if withheld.has(at) {
+      fates.push(:omitted(:negation_too_long))
+    } else {
+      fates.push(place_detail(edit parts, detail, max_parts))
+    }
+  }
+
+  fates
+}
+
+// The first detail with a negation that was divided to fit `used_room`, though `room` could hold
+// it.
+fn find_needless_division(details: [Wording], fates: [Fate], used_room: Int, room: Int) -> Int? {
+  for at, detail in details {
+    if fates[at] is :sent(true)
+        and detail.negation_widths().any(width => used_room < width <= room) {
+      return at
+    }
+  }
+
+  none
+}
+
 fn numbered_pages(callout: Callout, parts: Parts) -> List<Page> {
   claim result.size == parts.list.size
   claim every page in result {
@@ -130,10 +166,20 @@ fn attempt(callout: Callout, details: [Wording], limits: Limits, most: Int) -> L
   }
 
   max_parts = min(most, limits.max_parts else most)
-  var fates = List<Fate>()
-  for detail in details { fates.push(place_detail(edit parts, detail, max_parts)) }
+  var withheld = Set<Int>()
+  loop {
+    var filled = copy parts
+    fates = place_details(edit filled, details, withheld, max_parts)
 
-  Layout { pages: numbered_pages(callout, parts), fates }
+    // Details can pack better in less room, and so end with a narrower part number than was allowed
+    // for. If a negation was divided for want of those unused bytes, start again without its
+    // detail.
+    final_room = room(callout, limits, filled.list.size)
+    at = find_needless_division(details, fates, parts.room, final_room)
+      else return Layout { pages: numbered_pages(callout, filled), fates }
+
+    withheld.add(at)
+  }
 }
 
 // The most important detail that only one of the layouts sends decides between them.

@@ -8,9 +8,27 @@ const mark = "..."
 // A detail in the words that are sent.
 pub data Wording { tag: Char, words: List<Word> }
 
-fn joined(words: [Word]) -> Text { words.map(word => word.text[..]).join(" ") }
+// Some of the words, with a mark on each side that has more.
+fn Wording.excerpt(self, from: Size, to: Size) -> Field {
+  var text: Text = if from > 0 { mark } else { "" }
+  text.add(@words[from..to].map(word => word.text[..]).join(" "))
+  if to < @words.size { text.add(mark) }
+  Field { tag: @tag, text }
+}
 
-pub fn Wording.whole(self) -> Field { Field { tag: @tag, text: joined(@words) } }
+pub fn Wording.whole(self) -> Field { @excerpt(0, @words.size) }
+
+// The room that each negation of several words would take as a piece of its own.
+pub fn Wording.negation_widths(self) -> List<Size> {
+  var widths = List<Size>(), from = 0
+  for at, word in @words {
+    if word.is_tied { continue }
+    if from < at { widths.push(@excerpt(from, at + 1).width()) }
+    from = at + 1
+  }
+
+  widths
+}
 
 // Cutting at clauses reads better, and cutting at words takes less room.
 pub type Cuts = at_clauses | at_words
@@ -54,17 +72,15 @@ pub data Piece { field: Field, divides_negation: Bool }
 pub fn cut(detail: Wording, first_room: Int, room: Int, cuts: Cuts) -> List<Piece>? {
   var pieces = List<Piece>(), from = 0
   while from < detail.words.size {
-    var field = Field { tag: detail.tag, text: if from == 0 { "" } else { mark } }
+    opening = Field { tag: detail.tag, text: if from == 0 { "" } else { mark } }
     rest = detail.words[from..]
     piece_room = if from == 0 { first_room } else { room }
-    count = piece_count(rest, piece_room - field.width(), cuts)
+    count = piece_count(rest, piece_room - opening.width(), cuts)
     if count == 0 { return none }
     divides_negation = rest[count - 1].is_tied
     if divides_negation and piece_room < room { return none }
 
-    field.text.add(joined(rest[..count]))
-    if count < rest.size { field.text.add(mark) }
-    pieces.push(Piece { field, divides_negation })
+    pieces.push(Piece { field: detail.excerpt(from, from + count), divides_negation })
     from += count
   }
 

@@ -53,6 +53,14 @@ fn clause_count(words: [Word]) -> Size {
 
 // How many of the first words make the next piece. It's 0 if not even one fits.
 fn piece_count(words: [Word], room: Int, cuts: Cuts) -> Size {
+  claim result <= fitting_count(words, room)
+  claim (result == 0) == (fitting_count(words, room) == 0)
+
+  // A cut divides a negation only if every cut that fits would.
+  claim if 0 < result < words.size and words[result - 1].is_tied {
+    every word in words[..fitting_count(words, room)] { word.is_tied }
+  }
+
   fitting = fitting_count(words, room)
   if fitting == words.size { return fitting }
   wanted = if cuts is :at_clauses { clause_count(words[..fitting]) } else { fitting }

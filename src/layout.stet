@@ -122,17 +122,16 @@ fn place_details(
   fates
 }
 
-// The first detail with a negation that was divided to fit `used_room`, though `room` could hold
-// it.
-fn find_needless_division(details: [Wording], fates: [Fate], used_room: Int, room: Int) -> Int? {
+// The positions of the details with a negation that was divided to fit `used_room`, though `room`
+// could hold it.
+fn needlessly_divided(details: [Wording], fates: [Fate], used_room: Int, room: Int) -> Set<Int> {
+  var found = Set<Int>()
   for at, detail in details {
-    if fates[at] is :sent(true)
-        and detail.negation_widths().any(width => used_room < width <= room) {
-      return at
-    }
+    if fates[at] is not :sent(true) { continue }
+    if detail.negation_widths().any(width => used_room < width <= room) { found.add(at) }
   }
 
-  none
+  found
 }
 
 fn numbered_pages(callout: Callout, parts: Parts) -> List<Page> {
@@ -172,13 +171,14 @@ fn attempt(callout: Callout, details: [Wording], limits: Limits, most: Int) -> L
     fates = place_details(edit filled, details, withheld, max_parts)
 
     // Details can pack better in less room, and so end with a narrower part number than was allowed
-    // for. If a negation was divided for want of those unused bytes, start again without its
-    // detail.
-    final_room = room(callout, limits, filled.list.size)
-    at = find_needless_division(details, fates, parts.room, final_room)
-      else return Layout { pages: numbered_pages(callout, filled), fates }
+    // for. Start again without any whose negation was divided for want of those unused bytes.
+    needless =
+      needlessly_divided(details, fates, parts.room, room(callout, limits, filled.list.size))
+    if needless.is_empty() {
+      return Layout { pages: numbered_pages(callout, filled), fates }
+    }
 
-    withheld.add(at)
+    withheld.add_all(needless)
   }
 }
 

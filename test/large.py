@@ -33,3 +33,24 @@ fields = {field for page in pages for field in page.split("|")}
 assert all(f"H:{hazard}" in fields for hazard in hazards)
 assert all(f"N:p{n}" in fields for n in range(COUNT))
 assert run.stdout.count("cold") == 100_000
+
+# One negation of 100,000 words, and many of each length around what a part can hold.
+endless = "not" + " cold" * 100_000
+texts = [f"no {n:04} {'x' * (32 + n % 14)} seen at all" for n in range(600)]
+callout = {
+    "incident": "7",
+    "meeting_point": "hut",
+    "details": [{"kind": "note", "text": text} for text in [endless, *texts]],
+}
+
+run = subprocess.run(
+    [os.environ["PROGRAM"]], input=json.dumps(callout), capture_output=True, text=True, timeout=120,
+)
+assert run.returncode == 0 and run.stdout.count("cold") == 100_000
+
+fields = {field for page in run.stdout.splitlines() for field in page.split("|")}
+room = 80 - len("#7|P:10000/10000|M:hut|N:")
+assert all(f"N:{text}" in fields for text in texts if len(text) <= room)
+assert run.stderr.splitlines() == [
+    f"warning: a negation was cut in note: {text}" for text in [endless, *texts] if len(text) > room
+]

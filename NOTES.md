@@ -6,6 +6,8 @@
 - **Does a meaning in another language count as a second meaning?** Not here: only the recipient's language counts, as nothing says whether "helicopter" and "Helikopter" are one meaning or two.
 - **What about a grid reference or a danger that's typed inside a detail?** Only `coordinates` and `hazards` are protected. The program doesn't guess at free text, which may be abbreviated, continued or omitted.
 - **Is the ranking the team's?** SPEC.md gives none. It's casualty, situation, access, equipment, weather, contact, note.
+- **Is a negating word one if no space sets it apart?** Here it is, as in "pulse:none" or "cold,not", since missing one does more harm than moving a cut. One that's joined on by a hyphen or an apostrophe isn't, as in "no-one" or "Pas-de-Calais".
+- **How much can "one part" hold from ten parts on?** Every part is given the room of the one with the widest number. So a negation that would just fit beside `9/9` is divided, with a warning, if there's a tenth part. The other choice is to stop at nine and omit details.
 
 ## Rules that must always hold
 1. Whichever part reaches me, it tells me the incident number and where to meet.
@@ -15,6 +17,8 @@
 5. My pager never cuts a page off, and the station's display reads each page as it was meant.
 6. No detail is left out without the dispatcher being told.
 7. A detail is never left out to make room for a less important one.
+8. A negation that one part could hold is never divided between parts.
+9. Whenever a negation is divided, the dispatcher is told.
 
 ## Other rules
 - As in the old formatter, each run of spaces and control characters becomes one space, even in a hazard, and a blank coordinate, hazard or detail is dropped with no report.
@@ -22,6 +26,8 @@
 - Each field goes in the first part that has room, so a short, minor detail may come before a long, important one, or be sent when that one can't be. The parts aren't always the fewest possible.
 - A part number takes room, and more from the tenth part on. If that would squeeze out a coordinate, a hazard or a more important detail, there are fewer parts instead, and lesser details are omitted even without `--max-parts`.
 - A detail is cut up only if no part could hold it whole. It goes on consecutive parts, is cut after a clause where room allows and never inside a word, and is sent in full or not at all.
+- Rarely, details that need ten parts pack into nine once room is left for the wider part number. If leaving that room divides a negation that one of the nine could hold, its detail is omitted and reported, even without `--max-parts`.
+- An abbreviation that stands for any word of a negation is wholly inside that negation. One that spans two negations makes them one.
 - A phrase matches whole words in any case, even in a name, and the longest phrase wins. Punctuation around it is kept, so a phrase in the table that begins or ends with punctuation never matches. A hyphenated word is one word.
 - Of a phrase's safe abbreviations, the shortest is used, and only if it's shorter than the phrase. One that isn't safe is passed over with no message.
 - A language with no abbreviations gets a warning and unabbreviated pages. A damaged table is an error, even if the callout fits.

@@ -1,6 +1,7 @@
 // Callouts for the generated tests.
 import json
 import ./callout { Callout, Detail, Kind }
+import ./glossary { Entry }
 
 // Generated text rarely has the characters that matter to the format, so it's built from these.
 pub table Fragment | text: Str {
@@ -40,4 +41,19 @@ pub fn Sample.source(self) -> Text {
     hazards: @hazards.map(phrase => spelled(phrase)),
     details: @details.map(((kind, phrase)) => Detail { kind, text: spelled(phrase) }),
   })
+}
+
+// No fragment has any of these abbreviations, so a test can spell them out again.
+pub const team = [
+  Entry { language: "en", phrase: "ridge", abbreviation: "rdg" },
+  Entry { language: "en", phrase: "not moving", abbreviation: "0 mvg" },
+  Entry { language: "en", phrase: "Lawinenverschüttetensuchgerät", abbreviation: "LVS" },
+  Entry { language: "en", phrase: "NN 166 712", abbreviation: "top" },
+  Entry { language: "en", phrase: "hut", abbreviation: "Q" },
+]
+
+pub fn spelled_out(sent: Str) -> Text {
+  var text: Text = sent
+  for entry in team { text = text.replace(entry.abbreviation, entry.phrase) }
+  text
 }

@@ -194,9 +194,38 @@ fn texts_tagged(pages: [Page], tag: Char) -> List<Text> {
   )
 }
 
-// Leaves out the marks at a long detail's cuts.
-fn sorted_words(texts: [Text]) -> List<Text> {
-  texts.flat_map(text => text.words().map(word => word.replace("...", ""))).sorted()
+// The details that a reader of all the pages gets, by joining each piece to the one that continues
+// it on the next page, and spelling out the abbreviations.
+fn details_read(pages: [Page]) -> List<Detail> {
+  var details = List<Detail>(), begun: Detail? = none
+  for page in pages {
+    var to_continue = begun.take()
+    for field in page.fields {
+      kind = Kind.all.first_where(each => each.tag == field.tag) else continue
+      var text = copy field.text
+      if text.starts_with("...") {
+        earlier = to_continue.take() else panic("nothing leads to {text}")
+        expect earlier.kind == kind
+        text = "{earlier.text} {text.trim_prefix("...")}"
+      }
+
+      if text.strip_suffix("...") is some(so_far) {
+        expect begun is none
+        begun = Detail { kind, text: so_far }
+      } else {
+        details.push(Detail { kind, text: samples.spelled_out(text) })
+      }
+    }
+
+    expect to_continue is none
+  }
+
+  expect begun is none
+  details
+}
+
+fn sorted_details(details: [Detail]) -> List<Detail> {
+  details.sorted_by(detail => (Int(detail.kind), detail.text[..]))
 }
 
 fn escaped_size(text: Str) -> Int { text.size + text.count("|") + text.count("\\") }
@@ -215,7 +244,8 @@ test "what the display reads keeps the rules" (
   max_parts: MaxParts?,
 ) {
   callout = Callout.parse(sample.source())
-  message = written(callout, page_bytes, max_parts) catch _ {
+  team = samples.team[..each(0, samples.team.size)]
+  message = write(callout, team, Limits { page_bytes, max_parts }) catch _ {
     expect not can_be_sent(callout, page_bytes)
     return
   }
@@ -235,13 +265,9 @@ test "what the display reads keeps the rules" (
   expect texts_tagged(seen, 'G').sorted() == callout.coordinates.sorted()
   expect texts_tagged(seen, 'H').sorted() == callout.hazards.sorted()
 
-  // Each word of each detail is either sent or reported, and not both.
-  for kind in Kind.all {
-    given = callout.details.filter(detail => detail.kind == kind)
-    omitted = message.omissions.filter(omission => omission.detail.kind == kind)
-    accounted = texts_tagged(seen, kind.tag) + omitted.map(omission => copy omission.detail.text)
-    expect sorted_words(accounted) == sorted_words(given.map(detail => copy detail.text))
-  }
+  // Each detail is either sent, word for word, or reported, and not both.
+  reported = message.omissions.map(omission => omission.detail)
+  expect sorted_details(details_read(seen) + reported) == sorted_details(callout.details)
 }
 
 test "less important details don't change which of the others are omitted" (
@@ -253,8 +279,10 @@ test "less important details don't change which of the others are omitted" (
   callout = Callout.parse(sample.source())
   if not can_be_sent(callout, page_bytes) { return }
   important = callout.details.filter(detail => Int(detail.kind) <= Int(cutoff))
-  alone = written(Callout { ..callout, details: important }, page_bytes, max_parts)
-  together = written(callout, page_bytes, max_parts)
+  team = samples.team[..each(0, samples.team.size)]
+  limits = Limits { page_bytes, max_parts }
+  alone = write(Callout { ..callout, details: important }, team, limits)
+  together = write(callout, team, limits)
   expect alone.omissions.map(omission => omission.detail)
     == together.omissions.map(omission => omission.detail).filter(detail => important.has(detail))
 }

@@ -67,7 +67,12 @@ fn choose(approved: [Abbreviation], in_callout: Set<Text>) -> Map<Text, Abbrevia
   chosen
 }
 
-pub type Glossary { by_meaning: Map<Text, Abbreviation>, max_words: Size }
+pub type Glossary {
+  by_meaning: Map<Text, Abbreviation>,
+  by_look: Map<Text, List<Abbreviation>>,  // the whole table, as a reader would look things up
+  max_words: Size,
+  max_letters: Size,
+}
 
 // `entries` are in the recipient's language, and `callout_texts` are all of the callout's texts.
 pub fn Glossary.new(entries: [Entry], callout_texts: [Text]) -> Glossary {
@@ -82,12 +87,60 @@ pub fn Glossary.new(entries: [Entry], callout_texts: [Text]) -> Glossary {
 
   by_meaning = choose(approved, in_callout)
   max_words = by_meaning.keys().map(meaning => meaning.words().count()).max() else 0
-  Glossary { by_meaning, max_words }
+  by_look = approved.group_by(abbreviation => copy abbreviation.look)
+  Glossary { by_meaning, by_look, max_words, max_letters }
+}
+
+// Whether `sent` looks like the abbreviation of a phrase that isn't in the words it came from.
+fn Glossary.is_misread(self, sent: [Str], source: [Rewrite]) -> Bool {
+  readings = @by_look.get(look(sent.join(" "))) else return false
+  typed = look(source.map(rewrite => rewrite.typed[..]).join(" "))
+  readings.any(reading => not typed.contains(reading.meaning_look))
+}
+
+// The meanings whose abbreviations are safe alone, but not where they stand. "N" and "E" side by
+// side may spell the one for "no entry", and a cut may leave one word of an abbreviation on its
+// own.
+fn Glossary.misleading_in(self, rewrites: [Rewrite]) -> Set<Text> {
+  var found = Set<Text>()
+  if not rewrites.any(rewrite => rewrite.is_replaced()) { return found }
+
+  var words = List<Str>(), came_from = List<Size>()
+  for at, rewrite in rewrites {
+    words.extend(rewrite.sent.words().list())
+    came_from.grow_to(words.size, at)
+  }
+
+  for first in 0..words.size {
+    for last in first..min(first + @max_letters, words.size) {
+      source = rewrites[came_from[first]..came_from[last] + 1]
+      if not source.any(rewrite => rewrite.is_replaced()) { continue }
+      if not @is_misread(words[first..last + 1], source) { continue }
+      for rewrite in source {
+        if rewrite.is_replaced() {
+          found.add(phrases.key(phrases.without_punctuation(rewrite.typed)))
+        }
+      }
+    }
+  }
+
+  found
+}
+
+// What to send for a phrase, if its meaning isn't one to spell out.
+fn Glossary.shorter(self, phrase: Str, spelled_out: Set<Text>) -> Text? {
+  meaning = phrases.key(phrase)
+  abbreviation = try @by_meaning.get(meaning)
+  if abbreviation.text.size >= phrase.size or spelled_out.has(meaning) { return none }
+  abbreviation.text
 }
 
 pub fn Glossary.shorten(self, line: Str) -> List<Rewrite> {
-  phrases.replace_all(line, @max_words, phrase => {
-    abbreviation = try @by_meaning.get(phrases.key(phrase))
-    if abbreviation.text.size < phrase.size { abbreviation.text } else { none }
-  })
+  var spelled_out = Set<Text>()
+  loop {
+    rewrites = phrases.replace_all(line, @max_words, phrase => @shorter(phrase, spelled_out))
+    misleading = @misleading_in(rewrites)
+    if misleading.is_empty() { return rewrites }
+    spelled_out.add_all(misleading)
+  }
 }

@@ -49,6 +49,24 @@ test "an abbreviation that's already in the callout isn't used" {
   expect shortened("female at gate (f)", ["en,female,(f)"]) == "female at gate (f)"
 }
 
+test "abbreviations don't spell another one with the words beside them" {
+  rows = ["en,north,N", "en,east,E", "en,no entry,NE", "en,gate,gt"]
+  expect shortened("top gate north east, low gate no entry", rows) == "top gt north east, low gt NE"
+  expect shortened("north E gate", rows) == "north E gt"
+  expect shortened("north, east", rows) == "N, E"
+  expect shortened("north east", ["en,north,N", "en,east,E", "en,northeast,NE"]) == "N E"
+}
+
+test "a phrase that's spelled out doesn't make an abbreviation with its neighbour either" {
+  rows = ["en,north,N", "en,east,E", "en,no entry,NE", "en,gate,gt", "en,Easter Gully,east gt"]
+  expect shortened("north east gate", rows) == "north east gate"
+}
+
+test "an abbreviation isn't used if some of its words are short for something else" {
+  expect shortened("no entry", ["en,no entry,N E", "en,east,E"]) == "no entry"
+  expect shortened("north buttress", ["en,north buttress,N btr", "en,north,N"]) == "N btr"
+}
+
 test "a blank abbreviation, which would erase its phrase, is refused" {
   expect entries_in(header + each("en,not,", "en,not,\u{a0}"), "en") fails csv.RecordError { .. }
 }
@@ -70,4 +88,38 @@ test "a reader can tell what each abbreviation stands for" (
     expect not readings.is_empty() and readings.all(((phrase, _)) => phrase == words[at])
     expect not line.words().has(word)
   }
+}
+
+type Place = north | east | gully | dam
+
+table Letters | text: Str {
+  n           | "N"
+  e           | "E"
+  ne          | "NE"
+  n_e         | "N E"
+  e_x         | "E X"
+  nex         | "N.E.X."
+}
+
+// Every phrase of one word or more in the line.
+fn runs_of(line: Str) -> List<Text> {
+  words = line.words().list()
+  var runs = List<Text>()
+  for from in 0..words.size {
+    for to in from + 1..=words.size { runs.push(words[from..to].join(" ")) }
+  }
+
+  runs
+}
+
+fn squeezed(text: Str) -> Text { text.replace(" ", "").replace(".", "") }
+
+test "no words on a page are short for a place that the dispatcher didn't name" (
+  rows: List<(Place, Letters)>,
+  places: List<Place>,
+) {
+  table_rows = rows.map(((place, letters)) => "en,{place.name},{letters.text}\n").join("")
+  shown = shortened(places.map(place => place.name).join(" "), [table_rows])
+  seen = runs_of(shown).map(run => squeezed(run))
+  expect rows.all(((place, letters)) => places.has(place) or not seen.has(squeezed(letters.text)))
 }

@@ -54,6 +54,8 @@ fn replace_first(words: [Str], max_words: Size, replacement: fn(Str) -> Text?) -
 // One or more of a line's words, and what's sent for them, which may be the same.
 pub data Rewrite { typed: Text, sent: Text }
 
+pub fn Rewrite.is_replaced(self) -> Bool { @sent != @typed }
+
 // Replaces phrases from left to right. What's put in is never replaced again.
 pub fn replace_all(line: Str, max_words: Size, replacement: fn(Str) -> Text?) -> List<Rewrite> {
   words = line.words().list()

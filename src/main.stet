@@ -23,6 +23,10 @@ const bad_input: u8 = 2
 const output_lost: u8 = 3
 
 fn read_callout(options: Options) -> Callout {
+  claim if succeeds {
+    any io.Reader.read_all(_, _) returned source { result == Callout.parse(source) }
+  }
+
   Callout.parse(io.reader_or_stdin(options.callout?.path()).read_all())
 }
 

@@ -1,11 +1,11 @@
 // Reads a callout, and prints its pages once the old parser has read them all back.
 import cli
 import io
-import ./callout { Callout }
+import ./callout { Callout, Detail }
 import ./display
 import ./glossary { Entry }
 import ./layout { Count, Limits, Reason }
-import ./writer { Omission }
+import ./writer { Message, Omission }
 
 // Writes a mountain rescue callout as pager messages, one to a line.
 data Options {
@@ -48,11 +48,45 @@ table explanation(reason: Reason) -> Str {
 }
 
 fn report_omission(omission: Omission) {
+  claim any io.print_error(line) returned _ {
+    line.starts_with("omitted ") and line.ends_with(omission.detail.text)
+  }
+
   detail = omission.detail
   io.print_error("omitted {detail.kind.name} ({explanation(omission.reason)}): {detail.text}")
 }
 
+fn report_division(detail: Detail) {
+  claim any io.print_error(line) returned _ {
+    line.starts_with("warning: a negation was cut") and line.ends_with(detail.text)
+  }
+
+  io.print_error("warning: a negation was cut in {detail.kind.name}: {detail.text}")
+}
+
+fn tell_dispatcher(message: Message) {
+  claim every omission in message.omissions { report_omission(omission) called }
+  claim every detail in message.with_divided_negation { report_division(detail) called }
+
+  for omission in message.omissions { report_omission(omission) }
+  for detail in message.with_divided_negation { report_division(detail) }
+}
+
 fn main() -> u8 {
+  // The pages are written for the callout, the table and the limits that were given.
+  claim before writer.write(from, entries, within_limits) {
+    any cli.read<Options>(_, _, _, _, _) returned asked {
+      (any read_callout(source) returned given { source == asked and given == from })
+        and (any read_abbreviations(source) returned given { source == asked and given == entries })
+        and within_limits.page_bytes == asked.page_bytes
+        and within_limits.max_parts == asked.max_parts
+    }
+  }
+
+  claim before display.checked_lines(_, page_bytes) {
+    any writer.write(_, _, within_limits) returned _ { page_bytes == within_limits.page_bytes }
+  }
+
   // What's printed is the callout's pages, and only after the old parser has read them all back.
   claim before io.write_stdout(bytes) {
     any read_callout(_) returned given {
@@ -63,6 +97,21 @@ fn main() -> u8 {
       }
     }
   }
+
+  claim io.write_stdout.calls.size <= 1
+
+  // Apart from help, it ends with 0 only if the pages were printed and the dispatcher was told.
+  claim if result == 0 { cli.read failed _ or io.write_stdout returned _ }
+  claim if result == 0 {
+    after writer.write(_, _, _) returned written { tell_dispatcher(written) called }
+  }
+
+  // Any other exit code says which step failed.
+  claim result == 0
+    or cli.read failed _
+    or (result == 1 and (writer.write failed _ or display.checked_lines failed _))
+    or (result == 2 and (read_callout failed _ or read_abbreviations failed _))
+    or (result == 3 and io.write_stdout failed _)
 
   claim never uses Stdout except [io.write_stdout, cli.read, cli.report]
 
@@ -83,11 +132,7 @@ fn main() -> u8 {
 
   io.write_stdout(lines) catch e { return io.report(output_lost, "pager: pages were lost: {e}") }
 
-  for omission in message.omissions { report_omission(omission) }
-  for detail in message.with_divided_negation {
-    io.print_error("warning: a negation was cut in {detail.kind.name}: {detail.text}")
-  }
-
+  tell_dispatcher(message)
   if limits.max_parts is some(max_parts) and message.pages.size > max_parts {
     Log.line("warning: the coordinates and hazards took {message.pages.size} parts")
   }

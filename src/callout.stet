@@ -135,8 +135,14 @@ pub fn Detail.field(self) -> Field { Field { tag: @kind.tag, text: @text } }
 
 pub fn Callout.meeting_field(self) -> Field { Field { tag: 'M', text: @meeting_point } }
 
+pub spec fn Callout.essential_fields(self) -> [Field] {
+  @coordinates.map(text => Field { tag: 'G', text })
+    + @hazards.map(text => Field { tag: 'H', text })
+}
+
 // The fields that may never be shortened or omitted.
 pub fn Callout.essentials(self) -> List<Field> {
+  claim result == @essential_fields()
   claim every text in @coordinates { result.has(Field { tag: 'G', text }) }
   claim every text in @hazards { result.has(Field { tag: 'H', text }) }
 

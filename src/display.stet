@@ -14,6 +14,11 @@ fn checked_line(page: Page, page_bytes: Int) -> Text {
     any OldPager.parse(line) returned seen { line == result and seen == page }
   }
 
+  // If the page fits, only the old parser can stop it.
+  claim if fails and page.size() <= page_bytes {
+    OldPager.parse failed _ or any OldPager.parse(_) returned seen { seen != page }
+  }
+
   line = page.encoded()
   if line.size > page_bytes { fail Misread { line, reason: "it would be cut off" } }
   seen = OldPager.parse(line) catch e { fail Misread { line, reason: e.reason } }
@@ -33,6 +38,9 @@ pub fn checked_lines(pages: [Page], page_bytes: Int) -> Text {
   claim if succeeds {
     every page in pages { checked_line(page: page) returned _ }
   }
+
+  claim if fails { checked_line failed _ }
+  claim before checked_line(page, limit) { pages.has(page) and limit == page_bytes }
 
   var lines = ""
   for page in pages { lines.add("{checked_line(page, page_bytes)}\n") }

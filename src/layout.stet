@@ -1,7 +1,9 @@
 // Divides a callout into numbered parts.
+part proofs/layout
+
 import ./callout { Callout }
-import ./page { Field, Page }
-import ./parts { Parts, holds }
+import ./page { Field, Page, escaped_size, field_size, total_size }
+import ./parts { Parts, Room, holds }
 import ./pieces { Wording }
 
 pub type Count = Int where it >= 1
@@ -42,8 +44,57 @@ pub spec fn carries(pages: [Page], field: Field) -> Bool {
   any page in pages { page.fields.has(field) }
 }
 
+pub spec fn digit_count(number: Int) -> Int {
+  claim result >= 1
+
+  if number < 10 { 1 } else { digit_count(number / 10) + 1 }
+}
+
+// What each of `total` parts can hold beside its heading, going by the format alone.
+pub spec fn capacity(callout: Callout, limits: Limits, total: Int) -> Int {
+  heading = "#|M:".size + escaped_size(callout.incident) + escaped_size(callout.meeting_point)
+  part_number = if total > 1 { "|P:/".size + 2 * digit_count(total) } else { 0 }
+  limits.page_bytes - heading - part_number
+}
+
+// The essentials fit on `total` parts, either all on the first or each on one of its own.
+pub spec fn essentials_fit(callout: Callout, limits: Limits, total: Int) -> Bool {
+  essentials = callout.essential_fields()
+  each_part = capacity(callout, limits, total)
+  total_size(essentials) <= each_part
+    or (essentials.size <= total
+      and each_part >= 0
+      and every field in essentials { field_size(field.tag, field.text) <= each_part })
+}
+
+pub spec fn can_be_paged(callout: Callout, limits: Limits) -> Bool {
+  essentials_fit(callout, limits, 1)
+    or essentials_fit(callout, limits, callout.essential_fields().size)
+}
+
+// The pager cuts none of them off, and if there are several, each begins with its number.
+pub spec fn are_numbered_and_fit(pages: [Page], limits: Limits) -> Bool {
+  every at, page in pages {
+    page.size() <= limits.page_bytes and (pages.size == 1 or has_number(page, at + 1, pages.size))
+  }
+}
+
+pub spec fn has_number(page: Page, number: Int, total: Int) -> Bool {
+  page.fields.first() is some(field) and field.tag == 'P' and field.text == "{number}/{total}"
+}
+
 // A page that stands alone has no part number.
 fn part_page(callout: Callout, number: Int, total: Int, body: [Field]) -> Page {
+  proved require 1 <= number <= total
+  claim total == 1 or has_number(result, number, total)
+  claim result.size()
+    == "#|M:".size
+      + escaped_size(callout.incident)
+      + escaped_size(callout.meeting_point)
+      + (if total > 1 { "|P:/".size + digit_count(number) + digit_count(total) } else { 0 })
+      + total_size(body)
+
+  proof part_number_size(number, total)
   var fields = List<Field>()
   if total > 1 { fields.push(Field { tag: 'P', text: "{number}/{total}" }) }
   fields.push(callout.meeting_field())
@@ -54,10 +105,17 @@ fn part_page(callout: Callout, number: Int, total: Int, body: [Field]) -> Page {
 // The bytes that are left after the longest heading of `total` parts. It's negative if that heading
 // doesn't fit.
 fn room(callout: Callout, limits: Limits, total: Int) -> Int {
+  proved require total >= 1
+  claim result == capacity(callout, limits, total)
+
   limits.page_bytes - part_page(callout, total, total, []).encoded().size
 }
 
 fn refusal(callout: Callout, room: Int) -> Refusal? {
+  claim (result is none)
+    == (room >= 0
+      and every field in callout.essential_fields() { field_size(field.tag, field.text) <= room })
+
   if callout.essentials().max_by(field => field.width()) is some(widest) and widest.width() > room {
     return :essential_too_long(widest, widest.width() - room)
   }
@@ -65,8 +123,32 @@ fn refusal(callout: Callout, room: Int) -> Refusal? {
   if room < 0 { :heading_too_long(-room) } else { none }
 }
 
+// Returns none if they don't fit in `most` parts.
+fn place_essentials(callout: Callout, limits: Limits, most: Int) -> Parts? {
+  proved require most >= 1
+  claim if essentials_fit(callout, limits, most) { result is not none }
+  claim if result is some(parts) {
+    parts.room == capacity(callout, limits, most)
+      and parts.list.size <= most
+      and every field in callout.essential_fields() { holds(parts.list, field) }
+  }
+
+  var parts = Parts(try Room.of(room(callout, limits, most)))
+  essentials = callout.essentials()
+  for at, field in essentials {
+    invariant every placed in essentials[..at] { holds(parts.list, placed) }
+    invariant parts.list.size <= max(at, 1)
+    invariant parts.list[0].free >= parts.room - total_size(essentials[..at])
+
+    if not parts.place(field, most) { return none }
+  }
+
+  parts
+}
+
 // Tries the ways to cut the detail up, beginning with the one that reads best.
 fn place_long_detail(edit parts: Parts, detail: Wording, max_parts: Int) -> Fate {
+  claim old parts.list.size <= parts.list.size <= max(old parts.list.size, max_parts)
   claim every kept: Field {
     if holds(old parts.list, kept) { holds(parts.list, kept) }
   }
@@ -90,6 +172,7 @@ fn place_long_detail(edit parts: Parts, detail: Wording, max_parts: Int) -> Fate
 }
 
 fn place_detail(edit parts: Parts, detail: Wording, max_parts: Int) -> Fate {
+  claim old parts.list.size <= parts.list.size <= max(old parts.list.size, max_parts)
   claim every kept: Field {
     if holds(old parts.list, kept) { holds(parts.list, kept) }
   }
@@ -106,6 +189,7 @@ fn place_details(
   withheld: Set<Int>,
   max_parts: Int,
 ) -> List<Fate> {
+  claim old parts.list.size <= parts.list.size <= max(old parts.list.size, max_parts)
   claim every kept: Field {
     if holds(old parts.list, kept) { holds(parts.list, kept) }
   }
@@ -144,6 +228,13 @@ fn numbered_pages(callout: Callout, parts: Parts) -> List<Page> {
     if holds(parts.list, field) { carries(result, field) }
   }
 
+  claim every at, page in result { result.size == 1 or has_number(page, at + 1, result.size) }
+  claim every limits: Limits {
+    if parts.room <= capacity(callout, limits, result.size) {
+      every page in result { page.size() <= limits.page_bytes }
+    }
+  }
+
   var pages = List<Page>()
   for at, part in parts.list {
     pages.push(part_page(callout, at + 1, parts.list.size, part.fields))
@@ -154,16 +245,12 @@ fn numbered_pages(callout: Callout, parts: Parts) -> List<Page> {
 
 // Lays the callout out in at most `most` parts. Returns none if its essentials don't fit in those.
 fn attempt(callout: Callout, details: [Wording], limits: Limits, most: Int) -> Layout? {
+  proved require most >= 1
   claim if result is some(layout) { delivers(layout.pages, callout) }
+  claim if result is some(layout) { are_numbered_and_fit(layout.pages, limits) }
+  claim if essentials_fit(callout, limits, most) { result is not none }
 
-  var parts = Parts(try Size.of(room(callout, limits, most)))
-  essentials = callout.essentials()
-  for at, field in essentials {
-    invariant every placed in essentials[..at] { holds(parts.list, placed) }
-
-    if not parts.place(field, most) { return none }
-  }
-
+  parts = try place_essentials(callout, limits, most)
   max_parts = min(most, limits.max_parts else most)
   var withheld = Set<Int>()
   loop {
@@ -193,9 +280,18 @@ fn Layout.beats(self, other: Layout) -> Bool {
 // this tries one page, then up to 9, then up to 99 and so on, and keeps the best.
 pub fn lay_out(callout: Callout, details: [Wording], limits: Limits) -> Layout {
   claim if succeeds { delivers(result.pages, callout) }
+  claim if succeeds { are_numbered_and_fit(result.pages, limits) }
+  claim if can_be_paged(callout, limits) { succeeds }
 
   var best: Layout? = none, most = 1
   loop {
+    invariant most == 1 or is_all_nines(most)
+    invariant if essentials_fit(callout, limits, 1) { most == 1 or best is not none }
+    invariant if can_be_paged(callout, limits) and best is none {
+      digit_count(most) <= digit_count(callout.essential_fields().size)
+    }
+
+    proof more_digits_than_nines(most, callout.essential_fields().size)
     if attempt(callout, details, limits, most) is some(layout) {
       better = if best is some(earlier) and not layout.beats(earlier) { earlier } else { layout }
       is_at_limit = limits.max_parts is some(max_parts) and most >= max_parts

@@ -1,7 +1,9 @@
 // Cuts up a detail that's too long for one part. Both sides of each cut are marked, so that nobody
 // takes a piece for the whole.
+part proofs/pieces
+
 import ./negations { Word, ends_clause }
-import ./page { Field, text_width }
+import ./page { Field, escaped_size, field_size, text_width }
 
 const mark = "..."
 
@@ -9,7 +11,26 @@ const mark = "..."
 pub data Wording { tag: Char, words: List<Word> }
 
 // Some of the words, with a mark on each side that has more.
+pub spec fn Wording.excerpt_text(self, from: Int, to: Int) -> [u8] {
+  opaque
+
+  require 0 <= from <= to <= @words.size
+
+  joined = @words[from..to].map(word => word.text.bytes).join(" ")
+  (if from > 0 { "..." } else { "" }) + joined + if to < @words.size { "..." } else { "" }
+}
+
+// How many bytes of a page those words take up as a piece of their own.
+pub spec fn Wording.excerpt_size(self, from: Int, to: Int) -> Int {
+  require 0 <= from <= to <= @words.size
+
+  field_size(@tag, @excerpt_text(from, to))
+}
+
 fn Wording.excerpt(self, from: Size, to: Size) -> Field {
+  require from <= to <= @words.size
+  claim result.tag == @tag and result.text.bytes == @excerpt_text(from, to)
+
   var text: Text = if from > 0 { mark } else { "" }
   text.add(@words[from..to].map(word => word.text[..]).join(" "))
   if to < @words.size { text.add(mark) }
@@ -35,8 +56,12 @@ pub type Cuts = at_clauses | at_words
 
 // How many of the first words fit in `room`, along with a mark if any are left over.
 fn fitting_count(words: [Word], room: Int) -> Size {
+  claim result <= words.size and (result == 0 or room_for_first(words, result) <= room)
+
   var count: Size = 0, width = 0
   for at, word in words {
+    invariant width == if at == 0 { 0 } else { joined_size(words[..at]) }
+
     width += text_width(word.text) + if at == 0 { 0 } else { 1 }
     if width > room { return count }
     if width + mark.size <= room { count = at + 1 }
@@ -53,6 +78,7 @@ fn clause_count(words: [Word]) -> Size {
 
 // How many of the first words make the next piece. It's 0 if not even one fits.
 fn piece_count(words: [Word], room: Int, cuts: Cuts) -> Size {
+  claim result <= words.size and (result == 0 or room_for_first(words, result) <= room)
   claim result <= fitting_count(words, room)
   claim (result == 0) == (fitting_count(words, room) == 0)
 
@@ -78,6 +104,12 @@ pub data Piece { field: Field, divides_negation: Bool }
 // returns none if one doesn't fit. It does so too rather than divide a negation to fit
 // `first_room`.
 pub fn cut(detail: Wording, first_room: Int, room: Int, cuts: Cuts) -> List<Piece>? {
+  claim if result is some(pieces) {
+    every piece in pieces {
+      field_size(piece.field.tag, piece.field.text) <= max(first_room, room)
+    }
+  }
+
   var pieces = List<Piece>(), from = 0
   while from < detail.words.size {
     opening = Field { tag: detail.tag, text: if from == 0 { "" } else { mark } }
@@ -88,6 +120,7 @@ pub fn cut(detail: Wording, first_room: Int, room: Int, cuts: Cuts) -> List<Piec
     divides_negation = rest[count - 1].is_tied
     if divides_negation and piece_room < room { return none }
 
+    proof size_of_excerpt(detail, from, from + count)
     pieces.push(Piece { field: detail.excerpt(from, from + count), divides_negation })
     from += count
   }

@@ -37,6 +37,11 @@ pub fn write(callout: Callout, abbreviations: [Entry], limits: Limits) -> Messag
     }
   }
 
+  claim if succeeds { layout.are_numbered_and_fit(result.pages, limits) }
+
+  // No detail and no limit on parts can make it refuse a callout whose essentials have room.
+  claim if layout.can_be_paged(callout, limits) { succeeds }
+
   // A callout that fits isn't refused, ranked, abbreviated or numbered.
   claim if callout.uncut_page().encoded().size <= limits.page_bytes {
     succeeds and result.pages == [callout.uncut_page()] and result.omissions.is_empty()

@@ -152,6 +152,11 @@ pub fn Callout.essentials(self) -> List<Field> {
 
 // The page that the old formatter would write if it cut nothing off.
 pub fn Callout.uncut_page(self) -> Page {
+  claim result.fields
+    == [Field { tag: 'M', text: @meeting_point }]
+      + @essential_fields()
+      + @details.map(detail => Field { tag: detail.kind.tag, text: detail.text })
+
   var fields: List<Field> = [@meeting_field()]
   fields += @essentials()
   fields += @details.map(detail => detail.field())

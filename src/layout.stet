@@ -3,8 +3,8 @@ part proofs/layout
 
 import ./callout { Callout }
 import ./page { Field, Page, escaped_size, field_size, total_size }
-import ./parts { Parts, Room, holds }
-import ./pieces { Wording }
+import ./parts { Part, Parts, Room, copies, gains, holds, holds_in_turn, keeps }
+import ./pieces { Piece, Wording }
 
 pub type Count = Int where it >= 1
 
@@ -12,7 +12,17 @@ pub type Count = Int where it >= 1
 pub data Limits { page_bytes: Count, max_parts: Count? = none }
 
 pub type Reason = word_too_long | negation_too_long | no_room
-pub type Fate = sent(divides_negation: Bool) | omitted(Reason)
+
+// A detail that's sent whole has one piece. `first_part` counts from 0.
+pub type Fate = sent(first_part: Size, pieces: List<Piece>) | omitted(Reason)
+
+pub fn Fate.divides_negation(self) -> Bool {
+  self is :sent(_, sent) and sent.any(piece => piece.divides_negation)
+}
+
+pub spec fn Fate.fields(self) -> [Field] {
+  if self is :sent(_, sent) { sent.map(piece => piece.field) } else { [] }
+}
 
 // There's a fate for each detail, in the order that the details were given.
 pub data Layout { pages: List<Page>, fates: List<Fate> }
@@ -42,6 +52,41 @@ pub spec fn delivers(pages: [Page], callout: Callout) -> Bool {
 
 pub spec fn carries(pages: [Page], field: Field) -> Bool {
   any page in pages { page.fields.has(field) }
+}
+
+// If its fate says that the detail was sent, all its words are on consecutive pages, in order.
+pub spec fn is_on_pages(pages: [Page], detail: Wording, fate: Fate) -> Bool {
+  :sent(first, sent) = fate else return true
+  detail.is_cut_into(sent) and every at, piece in sent {
+    first + at < pages.size and pages[first + at].fields.has(piece.field)
+  }
+}
+
+spec fn is_on_parts(list: [Part], detail: Wording, fate: Fate) -> Bool {
+  :sent(first, sent) = fate else return true
+  detail.is_cut_into(sent) and holds_in_turn(list, first, fate.fields())
+}
+
+// Apart from their headings, the pages have the essentials and the pieces that were sent, each
+// once, and nothing else. So one field can't pass for two details that are alike.
+pub spec fn have_just(pages: [Page], callout: Callout, fates: [Fate]) -> Bool {
+  meant = callout.essential_fields() + fates.flat_map(fate => fate.fields())
+  every field: Field {
+    field.tag is 'P' | 'M'
+      or pages.sum(page => page.fields.count_of(field)) == meant.count_of(field)
+  }
+}
+
+// The fates are a true account of what's on the pages.
+pub spec fn accounts_for(
+  pages: [Page],
+  callout: Callout,
+  details: [Wording],
+  fates: [Fate],
+) -> Bool {
+  fates.size == details.size
+    and have_just(pages, callout, fates)
+    and every at, detail in details { is_on_pages(pages, detail, fates[at]) }
 }
 
 pub spec fn digit_count(number: Int) -> Int {
@@ -87,6 +132,10 @@ pub spec fn has_number(page: Page, number: Int, total: Int) -> Bool {
 fn part_page(callout: Callout, number: Int, total: Int, body: [Field]) -> Page {
   proved require 1 <= number <= total
   claim total == 1 or has_number(result, number, total)
+  claim every field: Field {
+    field.tag is 'P' | 'M' or result.fields.count_of(field) == body.count_of(field)
+  }
+
   claim result.size()
     == "#|M:".size
       + escaped_size(callout.incident)
@@ -133,14 +182,17 @@ fn place_essentials(callout: Callout, limits: Limits, most: Int) -> Parts? {
       and every field in callout.essential_fields() { holds(parts.list, field) }
   }
 
+  claim if result is some(parts) { gains([], parts.list, callout.essential_fields()) }
+
   var parts = Parts(try Room.of(room(callout, limits, most)))
   essentials = callout.essentials()
   for at, field in essentials {
     invariant every placed in essentials[..at] { holds(parts.list, placed) }
     invariant parts.list.size <= max(at, 1)
+    invariant gains([], parts.list, essentials[..at])
     invariant parts.list[0].free >= parts.room - total_size(essentials[..at])
 
-    if not parts.place(field, most) { return none }
+    if parts.place(field, most) is none { return none }
   }
 
   parts
@@ -149,9 +201,8 @@ fn place_essentials(callout: Callout, limits: Limits, most: Int) -> Parts? {
 // Tries the ways to cut the detail up, beginning with the one that reads best.
 fn place_long_detail(edit parts: Parts, detail: Wording, max_parts: Int) -> Fate {
   claim old parts.list.size <= parts.list.size <= max(old parts.list.size, max_parts)
-  claim every kept: Field {
-    if holds(old parts.list, kept) { holds(parts.list, kept) }
-  }
+  claim gains(old parts.list, parts.list, result.fields())
+  claim is_on_parts(parts.list, detail, result)
 
   ways = [
     pieces.cut(detail, parts.room, parts.room, :at_clauses),
@@ -163,9 +214,8 @@ fn place_long_detail(edit parts: Parts, detail: Wording, max_parts: Int) -> Fate
     fields = cut_up.map(piece => piece.field)
 
     // A negation that has to be divided begins a part.
-    if parts.place_in_turn(fields, max_parts, may_share: not cut_up[0].divides_negation) {
-      return :sent(cut_up.any(piece => piece.divides_negation))
-    }
+    may_share = not cut_up[0].divides_negation
+    if parts.place_in_turn(fields, max_parts, may_share) is some(at) { return :sent(at, cut_up) }
   }
 
   :omitted(if ways.all(way => way is none) { :word_too_long } else { :no_room })
@@ -173,13 +223,13 @@ fn place_long_detail(edit parts: Parts, detail: Wording, max_parts: Int) -> Fate
 
 fn place_detail(edit parts: Parts, detail: Wording, max_parts: Int) -> Fate {
   claim old parts.list.size <= parts.list.size <= max(old parts.list.size, max_parts)
-  claim every kept: Field {
-    if holds(old parts.list, kept) { holds(parts.list, kept) }
-  }
+  claim gains(old parts.list, parts.list, result.fields())
+  claim is_on_parts(parts.list, detail, result)
 
   whole = detail.whole()
-  if whole.width() > parts.room { return place_long_detail(edit parts, detail, max_parts) }
-  if parts.place(whole, max_parts) { :sent(divides_negation: false) } else { :omitted(:no_room) }
+  if whole.field.width() > parts.room { return place_long_detail(edit parts, detail, max_parts) }
+  at = parts.place(whole.field, max_parts) else return :omitted(:no_room)
+  :sent(at, [whole])
 }
 
 // `withheld` has the positions of the details to leave out.
@@ -190,12 +240,16 @@ fn place_details(
   max_parts: Int,
 ) -> List<Fate> {
   claim old parts.list.size <= parts.list.size <= max(old parts.list.size, max_parts)
-  claim every kept: Field {
-    if holds(old parts.list, kept) { holds(parts.list, kept) }
-  }
+  claim gains(old parts.list, parts.list, result.flat_map(fate => fate.fields()))
+  claim result.size == details.size
+    and every at, detail in details { is_on_parts(parts.list, detail, result[at]) }
 
   var fates = List<Fate>()
   for at, detail in details {
+    invariant fates.size == at
+      and gains(old parts.list, parts.list, fates.flat_map(fate => fate.fields()))
+    invariant every done, fate in fates { is_on_parts(parts.list, details[done], fate) }
+
     if withheld.has(at) {
       fates.push(:omitted(:negation_too_long))
     } else {
@@ -211,7 +265,7 @@ fn place_details(
 fn needlessly_divided(details: [Wording], fates: [Fate], used_room: Int, room: Int) -> Set<Int> {
   var found = Set<Int>()
   for at, detail in details {
-    if fates[at] is not :sent(true) { continue }
+    if not fates[at].divides_negation() { continue }
     if detail.negation_widths().any(width => used_room < width <= room) { found.add(at) }
   }
 
@@ -235,6 +289,15 @@ fn numbered_pages(callout: Callout, parts: Parts) -> List<Page> {
     }
   }
 
+  claim every at, part in parts.list {
+    every field in part.fields { result[at].fields.has(field) }
+  }
+
+  claim every field: Field {
+    field.tag is 'P' | 'M'
+      or result.sum(page => page.fields.count_of(field)) == copies(parts.list, field)
+  }
+
   var pages = List<Page>()
   for at, part in parts.list {
     pages.push(part_page(callout, at + 1, parts.list.size, part.fields))
@@ -247,6 +310,7 @@ fn numbered_pages(callout: Callout, parts: Parts) -> List<Page> {
 fn attempt(callout: Callout, details: [Wording], limits: Limits, most: Int) -> Layout? {
   proved require most >= 1
   claim if result is some(layout) { delivers(layout.pages, callout) }
+  claim if result is some(layout) { accounts_for(layout.pages, callout, details, layout.fates) }
   claim if result is some(layout) { are_numbered_and_fit(layout.pages, limits) }
   claim if essentials_fit(callout, limits, most) { result is not none }
 
@@ -271,7 +335,7 @@ fn attempt(callout: Callout, details: [Wording], limits: Limits, most: Int) -> L
 
 // The most important detail that only one of the layouts sends decides between them.
 fn Layout.beats(self, other: Layout) -> Bool {
-  @fates.map(fate => fate is :sent(_)) > other.fates.map(fate => fate is :sent(_))
+  @fates.map(fate => fate is :sent(_, _)) > other.fates.map(fate => fate is :sent(_, _))
 }
 
 // Lays out the callout's essentials, and then `details`, which are in order of importance.
@@ -280,6 +344,7 @@ fn Layout.beats(self, other: Layout) -> Bool {
 // this tries one page, then up to 9, then up to 99 and so on, and keeps the best.
 pub fn lay_out(callout: Callout, details: [Wording], limits: Limits) -> Layout {
   claim if succeeds { delivers(result.pages, callout) }
+  claim if succeeds { accounts_for(result.pages, callout, details, result.fates) }
   claim if succeeds { are_numbered_and_fit(result.pages, limits) }
   claim if can_be_paged(callout, limits) { succeeds }
 

@@ -37,8 +37,6 @@ fn Wording.excerpt(self, from: Size, to: Size) -> Field {
   Field { tag: @tag, text }
 }
 
-pub fn Wording.whole(self) -> Field { @excerpt(0, @words.size) }
-
 // The room that each negation of several words would take as a piece of its own.
 pub fn Wording.negation_widths(self) -> List<Size> {
   var widths = List<Size>(), from = 0
@@ -98,12 +96,37 @@ fn piece_count(words: [Word], room: Int, cuts: Cuts) -> Size {
   if last is some(at) { at + 1 } else { wanted }
 }
 
-pub data Piece { field: Field, divides_negation: Bool }
+// The words `from..to` of a detail.
+pub data Piece { from: Size, to: Size, field: Field, divides_negation: Bool = false }
+
+pub spec fn Wording.has_piece(self, piece: Piece) -> Bool {
+  piece.from <= piece.to <= @words.size
+    and piece.field.tag == @tag
+    and piece.field.text.bytes == @excerpt_text(piece.from, piece.to)
+}
+
+// Where the piece after these has to begin.
+pub spec fn end_of(pieces: [Piece]) -> Int {
+  if pieces.size == 0 { 0 } else { pieces[pieces.size - 1].to }
+}
+
+// The pieces have all of the words, each once and in order.
+pub spec fn Wording.is_cut_into(self, pieces: [Piece]) -> Bool {
+  end_of(pieces) == @words.size
+    and every at, piece in pieces { @has_piece(piece) and piece.from == end_of(pieces[..at]) }
+}
+
+pub fn Wording.whole(self) -> Piece {
+  claim @is_cut_into([result])
+
+  Piece { from: 0, to: @words.size, field: @excerpt(0, @words.size) }
+}
 
 // Returns pieces that fit in `room`, or for the first in `first_room`. A word is never cut, so it
 // returns none if one doesn't fit. It does so too rather than divide a negation to fit
 // `first_room`.
 pub fn cut(detail: Wording, first_room: Int, room: Int, cuts: Cuts) -> List<Piece>? {
+  claim if result is some(pieces) { detail.is_cut_into(pieces) }
   claim if result is some(pieces) {
     every piece in pieces {
       field_size(piece.field.tag, piece.field.text) <= max(first_room, room)
@@ -112,6 +135,11 @@ pub fn cut(detail: Wording, first_room: Int, room: Int, cuts: Cuts) -> List<Piec
 
   var pieces = List<Piece>(), from = 0
   while from < detail.words.size {
+    invariant from == end_of(pieces) and from <= detail.words.size
+    invariant every at, piece in pieces {
+      detail.has_piece(piece) and piece.from == end_of(pieces[..at])
+    }
+
     opening = Field { tag: detail.tag, text: if from == 0 { "" } else { mark } }
     rest = detail.words[from..]
     piece_room = if from == 0 { first_room } else { room }
@@ -120,9 +148,10 @@ pub fn cut(detail: Wording, first_room: Int, room: Int, cuts: Cuts) -> List<Piec
     divides_negation = rest[count - 1].is_tied
     if divides_negation and piece_room < room { return none }
 
-    proof size_of_excerpt(detail, from, from + count)
-    pieces.push(Piece { field: detail.excerpt(from, from + count), divides_negation })
-    from += count
+    to = from + count
+    proof size_of_excerpt(detail, from, to)
+    pieces.push(Piece { from, to, field: detail.excerpt(from, to), divides_negation })
+    from = to
   }
 
   pieces

@@ -1,17 +1,68 @@
 // Decides which pages a callout becomes, and what's left out of them.
 import ./callout { Callout, Detail }
 import ./glossary { Entry, Glossary }
-import ./layout { Limits, Reason }
+import ./layout { Fate, Layout, Limits, Reason }
 import ./negations
 import ./page { Field, Page }
 import ./pieces { Wording }
 
 pub data Omission { detail: Detail, reason: Reason }
 
+// The callout's details from the most important to the least, each with the words that stand for it
+// and what became of them. Only the claims read this, and they tie it to the pages and the reports.
+pub spec data Account {
+  details: List<Detail> = [],
+  wordings: List<Wording> = [],
+  fates: List<Fate> = [],
+}
+
 pub data Message {
   pages: List<Page>,
   omissions: List<Omission> = [],
   with_divided_negation: List<Detail> = [],
+  account: ProofOnly<Account> = proof_only(Account {}),
+}
+
+spec fn is_ranking_of(ranked: [Detail], callout: Callout) -> Bool {
+  is_permutation(ranked, callout.details)
+    and every at in 1..ranked.size { Int(ranked[at - 1].kind) <= Int(ranked[at].kind) }
+}
+
+spec fn omissions_of(details: [Detail], fates: [Fate]) -> [Omission] {
+  if not 0 < fates.size <= details.size { return [] }
+  at = fates.size - 1
+  earlier = omissions_of(details, fates[..at])
+  if fates[at] is :omitted(reason) {
+    earlier + [Omission { detail: details[at], reason }]
+  } else {
+    earlier
+  }
+}
+
+fn ranked_details(callout: Callout) -> List<Detail> {
+  claim is_ranking_of(result, callout)
+
+  callout.details.sorted_by(detail => Int(detail.kind))
+}
+
+fn wording(detail: Detail, safe: Glossary) -> Wording {
+  Wording { tag: detail.kind.tag, words: negations.tied_words(safe.shorten(detail.text)) }
+}
+
+// What the dispatcher has to be told: the omissions, and the details with a divided negation.
+fn reports(details: [Detail], fates: [Fate]) -> (List<Omission>, List<Detail>) {
+  proved require fates.size == details.size
+  claim result.0 == omissions_of(details, fates)
+
+  var omissions = List<Omission>(), divided = List<Detail>()
+  for at, fate in fates {
+    invariant omissions == omissions_of(details, fates[..at])
+
+    if fate is :omitted(reason) { omissions.push(Omission { detail: details[at], reason }) }
+    if fate.divides_negation() { divided.push(details[at]) }
+  }
+
+  (omissions, divided)
 }
 
 // `abbreviations` are the team's, in the recipient's language.
@@ -47,26 +98,24 @@ pub fn write(callout: Callout, abbreviations: [Entry], limits: Limits) -> Messag
     succeeds and result.pages == [callout.uncut_page()] and result.omissions.is_empty()
   }
 
+  // Otherwise each detail is either on the pages in full or among the omissions, and not both.
+  spec is_long = callout.uncut_page().size() > limits.page_bytes
+  claim if succeeds and is_long {
+    Account { details, wordings, fates } = result.account
+    is_ranking_of(details, callout)
+      and wordings.size == details.size
+      and layout.accounts_for(result.pages, callout, wordings, fates)
+      and result.omissions == omissions_of(details, fates)
+  }
+
   uncut = callout.uncut_page()
   if uncut.encoded().size <= limits.page_bytes { return Message { pages: [uncut] } }
 
-  ranked = callout.details.sorted_by(detail => Int(detail.kind))
+  details = ranked_details(callout)
   safe = Glossary(abbreviations, callout.texts())
-  shortened = ranked.map(detail => Wording {
-    tag: detail.kind.tag,
-    words: negations.tied_words(safe.shorten(detail.text)),
-  })
-
-  laid_out = layout.lay_out(callout, shortened, limits)
-
-  var message = Message { pages: laid_out.pages }
-  for at, fate in laid_out.fates {
-    detail = ranked[at]
-    match fate {
-      :sent(divides_negation) => if divides_negation { message.with_divided_negation.push(detail) }
-      :omitted(reason) => message.omissions.push(Omission { detail, reason })
-    }
-  }
-
-  message
+  wordings = details.map(detail => wording(detail, safe))
+  Layout { pages, fates } = layout.lay_out(callout, wordings, limits)
+  (omissions, with_divided_negation) = reports(details, fates)
+  spec account = Account { details, wordings, fates }
+  Message { pages, omissions, with_divided_negation, account: proof_only(account) }
 }

@@ -89,6 +89,16 @@ pub spec fn accounts_for(
     and every at, detail in details { is_on_pages(pages, detail, fates[at]) }
 }
 
+pub spec fn Fate.keeps_negations_whole(self, detail: Wording, room: Int) -> Bool {
+  if self is :sent(_, sent) { detail.keeps_negations_whole(sent, room) } else { true }
+}
+
+// No negation is divided that `room` could hold.
+pub spec fn keep_negations_whole(details: [Wording], fates: [Fate], room: Int) -> Bool {
+  fates.size <= details.size
+    and every at, fate in fates { fate.keeps_negations_whole(details[at], room) }
+}
+
 pub spec fn digit_count(number: Int) -> Int {
   claim result >= 1
 
@@ -203,6 +213,7 @@ fn place_long_detail(edit parts: Parts, detail: Wording, max_parts: Int) -> Fate
   claim old parts.list.size <= parts.list.size <= max(old parts.list.size, max_parts)
   claim gains(old parts.list, parts.list, result.fields())
   claim is_on_parts(parts.list, detail, result)
+  claim result.keeps_negations_whole(detail, parts.room)
 
   ways = [
     pieces.cut(detail, parts.room, parts.room, :at_clauses),
@@ -225,6 +236,7 @@ fn place_detail(edit parts: Parts, detail: Wording, max_parts: Int) -> Fate {
   claim old parts.list.size <= parts.list.size <= max(old parts.list.size, max_parts)
   claim gains(old parts.list, parts.list, result.fields())
   claim is_on_parts(parts.list, detail, result)
+  claim result.keeps_negations_whole(detail, parts.room)
 
   whole = detail.whole()
   if whole.field.width() > parts.room { return place_long_detail(edit parts, detail, max_parts) }
@@ -244,8 +256,11 @@ fn place_details(
   claim result.size == details.size
     and every at, detail in details { is_on_parts(parts.list, detail, result[at]) }
 
+  claim keep_negations_whole(details, result, parts.room)
+
   var fates = List<Fate>()
   for at, detail in details {
+    invariant keep_negations_whole(details, fates, parts.room)
     invariant fates.size == at
       and gains(old parts.list, parts.list, fates.flat_map(fate => fate.fields()))
     invariant every done, fate in fates { is_on_parts(parts.list, details[done], fate) }
@@ -263,8 +278,17 @@ fn place_details(
 // The positions of the details with a negation that was divided to fit `used_room`, though `room`
 // could hold it.
 fn needlessly_divided(details: [Wording], fates: [Fate], used_room: Int, room: Int) -> Set<Int> {
+  proved require fates.size == details.size and keep_negations_whole(details, fates, used_room)
+  proved require every at, fate in fates {
+    if fate is :sent(_, sent) { details[at].is_cut_into(sent) }
+  }
+
+  claim if result.is_empty() { keep_negations_whole(details, fates, room) }
+
   var found = Set<Int>()
   for at, detail in details {
+    invariant if found.is_empty() { keep_negations_whole(details, fates[..at], room) }
+
     if not fates[at].divides_negation() { continue }
     if detail.negation_widths().any(width => used_room < width <= room) { found.add(at) }
   }
@@ -311,6 +335,10 @@ fn attempt(callout: Callout, details: [Wording], limits: Limits, most: Int) -> L
   proved require most >= 1
   claim if result is some(layout) { delivers(layout.pages, callout) }
   claim if result is some(layout) { accounts_for(layout.pages, callout, details, layout.fates) }
+  claim if result is some(layout) {
+    keep_negations_whole(details, layout.fates, capacity(callout, limits, layout.pages.size))
+  }
+
   claim if result is some(layout) { are_numbered_and_fit(layout.pages, limits) }
   claim if essentials_fit(callout, limits, most) { result is not none }
 
@@ -345,6 +373,10 @@ fn Layout.beats(self, other: Layout) -> Bool {
 pub fn lay_out(callout: Callout, details: [Wording], limits: Limits) -> Layout {
   claim if succeeds { delivers(result.pages, callout) }
   claim if succeeds { accounts_for(result.pages, callout, details, result.fates) }
+  claim if succeeds {
+    keep_negations_whole(details, result.fates, capacity(callout, limits, result.pages.size))
+  }
+
   claim if succeeds { are_numbered_and_fit(result.pages, limits) }
   claim if can_be_paged(callout, limits) { succeeds }
 

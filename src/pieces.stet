@@ -7,8 +7,9 @@ import ./page { Field, escaped_size, field_size, text_width }
 
 const mark = "..."
 
-// A detail in the words that are sent.
+// A detail in the words that are sent. The last has no next word to be tied to.
 pub data Wording { tag: Char, words: List<Word> }
+  where words.is_empty() or not words[words.size - 1].is_tied
 
 // Some of the words, with a mark on each side that has more.
 pub spec fn Wording.excerpt_text(self, from: Int, to: Int) -> [u8] {
@@ -37,11 +38,59 @@ fn Wording.excerpt(self, from: Size, to: Size) -> Field {
   Field { tag: @tag, text }
 }
 
+// Whether a cut after the first `count` words would divide a negation.
+pub spec fn Wording.is_in_negation(self, count: Int) -> Bool {
+  0 < count < @words.size and @words[count - 1].is_tied
+}
+
+pub spec fn Wording.negation_start(self, count: Int) -> Int {
+  require 0 <= count <= @words.size
+  claim 0 <= result <= count
+
+  if @is_in_negation(count) { @negation_start(count - 1) } else { count }
+}
+
+pub spec fn Wording.negation_end(self, count: Int) -> Int {
+  require 0 <= count <= @words.size
+  decreases @words.size - count
+  claim count <= result <= @words.size and not @is_in_negation(result)
+
+  if @is_in_negation(count) { @negation_end(count + 1) } else { count }
+}
+
+// The room that the negation around that cut would take as a piece of its own.
+pub spec fn Wording.negation_size(self, count: Int) -> Int {
+  require 0 <= count <= @words.size
+
+  @excerpt_size(@negation_start(count), @negation_end(count))
+}
+
 // The room that each negation of several words would take as a piece of its own.
 pub fn Wording.negation_widths(self) -> List<Size> {
+  claim every count in 0..@words.size {
+    if @is_in_negation(count) {
+      any width in result { width == @negation_size(count) }
+    }
+  }
+
   var widths = List<Size>(), from = 0
   for at, word in @words {
+    invariant 0 <= from <= at and not @is_in_negation(from)
+    invariant every tied in @words[from..at] { tied.is_tied }
+    invariant every count in 0..from {
+      if @is_in_negation(count) {
+        any width in widths { width == @negation_size(count) }
+      }
+    }
+
     if word.is_tied { continue }
+    prove every count in from + 1..at + 1 {
+      @negation_size(count) == @excerpt_size(from, at + 1)
+    } by {
+      start_of_run(self, from, count)
+      end_of_run(self, count, at + 1)
+    }
+
     if from < at { widths.push(@excerpt(from, at + 1).width()) }
     from = at + 1
   }
@@ -55,9 +104,11 @@ pub type Cuts = at_clauses | at_words
 // How many of the first words fit in `room`, along with a mark if any are left over.
 fn fitting_count(words: [Word], room: Int) -> Size {
   claim result <= words.size and (result == 0 or room_for_first(words, result) <= room)
+  claim every more in result + 1..=words.size { room_for_first(words, more) > room }
 
   var count: Size = 0, width = 0
   for at, word in words {
+    invariant every more in count + 1..=at { joined_size(words[..more]) + mark.size > room }
     invariant width == if at == 0 { 0 } else { joined_size(words[..at]) }
 
     width += text_width(word.text) + if at == 0 { 0 } else { 1 }
@@ -77,12 +128,15 @@ fn clause_count(words: [Word]) -> Size {
 // How many of the first words make the next piece. It's 0 if not even one fits.
 fn piece_count(words: [Word], room: Int, cuts: Cuts) -> Size {
   claim result <= words.size and (result == 0 or room_for_first(words, result) <= room)
-  claim result <= fitting_count(words, room)
-  claim (result == 0) == (fitting_count(words, room) == 0)
+  claim if result == 0 {
+    every count in 1..=words.size { room_for_first(words, count) > room }
+  }
 
   // A cut divides a negation only if every cut that fits would.
   claim if 0 < result < words.size and words[result - 1].is_tied {
-    every word in words[..fitting_count(words, room)] { word.is_tied }
+    every at, word in words {
+      word.is_tied or (at >= result and room_for_first(words, at + 1) > room)
+    }
   }
 
   fitting = fitting_count(words, room)
@@ -101,6 +155,7 @@ pub data Piece { from: Size, to: Size, field: Field, divides_negation: Bool = fa
 
 pub spec fn Wording.has_piece(self, piece: Piece) -> Bool {
   piece.from <= piece.to <= @words.size
+    and piece.divides_negation == @is_in_negation(piece.to)
     and piece.field.tag == @tag
     and piece.field.text.bytes == @excerpt_text(piece.from, piece.to)
 }
@@ -116,6 +171,13 @@ pub spec fn Wording.is_cut_into(self, pieces: [Piece]) -> Bool {
     and every at, piece in pieces { @has_piece(piece) and piece.from == end_of(pieces[..at]) }
 }
 
+// No piece ends inside a negation that `room` could hold.
+pub spec fn Wording.keeps_negations_whole(self, pieces: [Piece], room: Int) -> Bool {
+  every piece in pieces {
+    if @is_in_negation(piece.to) { @negation_size(piece.to) > room }
+  }
+}
+
 pub fn Wording.whole(self) -> Piece {
   claim @is_cut_into([result])
 
@@ -126,6 +188,7 @@ pub fn Wording.whole(self) -> Piece {
 // returns none if one doesn't fit. It does so too rather than divide a negation to fit
 // `first_room`.
 pub fn cut(detail: Wording, first_room: Int, room: Int, cuts: Cuts) -> List<Piece>? {
+  claim if result is some(pieces) { detail.keeps_negations_whole(pieces, room) }
   claim if result is some(pieces) { detail.is_cut_into(pieces) }
   claim if result is some(pieces) {
     every piece in pieces {
@@ -135,6 +198,7 @@ pub fn cut(detail: Wording, first_room: Int, room: Int, cuts: Cuts) -> List<Piec
 
   var pieces = List<Piece>(), from = 0
   while from < detail.words.size {
+    invariant detail.keeps_negations_whole(pieces, room)
     invariant from == end_of(pieces) and from <= detail.words.size
     invariant every at, piece in pieces {
       detail.has_piece(piece) and piece.from == end_of(pieces[..at])
@@ -150,6 +214,7 @@ pub fn cut(detail: Wording, first_room: Int, room: Int, cuts: Cuts) -> List<Piec
 
     to = from + count
     proof size_of_excerpt(detail, from, to)
+    proof if divides_negation { divided_negation_is_too_long(detail, from, to, room) }
     pieces.push(Piece { from, to, field: detail.excerpt(from, to), divides_negation })
     from = to
   }

@@ -39,6 +39,11 @@ spec fn omissions_of(details: [Detail], fates: [Fate]) -> [Omission] {
   }
 }
 
+// One of the detail's pieces ends inside a negation.
+spec fn is_divided(wording: Wording, fate: Fate) -> Bool {
+  fate is :sent(_, sent) and any piece in sent { wording.is_in_negation(piece.to) }
+}
+
 fn ranked_details(callout: Callout) -> List<Detail> {
   claim is_ranking_of(result, callout)
 
@@ -53,6 +58,13 @@ fn wording(detail: Detail, safe: Glossary) -> Wording {
 fn reports(details: [Detail], fates: [Fate]) -> (List<Omission>, List<Detail>) {
   proved require fates.size == details.size
   claim result.0 == omissions_of(details, fates)
+  claim every at, fate in fates {
+    if fate.divides_negation() { result.1.has(details[at]) }
+  }
+
+  claim every detail in result.1 {
+    any at, fate in fates { details[at] == detail and fate.divides_negation() }
+  }
 
   var omissions = List<Omission>(), divided = List<Detail>()
   for at, fate in fates {
@@ -106,6 +118,21 @@ pub fn write(callout: Callout, abbreviations: [Entry], limits: Limits) -> Messag
       and wordings.size == details.size
       and layout.accounts_for(result.pages, callout, wordings, fates)
       and result.omissions == omissions_of(details, fates)
+  }
+
+  // On those pages, a negation that one part could hold is never divided.
+  claim if succeeds and is_long {
+    one_part = layout.capacity(callout, limits, result.pages.size)
+    layout.keep_negations_whole(result.account.wordings, result.account.fates, one_part)
+  }
+
+  // There's a warning for each detail that has a negation divided, and for no other.
+  claim if succeeds {
+    Account { details, wordings, fates } = result.account
+    every detail: Detail {
+      result.with_divided_negation.has(detail)
+        == any at, fate in fates { details[at] == detail and is_divided(wordings[at], fate) }
+    }
   }
 
   uncut = callout.uncut_page()

@@ -26,3 +26,47 @@ proof fn size_of_excerpt(detail: Wording, from: Int, to: Int) {
   size_of_joined(detail.words[from..to])
   unfold detail.excerpt_text(from, to)
 }
+
+proof fn start_of_run(detail: Wording, from: Int, count: Int) {
+  require 0 <= from <= count < detail.words.size
+  require every word in detail.words[from..count] { word.is_tied }
+  claim detail.negation_start(count) == detail.negation_start(from)
+
+  if from < count { start_of_run(detail, from, count - 1) }
+}
+
+proof fn end_of_run(detail: Wording, count: Int, to: Int) {
+  require 0 < count <= to <= detail.words.size
+  require every word in detail.words[count - 1..to - 1] { word.is_tied }
+  decreases to - count
+  claim detail.negation_end(count) == detail.negation_end(to)
+
+  if count < to { end_of_run(detail, count + 1, to) }
+}
+
+// The piece `from..to` fits, and no piece that began there and ended outside a negation would. So
+// its negation either begins with it and is too long, or is the one that the last cut divided.
+proof fn divided_negation_is_too_long(detail: Wording, from: Int, to: Int, room: Int) {
+  require 0 <= from < to, detail.is_in_negation(to)
+
+  spec rest = detail.words[from..]
+  spec opening = field_size(detail.tag, if from == 0 { "" } else { mark })
+
+  require every word in detail.words[from..to] { word.is_tied }
+  require every at, word in rest {
+    word.is_tied or opening + room_for_first(rest, at + 1) > room
+  }
+
+  require not detail.is_in_negation(from) or detail.negation_size(from) > room
+
+  claim detail.negation_size(to) > room
+
+  start_of_run(detail, from, to)
+  if detail.is_in_negation(from) {
+    end_of_run(detail, from, to)
+  } else {
+    end = detail.negation_end(to)
+    size_of_excerpt(detail, from, end)
+    prove not rest[end - from - 1].is_tied
+  }
+}

@@ -1,5 +1,7 @@
 // These tests run the real main, and the real Python, on a simulated machine.
+import json
 import server/scenarios { CommandResult, run_command, start_command, write_file }
+import ./callout { Kind }
 import ./old_pager { OldPager }
 import ./samples { Sample }
 import ./sentences { Sentence }
@@ -167,12 +169,31 @@ test "a detail is omitted if moving its cut takes too many parts" with scenarios
 // Every word of a sentence fits on a page of this size, so none is omitted.
 type PageBytes = Int where 63 <= it <= 100
 
+// Checks that the pieces join up into the sentence, and that a negation which they divide begins a
+// piece and is too long for `room`. Returns whether there's such a negation.
+fn check_cuts(sentence: Sentence, pieces: [Str], room: Int) -> Bool {
+  sent = sentences.sent(sentence)
+  unmarked = pieces.map(piece => piece.trim_prefix("...").trim_suffix("..."))
+  expect unmarked.join(" ") == sent
+  cuts = List.filled_by(pieces.size - 1, at => unmarked[..at + 1].join(" ").size)
+
+  var is_divided = false
+  for (start, end) in sentences.negations(sentence) {
+    if not cuts.any(cut => start < cut < end) { continue }
+    marks = (if start > 0 { 3 } else { 0 }) + (if end < sent.size { 3 } else { 0 })
+    expect end - start + marks > room
+    expect start == 0 or cuts.has(start - 1)
+    is_divided = true
+  }
+
+  is_divided
+}
+
 test "a negation is divided only if no part could hold it, and then with a warning" (
   sentence: Sentence,
   page_bytes: PageBytes,
 ) with scenarios {
   typed = sentences.typed(sentence)
-  sent = sentences.sent(sentence)
   with_tool(() => {
     write_file("team.csv", sentences.team)
     run = run_command(
@@ -186,20 +207,60 @@ test "a negation is divided only if no part could hold it, and then with a warni
       return
     }
 
-    unmarked = pieces.map(piece => piece.trim_prefix("...").trim_suffix("..."))
-    expect unmarked.join(" ") == sent
-    cuts = List.filled_by(pieces.size - 1, at => unmarked[..at + 1].join(" ").size)
     heading = "#2027-014|P:{pieces.size}/{pieces.size}|M:North Face car park|C:"
+    is_divided = check_cuts(sentence, pieces, page_bytes - heading.size)
+    expect run.stderr
+      == if is_divided { "warning: a negation was cut in casualty: {typed}\n" } else { "" }
+  })
+}
 
-    var warning = ""
-    for (start, end) in sentences.negations(sentence) {
-      if not cuts.any(cut => start < cut < end) { continue }
-      marks = (if start > 0 { 3 } else { 0 }) + (if end < sent.size { 3 } else { 0 })
-      expect heading.size + end - start + marks > page_bytes
-      expect start == 0 or cuts.has(start - 1)
-      warning = "warning: a negation was cut in casualty: {typed}\n"
+// There's one detail of each kind, so its tag tells its pieces from the others.
+type Report = List<Sentence> where 2 <= it.size <= 7
+type MaxParts = Int where 1 <= it <= 16
+
+test "standard error has a line for each detail that's missing or has a negation divided" (
+  report: Report,
+  page_bytes: PageBytes,
+  max_parts: MaxParts?,
+) with scenarios {
+  details = List.filled_by(report.size, at => Detail {
+    kind: Kind.all[at],
+    text: sentences.typed(report[at]),
+  })
+
+  // These hazards are too long for one page, so the details are always abbreviated.
+  callout = Callout {
+    incident: "2027-014",
+    meeting_point: "North Face car park",
+    hazards: ["rockfall in the gully", "cornice on the ridge", "river in full spate"],
+    details: details.reversed(),
+  }
+
+  limit = if max_parts is some(count) { " --max-parts {count}" } else { "" }
+  with_tool(() => {
+    write_file("team.csv", sentences.team)
+    run = run_command(
+      "--abbreviations team.csv --language en --page-bytes {page_bytes}{limit}",
+      input: json.encode(callout),
+    )
+    pages = run.stdout.lines()
+    heading = "#2027-014|P:{pages.size}/{pages.size}|M:North Face car park|C:"
+
+    var omissions = "", warnings = ""
+    for at, detail in details {
+      pieces = pages.filter_map(page => (try page.cut_text("|{detail.kind.tag}:").1).cut('|').0)
+      if pieces.is_empty() {
+        omissions.add("omitted {detail.kind.name}: {detail.text}\n")
+      } else if check_cuts(report[at], pieces, page_bytes - heading.size) {
+        warnings.add("warning: a negation was cut in {detail.kind.name}: {detail.text}\n")
+      }
     }
 
-    expect run.stderr == warning
+    if max_parts is some(most) and pages.count(page => page.contains("|H:")) > most {
+      warnings.add("warning: the coordinates and hazards took {pages.size} parts\n")
+    }
+
+    without_reasons = run.stderr.replace(" (no room)", "").replace(" (a negation is too long)", "")
+    expect run.exit_code == 0 and without_reasons == omissions + warnings
   })
 }

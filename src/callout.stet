@@ -126,6 +126,10 @@ pub fn Callout.parse(source: [u8]) -> Callout {
 }
 
 pub fn Callout.texts(self) -> List<Text> {
+  claim result.has(@incident) and result.has(@meeting_point)
+  claim every text in @coordinates + @hazards { result.has(text) }
+  claim every detail in @details { result.has(detail.text) }
+
   var texts: List<Text> = [@incident, @meeting_point]
   texts += @coordinates + @hazards + @details.map(detail => copy detail.text)
   texts

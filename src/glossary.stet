@@ -67,6 +67,19 @@ fn choose(approved: [Abbreviation], in_callout: Set<Text>) -> Map<Text, Abbrevia
   chosen
 }
 
+fn looks_in(texts: [Text], max_words: Size) -> Set<Text> {
+  claim every text in texts {
+    every phrase in phrases.all_in(text, max_words) { result.has(look(phrase)) }
+  }
+
+  var looks = Set<Text>()
+  for text in texts {
+    for phrase in phrases.all_in(text, max_words) { looks.add(look(phrase)) }
+  }
+
+  looks
+}
+
 pub type Glossary {
   by_meaning: Map<Text, Abbreviation>,
   by_look: Map<Text, List<Abbreviation>>,  // the whole table, as a reader would look things up
@@ -74,18 +87,50 @@ pub type Glossary {
   max_letters: Size,
 }
 
+// The team approved it, nothing else in the table looks like it, and nor does any phrase of up to
+// `max_words` that the dispatcher wrote.
+spec fn Abbreviation.is_safe(
+  self,
+  entries: [Entry],
+  callout_texts: [Text],
+  max_words: Size,
+) -> Bool {
+  approved = entries.map(entry => Abbreviation(entry))
+  approved.has(self)
+    and @text.char_count() <= max_words
+    and every row in approved {
+      if row.look == @look or row.meaning_look == @look { row.meaning == @meaning }
+    }
+    and every text in callout_texts {
+      every phrase in phrases.all_in(text, max_words) { look(phrase) != @look }
+    }
+}
+
+pub spec fn Glossary.is_safe(self, entries: [Entry], callout_texts: [Text]) -> Bool {
+  every meaning, used in @by_meaning {
+    used.meaning == meaning and used.is_safe(entries, callout_texts, @max_letters)
+  }
+}
+
+// Each rewrite keeps the dispatcher's words, or puts in this glossary's abbreviation for them.
+pub spec fn Glossary.allows(self, rewrites: [Rewrite]) -> Bool {
+  every rewrite in rewrites {
+    meaning = phrases.key(phrases.without_punctuation(rewrite.typed))
+    rewrite.sent == rewrite.typed
+      or (@by_meaning.get(meaning) is some(used)
+        and rewrite.sent == phrases.with_phrase(rewrite.typed, used.text))
+  }
+}
+
 // `entries` are in the recipient's language, and `callout_texts` are all of the callout's texts.
 pub fn Glossary.new(entries: [Entry], callout_texts: [Text]) -> Glossary {
+  claim result.is_safe(entries, callout_texts)
+
   approved = entries.map(entry => Abbreviation(entry))
 
   // The dispatcher may have put a space after each letter of an abbreviation.
   max_letters = approved.map(abbreviation => abbreviation.text.char_count()).max() else 0
-  var in_callout = Set<Text>()
-  for text in callout_texts {
-    for phrase in phrases.all_in(text, max_letters) { in_callout.add(look(phrase)) }
-  }
-
-  by_meaning = choose(approved, in_callout)
+  by_meaning = choose(approved, looks_in(callout_texts, max_letters))
   max_words = by_meaning.keys().map(meaning => meaning.words().count()).max() else 0
   by_look = approved.group_by(abbreviation => copy abbreviation.look)
   Glossary { by_meaning, by_look, max_words, max_letters }
@@ -136,6 +181,10 @@ fn Glossary.shorter(self, phrase: Str, spelled_out: Set<Text>) -> Text? {
 }
 
 pub fn Glossary.shorten(self, line: Str) -> List<Rewrite> {
+  claim phrases.cover(result, line)
+  claim @allows(result)
+  claim @misleading_in(result).is_empty()
+
   var spelled_out = Set<Text>()
   loop {
     rewrites = phrases.replace_all(line, @max_words, phrase => @shorter(phrase, spelled_out))

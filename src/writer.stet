@@ -4,6 +4,7 @@ import ./glossary { Entry, Glossary }
 import ./layout { Fate, Layout, Limits, Reason }
 import ./negations
 import ./page { Field, Page }
+import ./phrases
 import ./pieces { Wording }
 
 pub data Omission { detail: Detail, reason: Reason }
@@ -50,7 +51,17 @@ fn ranked_details(callout: Callout) -> List<Detail> {
   callout.details.sorted_by(detail => Int(detail.kind))
 }
 
-fn wording(detail: Detail, safe: Glossary) -> Wording {
+spec fn is_wording_of(wording: Wording, detail: Detail, safe: Glossary) -> Bool {
+  rewrites = safe.shorten(detail.text)
+  wording.tag == detail.kind.tag
+    and phrases.cover(rewrites, detail.text)
+    and safe.allows(rewrites)
+    and negations.are_words_of(wording.words, rewrites)
+}
+
+fn shortened(detail: Detail, safe: Glossary) -> Wording {
+  claim is_wording_of(result, detail, safe)
+
   Wording { tag: detail.kind.tag, words: negations.tied_words(safe.shorten(detail.text)) }
 }
 
@@ -120,6 +131,15 @@ pub fn write(callout: Callout, abbreviations: [Entry], limits: Limits) -> Messag
       and result.omissions == omissions_of(details, fates)
   }
 
+  // A detail's words are the dispatcher's, in order, apart from abbreviations that have one
+  // meaning.
+  claim if succeeds and is_long {
+    Account { details, wordings, .. } = result.account
+    safe = Glossary(abbreviations, callout.texts())
+    safe.is_safe(abbreviations, callout.texts())
+      and every at, detail in details { is_wording_of(wordings[at], detail, safe) }
+  }
+
   // On those pages, a negation that one part could hold is never divided.
   claim if succeeds and is_long {
     one_part = layout.capacity(callout, limits, result.pages.size)
@@ -140,7 +160,7 @@ pub fn write(callout: Callout, abbreviations: [Entry], limits: Limits) -> Messag
 
   details = ranked_details(callout)
   safe = Glossary(abbreviations, callout.texts())
-  wordings = details.map(detail => wording(detail, safe))
+  wordings = details.map(detail => shortened(detail, safe))
   Layout { pages, fates } = layout.lay_out(callout, wordings, limits)
   (omissions, with_divided_negation) = reports(details, fates)
   spec account = Account { details, wordings, fates }

@@ -24,8 +24,11 @@ pub spec fn Fate.fields(self) -> [Field] {
   if self is :sent(_, sent) { sent.map(piece => piece.field) } else { [] }
 }
 
-// There's a fate for each detail, in the order that the details were given.
-pub data Layout { pages: List<Page>, fates: List<Fate> }
+pub data Layout {
+  pages: List<Page>,
+  fates: List<Fate>,      // one for each detail, in the order that the details were given
+  ran_out_of_room: Bool,  // before any detail was withheld, which may have let a lesser one in
+}
 
 pub type Refusal = heading_too_long(excess: Int) | essential_too_long(field: Field, excess: Int)
 
@@ -344,17 +347,18 @@ fn attempt(callout: Callout, details: [Wording], limits: Limits, most: Int) -> L
 
   parts = try place_essentials(callout, limits, most)
   max_parts = min(most, limits.max_parts else most)
-  var withheld = Set<Int>()
+  var withheld = Set<Int>(), ran_out_of_room = false
   loop {
     var filled = copy parts
     fates = place_details(edit filled, details, withheld, max_parts)
+    if withheld.is_empty() { ran_out_of_room = fates.has(:omitted(:no_room)) }
 
     // Details can pack better in less room, and so end with a narrower part number than was allowed
     // for. Start again without any whose negation was divided for want of those unused bytes.
     needless =
       needlessly_divided(details, fates, parts.room, room(callout, limits, filled.list.size))
     if needless.is_empty() {
-      return Layout { pages: numbered_pages(callout, filled), fates }
+      return Layout { pages: numbered_pages(callout, filled), fates, ran_out_of_room }
     }
 
     withheld.add_all(needless)
@@ -392,7 +396,7 @@ pub fn lay_out(callout: Callout, details: [Wording], limits: Limits) -> Layout {
     if attempt(callout, details, limits, most) is some(layout) {
       better = if best is some(earlier) and not layout.beats(earlier) { earlier } else { layout }
       is_at_limit = limits.max_parts is some(max_parts) and most >= max_parts
-      if is_at_limit or not layout.fates.has(:omitted(:no_room)) { return better }
+      if is_at_limit or not layout.ran_out_of_room { return better }
       best = better
     }
 

@@ -161,7 +161,7 @@ pub fn write(callout: Callout, abbreviations: [Entry], limits: Limits) -> Messag
   details = ranked_details(callout)
   safe = Glossary(abbreviations, callout.texts())
   wordings = details.map(detail => shortened(detail, safe))
-  Layout { pages, fates } = layout.lay_out(callout, wordings, limits)
+  Layout { pages, fates, .. } = layout.lay_out(callout, wordings, limits)
   (omissions, with_divided_negation) = reports(details, fates)
   spec account = Account { details, wordings, fates }
   Message { pages, omissions, with_divided_negation, account: proof_only(account) }

@@ -129,16 +129,20 @@ test "a negation that begins a piece isn't divided at an abbreviation's dot" {
     == ["no way on for ca. 2km to StA...", "...so take skis"]
 }
 
-test "a negation isn't divided to leave room for a tenth part that never comes" {
-  // These take ten parts if "9/9" is allowed for, but happen to pack into nine if "99/99" is.
-  last = "breathing ice moving, not ice not never cold, ridge"
-  var callout = at_hut([
+// These take ten parts if "9/9" is allowed for, but happen to pack into nine if "99/99" is. Returns
+// them with the size of page at which that happens.
+fn nine_or_ten_parts() -> (Callout, Int) {
+  callout = at_hut([
     (:casualty, "man"),
     (:casualty, "helmet leg, helmet a ridge ice breathing ice injury cold,"),
     (:casualty, "wet, no leg, never helmet cold, by cold, never a cold,"),
-    (:casualty, last),
+    (:casualty, "breathing ice moving, not ice not never cold, ridge"),
   ])
-  page_bytes = "#7|P:9/9|M:hut|C:...not ice not never cold,...".size
+  (callout, "#7|P:9/9|M:hut|C:...not ice not never cold,...".size)
+}
+
+test "a negation isn't divided to leave room for a tenth part that never comes" {
+  var (callout, page_bytes) = nine_or_ten_parts()
   expect written(callout, page_bytes).with_divided_negation.is_empty()
   expect written(callout, page_bytes).omissions.map(omission => omission.detail)
     == [callout.details[3]]
@@ -147,6 +151,15 @@ test "a negation isn't divided to leave room for a tenth part that never comes" 
   ten = written(callout, page_bytes)
   expect ten.pages.size == 10 and ten.omissions.is_empty()
   expect ten.with_divided_negation == [callout.details[3]]
+}
+
+test "a long note doesn't take the room of a casualty that was withheld" {
+  var (callout, page_bytes) = nine_or_ten_parts()
+
+  // Each word takes a part, so that there are about 99 in all.
+  text = List.filled(each(89..=94), "Lawinensuchhund").join(" ")
+  callout.details.push(Detail { kind: :note, text })
+  expect written(callout, page_bytes).omitted() == []
 }
 
 const north = [Entry { language: "en", phrase: "north", abbreviation: "N" }]
@@ -183,6 +196,15 @@ test "an abbreviation isn't used if any field already has it" {
 
   message = write(callout, north, Limits { page_bytes: 30 })
   expect texts_tagged(message.pages, 'A') == ["north"]
+}
+
+test "one meaning comes before rank, even if a casualty is then too long" {
+  team = [Entry { language: "en", phrase: "fracture", abbreviation: "fx" }]
+  limits = Limits { page_bytes: 17, max_parts: 1 }
+  expect write(at_hut([(:casualty, "leg fracture")]), team, limits).lines() == ["#7|M:hut|C:leg fx"]
+
+  message = write(at_hut([(:casualty, "leg fracture"), (:note, "car FX")]), team, limits)
+  expect message.omitted() == [("leg fracture", :word_too_long)]
 }
 
 type PageBytes = Int where 1 <= it <= 240

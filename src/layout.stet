@@ -1,5 +1,5 @@
 // Divides a callout into numbered parts.
-part proofs/layout
+part proofs/layout, proofs/rank
 
 import ./callout { Callout }
 import ./page { Field, Page, escaped_size, field_size, total_size }
@@ -115,14 +115,20 @@ pub spec fn capacity(callout: Callout, limits: Limits, total: Int) -> Int {
   limits.page_bytes - heading - part_number
 }
 
+pub spec fn each_fits(fields: [Field], room: Int) -> Bool {
+  room >= 0 and every field in fields { field_size(field.tag, field.text) <= room }
+}
+
 // The essentials fit on `total` parts, either all on the first or each on one of its own.
 pub spec fn essentials_fit(callout: Callout, limits: Limits, total: Int) -> Bool {
   essentials = callout.essential_fields()
   each_part = capacity(callout, limits, total)
   total_size(essentials) <= each_part
-    or (essentials.size <= total
-      and each_part >= 0
-      and every field in essentials { field_size(field.tag, field.text) <= each_part })
+    or (essentials.size <= total and each_fits(essentials, each_part))
+}
+
+pub spec fn sends_first(fates: [Fate], count: Int) -> Bool {
+  count <= fates.size and every at in 0..count { fates[at] is :sent(_, _) }
 }
 
 pub spec fn can_be_paged(callout: Callout, limits: Limits) -> Bool {
@@ -174,9 +180,7 @@ fn room(callout: Callout, limits: Limits, total: Int) -> Int {
 }
 
 fn refusal(callout: Callout, room: Int) -> Refusal? {
-  claim (result is none)
-    == (room >= 0
-      and every field in callout.essential_fields() { field_size(field.tag, field.text) <= room })
+  claim (result is none) == each_fits(callout.essential_fields(), room)
 
   if callout.essentials().max_by(field => field.width()) is some(widest) and widest.width() > room {
     return :essential_too_long(widest, widest.width() - room)
@@ -260,10 +264,25 @@ fn place_details(
     and every at, detail in details { is_on_parts(parts.list, detail, result[at]) }
 
   claim keep_negations_whole(details, result, parts.room)
+  claim every at, fate in result {
+    if withheld.has(at) { fate is :omitted(_) }
+  }
+
+  claim every count in 0..=details.size {
+    if spares_first(withheld, count) {
+      begins_as_alone(old parts, details, max_parts, count, parts, result)
+    }
+  }
 
   var fates = List<Fate>()
   for at, detail in details {
     invariant keep_negations_whole(details, fates, parts.room)
+    invariant every count in 0..=at {
+      if spares_first(withheld, count) {
+        begins_as_alone(old parts, details, max_parts, count, parts, fates)
+      }
+    }
+
     invariant fates.size == at
       and gains(old parts.list, parts.list, fates.flat_map(fate => fate.fields()))
     invariant every done, fate in fates { is_on_parts(parts.list, details[done], fate) }
@@ -287,6 +306,10 @@ fn needlessly_divided(details: [Wording], fates: [Fate], used_room: Int, room: I
   }
 
   claim if result.is_empty() { keep_negations_whole(details, fates, room) }
+  claim every at: Int {
+    result.has(at)
+      == (0 <= at < details.size and is_needlessly_divided(details[at], fates[at], used_room, room))
+  }
 
   var found = Set<Int>()
   for at, detail in details {
@@ -297,6 +320,68 @@ fn needlessly_divided(details: [Wording], fates: [Fate], used_room: Int, room: I
   }
 
   found
+}
+
+data Filling { parts: Parts, fates: List<Fate>, ran_out_of_room: Bool }
+
+// Adds the details to `parts`, which has the essentials.
+fn fill(parts: Parts, callout: Callout, details: [Wording], limits: Limits, most: Int) -> Filling {
+  proved require most >= 1 and place_essentials(callout, limits, most) == parts
+  claim result.parts.room == parts.room and result.parts.list.size <= most
+  claim gains(parts.list, result.parts.list, result.fates.flat_map(fate => fate.fields()))
+  claim result.fates.size == details.size
+    and every at, detail in details { is_on_parts(result.parts.list, detail, result.fates[at]) }
+  claim keep_negations_whole(
+    details,
+    result.fates,
+    capacity(callout, limits, result.parts.list.size),
+  )
+  claim goes_by_rank(callout, details, limits, most, result.fates, result.ran_out_of_room)
+
+  max_parts = min(most, limits.max_parts else most)
+  var withheld = Set<Int>(), ran_out_of_room = false
+  loop {
+    invariant withheld.is_empty() or any at in 0..details.size { withheld.has(at) }
+    invariant withheld.is_empty() or ran_out_of_room == runs_out(callout, details, limits, most)
+    invariant every count in 0..=details.size {
+      if runs_out(callout, details[..count], limits, most) {
+        withheld.is_empty() or ran_out_of_room
+      }
+    }
+
+    invariant every count in 0..=details.size {
+      if sends_all(callout, details[..count], limits, most) { spares_first(withheld, count) }
+    }
+
+    var filled = copy parts
+    fates = place_details(edit filled, details, withheld, max_parts)
+    if withheld.is_empty() { ran_out_of_room = fates.has(:omitted(:no_room)) }
+
+    // Details can pack better in less room, and so end with a narrower part number than was allowed
+    // for. Start again without any whose negation was divided for want of those unused bytes.
+    needless =
+      needlessly_divided(details, fates, parts.room, room(callout, limits, filled.list.size))
+    proof if withheld.is_empty() {
+      round_shows(callout, details, limits, most, details.size, filled, fates)
+      prove details[..details.size] == details and fates[..details.size] == fates
+    }
+
+    prove ran_out_of_room == runs_out(callout, details, limits, most)
+    prove every count in 0..=details.size {
+      (ran_out_of_room or not runs_out(callout, details[..count], limits, most))
+        and if sends_all(callout, details[..count], limits, most) {
+          sends_first(fates, count) and spares_first(needless, count)
+        }
+    } by {
+      if spares_first(withheld, count) {
+        round_shows(callout, details, limits, most, count, filled, fates)
+      }
+    }
+
+    if needless.is_empty() { return Filling { parts: filled, fates, ran_out_of_room } }
+
+    withheld.add_all(needless)
+  }
 }
 
 fn numbered_pages(callout: Callout, parts: Parts) -> List<Page> {
@@ -344,29 +429,25 @@ fn attempt(callout: Callout, details: [Wording], limits: Limits, most: Int) -> L
 
   claim if result is some(layout) { are_numbered_and_fit(layout.pages, limits) }
   claim if essentials_fit(callout, limits, most) { result is not none }
-
-  parts = try place_essentials(callout, limits, most)
-  max_parts = min(most, limits.max_parts else most)
-  var withheld = Set<Int>(), ran_out_of_room = false
-  loop {
-    var filled = copy parts
-    fates = place_details(edit filled, details, withheld, max_parts)
-    if withheld.is_empty() { ran_out_of_room = fates.has(:omitted(:no_room)) }
-
-    // Details can pack better in less room, and so end with a narrower part number than was allowed
-    // for. Start again without any whose negation was divided for want of those unused bytes.
-    needless =
-      needlessly_divided(details, fates, parts.room, room(callout, limits, filled.list.size))
-    if needless.is_empty() {
-      return Layout { pages: numbered_pages(callout, filled), fates, ran_out_of_room }
-    }
-
-    withheld.add_all(needless)
+  claim (result is not none) == places_essentials(callout, limits, most)
+  claim if result is some(layout) {
+    goes_by_rank(callout, details, limits, most, layout.fates, layout.ran_out_of_room)
   }
+
+  with_essentials = try place_essentials(callout, limits, most)
+  Filling { parts, fates, ran_out_of_room } = fill(with_essentials, callout, details, limits, most)
+  prove every field in callout.essential_fields() { holds(parts.list, field) }
+  Layout { pages: numbered_pages(callout, parts), fates, ran_out_of_room }
 }
 
 // The most important detail that only one of the layouts sends decides between them.
 fn Layout.beats(self, other: Layout) -> Bool {
+  claim every count in 0..=min(@fates.size, other.fates.size) {
+    if sends_first(@fates, count) or sends_first(other.fates, count) {
+      sends_first(if result { @fates } else { other.fates }, count)
+    }
+  }
+
   @fates.map(fate => fate is :sent(_, _)) > other.fates.map(fate => fate is :sent(_, _))
 }
 
@@ -383,17 +464,40 @@ pub fn lay_out(callout: Callout, details: [Wording], limits: Limits) -> Layout {
 
   claim if succeeds { are_numbered_and_fit(result.pages, limits) }
   claim if can_be_paged(callout, limits) { succeeds }
+  claim if succeeds and sends_first(result.fates, details.size) {
+    will_send_all(callout, details, limits, 1)
+  }
+
+  claim every count in 0..=details.size {
+    if succeeds and will_send_all(callout, details[..count], limits, 1) {
+      sends_first(result.fates, count)
+    }
+  }
 
   var best: Layout? = none, most = 1
   loop {
     invariant most == 1 or is_all_nines(most)
+    invariant if will_send_all(callout, details, limits, most)
+        or (best is some(kept) and sends_first(kept.fates, details.size)) {
+      will_send_all(callout, details, limits, 1)
+    }
+
+    invariant every count in 0..=details.size {
+      if will_send_all(callout, details[..count], limits, 1) {
+        will_send_all(callout, details[..count], limits, most)
+          or (best is some(kept) and sends_first(kept.fates, count))
+      }
+    }
+
     invariant if essentials_fit(callout, limits, 1) { most == 1 or best is not none }
     invariant if can_be_paged(callout, limits) and best is none {
       digit_count(most) <= digit_count(callout.essential_fields().size)
     }
 
     proof more_digits_than_nines(most, callout.essential_fields().size)
-    if attempt(callout, details, limits, most) is some(layout) {
+    tried = attempt(callout, details, limits, most)
+    proof first_details_go_on(callout, details, limits, most, tried)
+    if tried is some(layout) {
       better = if best is some(earlier) and not layout.beats(earlier) { earlier } else { layout }
       is_at_limit = limits.max_parts is some(max_parts) and most >= max_parts
       if is_at_limit or not layout.ran_out_of_room { return better }

@@ -131,6 +131,16 @@ pub fn write(callout: Callout, abbreviations: [Entry], limits: Limits) -> Messag
       and result.omissions == omissions_of(details, fates)
   }
 
+  // If the most important details would all be sent by themselves, none of them is omitted.
+  claim if succeeds and is_long {
+    Account { wordings, fates, .. } = result.account
+    every count in 0..=wordings.size {
+      if layout.lay_out(callout, wordings[..count], limits) returns alone {
+        if layout.sends_first(alone.fates, count) { layout.sends_first(fates, count) }
+      }
+    }
+  }
+
   // A detail's words are the dispatcher's, in order, apart from abbreviations that have one
   // meaning.
   claim if succeeds and is_long {

@@ -136,6 +136,23 @@ pub spec fn can_be_paged(callout: Callout, limits: Limits) -> Bool {
     or essentials_fit(callout, limits, callout.essential_fields().size)
 }
 
+pub spec fn each_fits_whole(details: [Wording], room: Int) -> Bool {
+  every detail in details { detail.excerpt_size(0, detail.words.size) <= room }
+}
+
+// A part for each essential and each detail, and one to spare.
+pub spec fn ample_parts(callout: Callout, details: [Wording]) -> Int {
+  callout.essential_fields().size + details.size + 1
+}
+
+pub spec fn has_ample_room(callout: Callout, details: [Wording], limits: Limits) -> Bool {
+  total = ample_parts(callout, details)
+  each_part = capacity(callout, limits, total)
+  each_fits(callout.essential_fields(), each_part)
+    and each_fits_whole(details, each_part)
+    and if limits.max_parts is some(max_parts) { total <= max_parts } else { true }
+}
+
 // The pager cuts none of them off, and if there are several, each begins with its number.
 pub spec fn are_numbered_and_fit(pages: [Page], limits: Limits) -> Bool {
   every at, page in pages {
@@ -195,7 +212,7 @@ fn place_essentials(callout: Callout, limits: Limits, most: Int) -> Parts? {
   claim if essentials_fit(callout, limits, most) { result is not none }
   claim if result is some(parts) {
     parts.room == capacity(callout, limits, most)
-      and parts.list.size <= most
+      and parts.list.size <= min(most, callout.essential_fields().size + 1)
       and every field in callout.essential_fields() { holds(parts.list, field) }
   }
 
@@ -244,6 +261,10 @@ fn place_detail(edit parts: Parts, detail: Wording, max_parts: Int) -> Fate {
   claim gains(old parts.list, parts.list, result.fields())
   claim is_on_parts(parts.list, detail, result)
   claim result.keeps_negations_whole(detail, parts.room)
+  claim if detail.excerpt_size(0, detail.words.size) <= parts.room {
+    parts.list.size <= old parts.list.size + 1
+      and goes_whole(result, old parts.list.size < max_parts)
+  }
 
   whole = detail.whole()
   if whole.field.width() > parts.room { return place_long_detail(edit parts, detail, max_parts) }
@@ -264,6 +285,12 @@ fn place_details(
     and every at, detail in details { is_on_parts(parts.list, detail, result[at]) }
 
   claim keep_negations_whole(details, result, parts.room)
+  claim if withheld.is_empty() and each_fits_whole(details, parts.room) {
+    every fate in result {
+      goes_whole(fate, old parts.list.size + details.size <= max_parts)
+    }
+  }
+
   claim every at, fate in result {
     if withheld.has(at) { fate is :omitted(_) }
   }
@@ -277,6 +304,12 @@ fn place_details(
   var fates = List<Fate>()
   for at, detail in details {
     invariant keep_negations_whole(details, fates, parts.room)
+    invariant if withheld.is_empty() and each_fits_whole(details, parts.room) {
+      parts.list.size <= old parts.list.size + at and every fate in fates {
+        goes_whole(fate, old parts.list.size + details.size <= max_parts)
+      }
+    }
+
     invariant every count in 0..=at {
       if spares_first(withheld, count) {
         begins_as_alone(old parts, details, max_parts, count, parts, fates)
@@ -337,10 +370,15 @@ fn fill(parts: Parts, callout: Callout, details: [Wording], limits: Limits, most
     capacity(callout, limits, result.parts.list.size),
   )
   claim goes_by_rank(callout, details, limits, most, result.fates, result.ran_out_of_room)
+  claim if each_fits_whole(details, parts.room) and not sends_first(result.fates, details.size) {
+    result.ran_out_of_room
+      and parts.list.size + details.size > min(most, limits.max_parts else most)
+  }
 
   max_parts = min(most, limits.max_parts else most)
   var withheld = Set<Int>(), ran_out_of_room = false
   loop {
+    invariant withheld.is_empty() or not each_fits_whole(details, parts.room)
     invariant withheld.is_empty() or any at in 0..details.size { withheld.has(at) }
     invariant withheld.is_empty() or ran_out_of_room == runs_out(callout, details, limits, most)
     invariant every count in 0..=details.size {
@@ -434,6 +472,12 @@ fn attempt(callout: Callout, details: [Wording], limits: Limits, most: Int) -> L
     goes_by_rank(callout, details, limits, most, layout.fates, layout.ran_out_of_room)
   }
 
+  claim if result is some(layout) and each_fits_whole(details, capacity(callout, limits, most)) {
+    sends_first(layout.fates, details.size)
+      or (layout.ran_out_of_room
+        and ample_parts(callout, details) > min(most, limits.max_parts else most))
+  }
+
   with_essentials = try place_essentials(callout, limits, most)
   Filling { parts, fates, ran_out_of_room } = fill(with_essentials, callout, details, limits, most)
   prove every field in callout.essential_fields() { holds(parts.list, field) }
@@ -464,6 +508,10 @@ pub fn lay_out(callout: Callout, details: [Wording], limits: Limits) -> Layout {
 
   claim if succeeds { are_numbered_and_fit(result.pages, limits) }
   claim if can_be_paged(callout, limits) { succeeds }
+  claim if succeeds and has_ample_room(callout, details, limits) {
+    sends_first(result.fates, details.size)
+  }
+
   claim if succeeds and sends_first(result.fates, details.size) {
     will_send_all(callout, details, limits, 1)
   }
@@ -477,6 +525,12 @@ pub fn lay_out(callout: Callout, details: [Wording], limits: Limits) -> Layout {
   var best: Layout? = none, most = 1
   loop {
     invariant most == 1 or is_all_nines(most)
+    invariant if has_ample_room(callout, details, limits) {
+      (best is some(kept) and sends_first(kept.fates, details.size))
+        or capacity(callout, limits, most)
+          >= capacity(callout, limits, ample_parts(callout, details))
+    }
+
     invariant if will_send_all(callout, details, limits, most)
         or (best is some(kept) and sends_first(kept.fates, details.size)) {
       will_send_all(callout, details, limits, 1)
@@ -495,6 +549,7 @@ pub fn lay_out(callout: Callout, details: [Wording], limits: Limits) -> Layout {
     }
 
     proof more_digits_than_nines(most, callout.essential_fields().size)
+    proof more_digits_than_nines(most, ample_parts(callout, details))
     tried = attempt(callout, details, limits, most)
     proof first_details_go_on(callout, details, limits, most, tried)
     if tried is some(layout) {

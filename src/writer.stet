@@ -30,6 +30,8 @@ spec fn is_ranking_of(ranked: [Detail], callout: Callout) -> Bool {
 }
 
 spec fn omissions_of(details: [Detail], fates: [Fate]) -> [Omission] {
+  claim if layout.sends_first(fates, fates.size) { result.is_empty() }
+
   if not 0 < fates.size <= details.size { return [] }
   at = fates.size - 1
   earlier = omissions_of(details, fates[..at])
@@ -129,6 +131,11 @@ pub fn write(callout: Callout, abbreviations: [Entry], limits: Limits) -> Messag
       and wordings.size == details.size
       and layout.accounts_for(result.pages, callout, wordings, fates)
       and result.omissions == omissions_of(details, fates)
+  }
+
+  // Nothing is omitted if each detail could have a part of its own.
+  claim if succeeds and layout.has_ample_room(callout, result.account.wordings, limits) {
+    result.omissions.is_empty()
   }
 
   // If the most important details would all be sent by themselves, none of them is omitted.

@@ -34,3 +34,12 @@ proof fn more_digits_than_nines(nines: Int, larger: Int) {
 
   if nines > 9 { more_digits_than_nines(nines / 10, larger / 10) }
 }
+
+// What becomes of a detail that one part could hold whole.
+spec fn goes_whole(fate: Fate, has_spare_part: Bool) -> Bool {
+  if fate is :omitted(reason) {
+    reason is :no_room and not has_spare_part
+  } else {
+    not fate.divides_negation()
+  }
+}

@@ -71,6 +71,20 @@ spec fn runs_out(callout: Callout, details: [Wording], limits: Limits, most: Int
   first_pass(callout, details, limits, most) is some(done) and done.fates.has(:omitted(:no_room))
 }
 
+// `ran_out` is right for all the details, and is true if the first ones would run out by
+// themselves.
+spec fn says_if_ran_out(
+  callout: Callout,
+  details: [Wording],
+  limits: Limits,
+  most: Int,
+  ran_out: Bool,
+) -> Bool {
+  ran_out == runs_out(callout, details, limits, most) and every count in 0..=details.size {
+    ran_out or not runs_out(callout, details[..count], limits, most)
+  }
+}
+
 // What an attempt that ends with these fates has in common with one at just the first details.
 spec fn goes_by_rank(
   callout: Callout,
@@ -81,11 +95,10 @@ spec fn goes_by_rank(
   ran_out: Bool,
 ) -> Bool {
   opaque
-  ran_out == runs_out(callout, details, limits, most)
+  says_if_ran_out(callout, details, limits, most, ran_out)
     and (not sends_first(fates, details.size) or sends_all(callout, details, limits, most))
     and every count in 0..=details.size {
-      (ran_out or not runs_out(callout, details[..count], limits, most))
-        and (sends_first(fates, count) or not sends_all(callout, details[..count], limits, most))
+      if sends_all(callout, details[..count], limits, most) { sends_first(fates, count) }
     }
 }
 
@@ -119,6 +132,84 @@ proof fn round_shows(
   unfold runs_out(callout, details[..count], limits, most)
   unfold sends_all(callout, details[..count], limits, most)
   prove details[..details.size] == details
+}
+
+// What `fill` knows once it has withheld something. Nothing is ever withheld from among details
+// that would all be sent by themselves.
+spec fn withholds_by_rank(
+  callout: Callout,
+  details: [Wording],
+  limits: Limits,
+  most: Int,
+  withheld: Set<Int>,
+  ran_out: Bool,
+) -> Bool {
+  withheld.is_empty()
+    or (not spares_first(withheld, details.size)
+      and says_if_ran_out(callout, details, limits, most, ran_out)
+      and every count in 0..=details.size {
+        if sends_all(callout, details[..count], limits, most) { spares_first(withheld, count) }
+      })
+}
+
+// One time around the loop in `fill`.
+proof fn round_goes_by_rank(
+  callout: Callout,
+  details: [Wording],
+  limits: Limits,
+  most: Int,
+  withheld: Set<Int>,
+  round: Filling,
+  needless: Set<Int>,
+) {
+  spec end = round.parts
+  spec fates = round.fates
+  spec ran_out = round.ran_out_of_room
+
+  require 1 <= most <= Int.max_value(), fates.size == details.size
+  require withholds_by_rank(callout, details, limits, most, withheld, ran_out)
+  require if withheld.is_empty() { ran_out == fates.has(:omitted(:no_room)) }
+  require every at, fate in fates {
+    if withheld.has(at) { fate is :omitted(_) }
+  }
+
+  require place_essentials(callout, limits, most) is some(start)
+    and every count in 0..=details.size {
+      if spares_first(withheld, count) {
+        begins_as_alone(start, details, min(most, limits.max_parts else most), count, end, fates)
+      }
+    }
+
+  spec used_room = capacity(callout, limits, most)
+  spec real_room = capacity(callout, limits, end.list.size)
+
+  require every at, fate in fates {
+    needless.has(at) == is_needlessly_divided(details[at], fate, used_room, real_room)
+  }
+
+  claim says_if_ran_out(callout, details, limits, most, ran_out)
+  claim every count in 0..=details.size {
+    if sends_all(callout, details[..count], limits, most) { spares_first(needless, count) }
+  }
+
+  claim if needless.is_empty() { goes_by_rank(callout, details, limits, most, fates, ran_out) }
+
+  if withheld.is_empty() {
+    round_shows(callout, details, limits, most, details.size, end, fates)
+    prove details[..details.size] == details and fates[..details.size] == fates
+  }
+
+  prove ran_out == runs_out(callout, details, limits, most)
+  prove every count in 0..=details.size {
+    (ran_out or not runs_out(callout, details[..count], limits, most))
+      and if sends_all(callout, details[..count], limits, most) {
+        sends_first(fates, count) and spares_first(needless, count)
+      }
+  } by {
+    if spares_first(withheld, count) {
+      round_shows(callout, details, limits, most, count, end, fates)
+    }
+  }
 }
 
 spec fn next_most(most: Int) -> Int {

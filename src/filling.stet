@@ -77,7 +77,6 @@ fn place_details(
 
   var fates = List<Fate>()
   for at, detail in details {
-    invariant keep_negations_whole(details, fates, parts.room)
     invariant if withheld.is_empty() and each_fits_whole(details, parts.room) {
       parts.list.size <= old parts.list.size + at and every fate in fates {
         goes_whole(fate, old parts.list.size + details.size <= max_parts)

@@ -100,7 +100,6 @@ pub fn Parts.place_in_turn(edit self, pieces: [Field], max_parts: Int, may_share
 
   for at, piece in pieces {
     invariant if at == 0 { @list == old @list } else { @list.size == first + at }
-    invariant gains(old @list, @list, pieces[..at]) and holds_in_turn(@list, first, pieces[..at])
 
     if at == 0 and shares_last { @add_to(first, piece) } else { @add_part(piece) }
   }

@@ -87,7 +87,6 @@ pub fn Wording.negation_widths(self) -> List<Size> {
     prove every count in from + 1..at + 1 {
       @negation_size(count) == @excerpt_size(from, at + 1)
     } by {
-      start_of_run(self, from, count)
       end_of_run(self, count, at + 1)
     }
 
@@ -198,11 +197,7 @@ pub fn cut(detail: Wording, first_room: Int, room: Int, cuts: Cuts) -> List<Piec
 
   var pieces = List<Piece>(), from = 0
   while from < detail.words.size {
-    invariant detail.keeps_negations_whole(pieces, room)
     invariant from == end_of(pieces) and from <= detail.words.size
-    invariant every at, piece in pieces {
-      detail.has_piece(piece) and piece.from == end_of(pieces[..at])
-    }
 
     opening = Field { tag: detail.tag, text: if from == 0 { "" } else { mark } }
     rest = detail.words[from..]

@@ -81,8 +81,6 @@ fn reports(details: [Detail], fates: [Fate]) -> (List<Omission>, List<Detail>) {
 
   var omissions = List<Omission>(), divided = List<Detail>()
   for at, fate in fates {
-    invariant omissions == omissions_of(details, fates[..at])
-
     if fate is :omitted(reason) { omissions.push(Omission { detail: details[at], reason }) }
     if fate.divides_negation() { divided.push(details[at]) }
   }

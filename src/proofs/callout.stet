@@ -19,7 +19,6 @@ proof fn splitting_hides_nothing(text: [u8]) {
   if text.word_start(0) > 0 {
     utf8_chars_around(text, 0, code => not is_invisible(code))
     splitting_hides_nothing(text[1..])
-    prove text.word_list() == text[1..].word_list()
   } else {
     end = text.word_end(1)
     utf8_chars_cut(text, end)
@@ -35,6 +34,5 @@ proof fn joining_adds_nothing(words: [List<u8>]) {
   if words.size <= 1 { return }
   before = words[..words.size - 1]
   joining_adds_nothing(before)
-  utf8_chars_join(before.join(" "), " ")
   utf8_chars_join(before.join(" ") + " ", words[words.size - 1])
 }

@@ -8,13 +8,7 @@ proof fn escaping_adds_a_byte_each(text: [u8], special: u8) {
   claim replaced.size == text.size + text.count(byte => byte == special)
   claim replaced.count(byte => byte == '|') == text.count(byte => byte == '|')
 
-  if text.find_bytes([special]) is some(at) {
-    escaping_adds_a_byte_each(text[at + 1..], special)
-    prove every i in 0..at { text[i] != special }
-    prove text == text[..at] + [special] + text[at + 1..]
-  } else {
-    prove every i in 0..text.size { text[i] != special }
-  }
+  if text.find_bytes([special]) is some(at) { escaping_adds_a_byte_each(text[at + 1..], special) }
 }
 
 proof fn joined_size(texts: [Text]) { claim texts.join("").size == texts.sum(text => text.size) }

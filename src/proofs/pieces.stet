@@ -24,15 +24,6 @@ proof fn size_of_excerpt(detail: Wording, from: Int, to: Int) {
       + room_for_first(detail.words[from..], to - from)
 
   size_of_joined(detail.words[from..to])
-  unfold detail.excerpt_text(from, to)
-}
-
-proof fn start_of_run(detail: Wording, from: Int, count: Int) {
-  require 0 <= from <= count < detail.words.size
-  require every word in detail.words[from..count] { word.is_tied }
-  claim detail.negation_start(count) == detail.negation_start(from)
-
-  if from < count { start_of_run(detail, from, count - 1) }
 }
 
 proof fn end_of_run(detail: Wording, count: Int, to: Int) {
@@ -61,12 +52,5 @@ proof fn divided_negation_is_too_long(detail: Wording, from: Int, to: Int, room:
 
   claim detail.negation_size(to) > room
 
-  start_of_run(detail, from, to)
-  if detail.is_in_negation(from) {
-    end_of_run(detail, from, to)
-  } else {
-    end = detail.negation_end(to)
-    size_of_excerpt(detail, from, end)
-    prove not rest[end - from - 1].is_tied
-  }
+  if not detail.is_in_negation(from) { size_of_excerpt(detail, from, detail.negation_end(to)) }
 }

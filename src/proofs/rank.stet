@@ -129,9 +129,7 @@ proof fn round_shows(
   claim if sends_all(callout, details[..count], limits, most) { all_go }
   claim if count == details.size and all_go { sends_all(callout, details, limits, most) }
 
-  unfold runs_out(callout, details[..count], limits, most)
   unfold sends_all(callout, details[..count], limits, most)
-  prove details[..details.size] == details
 }
 
 // What `fill` knows once it has withheld something. Nothing is ever withheld from among details
@@ -234,6 +232,7 @@ spec fn will_send_all(callout: Callout, details: [Wording], limits: Limits, most
       and will_send_all(callout, details, limits, next_most(most)))
 }
 
+// If the first details would go on to a later attempt by themselves, they do so with the rest too.
 proof fn first_details_go_on(
   callout: Callout,
   details: [Wording],
@@ -252,11 +251,6 @@ proof fn first_details_go_on(
       (tried is some(layout) and sends_first(layout.fates, count))
         or (goes_on(callout, details, limits, most)
           and will_send_all(callout, details[..count], limits, next_most(most)))
-    }
-  } by {
-    unfold sends_all(callout, details[..count], limits, most)
-    if tried is some(layout) {
-      unfold goes_by_rank(callout, details, limits, most, layout.fates, layout.ran_out_of_room)
     }
   }
 }

@@ -85,6 +85,7 @@ pub type Glossary {
   by_look: Map<Text, List<Abbreviation>>,  // the whole table, as a reader would look things up
   max_words: Size,
   max_letters: Size,
+  max_look_size: Size,
 }
 
 // The team approved it, nothing else in the table looks like it, and nor does any phrase of up to
@@ -133,12 +134,13 @@ pub fn Glossary.new(entries: [Entry], callout_texts: [Text]) -> Glossary {
   by_meaning = choose(approved, looks_in(callout_texts, max_letters))
   max_words = by_meaning.keys().map(meaning => meaning.words().count()).max() else 0
   by_look = approved.group_by(abbreviation => copy abbreviation.look)
-  Glossary { by_meaning, by_look, max_words, max_letters }
+  max_look_size = approved.map(abbreviation => abbreviation.look.size).max() else 0
+  Glossary { by_meaning, by_look, max_words, max_letters, max_look_size }
 }
 
-// Whether `sent` looks like the abbreviation of a phrase that isn't in the words it came from.
-fn Glossary.is_misread(self, sent: [Str], source: [Rewrite]) -> Bool {
-  readings = @by_look.get(look(sent.join(" "))) else return false
+// Whether `seen` is the look of an abbreviation whose phrase isn't in the words it came from.
+fn Glossary.is_misread(self, seen: Str, source: [Rewrite]) -> Bool {
+  readings = @by_look.get(seen) else return false
   typed = look(source.map(rewrite => rewrite.typed[..]).join(" "))
   readings.any(reading => not typed.contains(reading.meaning_look))
 }
@@ -160,7 +162,9 @@ fn Glossary.misleading_in(self, rewrites: [Rewrite]) -> Set<Text> {
     for last in first..min(first + @max_letters, words.size) {
       source = rewrites[came_from[first]..came_from[last] + 1]
       if not source.any(rewrite => rewrite.is_replaced()) { continue }
-      if not @is_misread(words[first..last + 1], source) { continue }
+      seen = look(words[first..last + 1].join(" "))
+      if seen.size > @max_look_size { break }
+      if not @is_misread(seen, source) { continue }
       for rewrite in source {
         if rewrite.is_replaced() {
           found.add(phrases.key(phrases.without_punctuation(rewrite.typed)))

@@ -11,6 +11,7 @@ fn shortened(line: Str, rows: [Str], language: Str = "en") -> Text {
 test "whole words are abbreviated, whatever their case and the punctuation around them" {
   expect shortened("«North», northern north-east (north)", ["en,north,N"])
     == "«N», northern north-east (N)"
+  expect shortened("north ! ( north ) ...", ["en,north,N"]) == "N ! ( N ) ..."
   expect shortened("HU\u{308}TTE", ["de,Hütte,Htt"], "de") == "Htt"
   expect shortened("Masse", ["de,Maße,Ma"], "de") == "Masse"
 }

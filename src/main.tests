@@ -3,6 +3,7 @@ import json
 import server/scenarios { CommandResult, run_command, start_command, write_file }
 import ./callout { Kind }
 import ./old_pager { OldPager }
+import ./page { Page }
 import ./samples { Sample }
 import ./sentences { Sentence }
 
@@ -70,6 +71,32 @@ test "a refused callout prints no page, and ends with 1" with scenarios {
       exit_code: 1,
       stderr: "pager: \"avalanche\" overfills a part, and may not be shortened for you. "
         + "Bytes to remove: 1\n",
+    }
+  })
+}
+
+test "a page that the display would misread isn't printed, and ends with 1" with scenarios {
+  with_tool(() => {
+    OldPager.parse.answer_next(Page { incident: "8", fields: [] })
+    expect run_command("short.json") == CommandResult {
+      exit_code: 1,
+      stderr: "pager: the station's display would misread \"#7|M:hut|H:ice\": "
+        + "\"it reads as a different page\"\n",
+    }
+  })
+}
+
+test "a heading or a word that's too long is named as the cause" with scenarios {
+  input = at_north_face("equipment", "Lawinensuchgerät")
+  with_tool(() => {
+    expect run_command("--page-bytes 40", input: input) == CommandResult {
+      stdout: "#2027-014|M:North Face car park\n",
+      stderr: "omitted equipment (a word is too long): Lawinensuchgerät\n",
+    }
+
+    expect run_command("--page-bytes 30", input: input) == CommandResult {
+      exit_code: 1,
+      stderr: "pager: the incident number and meeting point overfill a part. Bytes to remove: 7\n",
     }
   })
 }

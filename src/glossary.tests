@@ -50,6 +50,10 @@ test "an abbreviation that's already in the callout isn't used" {
   expect shortened("female at gate (f)", ["en,female,(f)"]) == "female at gate (f)"
 }
 
+test "an abbreviation is found in the callout with no space beside it" {
+  expect shortened("north path, breathing:no", ["en,north,No"]) == "north path, breathing:no"
+}
+
 test "abbreviations don't spell another one with the words beside them" {
   rows = ["en,north,N", "en,east,E", "en,no entry,NE", "en,gate,gt"]
   expect shortened("top gate north east, low gate no entry", rows) == "top gt north east, low gt NE"

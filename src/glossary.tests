@@ -54,6 +54,28 @@ test "an abbreviation is found in the callout with no space beside it" {
   expect shortened("north path, breathing:no", ["en,north,No"]) == "north path, breathing:no"
 }
 
+test "no punctuation or symbol hides a word that the dispatcher wrote" {
+  for code in 0..0x3100 {
+    mark = Char.of(u32(code)) else continue
+    if not unicode.is_punctuation_or_symbol(mark) { continue }
+
+    // One hyphen or apostrophe makes one word of two.
+    gap = if "-‐‑'’".chars.has(mark) { "{mark}{mark}" } else { "{mark}" }
+    for typed in ["{mark}no{mark}", "pulse{gap}no", "no{gap}pulse", "(wet{gap}N.O{gap}pulse)"] {
+      expect shortened("north gate {typed}", ["en,north,No", "en,gate,gt"]) == "north gt {typed}"
+    }
+
+    for line in ["gate{gap}N east", "north E{gap}gate"] {
+      expect shortened(line, ["en,north,N", "en,east,E", "en,no entry,NE"]) == line
+    }
+  }
+}
+
+test "an abbreviation isn't ruled out by a piece of a word, or by ordinary punctuation" {
+  typed = each("man's", "man’s", "S-bend", "skis", "(cold),")
+  expect shortened("suspected south {typed}", ["en,south,S", "en,suspected,?"]) == "? S {typed}"
+}
+
 test "abbreviations don't spell another one with the words beside them" {
   rows = ["en,north,N", "en,east,E", "en,no entry,NE", "en,gate,gt"]
   expect shortened("top gate north east, low gate no entry", rows) == "top gt north east, low gt NE"

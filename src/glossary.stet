@@ -67,6 +67,20 @@ fn choose(approved: [Abbreviation], in_callout: Set<Text>) -> Map<Text, Abbrevia
   chosen
 }
 
+// The texts as they were typed, and as a reader may divide them into words.
+fn as_read(texts: [Text]) -> List<Text> {
+  claim every text in texts { result.has(text) and result.has(phrases.spaced(text)) }
+
+  var readings = List<Text>()
+  for text in texts {
+    readings.push(text)
+    spaced = phrases.spaced(text)
+    if spaced != text { readings.push(spaced) }
+  }
+
+  readings
+}
+
 fn looks_in(texts: [Text], max_words: Size) -> Set<Text> {
   claim every text in texts {
     every phrase in phrases.all_in(text, max_words) { result.has(look(phrase)) }
@@ -109,7 +123,7 @@ spec fn Abbreviation.is_safe(
 
 pub spec fn Glossary.is_safe(self, entries: [Entry], callout_texts: [Text]) -> Bool {
   every meaning, used in @by_meaning {
-    used.meaning == meaning and used.is_safe(entries, callout_texts, @max_letters)
+    used.meaning == meaning and used.is_safe(entries, as_read(callout_texts), @max_letters)
   }
 }
 
@@ -131,7 +145,7 @@ pub fn Glossary.new(entries: [Entry], callout_texts: [Text]) -> Glossary {
 
   // The dispatcher may have put a space after each letter of an abbreviation.
   max_letters = approved.map(abbreviation => abbreviation.text.char_count()).max() else 0
-  by_meaning = choose(approved, looks_in(callout_texts, max_letters))
+  by_meaning = choose(approved, looks_in(as_read(callout_texts), max_letters))
   max_words = by_meaning.keys().map(meaning => meaning.words().count()).max() else 0
   by_look = approved.group_by(abbreviation => copy abbreviation.look)
   max_look_size = approved.map(abbreviation => abbreviation.look.size).max() else 0
@@ -152,9 +166,11 @@ fn Glossary.misleading_in(self, rewrites: [Rewrite]) -> Set<Text> {
   var found = Set<Text>()
   if not rewrites.any(rewrite => rewrite.is_replaced()) { return found }
 
-  var words = List<Str>(), came_from = List<Size>()
+  var words = List<Text>(), came_from = List<Size>()
   for at, rewrite in rewrites {
-    words.extend(rewrite.sent.words().list())
+    // The team knows an abbreviation such as "w/o" as one word.
+    shown = if rewrite.is_replaced() { copy rewrite.sent } else { phrases.spaced(rewrite.sent) }
+    for word in shown.words() { words.push(word) }
     came_from.grow_to(words.size, at)
   }
 

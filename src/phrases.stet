@@ -2,6 +2,7 @@
 import unicode
 
 const punctuation = ".,;:!?¡¿()[]\"'«»‘’“”„…"
+const joiners = "'’-\u{2010}\u{2011}"
 
 data Span { before: Str, phrase: Str, after: Str }
 
@@ -23,6 +24,32 @@ fn span_of(text: Str) -> Span {
 }
 
 pub fn without_punctuation(text: Str) -> Str { span_of(text).phrase }
+
+// Whether this is a mark that sets words apart. One hyphen or apostrophe inside a word doesn't.
+fn is_separator(chars: [Char], at: Size) -> Bool {
+  if not unicode.is_punctuation_or_symbol(chars[at]) { return false }
+  if not joiners.chars.has(chars[at]) or at == 0 or at == chars.size - 1 { return true }
+  unicode.is_punctuation_or_symbol(chars[at - 1]) or unicode.is_punctuation_or_symbol(chars[at + 1])
+}
+
+fn spaced_word(word: Str) -> Text {
+  chars = without_punctuation(word).char_list()
+  var phrase = ""
+  for at, char in chars {
+    // Ordinary punctuation stays with the word before it, as it would be typed.
+    may_begin_word = at > 0 and not punctuation.chars.has(char)
+    if may_begin_word and (is_separator(chars, at - 1) or is_separator(chars, at)) {
+      phrase.push(' ')
+    }
+
+    phrase.push_char(char)
+  }
+
+  with_phrase(word, phrase)
+}
+
+// The line with a space wherever only punctuation or a symbol sets two words apart.
+pub fn spaced(line: Str) -> Text { line.words().map(word => spaced_word(word)).join(" ") }
 
 // Phrases are the same if they differ only in case, or in how an accent was typed. This keeps ß
 // apart from ss, since "Maße" and "Masse" are different words.
@@ -118,3 +145,4 @@ proof fn join_in_two(words: [List<u8>], middle: Int, end: Int) {
 }
 
 expect all_in("(car park), ok", 2) == ["car", "car park", "park", "park), ok", "ok"]
+expect spaced("(pulse:no), *w/o* isn't S-bend") == "(pulse: no), * w / o * isn't S-bend"

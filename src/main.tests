@@ -131,6 +131,7 @@ fn north_face_parts(fields: [Str]) -> Text {
 test "a cut moves back to just before a negation" with scenarios {
   (before, after) = each(
     ("woman of 34 found at the foot is", "not breathing normally"),
+    ("woman of 34 at the foot", "is--not breathing normally"),
     ("man with a sore ankle and", "no head or neck injury"),
     ("climber hanging on a rope", "ISN’T conscious, wet"),
   )

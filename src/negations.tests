@@ -11,6 +11,16 @@ test "each of the words negates, in any case and whatever punctuation surrounds 
   }
 }
 
+test "no two marks in a row join a negating word to its neighbour" {
+  marks = ".,:!()«»“'’\"*_/-–—…"
+  word = each("not", "can’t", "keine")
+  for first in marks.chars {
+    for second in marks.chars {
+      expect negates("is{first}{second}{word}") and negates("{word}{first}{second}cold")
+    }
+  }
+}
+
 test negates {
   "pulse:none"    => true
   "cold,not"      => true

@@ -8,7 +8,7 @@
 - **Does rule 3 come before rule 7?** Here it does. If a note has "FX" in it, `fx` isn't used for "fracture" anywhere in the callout, even if that note is omitted, and even if a casualty is then too long to send.
 - **Should it fail if standard error can't be written?** It doesn't, since the pages have gone by then and a failure might have them sent twice. But the omissions and warnings are then lost, and the exit code is 0.
 - **Is the ranking the team's?** SPEC.md gives none. It's casualty, situation, access, equipment, weather, contact, note.
-- **Is a negating word one if no space sets it apart?** Here it is, as in "pulse:none" or "cold,not", since missing one does more harm than moving a cut. One that's joined on by a hyphen or an apostrophe isn't, as in "no-one" or "Pas-de-Calais".
+- **Is a negating word one if no space sets it apart?** Here it is, as in "pulse:none", "cold,not" or "is--not", since missing one does more harm than moving a cut. One that's joined on by a single hyphen or apostrophe isn't, as in "no-one" or "Pas-de-Calais".
 - **How much can "one part" hold from ten parts on?** Every part is given the room of the one with the widest number. So a negation that would just fit beside `9/9` is divided, with a warning, if there's a tenth part. The other choice is to stop at nine and omit details.
 
 ## Rules that must always hold

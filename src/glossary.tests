@@ -94,6 +94,10 @@ test "an abbreviation isn't used if some of its words are short for something el
   expect shortened("north buttress", ["en,north buttress,N btr", "en,north,N"]) == "N btr"
 }
 
+test "an unconscious casualty isn't sent with the abbreviation for conscious" {
+  expect shortened("unconscious", ["en,unconscious,un con", "en,conscious,con"]) == "unconscious"
+}
+
 test "a blank abbreviation, which would erase its phrase, is refused" {
   expect entries_in(header + each("en,not,", "en,not,\u{a0}"), "en") fails csv.RecordError { .. }
 }

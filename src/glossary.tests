@@ -154,3 +154,16 @@ test "no words on a page are short for a place that the dispatcher didn't name" 
   seen = runs_of(shown).map(run => squeezed(run))
   expect rows.all(((place, letters)) => places.has(place) or not seen.has(squeezed(letters.text)))
 }
+
+test "a phrase doesn't count as written because its letters are inside other words" {
+  typed = each("unconscious", "female walker", "least exposed side")
+  letters = squeezed(typed)
+  written = runs_of(typed).map(run => squeezed(run))
+  for from in 0..letters.size {
+    for to in from + 1..=letters.size {
+      inner = letters[from..to]
+      expect shortened(typed, ["en,{typed},Q Z", "en,{inner},Z"])
+        == if written.has(inner) { "Q Z" } else { typed }
+    }
+  }
+}

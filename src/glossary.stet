@@ -155,8 +155,9 @@ pub fn Glossary.new(entries: [Entry], callout_texts: [Text]) -> Glossary {
 // Whether `seen` is the look of an abbreviation whose phrase isn't in the words it came from.
 fn Glossary.is_misread(self, seen: Str, source: [Rewrite]) -> Bool {
   readings = @by_look.get(seen) else return false
-  typed = look(source.map(rewrite => rewrite.typed[..]).join(" "))
-  readings.any(reading => not typed.contains(reading.meaning_look))
+  typed = source.map(rewrite => rewrite.typed[..]).join(" ")
+  written = looks_in([typed], typed.words().count())
+  readings.any(reading => not written.has(reading.meaning_look))
 }
 
 // The meanings whose abbreviations are safe alone, but not where they stand. "N" and "E" side by

@@ -162,8 +162,9 @@ test "a phrase doesn't count as written because its letters are inside other wor
   for from in 0..letters.size {
     for to in from + 1..=letters.size {
       inner = letters[from..to]
+      shortest = if inner == typed { "Z" } else { "Q Z" }
       expect shortened(typed, ["en,{typed},Q Z", "en,{inner},Z"])
-        == if written.has(inner) { "Q Z" } else { typed }
+        == if written.has(inner) { shortest } else { typed }
     }
   }
 }

@@ -39,6 +39,11 @@ test "an abbreviation that looks like another, or like another phrase, isn't use
   expect shortened("northeast", [other, "en,northeast,NE"]) == "northeast"
 }
 
+test "a character that can't be seen doesn't tell two abbreviations apart" {
+  rows = ["en,stream,s\u{ad}tr", "en,stretcher,str"]
+  expect shortened("stretcher at stream", rows) == "stretcher at stream"
+}
+
 test "a repeated row isn't a second meaning" {
   expect shortened("north", ["en,north,N", "en,North,N"]) == "N"
 }

@@ -44,6 +44,28 @@ test "a character that can't be seen doesn't tell two abbreviations apart" {
   expect shortened("stretcher at stream", rows) == "stretcher at stream"
 }
 
+// Checks that `twin` rules `short` out, in either column of the table or in the callout.
+fn expect_alike(short: Str, twin: Str) {
+  row = "en,continued,{short}"
+  expect shortened("continued", [row]) == short
+  expect shortened("continued", [row, "en,contained,{twin}"]) == "continued"
+  expect shortened("continued", [row, "en,{twin},x"]) == "continued"
+  expect shortened("continued {twin}", [row]) == "continued {twin}"
+}
+
+test "spellings that a reader can't tell apart are one abbreviation" {
+  for code in 0..=0x10ffff {
+    char = Char.of(u32(code)) else continue
+    if unicode.is_default_ignorable(char) { expect_alike("ctd", "{char}(c{char}td){char}") }
+  }
+
+  for marks in ["'’‘ʼ", "-\u{2010}\u{2011}\u{2013}\u{2212}"] {
+    for one in marks.chars {
+      for other in marks.chars { expect_alike("ct{one}d", "ct{other}d") }
+    }
+  }
+}
+
 test "a repeated row isn't a second meaning" {
   expect shortened("north", ["en,north,N", "en,North,N"]) == "N"
 }
@@ -104,7 +126,8 @@ test "an unconscious casualty isn't sent with the abbreviation for conscious" {
 }
 
 test "a blank abbreviation, which would erase its phrase, is refused" {
-  expect entries_in(header + each("en,not,", "en,not,\u{a0}"), "en") fails csv.RecordError { .. }
+  row = each("en,not,", "en,not,\u{a0}", "en,not,\u{ad}", "en,without,\u{200b} \u{feff}")
+  expect entries_in(header + row, "en") fails csv.RecordError { .. }
 }
 
 type Word = stream | street | stretcher | st | str | s

@@ -21,6 +21,12 @@ test "no two marks in a row join a negating word to its neighbour" {
   }
 }
 
+test "a character that can't be seen doesn't hide a negating word" {
+  unseen = each("\u{ad}", "\u{200b}", "\u{200d}", "\u{2060}", "\u{feff}")
+  for at in 0..="without".size { expect negates("without"[..at] + unseen + "without"[at..]) }
+  expect negates("is{unseen}not")
+}
+
 test negates {
   "pulse:none"    => true
   "cold,not"      => true

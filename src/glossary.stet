@@ -4,7 +4,7 @@ import unicode
 import ./callout { one_line }
 import ./phrases { Rewrite }
 
-pub type Cell = Text where not one_line(it).is_empty(), "can't be blank"
+pub type Cell = Text where not one_line(phrases.without_invisible(it)).is_empty(), "can't be blank"
 
 // A row of the team's table.
 pub data Entry { language: Cell, phrase: Cell, abbreviation: Cell }
@@ -17,9 +17,19 @@ pub fn entries_in(source: Str, language: Str) -> List<Entry> {
   csv.decode<Entry>(source, ',').filter(entry => unicode.name_key(entry.language) == wanted)
 }
 
-// How text looks to a hurried reader, who won't tell "N.E." from "ne".
+// How text looks to a hurried reader, who won't tell "N.E." from "ne", or "cont'd" from "cont’d".
 fn look(text: Str) -> Text {
-  unicode.name_key(phrases.without_punctuation(text)).replace(".", "").replace(" ", "")
+  var seen = ""
+  for char in unicode.name_key(phrases.without_punctuation(phrases.without_invisible(text))).chars {
+    match char {
+      '.' | ' ' => {}
+      '‘' | '’' | '\u{2bc}' => seen.push('\'')
+      '\u{2010}'..='\u{2015}' | '\u{2212}' => seen.push('-')
+      else => seen.push_char(char)
+    }
+  }
+
+  seen
 }
 
 // An entry, in the forms by which it's compared.

@@ -11,7 +11,7 @@ fn is_alphanumeric(char: Char) -> Bool { unicode.is_letter(char) or unicode.is_d
 
 // Punctuation sets a negating word apart even with no space, as in "pulse:none", except that a
 // hyphen or an apostrophe between letters makes one word of them.
-fn negates(word: Str) -> Bool {
+fn has_negating_word(word: Str) -> Bool {
   key = phrases.key(phrases.spaced(word)).replace("’", "'")
   unicode
     .split_where(key, char => not is_alphanumeric(char) and char is not '-' | '\'')
@@ -19,6 +19,12 @@ fn negates(word: Str) -> Bool {
       bare = unicode.trim_where(run, char => not is_alphanumeric(char))
       negating_words.has(bare) or bare.ends_with("n't")
     })
+}
+
+// An invisible character may be inside a word, or between two.
+fn negates(word: Str) -> Bool {
+  shown = phrases.without_invisible(word)
+  has_negating_word(word) or (shown != word and has_negating_word(shown))
 }
 
 pub fn ends_clause(word: Str) -> Bool { word.bytes.last() is some(',' | '.' | ';' | '!' | '?') }

@@ -25,6 +25,12 @@ fn span_of(text: Str) -> Span {
 
 pub fn without_punctuation(text: Str) -> Str { span_of(text).phrase }
 
+// Pasted text can have characters that take no space, such as a soft hyphen.
+pub fn without_invisible(text: Str) -> Text {
+  if text.is_ascii() { return text }
+  unicode.split_where(text, char => unicode.is_default_ignorable(char)).join("")
+}
+
 // Whether this is a mark that sets words apart. One hyphen or apostrophe inside a word doesn't.
 fn is_separator(chars: [Char], at: Size) -> Bool {
   if not unicode.is_punctuation_or_symbol(chars[at]) { return false }

@@ -75,6 +75,14 @@ test "a refused callout prints no page, and ends with 1" with scenarios {
   })
 }
 
+test "a coordinate isn't blamed for a meeting point that's too long" with scenarios {
+  callout = Callout { incident: "7", meeting_point: "hut ".repeat(20), coordinates: ["NN 166 712"] }
+  with_tool(() => {
+    run = run_command("", input: json.encode(callout))
+    expect run.exit_code == 1 and run.stderr.contains("meeting point")
+  })
+}
+
 test "a page that the display would misread isn't printed, and ends with 1" with scenarios {
   with_tool(() => {
     OldPager.parse.answer_next(Page { incident: "8", fields: [] })

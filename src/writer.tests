@@ -56,6 +56,32 @@ test "a hazard or a heading that no part can hold is refused" {
   expect written(at_hut([]), 7) fails Refusal.heading_too_long(7)
 }
 
+type Length = Int where 1 <= it <= 120
+
+test "a refused callout is sent once the bytes are removed from what the refusal names" (
+  place: Length,
+  hazard: Length,
+) {
+  var callout = Callout {
+    incident: "7",
+    meeting_point: "m".repeat(place),
+    hazards: ["h".repeat(hazard)],
+  }
+
+  _ = written(callout, 80) catch e {
+    (blamed, some(count)) = "{e}".cut_text("Bytes to remove: ") else panic("it gave no count")
+    var excess = count.to_int() else panic("its count isn't a number")
+    if blamed.contains("meeting point") {
+      callout.meeting_point.truncate(max(place - excess, 1))
+      excess -= place - callout.meeting_point.size
+    }
+
+    expect excess == 0 or (blamed.contains(callout.hazards[0]) and excess < hazard)
+    callout.hazards[0].truncate(hazard - excess)
+    expect texts_tagged(written(callout, 80).pages, 'H') == callout.hazards
+  }
+}
+
 test "a hazard that only fits without a part number is sent on one page" {
   message = written(at_hut([(:note, "dog")], hazards: ["avalanche"]), 20)
   expect message.lines() == ["#7|M:hut|H:avalanche"]

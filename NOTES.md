@@ -1,7 +1,7 @@
 # Notes
 
 ## Open questions
-- **What if a hazard or a coordinate can't fit on one page** beside the incident number and the meeting point? Half a hazard is a shortened one, so the callout is refused, with a message that says how many bytes to remove. Nobody is paged until the dispatcher rewords it.
+- **What if a hazard or a coordinate can't fit on one page** beside the incident number and the meeting point? Half a hazard is a shortened one, so the callout is refused, with a message that says how many bytes to remove, from the longest one or from the meeting point. Nobody is paged until the dispatcher rewords it.
 - **How many parts may a callout have?** SPEC.md sets no limit, so there's none without `--max-parts`. Coordinates and hazards go past even that, with a warning, since an extra page does less harm than no callout.
 - **Does a meaning in another language count as a second meaning?** Not here: only the recipient's language counts, as nothing says whether "helicopter" and "Helikopter" are one meaning or two.
 - **What about a grid reference or a danger that's typed inside a detail?** Only `coordinates` and `hazards` are protected. The program doesn't guess at free text, which may be abbreviated, continued or omitted.

@@ -34,7 +34,7 @@ pub Refusal is Shown {
       :heading_too_long(excess) =>
         "the incident number and meeting point overfill a part. Bytes to remove: {excess}"
       :essential_too_long(field, excess) =>
-        "{field.text} overfills a part, and may not be shortened for you. Bytes to remove: {excess}"
+        "{field.text} overfills a part, together with the meeting point. Bytes to remove: {excess}"
     }
   }
 }

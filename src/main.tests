@@ -69,7 +69,7 @@ test "a refused callout prints no page, and ends with 1" with scenarios {
   with_tool(() => {
     expect run_command("--page-bytes 25", input: long) == CommandResult {
       exit_code: 1,
-      stderr: "pager: \"avalanche\" overfills a part, and may not be shortened for you. "
+      stderr: "pager: \"avalanche\" overfills a part, together with the meeting point. "
         + "Bytes to remove: 1\n",
     }
   })

@@ -48,6 +48,14 @@ test "hazards go past the limit on parts, and details only fill the gaps" {
   expect longer.omitted() == [("very cold", :no_room)]
 }
 
+test "notes don't spread the hazards past the limit by widening the part number" {
+  // Two of these share a part beside "9/9", but not beside "10/10".
+  hazards: List<Text> = List.filled(12, "rockfall in the northern gully")
+  callout = at_hut(List.filled(12, (Kind.note, "team two is on its way up")), hazards)
+  expect written(at_hut([], hazards), 80, max_parts: 10).pages.size == 6
+  expect written(callout, 80, max_parts: 10).pages.size <= 10
+}
+
 test "a hazard or a heading that no part can hold is refused" {
   expect written(at_hut([], hazards: ["ice", "avalanche"]), 24) fails Refusal.essential_too_long(
     Field { text: "avalanche", .. },

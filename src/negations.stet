@@ -34,6 +34,7 @@ pub data Word { text: Text, is_tied: Bool }
 
 // `negates`, for a proof's bytes, which may be too long for code or not be text.
 spec fn opens(word: [u8]) -> Bool {
+  opaque
   word.size <= Size.max_items() and is_utf8(word) and negates(word)
 }
 

@@ -134,6 +134,7 @@ data Filling { parts: Parts, fates: List<Fate>, ran_out_of_room: Bool }
 fn fill(parts: Parts, callout: Callout, details: [Wording], limits: Limits, most: Int) -> Filling {
   proved require most >= 1 and place_essentials(callout, limits, most) == parts
   claim result.parts.room == parts.room and result.parts.list.size <= most
+  claim keeps_to_limit(result.parts.list.size, parts.list.size, limits)
   claim gains(parts.list, result.parts.list, result.fates.flat_map(fate => fate.fields()))
   claim result.fates.size == details.size
     and every at, detail in details { is_on_parts(result.parts.list, detail, result.fates[at]) }

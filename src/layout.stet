@@ -151,6 +151,10 @@ fn attempt(callout: Callout, details: [Wording], limits: Limits, most: Int) -> L
   }
 
   claim if result is some(layout) { are_numbered_and_fit(layout.pages, limits) }
+  claim if result is some(layout) {
+    keeps_to_limit(layout.pages.size, essential_parts(callout, limits, most), limits)
+  }
+
   claim if essentials_fit(callout, limits, most) { result is not none }
   claim (result is not none) == places_essentials(callout, limits, most)
   claim if result is some(layout) {
@@ -192,6 +196,10 @@ pub fn lay_out(callout: Callout, details: [Wording], limits: Limits) -> Layout {
   }
 
   claim if succeeds { are_numbered_and_fit(result.pages, limits) }
+  claim if succeeds {
+    keeps_to_limit(result.pages.size, essential_parts(callout, limits, 1), limits)
+  }
+
   claim if can_be_paged(callout, limits) { succeeds }
   claim if succeeds and has_ample_room(callout, details, limits) {
     sends_first(result.fates, details.size)
@@ -228,6 +236,14 @@ pub fn lay_out(callout: Callout, details: [Wording], limits: Limits) -> Layout {
         will_send_all(callout, details[..count], limits, most)
           or (best is some(kept) and sends_first(kept.fates, count))
       }
+    }
+
+    invariant if best is some(kept) {
+      if limits.max_parts is some(max_parts) {
+        kept.pages.size <= max_parts and essential_parts(callout, limits, 1) <= max_parts
+      }
+    } else {
+      essential_parts(callout, limits, most) == essential_parts(callout, limits, 1)
     }
 
     invariant if essentials_fit(callout, limits, 1) { most == 1 or best is not none }

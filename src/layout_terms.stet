@@ -120,3 +120,19 @@ pub spec fn are_numbered_and_fit(pages: [Page], limits: Limits) -> Bool {
 pub spec fn has_number(page: Page, number: Int, total: Int) -> Bool {
   page.fields.first() is some(field) and field.tag == 'P' and field.text == "{number}/{total}"
 }
+
+// How many parts the essentials take beside the narrowest part number that they can have, from
+// that of `most` parts on.
+spec fn essential_parts(callout: Callout, limits: Limits, most: Int) -> Int {
+  decreases max(Int.max_value() + 1 - most, 0)
+
+  if not 1 <= most <= Int.max_value() { return 0 }
+  if place_essentials(callout, limits, most) is some(parts) { return parts.list.size }
+  essential_parts(callout, limits, next_most(most))
+}
+
+// Details add to the `needed` parts only as far as the limit.
+spec fn keeps_to_limit(total: Int, needed: Int, limits: Limits) -> Bool {
+  max_parts = limits.max_parts else return true
+  if needed > max_parts { total == needed } else { total <= max_parts }
+}

@@ -113,6 +113,11 @@ pub fn write(callout: Callout, abbreviations: [Entry], limits: Limits) -> Messag
 
   claim if succeeds { layout.are_numbered_and_fit(result.pages, limits) }
 
+  // It goes past the limit on parts only as far as the essentials would by themselves.
+  claim if succeeds and limits.max_parts is some(max_parts) and result.pages.size > max_parts {
+    if layout.lay_out(callout, [], limits) returns alone { result.pages.size == alone.pages.size }
+  }
+
   // No detail and no limit on parts can make it refuse a callout whose essentials have room.
   claim if layout.can_be_paged(callout, limits) { succeeds }
 

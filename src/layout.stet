@@ -184,6 +184,26 @@ fn Layout.beats(self, other: Layout) -> Bool {
   @fates.map(fate => fate is :sent(_, _)) > other.fates.map(fate => fate is :sent(_, _))
 }
 
+// The most parts that a wider part number than that of `most` allows for.
+fn wider_most(most: Int) -> Int {
+  claim result == next_most(most)
+
+  if most == 1 { 9 } else { most * 10 + 9 }
+}
+
+// Whether the limit on parts rules out a wider part number than that of `most`. One takes room, and
+// so may spread the essentials past the limit.
+fn is_at_limit(callout: Callout, limits: Limits, most: Int) -> Bool {
+  proved require most >= 1
+  claim result or essentials_keep_to_limit(callout, limits, next_most(most))
+
+  max_parts = limits.max_parts else return false
+  if most >= max_parts { return true }
+  if callout.essentials().size < max_parts { return false }
+  wider = place_essentials(callout, limits, wider_most(most)) else return true
+  wider.list.size > max_parts
+}
+
 // Lays out the callout's essentials, and then `details`, which are in order of importance.
 //
 // The part number takes room from every page, and its width depends on how many pages there are. So
@@ -246,6 +266,7 @@ pub fn lay_out(callout: Callout, details: [Wording], limits: Limits) -> Layout {
       essential_parts(callout, limits, most) == essential_parts(callout, limits, 1)
     }
 
+    invariant if best is not none { essentials_keep_to_limit(callout, limits, most) }
     invariant if essentials_fit(callout, limits, 1) { most == 1 or best is not none }
     invariant if can_be_paged(callout, limits) and best is none {
       digit_count(most) <= digit_count(callout.essential_fields().size)
@@ -257,12 +278,11 @@ pub fn lay_out(callout: Callout, details: [Wording], limits: Limits) -> Layout {
     proof first_details_go_on(callout, details, limits, most, tried)
     if tried is some(layout) {
       better = if best is some(earlier) and not layout.beats(earlier) { earlier } else { layout }
-      is_at_limit = limits.max_parts is some(max_parts) and most >= max_parts
-      if is_at_limit or not layout.ran_out_of_room { return better }
+      if not layout.ran_out_of_room or is_at_limit(callout, limits, most) { return better }
       best = better
     }
 
-    most = if most == 1 { 9 } else { most * 10 + 9 }
+    most = wider_most(most)
     if refusal(callout, room(callout, limits, most)) is some(why) { return best else fail why }
   }
 }

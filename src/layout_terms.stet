@@ -136,3 +136,12 @@ spec fn keeps_to_limit(total: Int, needed: Int, limits: Limits) -> Bool {
   max_parts = limits.max_parts else return true
   if needed > max_parts { total == needed } else { total <= max_parts }
 }
+
+// Beside the part number of `most` parts, they won't take more than the limit.
+spec fn essentials_keep_to_limit(callout: Callout, limits: Limits, most: Int) -> Bool {
+  max_parts = limits.max_parts else return true
+  callout.essential_fields().size < max_parts
+    or (1 <= most <= Int.max_value()
+      and place_essentials(callout, limits, most) is some(parts)
+      and parts.list.size <= max_parts)
+}

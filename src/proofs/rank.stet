@@ -217,10 +217,9 @@ spec fn next_most(most: Int) -> Int {
 // After the attempt at `most` parts, `lay_out` makes another.
 spec fn goes_on(callout: Callout, details: [Wording], limits: Limits, most: Int) -> Bool {
   if not 1 <= most <= Int.max_value() { return false }
-  is_at_limit = limits.max_parts is some(max_parts) and most >= max_parts
   each_fits(callout.essential_fields(), capacity(callout, limits, next_most(most)))
     and (not places_essentials(callout, limits, most)
-      or (not is_at_limit and runs_out(callout, details, limits, most)))
+      or (not is_at_limit(callout, limits, most) and runs_out(callout, details, limits, most)))
 }
 
 // One of the attempts that `lay_out` makes, from the one at `most` parts on, sends all the details.

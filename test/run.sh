@@ -34,6 +34,11 @@ diff - out <<'END'
 END
 expect_text err 'omitted note (no room): his friend is waiting at the hut'
 
+# The disk is full when the omission is reported.
+echo '{"incident": "7", "meeting_point": "hut", "details": [{"kind": "casualty", "text": "cold"}]}' > in
+expect_exit 4 sh -c '"$PROGRAM" in --page-bytes 10 2> /dev/full'
+echo '#7|M:hut' | diff - out
+
 expect_exit 2 "$PROGRAM" missing
 expect_text err 'no such file or folder'
 

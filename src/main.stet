@@ -106,6 +106,11 @@ fn main() -> u8 {
     after writer.write(_, _, _) returned written { tell_dispatcher(written) called }
   }
 
+  // Nor does it end with 0 if a report was lost on its way.
+  claim if result == 0 {
+    cli.read failed _ or every Stderr.write(_) returned answer { answer is :done }
+  }
+
   // Any other exit code says which step failed.
   claim result == 0
     or cli.read failed _

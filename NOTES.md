@@ -6,7 +6,6 @@
 - **Does a meaning in another language count as a second meaning?** Not here: only the recipient's language counts, as nothing says whether "helicopter" and "Helikopter" are one meaning or two.
 - **What about a grid reference or a danger that's typed inside a detail?** Only `coordinates` and `hazards` are protected. The program doesn't guess at free text, which may be abbreviated, continued or omitted.
 - **Does rule 3 come before rule 7?** Here it does. If a note has "FX" in it, `fx` isn't used for "fracture" anywhere in the callout, even if that note is omitted, and even if a casualty is then too long to send.
-- **Should it fail if standard error can't be written?** It doesn't, since the pages have gone by then and a failure might have them sent twice. But the omissions and warnings are then lost, and the exit code is 0.
 - **Is the ranking the team's?** SPEC.md gives none. It's casualty, situation, access, equipment, weather, contact, note.
 - **Is a negating word one if no space sets it apart?** Here it is, as in "pulse:none", "cold,not" or "is--not", since missing one does more harm than moving a cut. One that's joined on by a single hyphen or apostrophe isn't, as in "no-one" or "Pas-de-Calais".
 - **How much can "one part" hold from ten parts on?** Every part is given the room of the one with the widest number. So a negation that would just fit beside `9/9` is divided, with a warning, if there's a tenth part. The other choice is to stop at nine and omit details.
@@ -33,3 +32,4 @@
 - A phrase matches whole words in any case, even in a name, and the longest phrase wins. Punctuation around it is kept, so a phrase in the table that begins or ends with punctuation never matches. A hyphenated word is one word.
 - Of a phrase's safe abbreviations, the shortest is used, and only if it's shorter than the phrase. One that isn't safe is passed over with no message.
 - A language with no abbreviations gets a warning and unabbreviated pages. A damaged table is an error, even if the callout fits.
+- In a report on standard error, a mark that changes the direction of text is shown as U+FFFD.

@@ -1,6 +1,7 @@
 // Reads a callout, and prints its pages once the old parser has read them all back.
 import cli
 import io
+import printf
 import ./callout { Callout, Detail }
 import ./display
 import ./glossary { Entry }
@@ -21,6 +22,7 @@ Options is cli.Cli { callout as "CALLOUT" }
 const refused: u8 = 1
 const bad_input: u8 = 2
 const output_lost: u8 = 3
+const reports_lost: u8 = 4
 
 fn read_callout(options: Options) -> Callout {
   claim if succeeds {
@@ -47,26 +49,48 @@ table explanation(reason: Reason) -> Str {
   :no_room           => "no room"
 }
 
+type Untold {}
+
+// Unlike `io.print_error`, this fails if the line can't be written.
+fn tell(line: Str) {
+  claim if succeeds {
+    any Stderr.write(bytes) returned answer {
+      answer is :done and bytes == printf.replace_control_chars(line).bytes + ['\n']
+    }
+  }
+
+  if Stderr.write("{printf.replace_control_chars(line)}\n") is not :done { fail Untold {} }
+}
+
 fn report_omission(omission: Omission) {
-  claim any io.print_error(line) returned _ {
-    line.starts_with("omitted ") and line.ends_with(omission.detail.text)
+  claim if succeeds {
+    any tell(line) returned _ {
+      line.starts_with("omitted ") and line.ends_with(omission.detail.text)
+    }
   }
 
   detail = omission.detail
-  io.print_error("omitted {detail.kind.name} ({explanation(omission.reason)}): {detail.text}")
+  tell("omitted {detail.kind.name} ({explanation(omission.reason)}): {detail.text}")
 }
 
 fn report_division(detail: Detail) {
-  claim any io.print_error(line) returned _ {
-    line.starts_with("warning: a negation was cut") and line.ends_with(detail.text)
+  claim if succeeds {
+    any tell(line) returned _ {
+      line.starts_with("warning: a negation was cut") and line.ends_with(detail.text)
+    }
   }
 
-  io.print_error("warning: a negation was cut in {detail.kind.name}: {detail.text}")
+  tell("warning: a negation was cut in {detail.kind.name}: {detail.text}")
 }
 
 fn tell_dispatcher(message: Message) {
-  claim every omission in message.omissions { report_omission(omission) called }
-  claim every detail in message.with_divided_negation { report_division(detail) called }
+  claim if succeeds {
+    every omission in message.omissions { report_omission(omission) returned _ }
+  }
+
+  claim if succeeds {
+    every detail in message.with_divided_negation { report_division(detail) returned _ }
+  }
 
   for omission in message.omissions { report_omission(omission) }
   for detail in message.with_divided_negation { report_division(detail) }
@@ -103,7 +127,7 @@ fn main() -> u8 {
   // Apart from help, it ends with 0 only if the pages were printed and the dispatcher was told.
   claim if result == 0 { cli.read failed _ or io.write_stdout returned _ }
   claim if result == 0 {
-    after writer.write(_, _, _) returned written { tell_dispatcher(written) called }
+    after writer.write(_, _, _) returned written { tell_dispatcher(written) returned _ }
   }
 
   // Nor does it end with 0 if a report was lost on its way.
@@ -117,6 +141,7 @@ fn main() -> u8 {
     or (result == 1 and (writer.write failed _ or display.checked_lines failed _))
     or (result == 2 and (read_callout failed _ or read_abbreviations failed _))
     or (result == 3 and io.write_stdout failed _)
+    or (result == 4 and io.write_stdout returned _ and tell_dispatcher failed _)
 
   claim never uses Stdout except [io.write_stdout, cli.read, cli.report]
 
@@ -137,7 +162,7 @@ fn main() -> u8 {
 
   io.write_stdout(lines) catch e { return io.report(output_lost, "pager: pages were lost: {e}") }
 
-  tell_dispatcher(message)
+  tell_dispatcher(message) catch _ { return reports_lost }
   if limits.max_parts is some(max_parts) and message.pages.size > max_parts {
     Log.line("warning: the coordinates and hazards took {message.pages.size} parts")
   }

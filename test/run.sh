@@ -39,6 +39,9 @@ echo '{"incident": "7", "meeting_point": "hut", "details": [{"kind": "casualty",
 expect_exit 4 sh -c '"$PROGRAM" in --page-bytes 10 2> /dev/full'
 echo '#7|M:hut' | diff - out
 
+# With nothing to report, nothing is lost.
+expect_exit 0 sh -c '"$PROGRAM" in 2> /dev/full'
+
 expect_exit 2 "$PROGRAM" missing
 expect_text err 'no such file or folder'
 

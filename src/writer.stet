@@ -123,7 +123,10 @@ pub fn write(callout: Callout, abbreviations: [Entry], limits: Limits) -> Messag
 
   // A callout that fits isn't refused, ranked, abbreviated or numbered.
   claim if callout.uncut_page().encoded().size <= limits.page_bytes {
-    succeeds and result.pages == [callout.uncut_page()] and result.omissions.is_empty()
+    succeeds
+      and result.pages == [callout.uncut_page()]
+      and result.omissions.is_empty()
+      and result.with_divided_negation.is_empty()
   }
 
   // Otherwise each detail is either on the pages in full or among the omissions, and not both.

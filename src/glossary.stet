@@ -175,7 +175,8 @@ fn Glossary.is_misread(self, seen: Str, source: [Rewrite]) -> Bool {
 // own.
 fn Glossary.misleading_in(self, rewrites: [Rewrite]) -> Set<Text> {
   var found = Set<Text>()
-  if not rewrites.any(rewrite => rewrite.is_replaced()) { return found }
+  is_replaced = rewrites.map(rewrite => rewrite.is_replaced())
+  if not is_replaced.has(true) { return found }
 
   var words = List<Text>(), came_from = List<Size>()
   for at, rewrite in rewrites {
@@ -187,8 +188,9 @@ fn Glossary.misleading_in(self, rewrites: [Rewrite]) -> Set<Text> {
 
   for first in 0..words.size {
     for last in first..min(first + @max_letters, words.size) {
-      source = rewrites[came_from[first]..came_from[last] + 1]
-      if not source.any(rewrite => rewrite.is_replaced()) { continue }
+      (from, to) = (came_from[first], came_from[last] + 1)
+      if not is_replaced[from..to].has(true) { continue }
+      source = rewrites[from..to]
       seen = look(words[first..last + 1].join(" "))
       if seen.size > @max_look_size { break }
       if not @is_misread(seen, source) { continue }

@@ -1,10 +1,14 @@
 # Notes
 
 ## Open questions
+- **Should a long hazard silence the details?** One that fits only without a part number keeps the callout to one page, so even a casualty is omitted and reported, with no `--max-parts`. The other choice is to refuse the callout, and say how many bytes to remove.
+- **May a casualty be omitted to keep rule 8?** Rarely, details that need ten parts pack into nine once room is left for the wider part number. If leaving that room divides a negation that one of the nine could hold, its detail is omitted and reported, even without `--max-parts`, and lesser ones still go. The other choices are to divide it with a warning, which breaks rule 8, or to add a tenth part with only the heading.
+- **Should a damaged table stop every page?** It does, even if the callout fits, or the blank cell is in another language's row. The other choice is a warning and unabbreviated pages.
+- **Does one word of a longer abbreviation count as an abbreviation?** It's compared only with the table's other abbreviations. So "No gly" is sent for "north gully" beside a typed "no pulse", unless the table has `en,no,no`. Comparing it with the callout too would rule out "SAR dog" wherever "dog" is typed.
 - **What if a hazard or a coordinate can't fit on one page** beside the incident number and the meeting point? Half a hazard is a shortened one, so the callout is refused, with a message that says how many bytes to remove, from the longest one or from the meeting point. Nobody is paged until the dispatcher rewords it.
-- **How many parts may a callout have?** SPEC.md sets no limit, so there's none without `--max-parts`. Coordinates and hazards go past even that, with a warning, since an extra page does less harm than no callout.
+- **How many parts may a callout have?** SPEC.md sets no limit, so there's none without `--max-parts`. Coordinates and hazards go past even that, with a warning, since an extra page does less harm than no callout. They're packed in the order given, so they may go past it, or be refused for want of room beside a tenth part's number, when another order would have fitted.
 - **Does a meaning in another language count as a second meaning?** Not here: only the recipient's language counts, as nothing says whether "helicopter" and "Helikopter" are one meaning or two.
-- **What about a grid reference or a danger that's typed inside a detail?** Only `coordinates` and `hazards` are protected. The program doesn't guess at free text, which may be abbreviated, continued or omitted.
+- **What about a grid reference or a danger that's typed inside a detail?** Only `coordinates` and `hazards` are protected. The program doesn't guess at free text, which may be abbreviated, omitted or continued, as in `NN 166...` and `...712`.
 - **Does rule 3 come before rule 7?** Here it does. If a note has "FX" in it, `fx` isn't used for "fracture" anywhere in the callout, even if that note is omitted, and even if a casualty is then too long to send.
 - **Is the ranking the team's?** SPEC.md gives none. It's casualty, situation, access, equipment, weather, contact, note.
 - **Is a negating word one if no space sets it apart?** Here it is, as in "pulse:none", "cold,not" or "is--not", since missing one does more harm than moving a cut. One that's joined on by a single hyphen or apostrophe isn't, as in "no-one" or "Pas-de-Calais".
@@ -27,9 +31,8 @@
 - Each field goes in the first part that has room, so a short, minor detail may come before a long, important one, or be sent when that one can't be. The parts aren't always the fewest possible.
 - A part number takes room, and more from the tenth part on. If that would squeeze out a coordinate, a hazard or a more important detail, there are fewer parts instead, and lesser details are omitted even without `--max-parts`.
 - A detail is cut up only if no part could hold it whole. It goes on consecutive parts, is cut after a clause where room allows and never inside a word, and is sent in full or not at all.
-- Rarely, details that need ten parts pack into nine once room is left for the wider part number. If leaving that room divides a negation that one of the nine could hold, its detail is omitted and reported, even without `--max-parts`.
 - An abbreviation that stands for any word of a negation is wholly inside that negation. One that spans two negations makes them one.
 - A phrase matches whole words in any case, even in a name, and the longest phrase wins. Punctuation around it is kept, so a phrase in the table that begins or ends with punctuation never matches. A hyphenated word is one word.
 - Of a phrase's safe abbreviations, the shortest is used, and only if it's shorter than the phrase. One that isn't safe is passed over with no message.
-- A language with no abbreviations gets a warning and unabbreviated pages. A damaged table is an error, even if the callout fits.
+- A language with no abbreviations gets a warning and unabbreviated pages.
 - In a report on standard error, a mark that changes the direction of text is shown as U+FFFD.

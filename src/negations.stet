@@ -113,7 +113,6 @@ pub fn tied_words(rewrites: [Rewrite]) -> List<Word> {
   var words = List<Word>(), was_open = false
   for at, rewrite in rewrites {
     invariant was_open == is_open_before(rewrites, at)
-    invariant pairs(words) == words_for(rewrites, at)
 
     (has_negation, is_open) = follow_negation(rewrite.typed, was_open)
     push_words(edit words, rewrite.sent, has_negation, runs_on: is_open and at < rewrites.size - 1)

@@ -121,6 +121,37 @@ test "the recipient's language chooses the abbreviations" with scenarios {
   })
 }
 
+const in_english = "--abbreviations team.csv --language en"
+
+const by_helicopter = `{"incident":"2027-014","meeting_point":"North Face car park","details":[`
+  + `{"kind":"casualty","text":"man 45, broken ankle"},`
+  + `{"kind":"access","text":"helicopter lands at the dam"}]}`
+
+test "a blank cell in another language's row is ignored" with scenarios {
+  with_tool(() => {
+    write_file("team.csv", "language,phrase,abbreviation\nen,helicopter,heli\nde,Hubschrauber,\n")
+    expect run_command(in_english, input: by_helicopter) == CommandResult {
+      stdout: "#2027-014|M:North Face car park|C:man 45, broken ankle|A:heli lands at the dam\n",
+    }
+  })
+}
+
+test "a damaged or missing table gets a warning and unabbreviated pages" with scenarios {
+  with_tool(() => {
+    write_file("team.csv", "language,phrase,abbreviation\nen,helicopter,heli\nen,,heli\n")
+    expect run_command(in_english, input: by_helicopter) == CommandResult {
+      stdout: north_face_parts(["C:man 45, broken ankle", "A:helicopter lands at the dam"]),
+      stderr: "warning: no abbreviations were used: \"phrase: can't be blank, on line 3\"\n",
+    }
+
+    input = at_north_face("casualty", "broken ankle")
+    expect run_command("--abbreviations lost.csv --language en", input: input) == CommandResult {
+      stdout: "#2027-014|M:North Face car park|C:broken ankle\n",
+      stderr: "warning: no abbreviations were used: \"lost.csv\": no such file or folder\n",
+    }
+  })
+}
+
 fn at_north_face(kind: Str, text: Str) -> Text {
   `{"incident":"2027-014","meeting_point":"North Face car park","details":[`
     + "\{\"kind\":\"{kind}\",\"text\":\"{text}\"}]}"

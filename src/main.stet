@@ -139,7 +139,7 @@ fn main() -> u8 {
   claim result == 0
     or cli.read failed _
     or (result == 1 and (writer.write failed _ or display.checked_lines failed _))
-    or (result == 2 and (read_callout failed _ or read_abbreviations failed _))
+    or (result == 2 and read_callout failed _)
     or (result == 3 and io.write_stdout failed _)
     or (result == 4 and io.write_stdout returned _ and tell_dispatcher failed _)
 

@@ -152,6 +152,60 @@ test "a damaged or missing table gets a warning and unabbreviated pages" with sc
   })
 }
 
+// Rows of a table that's read for English, and the trouble that each gives, if any.
+table Row           | text: Str                | trouble: Str {
+  sound             | "en,ridge,rdg"           | ""
+  empty             | ",,"                     | ""
+  foreign           | "de,Heliport,heli"       | ""
+  foreign_no_phrase | "de,,heli"               | ""
+  foreign_no_short  | "fr,hélicoptère, \u{ad}" | ""
+  no_phrase         | " EN ,,heli"             | "phrase: can't be blank"
+  no_short          | "en,heli,\u{200b}"       | "abbreviation: can't be blank"
+  no_language       | ",heliport,heli"         | "language: can't be blank"
+  unseen_language   | "\u{ad},,heli"           | "language: can't be blank"
+  open_quote        | "de,\"Heliport,heli"     | "a quote isn't closed"
+  too_short         | "de,Heliport"            | "a row has a different number of cells than the header"
+}
+
+test "no table stops a callout, and none of a damaged one is used" (rows: List<Row>)
+    with scenarios {
+  var source: Text = team
+  for row in rows {
+    source.add("{row.text}\n")
+    if row is :open_quote { break }  // A second one would close it.
+  }
+
+  with_tool(() => {
+    var expected = run_command(in_english, input: by_helicopter)
+    if rows.find_where(row => row.trouble != "") is some(at) {
+      expected = run_command("", input: by_helicopter)
+      expected.stderr =
+        "warning: no abbreviations were used: \"{rows[at].trouble}, on line {at + 4}\"\n"
+    }
+
+    write_file("team.csv", source)
+    expect run_command(in_english, input: by_helicopter) == expected
+  })
+}
+
+test "a file that isn't a table gets one warning, with its cause" with scenarios {
+  (source, cause) = each(
+    (concat([""]), "\"language: there's no column with this name, on line 1\""),
+    (
+      concat(["language,phrase\nde,Grat"]),
+      "\"abbreviation: there's no column with this name, on line 1\"",
+    ),
+    (concat([team, "de,H", [0xfc], "tte,Htt"]), "\"team.csv\": it isn't UTF-8 text"),
+  )
+  with_tool(() => {
+    write_file("team.csv", source)
+    expect run_command(in_english, input: by_helicopter) == CommandResult {
+      stdout: run_command("", input: by_helicopter).stdout,
+      stderr: "warning: no abbreviations were used: {cause}\n",
+    }
+  })
+}
+
 fn at_north_face(kind: Str, text: Str) -> Text {
   `{"incident":"2027-014","meeting_point":"North Face car park","details":[`
     + "\{\"kind\":\"{kind}\",\"text\":\"{text}\"}]}"

@@ -11,10 +11,30 @@ pub data Entry { language: Cell, phrase: Cell, abbreviation: Cell }
 
 Entry is csv.Csv
 
-// Reads the team's table, and returns its entries in one language.
+// A row whose cells may be blank.
+data Columns { language: Text, phrase: Text, abbreviation: Text }
+
+Columns is csv.Csv
+
+// Fails if the header lacks a column, whatever the rows have.
+fn check_columns(source: Str) {
+  _ = csv.decode<Columns>(source, ',') catch csv.ParseError(_) { return }
+}
+
+// Reads the team's table, and returns its entries in one language. A row that names another may
+// have blank cells. It fails at the first trouble of any other kind.
 pub fn entries_in(source: Str, language: Str) -> List<Entry> {
+  check_columns(source)
   wanted = unicode.name_key(language)
-  csv.decode<Entry>(source, ',').filter(entry => unicode.name_key(entry.language) == wanted)
+  var rows = csv.named_reader(source, ','), entries = List<Entry>()
+  while rows.next() {
+    if rows.row.all(cell => cell.is_empty()) { continue }  // A spreadsheet's blank row is ",,".
+    named = rows.get("language") else panic("the columns were checked")
+    if Cell.of(named) is not none and unicode.name_key(named) != wanted { continue }
+    entries.push(rows.decode<Entry>())
+  }
+
+  entries
 }
 
 // How text looks to a hurried reader, who won't tell "N.E." from "ne", or "cont'd" from "cont’d".

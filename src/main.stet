@@ -32,10 +32,17 @@ fn read_callout(options: Options) -> Callout {
   Callout.parse(io.reader_or_stdin(options.callout?.path()).read_all())
 }
 
-// A language that the team has no abbreviations for is no reason to hold a callout back.
+// No trouble with the table is a reason to hold a callout back. But a damaged row may hide a second
+// meaning, so none of a damaged table is used.
 fn read_abbreviations(options: Options) -> List<Entry> {
+  claim if io.read_text failed _ or glossary.entries_in failed _ { result.is_empty() }
+
   (some(file), some(language)) = (options.abbreviations, options.language) else return []
-  entries = glossary.entries_in(io.read_text(file.path()), language)
+  entries = glossary.entries_in(io.read_text(file.path()), language) catch e {
+    Log.line("warning: no abbreviations were used: {e}")
+    return []
+  }
+
   if entries.is_empty() {
     Log.line("warning: there are no abbreviations for {language}")
   }
@@ -147,10 +154,7 @@ fn main() -> u8 {
 
   options = cli.read<Options>("pager") catch e { return cli.report(e) }
   callout = read_callout(options) catch e { return io.report(bad_input, "pager: callout: {e}") }
-  abbreviations = read_abbreviations(options) catch e {
-    return io.report(bad_input, "pager: abbreviations: {e}")
-  }
-
+  abbreviations = read_abbreviations(options)
   limits = Limits { page_bytes: options.page_bytes, max_parts: options.max_parts }
   message = writer.write(callout, abbreviations, limits) catch e {
     return io.report(refused, "pager: {e}")

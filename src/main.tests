@@ -40,7 +40,6 @@ test "bad input ends with 2" with scenarios {
       == CommandResult { exit_code: 2, stderr: "pager: callout: the meeting point is blank\n" }
     expect run_command("short.json --page-bytes 0").exit_code == 2
     expect run_command("short.json --language en").exit_code == 2
-    expect run_command("short.json --language en --abbreviations short.json").exit_code == 2
   })
 }
 

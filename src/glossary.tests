@@ -44,6 +44,11 @@ test "a character that can't be seen doesn't tell two abbreviations apart" {
   expect shortened("stretcher at stream", rows) == "stretcher at stream"
 }
 
+test "a character that can't be seen doesn't put a row in another language" {
+  rows = ["en,stretcher,str", "\u{feff}en,stream,str"]
+  expect shortened("stretcher", rows) == "stretcher"
+}
+
 // Checks that `twin` rules `short` out, in either column of the table or in the callout.
 fn expect_alike(short: Str, twin: Str) {
   row = "en,continued,{short}"

@@ -49,6 +49,18 @@ test "a character that can't be seen doesn't put a row in another language" {
   expect shortened("stretcher", rows) == "stretcher"
 }
 
+test "a row is in the language that a reader sees, whether it's sound or damaged" {
+  for code in 0..=0x10ffff {
+    char = Char.of(u32(code)) else continue
+    is_unseen =
+      unicode.is_default_ignorable(char) or char.is_space() or unicode.category(char) is :control
+    if not is_unseen { continue }
+    row = "\"{char}en{char}\",stream,"
+    expect shortened("stretcher", ["en,stretcher,str", "{row}str"]) == "stretcher"
+    expect entries_in(header + row, "en") fails csv.RecordError { .. }
+  }
+}
+
 // Checks that `twin` rules `short` out, in either column of the table or in the callout.
 fn expect_alike(short: Str, twin: Str) {
   row = "en,continued,{short}"

@@ -34,5 +34,6 @@
 - An abbreviation that stands for any word of a negation is wholly inside that negation. One that spans two negations makes them one.
 - A phrase matches whole words in any case, even in a name, and the longest phrase wins. Punctuation around it is kept, so a phrase in the table that begins or ends with punctuation never matches. A hyphenated word is one word.
 - Of a phrase's safe abbreviations, the shortest is used, and only if it's shorter than the phrase. One that isn't safe is passed over with no message.
-- A language with no abbreviations gets a warning and unabbreviated pages.
+- A language's name is compared ignoring case, invisible characters and the spaces around it. One with no abbreviations gets a warning and unabbreviated pages.
+- A row of the table with a blank language is damage, unless all its cells are empty.
 - In a report on standard error, a mark that changes the direction of text is shown as U+FFFD.

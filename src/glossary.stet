@@ -21,16 +21,19 @@ fn check_columns(source: Str) {
   _ = csv.decode<Columns>(source, ',') catch csv.ParseError(_) { return }
 }
 
+// It's empty if the name is blank.
+fn language_key(name: Str) -> Text { unicode.name_key(one_line(phrases.without_invisible(name))) }
+
 // Reads the team's table, and returns its entries in one language. A row that names another may
 // have blank cells. It fails at the first trouble of any other kind.
 pub fn entries_in(source: Str, language: Str) -> List<Entry> {
   check_columns(source)
-  wanted = unicode.name_key(language)
+  wanted = language_key(language)
   var rows = csv.named_reader(source, ','), entries = List<Entry>()
   while rows.next() {
     if rows.row.all(cell => cell.is_empty()) { continue }  // A spreadsheet's blank row is ",,".
-    named = rows.get("language") else panic("the columns were checked")
-    if Cell.of(named) is not none and unicode.name_key(named) != wanted { continue }
+    named = language_key(rows.get("language") else panic("the columns were checked"))
+    if not named.is_empty() and named != wanted { continue }
     entries.push(rows.decode<Entry>())
   }
 

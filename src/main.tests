@@ -286,6 +286,31 @@ test "a detail is omitted if moving its cut takes too many parts" with scenarios
   })
 }
 
+test "a casualty isn't omitted because its negation was divided for a tenth part" with scenarios {
+  texts = [
+    "man",
+    "helmet leg, helmet a ridge ice breathing ice injury cold,",
+    "wet, no leg, never helmet cold, by cold, never a cold,",
+    "breathing ice moving, not ice not never cold, ridge",
+  ]
+  details = texts.map(text => Detail { kind: :casualty, text })
+  input = json.encode(Callout { incident: "7", meeting_point: "hut", details })
+  with_tool(() => {
+    expect run_command("--page-bytes 46", input: input) == CommandResult {
+      stdout: "#7|P:1/9|M:hut|C:man|C:helmet leg,...\n"
+        + "#7|P:2/9|M:hut|C:...helmet a ridge ice...\n"
+        + "#7|P:3/9|M:hut|C:...breathing ice injury...\n"
+        + "#7|P:4/9|M:hut|C:...cold,|C:wet, no leg,...\n"
+        + "#7|P:5/9|M:hut|C:...never helmet cold,...\n"
+        + "#7|P:6/9|M:hut|C:...by cold, never a cold,\n"
+        + "#7|P:7/9|M:hut|C:breathing ice moving,...\n"
+        + "#7|P:8/9|M:hut|C:...not ice not never...\n"
+        + "#7|P:9/9|M:hut|C:...cold, ridge\n",
+      stderr: "warning: a negation was cut in casualty: {texts[3]}\n",
+    }
+  })
+}
+
 // Every word of a sentence fits on a page of this size, so none is omitted.
 type PageBytes = Int where 63 <= it <= 100
 

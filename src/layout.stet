@@ -225,6 +225,14 @@ pub fn lay_out(callout: Callout, details: [Wording], limits: Limits) -> Layout {
     sends_first(result.fates, details.size)
   }
 
+  // Each detail has the fate that placing them once, in order, gave it. None is withdrawn
+  // afterward.
+  claim if succeeds {
+    any most: Int {
+      first_pass(callout, details, limits, most) is some(done) and done.fates == result.fates
+    }
+  }
+
   // Together, these two say that details which are all sent by themselves are sent whatever
   // follows.
   claim if succeeds and sends_first(result.fates, details.size) {

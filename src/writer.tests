@@ -196,6 +196,15 @@ test "a long note doesn't take the room of a casualty that was withheld" {
   expect written(callout, page_bytes).omitted() == []
 }
 
+test "with no limit on parts, no detail is omitted as the part number widens" {
+  (filled_parts, wider) = each((0, 0), (90, 2), (990, 4))
+  var (callout, page_bytes) = nine_or_ten_parts()
+  callout.hazards = List.filled(filled_parts, "rockfall in the north gully")
+  for spare in 0..12 {
+    expect written(callout, page_bytes + wider + spare).omitted() == []
+  }
+}
+
 const north = [Entry { language: "en", phrase: "north", abbreviation: "N" }]
 
 fn all_north() -> Callout {

@@ -2,7 +2,6 @@
 
 ## Open questions
 - **Should a long hazard silence the details?** One that fits only without a part number keeps the callout to one page, so even a casualty is omitted and reported, with no `--max-parts`. The other choice is to refuse the callout, and say how many bytes to remove.
-- **May a casualty be omitted to keep rule 8?** Rarely, details that need ten parts pack into nine once room is left for the wider part number. If leaving that room divides a negation that one of the nine could hold, its detail is omitted and reported, even without `--max-parts`, and lesser ones still go. The other choices are to divide it with a warning, which breaks rule 8, or to add a tenth part with only the heading.
 - **Does one word of a longer abbreviation count as an abbreviation?** It's compared only with the table's other abbreviations. So "No gly" is sent for "north gully" beside a typed "no pulse", unless the table has `en,no,no`. Comparing it with the callout too would rule out "SAR dog" wherever "dog" is typed.
 - **What if a hazard or a coordinate can't fit on one page** beside the incident number and the meeting point? Half a hazard is a shortened one, so the callout is refused, with a message that says how many bytes to remove, from the longest one or from the meeting point. Nobody is paged until the dispatcher rewords it.
 - **How many parts may a callout have?** SPEC.md sets no limit, so there's none without `--max-parts`. Coordinates and hazards go past even that, with a warning, since an extra page does less harm than no callout. They're packed in the order given, so they may go past it, or be refused for want of room beside a tenth part's number, when another order would have fitted.
@@ -21,9 +20,10 @@
 5. My pager never cuts a page off, and the station's display reads each page as it was meant.
 6. No detail is left out without the dispatcher being told.
 7. A detail is never left out to make room for a less important one.
-8. A negation that one part could hold is never divided between parts.
+8. A negation that one part could hold is never divided between parts. If a callout runs out of room in nine parts, or 99 and so on, and packs into that many once room is left for a wider part number, then "could hold" goes by the room beside that number.
 9. Whenever a negation is divided, the dispatcher is told.
 10. No trouble with the abbreviations stops a callout, or lets an abbreviation with two meanings through.
+11. A detail that has its place on the parts is never withdrawn because its negation was divided.
 
 ## Other rules
 - As in the old formatter, each run of spaces and control characters becomes one space, even in a hazard, and a blank coordinate, hazard or detail is dropped with no report.

@@ -11,7 +11,7 @@ pub type Count = Int where it >= 1
 // Details never add a part beyond `max_parts`, but coordinates and hazards may.
 pub data Limits { page_bytes: Count, max_parts: Count? = none }
 
-pub type Reason = word_too_long | negation_too_long | no_room
+pub type Reason = word_too_long | no_room
 
 // A detail that's sent whole has one piece. `first_part` counts from 0.
 pub type Fate = sent(first_part: Size, pieces: List<Piece>) | omitted(Reason)
@@ -22,9 +22,11 @@ pub fn Fate.divides_negation(self) -> Bool {
 
 pub data Layout {
   pages: List<Page>,
-  fates: List<Fate>,      // one for each detail, in the order that the details were given
-  ran_out_of_room: Bool,  // before any detail was withheld, which may have let a lesser one in
+  fates: List<Fate>,  // one for each detail, in the order that the details were given
+  most: Int,          // each part left room for the number of this many
 }
+
+fn Layout.ran_out_of_room(self) -> Bool { @fates.has(:omitted(:no_room)) }
 
 pub type Refusal = heading_too_long(excess: Int) | essential_too_long(field: Field, excess: Int)
 
@@ -146,8 +148,10 @@ fn attempt(callout: Callout, details: [Wording], limits: Limits, most: Int) -> L
   proved require most >= 1
   claim if result is some(layout) { delivers(layout.pages, callout) }
   claim if result is some(layout) { accounts_for(layout.pages, callout, details, layout.fates) }
+  claim if result is some(layout) { layout.pages.size <= most and layout.most == most }
   claim if result is some(layout) {
-    keep_negations_whole(details, layout.fates, capacity(callout, limits, layout.pages.size))
+    total = if layout.pages.size == 1 { 1 } else { most }
+    keep_negations_whole(details, layout.fates, capacity(callout, limits, total))
   }
 
   claim if result is some(layout) { are_numbered_and_fit(layout.pages, limits) }
@@ -157,24 +161,24 @@ fn attempt(callout: Callout, details: [Wording], limits: Limits, most: Int) -> L
 
   claim if essentials_fit(callout, limits, most) { result is not none }
   claim (result is not none) == places_essentials(callout, limits, most)
-  claim if result is some(layout) {
-    goes_by_rank(callout, details, limits, most, layout.fates, layout.ran_out_of_room)
-  }
-
+  claim if result is some(layout) { are_as_placed(layout.fates, callout, details, limits, most) }
+  claim if result is some(layout) { goes_by_rank(callout, details, limits, most, layout.fates) }
   claim if result is some(layout) and each_fits_whole(details, capacity(callout, limits, most)) {
     sends_first(layout.fates, details.size)
-      or (layout.ran_out_of_room
+      or (layout.ran_out_of_room()
         and ample_parts(callout, details) > min(most, limits.max_parts else most))
   }
 
-  with_essentials = try place_essentials(callout, limits, most)
-  Filling { parts, fates, ran_out_of_room } = fill(with_essentials, callout, details, limits, most)
+  var parts = try place_essentials(callout, limits, most)
+  fates = place_details(edit parts, details, min(most, limits.max_parts else most))
+  proof placing_goes_by_rank(callout, details, limits, most, fates)
   prove every field in callout.essential_fields() { holds(parts.list, field) }
-  Layout { pages: numbered_pages(callout, parts), fates, ran_out_of_room }
+  Layout { pages: numbered_pages(callout, parts), fates, most }
 }
 
 // The most important detail that only one of the layouts sends decides between them.
 fn Layout.beats(self, other: Layout) -> Bool {
+  claim result == (which_are_sent(@fates) > which_are_sent(other.fates))
   claim every count in 0..=min(@fates.size, other.fates.size) {
     if sends_first(@fates, count) or sends_first(other.fates, count) {
       sends_first(if result { @fates } else { other.fates }, count)
@@ -212,7 +216,8 @@ pub fn lay_out(callout: Callout, details: [Wording], limits: Limits) -> Layout {
   claim if succeeds { delivers(result.pages, callout) }
   claim if succeeds { accounts_for(result.pages, callout, details, result.fates) }
   claim if succeeds {
-    keep_negations_whole(details, result.fates, capacity(callout, limits, result.pages.size))
+    one_part = part_room(callout, details, limits, result.most, result.pages.size, result.fates)
+    keep_negations_whole(details, result.fates, one_part)
   }
 
   claim if succeeds { are_numbered_and_fit(result.pages, limits) }
@@ -225,12 +230,8 @@ pub fn lay_out(callout: Callout, details: [Wording], limits: Limits) -> Layout {
     sends_first(result.fates, details.size)
   }
 
-  // Each detail has the fate that placing them once, in order, gave it. None is withdrawn
-  // afterward.
   claim if succeeds {
-    any most: Int {
-      first_pass(callout, details, limits, most) is some(done) and done.fates == result.fates
-    }
+    are_as_placed(result.fates, callout, details, limits, result.most)
   }
 
   // Together, these two say that details which are all sent by themselves are sent whatever
@@ -274,6 +275,12 @@ pub fn lay_out(callout: Callout, details: [Wording], limits: Limits) -> Layout {
       essential_parts(callout, limits, most) == essential_parts(callout, limits, 1)
     }
 
+    invariant if best is some(kept) {
+      one_part = part_room(callout, details, limits, kept.most, kept.pages.size, kept.fates)
+      keep_negations_whole(details, kept.fates, one_part)
+    }
+
+    invariant follows_narrower(callout, details, limits, most, best)
     invariant if best is not none { essentials_keep_to_limit(callout, limits, most) }
     invariant if essentials_fit(callout, limits, 1) { most == 1 or best is not none }
     invariant if can_be_paged(callout, limits) and best is none {
@@ -285,8 +292,9 @@ pub fn lay_out(callout: Callout, details: [Wording], limits: Limits) -> Layout {
     tried = attempt(callout, details, limits, most)
     proof first_details_go_on(callout, details, limits, most, tried)
     if tried is some(layout) {
+      proof room_of_better_layout(callout, details, limits, layout, best)
       better = if best is some(earlier) and not layout.beats(earlier) { earlier } else { layout }
-      if not layout.ran_out_of_room or is_at_limit(callout, limits, most) { return better }
+      if not layout.ran_out_of_room() or is_at_limit(callout, limits, most) { return better }
       best = better
     }
 

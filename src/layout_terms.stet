@@ -72,6 +72,46 @@ pub spec fn capacity(callout: Callout, limits: Limits, total: Int) -> Int {
   limits.page_bytes - heading - part_number
 }
 
+// Each detail has the fate that placing them once, in order, gives it. None was withdrawn.
+pub spec fn are_as_placed(
+  fates: [Fate],
+  callout: Callout,
+  details: [Wording],
+  limits: Limits,
+  most: Int,
+) -> Bool {
+  attempted(callout, details, limits, most) is some(done) and done.fates == fates
+}
+
+spec fn which_are_sent(fates: [Fate]) -> [Bool] { fates.map(fate => fate is :sent(_, _)) }
+
+// What one of `total` parts could hold, if they left room for the number of `most`. That's their
+// capacity, with one exception. The callout ran out of room in 9 parts, or 99 and so on, and these
+// are no more parts than that, yet send a more important detail. Then the wider number counts.
+pub spec fn part_room(
+  callout: Callout,
+  details: [Wording],
+  limits: Limits,
+  most: Int,
+  total: Int,
+  fates: [Fate],
+) -> Int {
+  opaque
+  fewer = most / 10
+  packs_better = if attempted(callout, details, limits, fewer) is some(narrower) {
+    narrower.fates.has(:omitted(:no_room))
+      and which_are_sent(fates) > which_are_sent(narrower.fates)
+  } else {
+    true  // Not even the essentials had room.
+  }
+
+  capacity(
+    callout,
+    limits,
+    if is_all_nines(fewer) and 1 < total <= fewer and packs_better { most } else { total },
+  )
+}
+
 pub spec fn each_fits(fields: [Field], room: Int) -> Bool {
   room >= 0 and every field in fields { field_size(field.tag, field.text) <= room }
 }

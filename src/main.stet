@@ -51,9 +51,8 @@ fn read_abbreviations(options: Options) -> List<Entry> {
 }
 
 table explanation(reason: Reason) -> Str {
-  :word_too_long     => "a word is too long"
-  :negation_too_long => "a negation is too long"
-  :no_room           => "no room"
+  :word_too_long => "a word is too long"
+  :no_room       => "no room"
 }
 
 type Untold {}

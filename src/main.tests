@@ -384,18 +384,22 @@ test "standard error has a line for each detail that's missing or has a negation
   limit = if max_parts is some(count) { " --max-parts {count}" } else { "" }
   with_tool(() => {
     write_file("team.csv", sentences.team)
-    run = run_command(
-      "--abbreviations team.csv --language en --page-bytes {page_bytes}{limit}",
-      input: json.encode(callout),
-    )
+    options = "{in_english} --page-bytes {page_bytes}"
+    run = run_command("{options}{limit}", input: json.encode(callout))
     pages = run.stdout.lines()
-    heading = "#2027-014|P:{pages.size}/{pages.size}|M:North Face car park|C:"
+
+    // The wider number counts only where nine parts had no room for what's now sent on them.
+    in_nine =
+      run_command("{options} --max-parts {min(max_parts else 9, 9)}", input: json.encode(callout))
+    packs_better = in_nine.stdout != run.stdout and in_nine.stderr.contains("(no room)")
+    widest = if packs_better { max(pages.size, 10) } else { pages.size }
+    heading = "#2027-014|P:{widest}/{widest}|M:North Face car park|C:"
 
     var omissions = "", warnings = ""
     for at, detail in details {
       pieces = pages.filter_map(page => (try page.cut_text("|{detail.kind.tag}:").1).cut('|').0)
       if pieces.is_empty() {
-        omissions.add("omitted {detail.kind.name}: {detail.text}\n")
+        omissions.add("omitted {detail.kind.name} (no room): {detail.text}\n")
       } else if check_cuts(report[at], pieces, page_bytes - heading.size) {
         warnings.add("warning: a negation was cut in {detail.kind.name}: {detail.text}\n")
       }
@@ -405,7 +409,6 @@ test "standard error has a line for each detail that's missing or has a negation
       warnings.add("warning: the coordinates and hazards took {pages.size} parts\n")
     }
 
-    without_reasons = run.stderr.replace(" (no room)", "").replace(" (a negation is too long)", "")
-    expect run.exit_code == 0 and without_reasons == omissions + warnings
+    expect run.exit_code == 0 and run.stderr == omissions + warnings
   })
 }

@@ -65,38 +65,6 @@ pub spec fn Wording.negation_size(self, count: Int) -> Int {
   @excerpt_size(@negation_start(count), @negation_end(count))
 }
 
-// The room that each negation of several words would take as a piece of its own.
-pub fn Wording.negation_widths(self) -> List<Size> {
-  claim every count in 0..@words.size {
-    if @is_in_negation(count) {
-      any width in result { width == @negation_size(count) }
-    }
-  }
-
-  var widths = List<Size>(), from = 0
-  for at, word in @words {
-    invariant 0 <= from <= at and not @is_in_negation(from)
-    invariant every tied in @words[from..at] { tied.is_tied }
-    invariant every count in 0..from {
-      if @is_in_negation(count) {
-        any width in widths { width == @negation_size(count) }
-      }
-    }
-
-    if word.is_tied { continue }
-    prove every count in from + 1..at + 1 {
-      @negation_size(count) == @excerpt_size(from, at + 1)
-    } by {
-      end_of_run(self, count, at + 1)
-    }
-
-    if from < at { widths.push(@excerpt(from, at + 1).width()) }
-    from = at + 1
-  }
-
-  widths
-}
-
 // Cutting at clauses reads better, and cutting at words takes less room.
 pub type Cuts = at_clauses | at_words
 

@@ -15,6 +15,7 @@ pub spec data Account {
   details: List<Detail> = [],
   wordings: List<Wording> = [],
   fates: List<Fate> = [],
+  most: Int = 1,  // each part left room for the number of this many
 }
 
 pub data Message {
@@ -132,7 +133,7 @@ pub fn write(callout: Callout, abbreviations: [Entry], limits: Limits) -> Messag
   // Otherwise each detail is either on the pages in full or among the omissions, and not both.
   spec is_long = callout.uncut_page().size() > limits.page_bytes
   claim if succeeds and is_long {
-    Account { details, wordings, fates } = result.account
+    Account { details, wordings, fates, .. } = result.account
     is_ranking_of(details, callout)
       and wordings.size == details.size
       and layout.accounts_for(result.pages, callout, wordings, fates)
@@ -165,13 +166,20 @@ pub fn write(callout: Callout, abbreviations: [Entry], limits: Limits) -> Messag
 
   // On those pages, a negation that one part could hold is never divided.
   claim if succeeds and is_long {
-    one_part = layout.capacity(callout, limits, result.pages.size)
-    layout.keep_negations_whole(result.account.wordings, result.account.fates, one_part)
+    Account { wordings, fates, most, .. } = result.account
+    one_part = layout.part_room(callout, wordings, limits, most, result.pages.size, fates)
+    layout.keep_negations_whole(wordings, fates, one_part)
+  }
+
+  // A detail that has its place on the parts is never withdrawn.
+  claim if succeeds and is_long {
+    Account { wordings, fates, most, .. } = result.account
+    layout.are_as_placed(fates, callout, wordings, limits, most)
   }
 
   // There's a warning for each detail that has a negation divided, and for no other.
   claim if succeeds {
-    Account { details, wordings, fates } = result.account
+    Account { details, wordings, fates, .. } = result.account
     every detail: Detail {
       result.with_divided_negation.has(detail)
         == any at, fate in fates { details[at] == detail and is_divided(wordings[at], fate) }
@@ -184,8 +192,8 @@ pub fn write(callout: Callout, abbreviations: [Entry], limits: Limits) -> Messag
   details = ranked_details(callout)
   safe = Glossary(abbreviations, callout.texts())
   wordings = details.map(detail => shortened(detail, safe))
-  Layout { pages, fates, .. } = layout.lay_out(callout, wordings, limits)
+  Layout { pages, fates, most } = layout.lay_out(callout, wordings, limits)
   (omissions, with_divided_negation) = reports(details, fates)
-  spec account = Account { details, wordings, fates }
+  spec account = Account { details, wordings, fates, most }
   Message { pages, omissions, with_divided_negation, account: proof_only(account) }
 }

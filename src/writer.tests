@@ -175,11 +175,14 @@ fn nine_or_ten_parts() -> (Callout, Int) {
   (callout, "#7|P:9/9|M:hut|C:...not ice not never cold,...".size)
 }
 
-test "a negation isn't divided to leave room for a tenth part that never comes" {
+test "a negation is divided for a wider part number only if nine parts ran out of room" {
   var (callout, page_bytes) = nine_or_ten_parts()
-  expect written(callout, page_bytes).with_divided_negation.is_empty()
-  expect written(callout, page_bytes).omissions.map(omission => omission.detail)
-    == [callout.details[3]]
+  nine = written(callout, page_bytes)
+  expect nine.pages.size == 9 and nine.omissions.is_empty()
+  expect nine.with_divided_negation == [callout.details[3]]
+
+  fewer = written(Callout { ..callout, details: copy callout.details[2..] }, page_bytes)
+  expect fewer.omissions.is_empty() and fewer.with_divided_negation.is_empty()
 
   callout.details.push(Detail { kind: :note, text: "his friend is at the hut" })
   ten = written(callout, page_bytes)
@@ -187,7 +190,7 @@ test "a negation isn't divided to leave room for a tenth part that never comes" 
   expect ten.with_divided_negation == [callout.details[3]]
 }
 
-test "a long note doesn't take the room of a casualty that was withheld" {
+test "a long note doesn't take the room of a casualty whose negation is divided" {
   var (callout, page_bytes) = nine_or_ten_parts()
 
   // Each word takes a part, so that there are about 99 in all.

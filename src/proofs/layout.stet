@@ -37,9 +37,43 @@ proof fn more_digits_than_nines(nines: Int, larger: Int) {
 
 // What becomes of a detail that one part could hold whole.
 spec fn goes_whole(fate: Fate, has_spare_part: Bool) -> Bool {
-  if fate is :omitted(reason) {
-    reason is :no_room and not has_spare_part
-  } else {
-    not fate.divides_negation()
-  }
+  :omitted(reason) = fate else return true
+  reason is :no_room and not has_spare_part
+}
+
+// The attempt before the one at `most` parts ran out of room, and `best` is at least as good as it.
+spec fn follows_narrower(
+  callout: Callout,
+  details: [Wording],
+  limits: Limits,
+  most: Int,
+  best: Layout?,
+) -> Bool {
+  narrower = attempted(callout, details, limits, most / 10) else return true
+  narrower.fates.has(:omitted(:no_room))
+    and best is some(kept)
+    and which_are_sent(kept.fates) >= which_are_sent(narrower.fates)
+}
+
+// A layout that beats the earlier ones either has as wide a part number as it left room for, or is
+// the exception in `part_room`.
+proof fn room_of_better_layout(
+  callout: Callout,
+  details: [Wording],
+  limits: Limits,
+  layout: Layout,
+  best: Layout?,
+) {
+  spec most = layout.most
+  spec total = layout.pages.size
+
+  require most == 1 or is_all_nines(most), 1 <= total <= most
+  require follows_narrower(callout, details, limits, most, best)
+
+  claim (best is some(kept) and which_are_sent(layout.fates) <= which_are_sent(kept.fates))
+    or part_room(callout, details, limits, most, total, layout.fates)
+      == capacity(callout, limits, if total == 1 { 1 } else { most })
+
+  more_digits_than_nines(most / 10, total)
+  unfold part_room(callout, details, limits, most, total, layout.fates)
 }

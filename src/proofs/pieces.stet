@@ -26,15 +26,6 @@ proof fn size_of_excerpt(detail: Wording, from: Int, to: Int) {
   size_of_joined(detail.words[from..to])
 }
 
-proof fn end_of_run(detail: Wording, count: Int, to: Int) {
-  require 0 < count <= to <= detail.words.size
-  require every word in detail.words[count - 1..to - 1] { word.is_tied }
-  decreases to - count
-  claim detail.negation_end(count) == detail.negation_end(to)
-
-  if count < to { end_of_run(detail, count + 1, to) }
-}
-
 // The piece `from..to` fits, and no piece that began there and ended outside a negation would. So
 // its negation either begins with it and is too long, or is the one that the last cut divided.
 proof fn divided_negation_is_too_long(detail: Wording, from: Int, to: Int, room: Int) {

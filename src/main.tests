@@ -311,6 +311,19 @@ test "a casualty isn't omitted because its negation was divided for a tenth part
   })
 }
 
+test "a cut moves back to just before a spaced number that one part could hold" with scenarios {
+  (kind, before, after) = each(
+    (Kind.contact, "informant is his brother on", "07700 900123 till noon"),
+    (Kind.situation, "second walker was last seen at", "NN 166 712, heading down"),
+    (Kind.equipment, "bring bags 101 102 103 104 105 106", "107 108 109 110 111"),
+  )
+  stdout = north_face_parts(["{kind.tag}:{before}...", "{kind.tag}:...{after}"])
+  with_tool(() => {
+    expect run_command("", input: at_north_face(kind.name, "{before} {after}"))
+      == CommandResult { stdout }
+  })
+}
+
 // Every word of a sentence fits on a page of this size, so none is omitted.
 type PageBytes = Int where 63 <= it <= 100
 

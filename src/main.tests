@@ -327,8 +327,12 @@ test "a cut moves back to just before a spaced number that one part could hold" 
 // Every word of a sentence fits on a page of this size, so none is omitted.
 type PageBytes = Int where 63 <= it <= 100
 
+fn marked_size(sent: Str, start: Int, end: Int) -> Int {
+  (if start > 0 { 3 } else { 0 }) + end - start + (if end < sent.size { 3 } else { 0 })
+}
+
 // Checks that the pieces join up into the sentence, and that a negation which they divide begins a
-// piece and is too long for `room`. Returns whether there's such a negation.
+// piece and is too long for `room`, as is a spaced number. Returns whether there's such a negation.
 fn check_cuts(sentence: Sentence, pieces: [Str], room: Int) -> Bool {
   sent = sentences.sent(sentence)
   unmarked = pieces.map(piece => piece.trim_prefix("...").trim_suffix("..."))
@@ -338,16 +342,23 @@ fn check_cuts(sentence: Sentence, pieces: [Str], room: Int) -> Bool {
   var is_divided = false
   for (start, end) in sentences.negations(sentence) {
     if not cuts.any(cut => start < cut < end) { continue }
-    marks = (if start > 0 { 3 } else { 0 }) + (if end < sent.size { 3 } else { 0 })
-    expect end - start + marks > room
+    expect marked_size(sent, start, end) > room
     expect start == 0 or cuts.has(start - 1)
     is_divided = true
+  }
+
+  for (start, end) in sentences.numbers(sentence) {
+    if not cuts.any(cut => start < cut < end) { continue }
+
+    // A negation that begins inside the number, as in "45 0 brth", would have to go with it.
+    inner = sentences.negations(sentence).first_where(((from, _)) => start < from < end)
+    expect marked_size(sent, start, inner?.1 else end) > room
   }
 
   is_divided
 }
 
-test "a negation is divided only if no part could hold it, and then with a warning" (
+test "a negation or a number is divided only if no part could hold it, a negation with a warning" (
   sentence: Sentence,
   page_bytes: PageBytes,
 ) with scenarios {

@@ -1,5 +1,5 @@
-// Details for the generated tests of negations. What each term means is written out by hand, so
-// that the tests share nothing with the code that finds negations or abbreviates.
+// Details for the generated tests of cuts. What each term means is written out by hand, so that the
+// tests share nothing with the code that finds negations and spaced numbers, or abbreviates.
 
 pub const team = "language,phrase,abbreviation\nen,without,w/o\nen,roughly,ca.\nen,north east,NE\n"
   + "en,Lawinenhund,SAR dog\nen,not breathing,0 brth\nen,is never,isnvr\n"
@@ -20,7 +20,18 @@ pub table Term        | typed: Str        | sent: Str         | negates: Bool | 
   loses_negating_word | "without"         | "w/o"             | true          | false
   negating_phrase     | "not breathing"   | "0 brth"          | true          | false
   negating_late       | "is never"        | "isnvr"           | true          | false
+  digits              | "45"              | "45"              | false         | false
+  country_code        | "+44"             | "+44"             | false         | false
+  phone               | "07700 900123"    | "07700 900123"    | false         | false
+  grid                | "(NN 166 712),"   | "(NN 166 712),"   | false         | true
+  negating_grid       | "NO 166 712"      | "NO 166 712"      | true          | false
 }
+
+// The words of those terms that a spaced number may have.
+const capitals = ["(NN", "NO", "NE"]
+const digits = ["0", "45", "166", "712", "07700", "900123"]
+const opening_digits = "+44"
+const closing_digits = "712),"
 
 pub type Sentence = List<Term> where 1 <= it.size <= 24
 
@@ -37,6 +48,32 @@ pub fn negations(sentence: [Term]) -> List<(Int, Int)> {
       found.push((from, end))
       start = none
     }
+  }
+
+  found
+}
+
+// Likewise for each spaced number.
+pub fn numbers(sentence: [Term]) -> List<(Int, Int)> {
+  text = sent(sentence)
+  words = text.words().list()
+  var found = List<(Int, Int)>(), from = 0
+  while from < words.size {
+    var to = from + 1
+    if words[from] == opening_digits or digits.has(words[from]) {
+      while to < words.size and digits.has(words[to]) { to += 1 }
+      if words.get(to) == closing_digits { to += 1 }
+    }
+
+    if to - from >= 2 {
+      has_capitals = from > 0 and capitals.has(words[from - 1]) and words[from] != opening_digits
+      end = words[..to].join(" ").size
+      found.push(
+        (end - words[(if has_capitals { from - 1 } else { from })..to].join(" ").size, end)
+      )
+    }
+
+    from = to
   }
 
   found

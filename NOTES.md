@@ -6,7 +6,6 @@
 - **What if a hazard or a coordinate can't fit on one page** beside the incident number and the meeting point? Half a hazard is a shortened one, so the callout is refused, with a message that says how many bytes to remove, from the longest one or from the meeting point. Nobody is paged until the dispatcher rewords it.
 - **How many parts may a callout have?** SPEC.md sets no limit, so there's none without `--max-parts`. Coordinates and hazards go past even that, with a warning, since an extra page does less harm than no callout. They're packed in the order given, so they may go past it, or be refused for want of room beside a tenth part's number, when another order would have fitted.
 - **Does a meaning in another language count as a second meaning?** Not here: only the recipient's language counts, as nothing says whether "helicopter" and "Helikopter" are one meaning or two.
-- **What about a grid reference or a danger that's typed inside a detail?** Only `coordinates` and `hazards` are protected. The program doesn't guess at free text, which may be abbreviated, omitted or continued, as in `NN 166...` and `...712`.
 - **Does rule 3 come before rule 7?** Here it does. If a note has "FX" in it, `fx` isn't used for "fracture" anywhere in the callout, even if that note is omitted, and even if a casualty is then too long to send.
 - **Is the ranking the team's?** SPEC.md gives none. It's casualty, situation, access, equipment, weather, contact, note.
 - **Is a negating word one if no space sets it apart?** Here it is, as in "pulse:none", "cold,not" or "is--not", since missing one does more harm than moving a cut. One that's joined on by a single hyphen or apostrophe isn't, as in "no-one" or "Pas-de-Calais".
@@ -24,6 +23,7 @@
 9. Whenever a negation is divided, the dispatcher is told.
 10. No trouble with the abbreviations stops a callout, or lets an abbreviation with two meanings through.
 11. A detail that has its place on the parts is never withdrawn because its negation was divided.
+12. A spaced number that one part could hold reaches me on one part, if its detail is sent. "Could hold" is as in rule 8, and the rules for negations come first.
 
 ## Other rules
 - As in the old formatter, each run of spaces and control characters becomes one space, even in a hazard, and a blank coordinate, hazard or detail is dropped with no report.
@@ -32,6 +32,9 @@
 - A part number takes room, and more from the tenth part on. If that would squeeze out a coordinate, a hazard or a more important detail, there are fewer parts instead, and lesser details are omitted even without `--max-parts`.
 - A detail is cut up only if no part could hold it whole. It goes on consecutive parts, is cut after a clause where room allows and never inside a word, and is sent in full or not at all.
 - An abbreviation that stands for any word of a negation is wholly inside that negation. One that spans two negations makes them one.
+- An abbreviation can make a negation begin or end inside a spaced number, as "0 resp" for "no response" does in "aged 45 0 resp". They go on one part if that could hold them all. Otherwise the number may be divided, with no warning.
+- Around a spaced number, punctuation is whatever Unicode calls that, so `-`, `*` and `#` count, but `£` and `<` don't. Two capitals aren't part of the number if punctuation or `+` sets them apart from it, as in "NN: 166 712" or "UK +44 7700".
+- Only `coordinates` and `hazards` are always sent as typed. A grid reference or a danger inside a detail may be abbreviated, or omitted with that detail.
 - A phrase matches whole words in any case, even in a name, and the longest phrase wins. Punctuation around it is kept, so a phrase in the table that begins or ends with punctuation never matches. A hyphenated word is one word.
 - Of a phrase's safe abbreviations, the shortest is used, and only if it's shorter than the phrase. One that isn't safe is passed over with no message.
 - A language's name is compared ignoring case, invisible characters and the spaces around it. One with no abbreviations gets a warning and unabbreviated pages.

@@ -11,7 +11,7 @@ fn place_long_detail(edit parts: Parts, detail: Wording, max_parts: Int) -> Fate
   claim old parts.list.size <= parts.list.size <= max(old parts.list.size, max_parts)
   claim gains(old parts.list, parts.list, result.fields())
   claim is_on_parts(parts.list, detail, result)
-  claim result.keeps_negations_whole(detail, parts.room)
+  claim result.cuts_safely(detail, parts.room)
 
   ways = [
     pieces.cut(detail, parts.room, parts.room, :at_clauses),
@@ -34,7 +34,7 @@ fn place_detail(edit parts: Parts, detail: Wording, max_parts: Int) -> Fate {
   claim old parts.list.size <= parts.list.size <= max(old parts.list.size, max_parts)
   claim gains(old parts.list, parts.list, result.fields())
   claim is_on_parts(parts.list, detail, result)
-  claim result.keeps_negations_whole(detail, parts.room)
+  claim result.cuts_safely(detail, parts.room)
   claim if detail.excerpt_size(0, detail.words.size) <= parts.room {
     parts.list.size <= old parts.list.size + 1
       and goes_whole(result, old parts.list.size < max_parts)
@@ -52,7 +52,7 @@ fn place_details(edit parts: Parts, details: [Wording], max_parts: Int) -> List<
   claim result.size == details.size
     and every at, detail in details { is_on_parts(parts.list, detail, result[at]) }
 
-  claim keep_negations_whole(details, result, parts.room)
+  claim cut_safely(details, result, parts.room)
   claim if each_fits_whole(details, parts.room) {
     every fate in result {
       goes_whole(fate, old parts.list.size + details.size <= max_parts)

@@ -151,7 +151,7 @@ fn attempt(callout: Callout, details: [Wording], limits: Limits, most: Int) -> L
   claim if result is some(layout) { layout.pages.size <= most and layout.most == most }
   claim if result is some(layout) {
     total = if layout.pages.size == 1 { 1 } else { most }
-    keep_negations_whole(details, layout.fates, capacity(callout, limits, total))
+    cut_safely(details, layout.fates, capacity(callout, limits, total))
   }
 
   claim if result is some(layout) { are_numbered_and_fit(layout.pages, limits) }
@@ -217,7 +217,7 @@ pub fn lay_out(callout: Callout, details: [Wording], limits: Limits) -> Layout {
   claim if succeeds { accounts_for(result.pages, callout, details, result.fates) }
   claim if succeeds {
     one_part = part_room(callout, details, limits, result.most, result.pages.size, result.fates)
-    keep_negations_whole(details, result.fates, one_part)
+    cut_safely(details, result.fates, one_part)
   }
 
   claim if succeeds { are_numbered_and_fit(result.pages, limits) }
@@ -277,7 +277,7 @@ pub fn lay_out(callout: Callout, details: [Wording], limits: Limits) -> Layout {
 
     invariant if best is some(kept) {
       one_part = part_room(callout, details, limits, kept.most, kept.pages.size, kept.fates)
-      keep_negations_whole(details, kept.fates, one_part)
+      cut_safely(details, kept.fates, one_part)
     }
 
     invariant follows_narrower(callout, details, limits, most, best)

@@ -49,14 +49,13 @@ pub spec fn accounts_for(
     and every at, detail in details { is_on_pages(pages, detail, fates[at]) }
 }
 
-pub spec fn Fate.keeps_negations_whole(self, detail: Wording, room: Int) -> Bool {
-  if self is :sent(_, sent) { detail.keeps_negations_whole(sent, room) } else { true }
+pub spec fn Fate.cuts_safely(self, detail: Wording, room: Int) -> Bool {
+  if self is :sent(_, sent) { detail.cuts_safely(sent, room) } else { true }
 }
 
-// No negation is divided that `room` could hold.
-pub spec fn keep_negations_whole(details: [Wording], fates: [Fate], room: Int) -> Bool {
-  fates.size <= details.size
-    and every at, fate in fates { fate.keeps_negations_whole(details[at], room) }
+// No negation or spaced number is divided that `room` could hold.
+pub spec fn cut_safely(details: [Wording], fates: [Fate], room: Int) -> Bool {
+  fates.size <= details.size and every at, fate in fates { fate.cuts_safely(details[at], room) }
 }
 
 pub spec fn digit_count(number: Int) -> Int {

@@ -4,6 +4,7 @@ part proofs/pieces
 
 import ./negations { Word, ends_clause }
 import ./page { Field, escaped_size, field_size, text_width }
+import ./spaced_numbers
 
 const mark = "..."
 
@@ -65,6 +66,43 @@ pub spec fn Wording.negation_size(self, count: Int) -> Int {
   @excerpt_size(@negation_start(count), @negation_end(count))
 }
 
+// Whether a cut after the first `count` words would divide a spaced number.
+pub spec fn Wording.is_in_number(self, count: Int) -> Bool {
+  0 < count < @words.size and spaced_numbers.is_divided_at(@words, count)
+}
+
+pub spec fn Wording.number_start(self, count: Int) -> Int {
+  require 0 <= count <= @words.size
+  claim 0 <= result <= count
+
+  if @is_in_number(count) { @number_start(count - 1) } else { count }
+}
+
+pub spec fn Wording.number_end(self, count: Int) -> Int {
+  require 0 <= count <= @words.size
+  decreases @words.size - count
+  claim count <= result <= @words.size
+
+  if @is_in_number(count) { @number_end(count + 1) } else { count }
+}
+
+// A negation begins or ends inside the number around that cut. Only an abbreviation can do that, as
+// "0 resp" for "no response" does in "aged 45 0 resp".
+pub spec fn Wording.number_overlaps_negation(self, count: Int) -> Bool {
+  require 0 <= count <= @words.size
+
+  any inner in @number_start(count) + 1..@number_end(count) {
+    not @is_in_negation(inner) and (@is_in_negation(inner - 1) or @is_in_negation(inner + 1))
+  }
+}
+
+// That cut divides no number that `room` could hold, unless a negation comes first.
+pub spec fn Wording.spares_numbers(self, count: Int, room: Int) -> Bool {
+  not @is_in_number(count)
+    or @excerpt_size(@number_start(count), @number_end(count)) > room
+    or @number_overlaps_negation(count)
+}
+
 // Cutting at clauses reads better, and cutting at words takes less room.
 pub type Cuts = at_clauses | at_words
 
@@ -117,6 +155,59 @@ fn piece_count(words: [Word], room: Int, cuts: Cuts) -> Size {
   if last is some(at) { at + 1 } else { wanted }
 }
 
+// Whether that cut would divide a spaced number, or a negation after the first `skipped` words.
+fn Wording.is_joined_at(self, count: Size, skipped: Size) -> Bool {
+  require count <= @words.size
+  claim result == (@is_in_number(count) or (count > skipped and @is_in_negation(count)))
+
+  spaced_numbers.is_divided_at(@words, count) or (count > skipped and @words[count - 1].is_tied)
+}
+
+// Where the piece `from..to` ends once its cut has moved back out of any spaced number that `room`
+// could hold. A negation that overlaps the number has to go with it, unless it's divided anyway.
+fn Wording.end_before_number(self, from: Size, to: Size, room: Int) -> Size {
+  require from < to <= @words.size
+  claim from <= result <= to and (result == to or @is_in_number(to))
+  claim if @spares_numbers(from, room) { @spares_numbers(result, room) }
+  claim if @is_in_negation(result) and not @is_in_negation(to) {
+    every count in from..=result { @is_in_negation(count) }
+  }
+
+  if not spaced_numbers.is_divided_at(@words, to) { return to }
+
+  // Up to here, the only negation that the cut can move into is one that's divided anyway.
+  var divided_end = if @words[to - 1].is_tied { @words.size } else { from }
+  while divided_end > 0 and @words[divided_end - 1].is_tied {
+    invariant if @is_in_negation(to) {
+      divided_end == @words.size
+    } else {
+      from <= divided_end <= to and every count in from..divided_end { @is_in_negation(count) }
+    }
+
+    divided_end += 1
+  }
+
+  var start = to, end = to
+  while @is_joined_at(start, divided_end) {
+    invariant from <= start <= to
+    invariant @number_overlaps_negation(to)
+      or (@shares_number(start, to) and @number_start(start) == @number_start(to))
+
+    if start == from { return to }
+    start -= 1
+  }
+
+  while @is_joined_at(end, divided_end) {
+    invariant to <= end <= @words.size
+    invariant @number_overlaps_negation(to)
+      or (@shares_number(end, to) and @number_end(end) == @number_end(to))
+
+    end += 1
+  }
+
+  if @excerpt(start, end).width() <= room { start } else { to }
+}
+
 // The words `from..to` of a detail.
 pub data Piece { from: Size, to: Size, field: Field, divides_negation: Bool = false }
 
@@ -138,10 +229,11 @@ pub spec fn Wording.is_cut_into(self, pieces: [Piece]) -> Bool {
     and every at, piece in pieces { @has_piece(piece) and piece.from == end_of(pieces[..at]) }
 }
 
-// No piece ends inside a negation that `room` could hold.
-pub spec fn Wording.keeps_negations_whole(self, pieces: [Piece], room: Int) -> Bool {
+// No piece ends inside a negation or a spaced number that `room` could hold.
+pub spec fn Wording.cuts_safely(self, pieces: [Piece], room: Int) -> Bool {
   every piece in pieces {
-    if @is_in_negation(piece.to) { @negation_size(piece.to) > room }
+    (not @is_in_negation(piece.to) or @negation_size(piece.to) > room)
+      and @spares_numbers(piece.to, room)
   }
 }
 
@@ -152,10 +244,10 @@ pub fn Wording.whole(self) -> Piece {
 }
 
 // Returns pieces that fit in `room`, or for the first in `first_room`. A word is never cut, so it
-// returns none if one doesn't fit. It does so too rather than divide a negation to fit
-// `first_room`.
+// returns none if one doesn't fit. It does so too rather than divide a negation or a spaced number
+// to fit `first_room`.
 pub fn cut(detail: Wording, first_room: Int, room: Int, cuts: Cuts) -> List<Piece>? {
-  claim if result is some(pieces) { detail.keeps_negations_whole(pieces, room) }
+  claim if result is some(pieces) { detail.cuts_safely(pieces, room) }
   claim if result is some(pieces) { detail.is_cut_into(pieces) }
   claim if result is some(pieces) {
     every piece in pieces {
@@ -172,12 +264,21 @@ pub fn cut(detail: Wording, first_room: Int, room: Int, cuts: Cuts) -> List<Piec
     piece_room = if from == 0 { first_room } else { room }
     count = piece_count(rest, piece_room - opening.width(), cuts)
     if count == 0 { return none }
-    divides_negation = rest[count - 1].is_tied
+    to = detail.end_before_number(from, from + count, room)
+    if to == from { return none }
+    divides_negation = detail.words[to - 1].is_tied
     if divides_negation and piece_room < room { return none }
 
-    to = from + count
     proof size_of_excerpt(detail, from, to)
-    proof if divides_negation { divided_negation_is_too_long(detail, from, to, room) }
+    proof fewer_words_fit(rest, to - from, count)
+    proof if divides_negation {
+      if rest[count - 1].is_tied {
+        divided_negation_is_too_long(detail, from, to, room)
+      } else {
+        same_negation(detail, from, to)
+      }
+    }
+
     pieces.push(Piece { from, to, field: detail.excerpt(from, to), divides_negation })
     from = to
   }

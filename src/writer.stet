@@ -164,11 +164,12 @@ pub fn write(callout: Callout, abbreviations: [Entry], limits: Limits) -> Messag
       and every at, detail in details { is_wording_of(wordings[at], detail, safe) }
   }
 
-  // On those pages, a negation that one part could hold is never divided.
+  // On those pages, a negation that one part could hold is never divided. Nor is a spaced number,
+  // unless a negation begins or ends inside it.
   claim if succeeds and is_long {
     Account { wordings, fates, most, .. } = result.account
     one_part = layout.part_room(callout, wordings, limits, most, result.pages.size, fates)
-    layout.keep_negations_whole(wordings, fates, one_part)
+    layout.cut_safely(wordings, fates, one_part)
   }
 
   // A detail that has its place on the parts is never withdrawn.

@@ -163,6 +163,47 @@ test "a negation that begins a piece isn't divided at an abbreviation's dot" {
     == ["no way on for ca. 2km to StA...", "...so take skis"]
 }
 
+// The pieces of a note on parts that hold 24 bytes of it, with a slash between them.
+fn cut_note(text: Str) -> Text {
+  team = [
+    Entry { language: "en", phrase: "no response", abbreviation: "0 resp" },
+    Entry { language: "en", phrase: "St. Anton", abbreviation: "SA" },
+    Entry { language: "en", phrase: "the summit shelter", abbreviation: "NN 166 712" },
+  ]
+  callout = at_hut([(:note, text)], hazards: ["rockfall in the gully"])
+  texts_tagged(write(callout, team, Limits { page_bytes: 41 }).pages, 'N').join("/")
+}
+
+test "a spaced number goes by the words as they're sent, and needs room for its marks" {
+  expect cut_note("last seen at the summit shelter today") == "last seen at.../...NN 166 712 today"
+  expect cut_note("ring 0044 7700 900123 4 today") == "ring.../...0044 7700 900123 4.../...today"
+  expect cut_note("ring 0044 7700 900123 45 today") == "ring 0044 7700 900123.../...45 today"
+}
+
+test "a cut moves back before a spaced number in a negation only if that has to be divided" {
+  expect cut_note("he is not at NN 166 712 now") == "he is.../...not at NN 166 712 now"
+  expect cut_note("he is not seen at NN 166 712 now")
+    == "he is.../...not seen at.../...NN 166 712 now"
+  expect cut_note("not on the path or in the hut at St. Anton 166 712 now")
+    == "not on the path or in.../...the hut at.../...SA 166 712 now"
+}
+
+test "a negation that overlaps a spaced number goes with it, or else comes first" {
+  expect cut_note("woman aged 45 no response to pain") == "woman aged.../...45 0 resp to pain"
+  expect cut_note("woman aged 45 no response to any voice")
+    == "woman aged 45.../...0 resp to any voice"
+  expect cut_note("he is not at St. Anton 166 712 now") == "he is.../...not at SA 166 712 now"
+  expect cut_note("not seen today at St. Anton 166 712") == "not seen today at SA.../...166 712"
+}
+
+test "a detail is omitted rather than divide its spaced number to save a part" {
+  first = at_hut([(:contact, "07700 900123 456 is his son")], hazards: ["ice"])
+  inner = at_hut([(:contact, "ring him on 07700 900123 by noon today")])
+  callout = each(first, inner)
+  expect written(callout, 41, max_parts: 3).omissions.is_empty()
+  expect written(callout, 41, max_parts: 2).omitted() == [(callout.details[0].text, :no_room)]
+}
+
 // These take ten parts if "9/9" is allowed for, but happen to pack into nine if "99/99" is. Returns
 // them with the size of page at which that happens.
 fn nine_or_ten_parts() -> (Callout, Int) {

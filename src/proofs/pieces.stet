@@ -45,3 +45,26 @@ proof fn divided_negation_is_too_long(detail: Wording, from: Int, to: Int, room:
 
   if not detail.is_in_negation(from) { size_of_excerpt(detail, from, detail.negation_end(to)) }
 }
+
+proof fn fewer_words_fit(words: [Word], fewer: Int, count: Int) {
+  require 0 < fewer <= count <= words.size, fewer == count or count < words.size
+  claim room_for_first(words, fewer) <= room_for_first(words, count)
+}
+
+proof fn same_negation(detail: Wording, from: Int, to: Int) {
+  require 0 <= from <= to <= detail.words.size,
+    every count in from..=to { detail.is_in_negation(count) }
+  claim detail.negation_size(to) == detail.negation_size(from)
+
+  if from < to { same_negation(detail, from, to - 1) }
+}
+
+// The cut at `count` is in no other number than the one at `cut`, and in a negation only if that
+// is.
+spec fn Wording.shares_number(self, count: Int, cut: Int) -> Bool {
+  require 0 <= count <= @words.size, 0 <= cut <= @words.size
+
+  (@is_in_negation(cut) or not @is_in_negation(count))
+    and (not @is_in_number(count)
+      or (@number_start(count) == @number_start(cut) and @number_end(count) == @number_end(cut)))
+}

@@ -82,6 +82,24 @@ test "a coordinate isn't blamed for a meeting point that's too long" with scenar
   })
 }
 
+test "the dispatcher is told which hazard leaves no room for a part number" with scenarios {
+  hazard = "ice on the path above the second footbridge"
+  callout = Callout {
+    incident: "2027-014",
+    meeting_point: "North Face car park",
+    hazards: [hazard],
+    details: [Detail { kind: :casualty, text: "woman 34, not breathing" }],
+  }
+
+  with_tool(() => {
+    expect run_command("", input: json.encode(callout)) == CommandResult {
+      stdout: "#2027-014|M:North Face car park|H:{hazard}\n",
+      stderr: "omitted casualty (no room): woman 34, not breathing\n"
+        + "warning: \"{hazard}\" leaves no room for a part number. Bytes to remove: 3\n",
+    }
+  })
+}
+
 test "a page that the display would misread isn't printed, and ends with 1" with scenarios {
   with_tool(() => {
     OldPager.parse.answer_next(Page { incident: "8", fields: [] })

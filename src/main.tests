@@ -100,6 +100,33 @@ test "the dispatcher is told which hazard leaves no room for a part number" with
   })
 }
 
+test "whatever blocks a part number is named, and removing its excess sends the detail"
+    with scenarios {
+  // Beside "#7|M:hut" and its tag, an essential has 19 bytes, or 13 on a part numbered "1/2".
+  (length, is_hazard) = (each(12..=19), each(true, false))
+  options = "--page-bytes 30{each("", " --max-parts 1", " --max-parts 2")}"
+  details = [Detail { kind: :casualty, text: each("m", "very cold") }]
+  text = "x".repeat(length)
+  var callout = Callout { incident: "7", meeting_point: "hut", details }
+  if is_hazard { callout.hazards.push(text) } else { callout.coordinates.push(text) }
+
+  with_tool(() => {
+    run = run_command(options, input: json.encode(callout))
+    var expected = ""
+    if not run.stdout.contains("|C:") {
+      expected.add("omitted casualty (no room): {details[0].text}\n")
+      if not options.ends_with("--max-parts 1") {
+        expected.add("warning: \"{text}\" leaves no room for a part number. ")
+        expected.add("Bytes to remove: {length - 13}\n")
+        mended = run_command(options, input: json.encode(callout).replace(text, text[..13]))
+        expect mended.stdout.contains("|C:") and mended.stderr == ""
+      }
+    }
+
+    expect run.exit_code == 0 and run.stderr == expected
+  })
+}
+
 test "a page that the display would misread isn't printed, and ends with 1" with scenarios {
   with_tool(() => {
     OldPager.parse.answer_next(Page { incident: "8", fields: [] })

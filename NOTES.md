@@ -1,7 +1,6 @@
 # Notes
 
 ## Open questions
-- **Should a long hazard silence the details?** One that fits only without a part number keeps the callout to one page, so even a casualty is omitted and reported, with no `--max-parts`. The other choice is to refuse the callout, and say how many bytes to remove.
 - **Does one word of a longer abbreviation count as an abbreviation?** It's compared only with the table's other abbreviations. So "No gly" is sent for "north gully" beside a typed "no pulse", unless the table has `en,no,no`. Comparing it with the callout too would rule out "SAR dog" wherever "dog" is typed.
 - **What if a hazard or a coordinate can't fit on one page** beside the incident number and the meeting point? Half a hazard is a shortened one, so the callout is refused, with a message that says how many bytes to remove, from the longest one or from the meeting point. Nobody is paged until the dispatcher rewords it.
 - **How many parts may a callout have?** SPEC.md sets no limit, so there's none without `--max-parts`. Coordinates and hazards go past even that, with a warning, since an extra page does less harm than no callout. They're packed in the order given, so they may go past it, or be refused for want of room beside a tenth part's number, when another order would have fitted.

@@ -75,12 +75,27 @@ fn room(callout: Callout, limits: Limits, total: Int) -> Int {
 
 fn refusal(callout: Callout, room: Int) -> Refusal? {
   claim (result is none) == each_fits(callout.essential_fields(), room)
+  claim if result is some(:essential_too_long(field, excess)) {
+    is_widest_excess(callout, room, field, excess)
+  } else {
+    not has_too_wide(callout, room)
+  }
 
   if callout.essentials().max_by(field => field.width()) is some(widest) and widest.width() > room {
     return :essential_too_long(widest, widest.width() - room)
   }
 
   if room < 0 { :heading_too_long(-room) } else { none }
+}
+
+// A coordinate or a hazard that's `excess` bytes too long for any numbered part.
+pub data Overlong { field: Field, excess: Int }
+
+// The longest essential, if it wouldn't fit a part numbered "1/2".
+pub fn too_long_to_number(callout: Callout, limits: Limits) -> Overlong? {
+  some(:essential_too_long(field, excess)) =
+    refusal(callout, room(callout, limits, 2)) else return none
+  Overlong { field, excess }
 }
 
 // Returns none if they don't fit in `most` parts.

@@ -115,6 +115,18 @@ pub spec fn each_fits(fields: [Field], room: Int) -> Bool {
   room >= 0 and every field in fields { field_size(field.tag, field.text) <= room }
 }
 
+pub spec fn has_too_wide(callout: Callout, room: Int) -> Bool {
+  any field in callout.essential_fields() { field_size(field.tag, field.text) > room }
+}
+
+// The field is the widest essential, and is `excess` bytes too wide for `room`.
+pub spec fn is_widest_excess(callout: Callout, room: Int, field: Field, excess: Int) -> Bool {
+  callout.essential_fields().has(field)
+    and field_size(field.tag, field.text) == room + excess
+    and excess > 0
+    and not has_too_wide(callout, room + excess)
+}
+
 // The essentials fit on `total` parts, either all on the first or each on one of its own.
 pub spec fn essentials_fit(callout: Callout, limits: Limits, total: Int) -> Bool {
   essentials = callout.essential_fields()

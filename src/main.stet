@@ -170,5 +170,10 @@ fn main() -> u8 {
     Log.line("warning: the coordinates and hazards took {message.pages.size} parts")
   }
 
+  if message.overlong is some(overlong) {
+    text = quoted_line(overlong.field.text)
+    Log.line("warning: {text} leaves no room for a part number. Bytes to remove: {overlong.excess}")
+  }
+
   0
 }

@@ -1,7 +1,7 @@
 // Decides which pages a callout becomes, and what's left out of them.
 import ./callout { Callout, Detail }
 import ./glossary { Entry, Glossary }
-import ./layout { Fate, Layout, Limits, Reason }
+import ./layout { Fate, Layout, Limits, Overlong, Reason }
 import ./negations
 import ./page { Field, Page }
 import ./phrases
@@ -22,6 +22,7 @@ pub data Message {
   pages: List<Page>,
   omissions: List<Omission> = [],
   with_divided_negation: List<Detail> = [],
+  overlong: Overlong? = none,  // what kept the omitted details from having another part
   account: ProofOnly<Account> = proof_only(Account {}),
 }
 
@@ -187,6 +188,17 @@ pub fn write(callout: Callout, abbreviations: [Entry], limits: Limits) -> Messag
     }
   }
 
+  // If a detail is omitted while an essential rules out a second part, the longest one is named.
+  claim if succeeds {
+    numbered = layout.capacity(callout, limits, 2)
+    wants_parts = not result.omissions.is_empty() and limits.max_parts != 1
+    if result.overlong is some(named) {
+      wants_parts and layout.is_widest_excess(callout, numbered, named.field, named.excess)
+    } else {
+      not (wants_parts and layout.has_too_wide(callout, numbered))
+    }
+  }
+
   uncut = callout.uncut_page()
   if uncut.encoded().size <= limits.page_bytes { return Message { pages: [uncut] } }
 
@@ -195,6 +207,12 @@ pub fn write(callout: Callout, abbreviations: [Entry], limits: Limits) -> Messag
   wordings = details.map(detail => shortened(detail, safe))
   Layout { pages, fates, most } = layout.lay_out(callout, wordings, limits)
   (omissions, with_divided_negation) = reports(details, fates)
+  overlong = if omissions.is_empty() or limits.max_parts == 1 {
+    none
+  } else {
+    layout.too_long_to_number(callout, limits)
+  }
+
   spec account = Account { details, wordings, fates, most }
-  Message { pages, omissions, with_divided_negation, account: proof_only(account) }
+  Message { pages, omissions, with_divided_negation, overlong, account: proof_only(account) }
 }

@@ -96,6 +96,13 @@ test "a hazard that only fits without a part number is sent on one page" {
   expect message.omitted() == [("dog", :no_room)]
 }
 
+test "the longest essential is blamed for the lack of a part number, but a heading isn't" {
+  callout = Callout { ..at_hut([(:note, "dog")], hazards: ["rock|fall"]), coordinates: ["N"] }
+  expect written(callout, 25).overlong
+    == Overlong { field: Field { tag: 'H', text: "rock|fall" }, excess: 2 }
+  expect written(at_hut([(:note, "dog")]), 10).overlong is none
+}
+
 test "a tenth part leaves room for its wider number" {
   callout = at_hut(List.filled(10, (Kind.note, "dog")))
   expect written(callout, 22).lines().last() == "#7|P:10/10|M:hut|N:dog"

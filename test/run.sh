@@ -42,6 +42,12 @@ echo '#7|M:hut' | diff - out
 # With nothing to report, nothing is lost.
 expect_exit 0 sh -c '"$PROGRAM" in 2> /dev/full'
 
+# A missing table stops nothing, even if its warning is lost.
+expect_exit 0 "$PROGRAM" in --abbreviations missing --language en
+expect_text err 'warning: no abbreviations were used: "missing": no such file or folder'
+expect_exit 0 sh -c '"$PROGRAM" in --abbreviations missing --language en 2> /dev/full'
+echo '#7|M:hut|C:cold' | diff - out
+
 expect_exit 2 "$PROGRAM" missing
 expect_text err 'no such file or folder'
 

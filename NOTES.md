@@ -1,14 +1,7 @@
 # Notes
 
 ## Open questions
-- **Does one word of a longer abbreviation count as an abbreviation?** It's compared only with the table's other abbreviations. So "No gly" is sent for "north gully" beside a typed "no pulse", unless the table has `en,no,no`. Comparing it with the callout too would rule out "SAR dog" wherever "dog" is typed.
-- **What if a hazard or a coordinate can't fit on one page** beside the incident number and the meeting point? Half a hazard is a shortened one, so the callout is refused, with a message that says how many bytes to remove, from the longest one or from the meeting point. Nobody is paged until the dispatcher rewords it.
-- **How many parts may a callout have?** SPEC.md sets no limit, so there's none without `--max-parts`. Coordinates and hazards go past even that, with a warning, since an extra page does less harm than no callout. They're packed in the order given, so they may go past it, or be refused for want of room beside a tenth part's number, when another order would have fitted.
-- **Does a meaning in another language count as a second meaning?** Not here: only the recipient's language counts, as nothing says whether "helicopter" and "Helikopter" are one meaning or two.
-- **Does rule 3 come before rule 7?** Here it does. If a note has "FX" in it, `fx` isn't used for "fracture" anywhere in the callout, even if that note is omitted, and even if a casualty is then too long to send.
-- **Is the ranking the team's?** SPEC.md gives none. It's casualty, situation, access, equipment, weather, contact, note.
-- **Is a negating word one if no space sets it apart?** Here it is, as in "pulse:none", "cold,not" or "is--not", since missing one does more harm than moving a cut. One that's joined on by a single hyphen or apostrophe isn't, as in "no-one" or "Pas-de-Calais".
-- **How much can "one part" hold from ten parts on?** Every part is given the room of the one with the widest number. So a negation that would just fit beside `9/9` is divided, with a warning, if there's a tenth part. The other choice is to stop at nine and omit details.
+None.
 
 ## Rules that must always hold
 1. Whichever part reaches me, it tells me the incident number and where to meet.
@@ -26,16 +19,24 @@
 
 ## Other rules
 - As in the old formatter, each run of spaces and control characters becomes one space, even in a hazard, and a blank coordinate, hazard or detail is dropped with no report.
-- Details of one kind rank in the order that they were given.
+- A callout is refused if a coordinate or a hazard can't fit on one part beside the heading. The message says how many bytes to remove, from the longest one or from the meeting point.
+- There's no limit on parts without `--max-parts`. Coordinates and hazards go past even that, with a warning.
+- Coordinates and hazards are packed in the order given. So they may go past the limit, or be refused for want of room beside a tenth part's number, when another order would have fitted.
+- The kinds rank as casualty, situation, access, equipment, weather, contact, note. Details of one kind rank in the order that they were given.
 - Each field goes in the first part that has room, so a short, minor detail may come before a long, important one, or be sent when that one can't be. The parts aren't always the fewest possible.
 - A part number takes room, and more from the tenth part on. If that would squeeze out a coordinate, a hazard or a more important detail, there are fewer parts instead, and lesser details are omitted even without `--max-parts`.
+- Every part is given the room of the one with the widest number. So a negation or a spaced number that would just fit beside `9/9` is divided if there's a tenth part.
 - A detail is cut up only if no part could hold it whole. It goes on consecutive parts, is cut after a clause where room allows and never inside a word, and is sent in full or not at all.
+- A negating word is one even if no space sets it apart, as in "pulse:none", "cold,not" or "is--not". One that's joined on by a single hyphen or apostrophe isn't, as in "no-one" or "Pas-de-Calais".
 - An abbreviation that stands for any word of a negation is wholly inside that negation. One that spans two negations makes them one.
 - An abbreviation can make a negation begin or end inside a spaced number, as "0 resp" for "no response" does in "aged 45 0 resp". They go on one part if that could hold them all. Otherwise the number may be divided, with no warning.
 - Around a spaced number, punctuation is whatever Unicode calls that, so `-`, `*` and `#` count, but `£` and `<` don't. Two capitals aren't part of the number if punctuation or `+` sets them apart from it, as in "NN: 166 712" or "UK +44 7700".
 - Only `coordinates` and `hazards` are always sent as typed. A grid reference or a danger inside a detail may be abbreviated, or omitted with that detail.
 - A phrase matches whole words in any case, even in a name, and the longest phrase wins. Punctuation around it is kept, so a phrase in the table that begins or ends with punctuation never matches. A hyphenated word is one word.
 - Of a phrase's safe abbreviations, the shortest is used, and only if it's shorter than the phrase. One that isn't safe is passed over with no message.
+- One word of a longer abbreviation is compared only with the table's other abbreviations. So "No gly" is sent for "north gully" beside a typed "no pulse", unless the table has `en,no,no`.
+- Rule 3 comes before rule 7. If a note has "FX" in it, `fx` isn't used for "fracture" anywhere in the callout, even if that note is omitted, and even if a casualty is then too long to send.
+- A meaning in another language isn't a second meaning.
 - A language's name is compared ignoring case, invisible characters and the spaces around it. One with no abbreviations gets a warning and unabbreviated pages.
 - A row of the table with a blank language is damage, unless all its cells are empty.
 - In a report on standard error, a mark that changes the direction of text is shown as U+FFFD.

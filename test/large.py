@@ -54,3 +54,12 @@ assert all(f"N:{text}" in fields for text in texts if len(text) <= room)
 assert run.stderr.splitlines() == [
     f"warning: a negation was cut in note: {text}" for text in [endless, *texts] if len(text) > room
 ]
+
+# One spaced number of 100,000 words, and 30,000 short ones inside a single negation.
+texts = ["12 " * 100_000, "not" + " at NN 166 712" * 30_000]
+callout["details"] = [{"kind": "note", "text": text} for text in texts]
+run = subprocess.run(
+    [os.environ["PROGRAM"]], input=json.dumps(callout), capture_output=True, text=True, timeout=120,
+)
+assert run.returncode == 0 and run.stdout.count("NN 166 712") == 30_000
+assert run.stderr.splitlines() == [f"warning: a negation was cut in note: {texts[1]}"]

@@ -69,7 +69,6 @@ fn place_details(edit parts: Parts, details: [Wording], max_parts: Int) -> List<
       }
     }
 
-    invariant begin_as_alone(old parts, details, max_parts, fates)
     invariant pass(old parts, details[..at], max_parts) is some(done) and done.parts == parts
     invariant fates.size == at
       and gains(old parts.list, parts.list, fates.flat_map(fate => fate.fields()))

@@ -189,7 +189,6 @@ fn Wording.end_before_number(self, from: Size, to: Size, room: Int) -> Size {
 
   var start = to, end = to
   while @is_joined_at(start, divided_end) {
-    invariant from <= start <= to
     invariant @number_overlaps_negation(to)
       or (@shares_number(start, to) and @number_start(start) == @number_start(to))
 
@@ -198,7 +197,6 @@ fn Wording.end_before_number(self, from: Size, to: Size, room: Int) -> Size {
   }
 
   while @is_joined_at(end, divided_end) {
-    invariant to <= end <= @words.size
     invariant @number_overlaps_negation(to)
       or (@shares_number(end, to) and @number_end(end) == @number_end(to))
 

@@ -75,5 +75,4 @@ proof fn room_of_better_layout(
       == capacity(callout, limits, if total == 1 { 1 } else { most })
 
   more_digits_than_nines(most / 10, total)
-  unfold part_room(callout, details, limits, most, total, layout.fates)
 }

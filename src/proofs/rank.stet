@@ -80,8 +80,6 @@ proof fn placing_goes_by_rank(
 
   claim are_as_placed(fates, callout, details, limits, most)
   claim goes_by_rank(callout, details, limits, most, fates)
-
-  prove details[..details.size] == details and fates[..details.size] == fates
 }
 
 spec fn next_most(most: Int) -> Int {

@@ -1,7 +1,7 @@
 # Notes
 
 ## Open questions
-None.
+- **How long should a callout wait for its table?** No limit is given, so it waits until the read ends. A named pipe that nobody writes to holds the pages back for good.
 
 ## Rules that must always hold
 1. Whichever part reaches me, it tells me the incident number and where to meet.

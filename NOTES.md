@@ -1,7 +1,7 @@
 # Notes
 
 ## Open questions
-- **How long should a callout wait for its table?** No limit is given, so it waits until the read ends. A named pipe that nobody writes to holds the pages back for good.
+- **Should `+` still be used as an abbreviation with `--trim`?** It is, since a trimmed detail keeps the abbreviations of the whole. So with `en,positive,+`, "test (positive)" is sent as `test (+)`, which looks much like a trim. So does a `(+)` that the dispatcher typed.
 
 ## Rules that must always hold
 1. Whichever part reaches me, it tells me the incident number and where to meet.
@@ -9,13 +9,17 @@
 3. I'm never sent an abbreviation that could mean two things.
 4. A callout that fitted before looks exactly as it did, byte for byte.
 5. My pager never cuts a page off, and the station's display reads each page as it was meant.
-6. No detail is left out without the dispatcher being told.
+6. No detail, and no word of one, is left out without the dispatcher being told.
 7. A detail is never left out to make room for a less important one.
-8. A negation that one part could hold is never divided between parts. If a callout runs out of room in nine parts, or 99 and so on, and packs into that many once room is left for a wider part number, then "could hold" goes by the room beside that number.
+8. A negation that one part could hold is never divided between parts. If a callout runs out of room in nine parts, or 99 and so on, and packs into that many once room is left for a wider part number, then "could hold" goes by the room beside that number. With `--trim`, from the first detail that can't be sent whole, it goes by the room beside the flag.
 9. Whenever a negation is divided, the dispatcher is told.
 10. No trouble with the abbreviations stops a callout, or lets an abbreviation with two meanings through.
 11. A detail that has its place on the parts is never withdrawn because its negation was divided.
 12. A spaced number that one part could hold reaches me on one part, if its detail is sent. "Could hold" is as in rule 8, and the rules for negations come first.
+13. With `--trim`, if a part shows me a detail while a more important one is trimmed or omitted, that part has the flag. A flag always names the kind of the most important detail that's incomplete.
+14. With `--trim`, each detail reaches me whole, or as its first whole clauses and `(+)`, or not at all.
+15. With `--trim`, the details that rank above the first one omitted without it still reach me whole.
+16. `--trim` never makes a callout refused, and changes nothing if nothing would be omitted.
 
 ## Other rules
 - As in the old formatter, each run of spaces and control characters becomes one space, even in a hazard, and a blank coordinate, hazard or detail is dropped with no report.
@@ -25,8 +29,10 @@
 - The kinds rank as casualty, situation, access, equipment, weather, contact, note. Details of one kind rank in the order that they were given.
 - Each field goes in the first part that has room, so a short, minor detail may come before a long, important one, or be sent when that one can't be. The parts aren't always the fewest possible.
 - A part number takes room, and more from the tenth part on. If that would squeeze out a coordinate, a hazard or a more important detail, there are fewer parts instead, and lesser details are omitted even without `--max-parts`.
-- Every part is given the room of the one with the widest number. So a negation or a spaced number that would just fit beside `9/9` is divided if there's a tenth part.
-- A detail is cut up only if no part could hold it whole. It goes on consecutive parts, is cut after a clause where room allows and never inside a word, and is sent in full or not at all.
+- Every part is given the room of the one with the widest number. So a negation or a spaced number that would just fit beside `9/9` is divided if there's a tenth part. The four bytes for a flag have to be free in that room too.
+- A detail is cut up only if no part could hold it whole. It goes on consecutive parts, is cut after a clause where room allows and never inside a word, and without `--trim` is sent in full or not at all.
+- With `--trim`, the reason for omitting the first incomplete detail goes by a part's whole room. For later ones it goes by the room beside the flag, so "a word is too long" can be said of a word that would fit without one.
+- Flags don't count when layouts are compared. So a single page with no room for a flag is sent rather than two flagged parts that carry no more.
 - A negating word is one even if no space sets it apart, as in "pulse:none", "cold,not" or "is--not". One that's joined on by a single hyphen or apostrophe isn't, as in "no-one" or "Pas-de-Calais".
 - An abbreviation that stands for any word of a negation is wholly inside that negation. One that spans two negations makes them one.
 - An abbreviation can make a negation begin or end inside a spaced number, as "0 resp" for "no response" does in "aged 45 0 resp". They go on one part if that could hold them all. Otherwise the number may be divided, with no warning.
@@ -38,5 +44,6 @@
 - Rule 3 comes before rule 7. If a note has "FX" in it, `fx` isn't used for "fracture" anywhere in the callout, even if that note is omitted, and even if a casualty is then too long to send.
 - A meaning in another language isn't a second meaning.
 - A language's name is compared ignoring case, invisible characters and the spaces around it. One with no abbreviations gets a warning and unabbreviated pages.
+- A callout waits for its table until the read ends, however long that takes.
 - A row of the table with a blank language is damage, unless all its cells are empty.
 - In a report on standard error, a mark that changes the direction of text is shown as U+FFFD.

@@ -6,11 +6,16 @@ spec fn is_on_parts(list: [Part], detail: Wording, fate: Fate) -> Bool {
   detail.is_cut_into(sent) and holds_in_turn(list, first, fate.fields())
 }
 
+// The parts have room for what the fate says is sent.
+spec fn can_be_met(parts: Parts, fate: Fate, max_parts: Int) -> Bool {
+  :sent(first, sent) = fate else return true
+  parts.has_room_for(first, fate.fields()) and first + sent.size <= max(parts.list.size, max_parts)
+}
+
 // Tries the ways to cut the detail up, beginning with the one that reads best.
-fn place_long_detail(edit parts: Parts, detail: Wording, max_parts: Int) -> Fate {
-  claim old parts.list.size <= parts.list.size <= max(old parts.list.size, max_parts)
-  claim gains(old parts.list, parts.list, result.fields())
-  claim is_on_parts(parts.list, detail, result)
+fn plan_long_detail(parts: Parts, detail: Wording, max_parts: Int) -> Fate {
+  claim can_be_met(parts, result, max_parts)
+  claim if result is :sent(_, sent) { detail.is_cut_into(sent) }
   claim result.cuts_safely(detail, parts.room)
 
   ways = [
@@ -24,10 +29,20 @@ fn place_long_detail(edit parts: Parts, detail: Wording, max_parts: Int) -> Fate
 
     // A negation that has to be divided begins a part.
     may_share = not cut_up[0].divides_negation
-    if parts.place_in_turn(fields, max_parts, may_share) is some(at) { return :sent(at, cut_up) }
+    if parts.find_room_in_turn(fields, max_parts, may_share) is some(at) {
+      return :sent(at, cut_up)
+    }
   }
 
   :omitted(if ways.all(way => way is none) { :word_too_long } else { :no_room })
+}
+
+// What would become of all of the detail, if it were placed next.
+fn plan_detail(parts: Parts, detail: Wording, max_parts: Int) -> Fate {
+  whole = detail.whole()
+  if whole.field.width() > parts.room { return plan_long_detail(parts, detail, max_parts) }
+  at = parts.find_room(whole.field, max_parts) else return :omitted(:no_room)
+  :sent(at, [whole])
 }
 
 fn place_detail(edit parts: Parts, detail: Wording, max_parts: Int) -> Fate {
@@ -40,10 +55,9 @@ fn place_detail(edit parts: Parts, detail: Wording, max_parts: Int) -> Fate {
       and goes_whole(result, old parts.list.size < max_parts)
   }
 
-  whole = detail.whole()
-  if whole.field.width() > parts.room { return place_long_detail(edit parts, detail, max_parts) }
-  at = parts.place(whole.field, max_parts) else return :omitted(:no_room)
-  :sent(at, [whole])
+  fate = plan_detail(parts, detail, max_parts)
+  if fate is :sent(first, sent) { parts.put(first, sent.map(piece => piece.field)) }
+  fate
 }
 
 fn place_details(edit parts: Parts, details: [Wording], max_parts: Int) -> List<Fate> {

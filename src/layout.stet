@@ -118,7 +118,7 @@ fn place_essentials(callout: Callout, limits: Limits, most: Int) -> Parts? {
     invariant gains([], parts.list, essentials[..at])
     invariant parts.list[0].free >= parts.room - total_size(essentials[..at])
 
-    if parts.place(field, most) is none { return none }
+    parts.put(try parts.find_room(field, most), [field])
   }
 
   parts

@@ -60,49 +60,57 @@ fn Parts.add_part(edit self, field: Field) {
   @list.push(Part { fields: [field], free: @room - field.width() })
 }
 
-// Puts the field in the first part that has room, or else in a new one if there are fewer than
-// `max_parts`. Returns that part's position, or none if neither can take it.
-pub fn Parts.place(edit self, field: Field, max_parts: Int) -> Size? {
-  spec size = field_size(field.tag, field.text)
-  spec fits_a_gap = any part in old @list { size <= part.free }
-  claim (result is not none) == (fits_a_gap or (size <= @room and old @list.size < max_parts))
-  claim @list.size <= min(old @list.size + 1, max(old @list.size, max_parts))
-  claim @list[0].free >= old @list[0].free - size
-  claim gains(old @list, @list, if result is none { [] } else { [field] })
-  claim if result is some(at) { at < @list.size and @list[at].fields.has(field) }
+// Each field fits its part, counting from `first`. Those past the last part would each get a new
+// one.
+pub spec fn Parts.has_room_for(self, first: Int, fields: [Field]) -> Bool {
+  0 <= first <= @list.size and every at, field in fields {
+    field_size(field.tag, field.text)
+      <= if first + at < @list.size { @list[first + at].free } else { @room }
+  }
+}
 
-  width = field.width()
-  if @list.find_where(part => width <= part.free) is some(at) {
-    @add_to(at, field)
-    return at
+// The position of the first part that has room for the field, or else of a new one if there are
+// fewer than `max_parts`.
+pub fn Parts.find_room(self, field: Field, max_parts: Int) -> Size? {
+  spec size = field_size(field.tag, field.text)
+  spec fits_a_gap = any part in @list { size <= part.free }
+  claim (result is not none) == (fits_a_gap or (size <= @room and @list.size < max_parts))
+  claim if result is some(at) {
+    @has_room_for(at, [field]) and at < max(@list.size, max_parts)
   }
 
+  width = field.width()
+  if @list.find_where(part => width <= part.free) is some(at) { return at }
   if width > @room or @list.size >= max_parts { return none }
-  @add_part(field)
-  @list.size - 1
+  @list.size
 }
 
 pub fn Parts.free_in_last(self) -> Int { @list[@list.size - 1].free }
 
-// Puts the pieces on consecutive parts, beginning with the last one if that has room, and is empty
-// or may be shared. Returns the position of the first piece's part. If that would add a part beyond
-// `max_parts`, it places nothing and returns none.
-pub fn Parts.place_in_turn(edit self, pieces: [Field], max_parts: Int, may_share: Bool) -> Size? {
+// Where the pieces would begin on consecutive parts. That's the last part if it has room, and is
+// empty or may be shared, or else a new one. It's none if they'd add a part beyond `max_parts`.
+pub fn Parts.find_room_in_turn(self, pieces: [Field], max_parts: Int, may_share: Bool) -> Size? {
   require not pieces.is_empty()
   proved require every piece in pieces { field_size(piece.tag, piece.text) <= @room }
-  claim @list.size <= max(old @list.size, max_parts)
-  claim gains(old @list, @list, if result is none { [] } else { pieces })
-  claim if result is some(first) { holds_in_turn(@list, first, pieces) }
+  claim if result is some(first) {
+    @has_room_for(first, pieces) and first + pieces.size <= max(@list.size, max_parts)
+  }
 
   shares_last = pieces[0].width() <= @free_in_last() and (may_share or @free_in_last() == @room)
   first = if shares_last { @list.size - 1 } else { @list.size }
   if first + pieces.size > max(max_parts, @list.size) { return none }
-
-  for at, piece in pieces {
-    invariant if at == 0 { @list == old @list } else { @list.size == first + at }
-
-    if at == 0 and shares_last { @add_to(first, piece) } else { @add_part(piece) }
-  }
-
   first
+}
+
+// Puts the fields on consecutive parts, beginning with `first`, and adds the parts that this takes.
+pub fn Parts.put(edit self, first: Size, fields: [Field]) {
+  proved require @has_room_for(first, fields)
+  claim @list.size == max(old @list.size, first + fields.size)
+  claim @list[0].free >= old @list[0].free - total_size(fields)
+  claim gains(old @list, @list, fields)
+  claim holds_in_turn(@list, first, fields)
+
+  for at, field in fields {
+    if first + at < @list.size { @add_to(first + at, field) } else { @add_part(field) }
+  }
 }

@@ -45,7 +45,10 @@ fn plan_detail(parts: Parts, detail: Wording, max_parts: Int) -> Fate {
   :sent(at, [whole])
 }
 
-fn place_detail(edit parts: Parts, detail: Wording, max_parts: Int) -> Fate {
+// Tells the team that some or all of this detail is missing.
+pub fn flag_for(detail: Wording) -> Field { Field { tag: 'X', text: "{detail.tag}" } }
+
+fn place_detail(edit parts: Parts, detail: Wording, max_parts: Int, trims: Bool) -> Fate {
   claim old parts.list.size <= parts.list.size <= max(old parts.list.size, max_parts)
   claim gains(old parts.list, parts.list, result.fields())
   claim is_on_parts(parts.list, detail, result)
@@ -56,11 +59,12 @@ fn place_detail(edit parts: Parts, detail: Wording, max_parts: Int) -> Fate {
   }
 
   fate = plan_detail(parts, detail, max_parts)
+  if trims and fate is :omitted(_) { parts.raise_flag(flag_for(detail)) }
   if fate is :sent(first, sent) { parts.put(first, sent.map(piece => piece.field)) }
   fate
 }
 
-fn place_details(edit parts: Parts, details: [Wording], max_parts: Int) -> List<Fate> {
+fn place_details(edit parts: Parts, details: [Wording], max_parts: Int, trims: Bool) -> List<Fate> {
   claim old parts.list.size <= parts.list.size <= max(old parts.list.size, max_parts)
   claim gains(old parts.list, parts.list, result.flat_map(fate => fate.fields()))
   claim result.size == details.size
@@ -88,7 +92,7 @@ fn place_details(edit parts: Parts, details: [Wording], max_parts: Int) -> List<
       and gains(old parts.list, parts.list, fates.flat_map(fate => fate.fields()))
     invariant every done, fate in fates { is_on_parts(parts.list, details[done], fate) }
 
-    fates.push(place_detail(edit parts, detail, max_parts))
+    fates.push(place_detail(edit parts, detail, max_parts, trims))
   }
 
   fates

@@ -151,15 +151,21 @@ fn numbered_pages(callout: Callout, parts: Parts) -> List<Page> {
   }
 
   var pages = List<Page>()
-  for at, part in parts.list {
-    pages.push(part_page(callout, at + 1, parts.list.size, part.fields))
+  for at in 0..parts.list.size {
+    pages.push(part_page(callout, at + 1, parts.list.size, parts.body(at)))
   }
 
   pages
 }
 
 // Lays the callout out in at most `most` parts. Returns none if its essentials don't fit in those.
-fn attempt(callout: Callout, details: [Wording], limits: Limits, most: Int) -> Layout? {
+fn attempt(
+  callout: Callout,
+  details: [Wording],
+  limits: Limits,
+  most: Int,
+  trims: Bool,
+) -> Layout? {
   proved require most >= 1
   claim if result is some(layout) { delivers(layout.pages, callout) }
   claim if result is some(layout) { accounts_for(layout.pages, callout, details, layout.fates) }
@@ -185,7 +191,7 @@ fn attempt(callout: Callout, details: [Wording], limits: Limits, most: Int) -> L
   }
 
   var parts = try place_essentials(callout, limits, most)
-  fates = place_details(edit parts, details, min(most, limits.max_parts else most))
+  fates = place_details(edit parts, details, min(most, limits.max_parts else most), trims)
   proof placing_goes_by_rank(callout, details, limits, most, fates)
   prove every field in callout.essential_fields() { holds(parts.list, field) }
   Layout { pages: numbered_pages(callout, parts), fates, most }
@@ -227,7 +233,12 @@ fn is_at_limit(callout: Callout, limits: Limits, most: Int) -> Bool {
 //
 // The part number takes room from every page, and its width depends on how many pages there are. So
 // this tries one page, then up to 9, then up to 99 and so on, and keeps the best.
-pub fn lay_out(callout: Callout, details: [Wording], limits: Limits) -> Layout {
+pub fn lay_out(
+  callout: Callout,
+  details: [Wording],
+  limits: Limits,
+  trims: Bool = false,
+) -> Layout {
   claim if succeeds { delivers(result.pages, callout) }
   claim if succeeds { accounts_for(result.pages, callout, details, result.fates) }
   claim if succeeds {
@@ -304,7 +315,7 @@ pub fn lay_out(callout: Callout, details: [Wording], limits: Limits) -> Layout {
 
     proof more_digits_than_nines(most, callout.essential_fields().size)
     proof more_digits_than_nines(most, ample_parts(callout, details))
-    tried = attempt(callout, details, limits, most)
+    tried = attempt(callout, details, limits, most, trims)
     proof first_details_go_on(callout, details, limits, most, tried)
     if tried is some(layout) {
       proof room_of_better_layout(callout, details, limits, layout, best)

@@ -10,11 +10,12 @@ import ./writer { Message, Omission }
 
 // Writes a mountain rescue callout as pager messages, one to a line.
 data Options {
-  callout: cli.File?,        // the callout in JSON, or else standard input
+  callout: cli.File?,  // the callout in JSON, or else standard input
   abbreviations: cli.File?,  // the team's abbreviations, in CSV
-  language: Text?,           // the recipient's language
-  page_bytes: Count = 80,    // how many bytes a page holds
-  max_parts: Count?,         // omit the details that don't fit in this many parts
+  language: Text?,  // the recipient's language
+  page_bytes: Count = 80,  // how many bytes a page holds
+  max_parts: Count?,  // omit the details that don't fit in this many parts
+  trim: Bool,  // send the first clauses of a detail that doesn't fit, and flag what's missing
 } where (abbreviations is none) == (language is none), "--abbreviations and --language go together"
 
 Options is cli.Cli { callout as "CALLOUT" }
@@ -104,23 +105,24 @@ fn tell_dispatcher(message: Message) {
 
 fn main() -> u8 {
   // The pages are written for the callout, the table and the limits that were given.
-  claim before writer.write(from, entries, within_limits) {
+  claim before writer.write(from, entries, within_limits, trims) {
     any cli.read<Options>(_, _, _, _, _) returned asked {
       (any read_callout(source) returned given { source == asked and given == from })
         and (any read_abbreviations(source) returned given { source == asked and given == entries })
         and within_limits.page_bytes == asked.page_bytes
         and within_limits.max_parts == asked.max_parts
+        and trims == asked.trim
     }
   }
 
   claim before display.checked_lines(_, page_bytes) {
-    any writer.write(_, _, within_limits) returned _ { page_bytes == within_limits.page_bytes }
+    any writer.write(_, _, within_limits, _) returned _ { page_bytes == within_limits.page_bytes }
   }
 
   // What's printed is the callout's pages, and only after the old parser has read them all back.
   claim before io.write_stdout(bytes) {
     any read_callout(_) returned given {
-      any writer.write(from, _, _) returned written {
+      any writer.write(from, _, _, _) returned written {
         any display.checked_lines(pages, _) returned checked {
           from == given and pages == written.pages and bytes == checked.bytes
         }
@@ -133,7 +135,7 @@ fn main() -> u8 {
   // Apart from help, it ends with 0 only if the pages were printed and the dispatcher was told.
   claim if result == 0 { cli.read failed _ or io.write_stdout returned _ }
   claim if result == 0 {
-    after writer.write(_, _, _) returned written { tell_dispatcher(written) returned _ }
+    after writer.write(_, _, _, _) returned written { tell_dispatcher(written) returned _ }
   }
 
   // Nor does it end with 0 if a report was lost on its way.
@@ -155,7 +157,7 @@ fn main() -> u8 {
   callout = read_callout(options) catch e { return io.report(bad_input, "pager: callout: {e}") }
   abbreviations = read_abbreviations(options)
   limits = Limits { page_bytes: options.page_bytes, max_parts: options.max_parts }
-  message = writer.write(callout, abbreviations, limits) catch e {
+  message = writer.write(callout, abbreviations, limits, options.trim) catch e {
     return io.report(refused, "pager: {e}")
   }
 
@@ -166,6 +168,10 @@ fn main() -> u8 {
   io.write_stdout(lines) catch e { return io.report(output_lost, "pager: pages were lost: {e}") }
 
   tell_dispatcher(message) catch _ { return reports_lost }
+  if message.lacks_flag {
+    Log.line("warning: no part has room to say that something is missing")
+  }
+
   if limits.max_parts is some(max_parts) and message.pages.size > max_parts {
     Log.line("warning: the coordinates and hazards took {message.pages.size} parts")
   }

@@ -481,3 +481,53 @@ test "standard error has a line for each detail that's missing or has a negation
     expect run.exit_code == 0 and run.stderr == omissions + warnings
   })
 }
+
+fn north_face_callout(
+  details: [(Kind, Text)],
+  coordinates: [Text] = [],
+  hazards: [Text] = [],
+) -> Text {
+  json.encode(Callout {
+    incident: "2027-014",
+    meeting_point: "North Face car park",
+    coordinates: copy coordinates,
+    hazards: copy hazards,
+    details: details.map(((kind, text)) => Detail { kind, text }),
+  })
+}
+
+test "--trim changes nothing if nothing would be omitted" with scenarios {
+  with_tool(() => {
+    expect run_command("--trim --max-parts 2", input: by_helicopter) == CommandResult {
+      stdout: north_face_parts(["C:man 45, broken ankle", "A:helicopter lands at the dam"]),
+    }
+  })
+}
+
+test "an omitted detail is flagged on the parts that have room" with scenarios {
+  ledge = "both are on a ledge below the second pitch of the ridge"
+  input = north_face_callout([
+    (:note, "bring tea"),
+    (:casualty, "man 45, broken ankle, cold but talking"),
+    (:situation, ledge),
+  ])
+  with_tool(() => {
+    expect run_command("--trim --max-parts 2", input: input) == CommandResult {
+      stdout: north_face_parts(["C:man 45, broken ankle, cold but talking", "N:bring tea|X:S"]),
+      stderr: "omitted situation (no room): {ledge}\n",
+    }
+  })
+}
+
+test "the dispatcher is warned if no part has room for a flag" with scenarios {
+  hazard = "ice on the path above the second footbridge"
+  input = north_face_callout([(:casualty, "woman 34, not breathing")], hazards: [hazard])
+  with_tool(() => {
+    expect run_command("--trim", input: input) == CommandResult {
+      stdout: "#2027-014|M:North Face car park|H:{hazard}\n",
+      stderr: "omitted casualty (no room): woman 34, not breathing\n"
+        + "warning: no part has room to say that something is missing\n"
+        + "warning: \"{hazard}\" leaves no room for a part number. Bytes to remove: 3\n",
+    }
+  })
+}

@@ -2,13 +2,24 @@
 import ./page { Field, field_size, total_size }
 
 pub type Room = Int where it >= 0
+
+// Once there's a flag, `free` is what's left beside it. That's negative if the part had no room for
+// the flag, so nothing more can go on a part that lacks one.
 pub data Part { fields: List<Field>, free: Int }
 
-pub type Parts { pub readonly room: Room, pub readonly list: List<Part> }
+// `room` is what an empty part can hold, beside any flag.
+pub type Parts { pub readonly room: Int, pub readonly list: List<Part>, pub readonly flag: Field? }
   claim @list.size >= 1
+  claim @full_room() >= 0
   claim every part in @list {
-    0 <= part.free and part.free == @room - total_size(part.fields)
+    0 <= part.free + flag_size(@flag) and part.free == @room - total_size(part.fields)
   }
+
+pub spec fn flag_size(flag: Field?) -> Int {
+  if flag is some(field) { field_size(field.tag, field.text) } else { 0 }
+}
+
+pub spec fn Parts.full_room(self) -> Int { @room + flag_size(@flag) }
 
 pub spec fn holds(list: [Part], field: Field) -> Bool {
   any part in list { part.fields.has(field) }
@@ -40,7 +51,28 @@ pub spec fn holds_in_turn(list: [Part], first: Size, fields: [Field]) -> Bool {
 }
 
 // There is always a first part, even if it has nothing but its heading.
-pub fn Parts.new(room: Room) -> Parts { Parts { room, list: [Part { fields: [], free: room }] } }
+pub fn Parts.new(room: Room) -> Parts {
+  Parts { room, list: [Part { fields: [], free: room }], flag: none }
+}
+
+// Gives the flag to each part that has room for it, and to each that's added later. Only the first
+// flag counts.
+pub fn Parts.raise_flag(edit self, flag: Field) {
+  if @flag is not none { return }
+  width = flag.width()
+  @flag = flag
+  @room -= width
+  for edit part in @list { part.free -= width }
+}
+
+// What follows the heading on that part's page.
+pub fn Parts.body(self, at: Size) -> List<Field> {
+  require at < @list.size
+
+  var fields = copy @list[at].fields
+  if @flag is some(flag) and @list[at].free >= 0 { fields.push(flag) }
+  fields
+}
 
 fn Parts.add_to(edit self, at: Size, field: Field) {
   proved require at < @list.size and field_size(field.tag, field.text) <= @list[at].free

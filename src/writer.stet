@@ -23,6 +23,7 @@ pub data Message {
   omissions: List<Omission> = [],
   with_divided_negation: List<Detail> = [],
   overlong: Overlong? = none,  // what kept the omitted details from having another part
+  lacks_flag: Bool = false,    // a flag was called for, and no part had room for it
   account: ProofOnly<Account> = proof_only(Account {}),
 }
 
@@ -90,8 +91,13 @@ fn reports(details: [Detail], fates: [Fate]) -> (List<Omission>, List<Detail>) {
   (omissions, divided)
 }
 
-// `abbreviations` are the team's, in the recipient's language.
-pub fn write(callout: Callout, abbreviations: [Entry], limits: Limits) -> Message {
+// `abbreviations` are the team's, in the recipient's language. `trims` is the option `--trim`.
+pub fn write(
+  callout: Callout,
+  abbreviations: [Entry],
+  limits: Limits,
+  trims: Bool = false,
+) -> Message {
   // Whichever part arrives, it has the incident number and the meeting point.
   claim if succeeds {
     result.pages.size >= 1 and every page in result.pages {
@@ -205,7 +211,7 @@ pub fn write(callout: Callout, abbreviations: [Entry], limits: Limits) -> Messag
   details = ranked_details(callout)
   safe = Glossary(abbreviations, callout.texts())
   wordings = details.map(detail => shortened(detail, safe))
-  Layout { pages, fates, most } = layout.lay_out(callout, wordings, limits)
+  Layout { pages, fates, most } = layout.lay_out(callout, wordings, limits, trims)
   (omissions, with_divided_negation) = reports(details, fates)
   overlong = if omissions.is_empty() or limits.max_parts == 1 {
     none
@@ -213,6 +219,16 @@ pub fn write(callout: Callout, abbreviations: [Entry], limits: Limits) -> Messag
     layout.too_long_to_number(callout, limits)
   }
 
+  lacks_flag = trims
+    and not omissions.is_empty()
+    and not pages.any(page => page.fields.any(field => field.tag == 'X'))
   spec account = Account { details, wordings, fates, most }
-  Message { pages, omissions, with_divided_negation, overlong, account: proof_only(account) }
+  Message {
+    pages,
+    omissions,
+    with_divided_negation,
+    overlong,
+    lacks_flag,
+    account: proof_only(account),
+  }
 }

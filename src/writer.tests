@@ -402,3 +402,37 @@ test "less important details don't change which of the others are omitted" (
   expect alone.omissions.map(omission => omission.detail)
     == together.omissions.map(omission => omission.detail).filter(detail => important.has(detail))
 }
+
+fn with_trim(callout: Callout, page_bytes: Int, max_parts: layout.Count? = none) -> Message {
+  write(callout, [], Limits { page_bytes, max_parts }, trims: true)
+}
+
+const too_long = "Lawinenverschüttetensuchgerätebatterie"
+
+test "a flag takes four bytes, and displaces nothing" {
+  callout = at_hut([(:casualty, "leg"), (:equipment, too_long)])
+  expect with_trim(callout, 18).lines() == ["#7|M:hut|C:leg|X:E"]
+  expect with_trim(callout, 17).lines() == ["#7|M:hut|C:leg"]
+  expect with_trim(callout, 17).lacks_flag and not with_trim(callout, 18).lacks_flag
+}
+
+test "no part is added just for a flag" {
+  message = with_trim(at_hut([(:equipment, too_long)], hazards: ["rockfall", "cornices"]), 26)
+  expect message.lines() == ["#7|P:1/2|M:hut|H:rockfall", "#7|P:2/2|M:hut|H:cornices"]
+  expect message.lacks_flag
+}
+
+test "the flag stays last, and names the most important detail that's missing" {
+  callout = at_hut([(:note, too_long), (:weather, "fog"), (:access, too_long)])
+  expect with_trim(callout, 30).lines() == ["#7|M:hut|W:fog|X:A"]
+}
+
+test "what a part could hold goes by the room beside the flag" {
+  (text, first, second) = each(
+    ("no rope or axe here", "no rope or axe...", "...here"),
+    ("0044 7700 900123 45", "0044 7700...", "...900123 45"),
+  )
+  callout = at_hut([(:casualty, too_long), (:note, text)], hazards: ["rockfall in the gully"])
+  expect texts_tagged(with_trim(callout, 40).pages, 'N') == [text]
+  expect texts_tagged(with_trim(callout, 39).pages, 'N') == [first, second]
+}

@@ -6,7 +6,7 @@ part of layout
 // `place_detail`, in a form that a claim can call.
 fn placed(parts: Parts, detail: Wording, max_parts: Int) -> (Parts, Fate)? {
   var filled = copy parts
-  fate = place_detail(edit filled, detail, max_parts)
+  fate = place_detail(edit filled, detail, max_parts, trims: false)
   (filled, fate)
 }
 

@@ -45,6 +45,22 @@ fn plan_detail(parts: Parts, detail: Wording, max_parts: Int) -> Fate {
   :sent(at, [whole])
 }
 
+// What would become of the detail, if just its clauses up to `end` were placed next. It's none if
+// they can't be.
+fn plan_trim(parts: Parts, detail: Wording, end: ClauseEnd, max_parts: Int) -> Fate? {
+  wording = detail.trimmed_at(end)
+  :sent(first, sent) = plan_detail(parts, wording, max_parts) else return none
+  :trimmed(first, sent, Kept { wording, end })
+}
+
+// Keeps as many clauses as can be placed. Fewer clauses are cut in the same places as more, since
+// both marks take the same room. So they fit wherever more would, and a binary search is enough.
+fn plan_longest_trim(parts: Parts, detail: Wording, max_parts: Int) -> Fate? {
+  ends = detail.clause_ends
+  fitting = ends.partition_point(end => plan_trim(parts, detail, end, max_parts) is not none)
+  plan_trim(parts, detail, try ends[..fitting].last(), max_parts)
+}
+
 // Tells the team that some or all of this detail is missing.
 pub fn flag_for(detail: Wording) -> Field { Field { tag: 'X', text: "{detail.tag}" } }
 
@@ -58,9 +74,16 @@ fn place_detail(edit parts: Parts, detail: Wording, max_parts: Int, trims: Bool)
       and goes_whole(result, old parts.list.size < max_parts)
   }
 
-  fate = plan_detail(parts, detail, max_parts)
-  if trims and fate is :omitted(_) { parts.raise_flag(flag_for(detail)) }
-  if fate is :sent(first, sent) { parts.put(first, sent.map(piece => piece.field)) }
+  var fate = plan_detail(parts, detail, max_parts)
+  if trims and fate is :omitted(_) {
+    parts.raise_flag(flag_for(detail))
+    fate = plan_longest_trim(parts, detail, max_parts) else fate
+  }
+
+  if fate is :sent(first, sent) | :trimmed(first, sent, _) {
+    parts.put(first, sent.map(piece => piece.field))
+  }
+
   fate
 }
 

@@ -2,6 +2,7 @@
 part filling, layout_terms, proofs/layout, proofs/rank
 
 import ./callout { Callout }
+import ./clauses { ClauseEnd }
 import ./page { Field, Page, escaped_size, field_size, total_size }
 import ./parts { Part, Parts, Room, copies, gains, holds, holds_in_turn, keeps }
 import ./pieces { Piece, Wording }
@@ -13,11 +14,26 @@ pub data Limits { page_bytes: Count, max_parts: Count? = none }
 
 pub type Reason = word_too_long | no_room
 
-// A detail that's sent whole has one piece. `first_part` counts from 0.
-pub type Fate = sent(first_part: Size, pieces: List<Piece>) | omitted(Reason)
+// A detail's first clauses, up to `end`.
+pub data Kept { wording: Wording, end: ClauseEnd }
+
+// A detail that isn't cut up has one piece. `first_part` counts from 0.
+pub type Fate =
+  | sent(first_part: Size, pieces: List<Piece>)
+  | trimmed(first_part: Size, pieces: List<Piece>, kept: Kept)
+  | omitted(Reason)
 
 pub fn Fate.divides_negation(self) -> Bool {
-  self is :sent(_, sent) and sent.any(piece => piece.divides_negation)
+  self is :sent(_, sent) | :trimmed(_, sent, _) and sent.any(piece => piece.divides_negation)
+}
+
+// Of two fates for one detail, the one that carries more of it has the larger portion.
+fn Fate.portion(self) -> Int {
+  match self {
+    :sent(_, _) => Int.max_value()
+    :trimmed(_, _, kept) => kept.end.sent
+    :omitted(_) => 0
+  }
 }
 
 pub data Layout {
@@ -197,7 +213,7 @@ fn attempt(
   Layout { pages: numbered_pages(callout, parts), fates, most }
 }
 
-// The most important detail that only one of the layouts sends decides between them.
+// The better layout carries more of the most important detail on which they differ.
 fn Layout.beats(self, other: Layout) -> Bool {
   claim result == (which_are_sent(@fates) > which_are_sent(other.fates))
   claim every count in 0..=min(@fates.size, other.fates.size) {
@@ -206,7 +222,7 @@ fn Layout.beats(self, other: Layout) -> Bool {
     }
   }
 
-  @fates.map(fate => fate is :sent(_, _)) > other.fates.map(fate => fate is :sent(_, _))
+  @fates.map(fate => fate.portion()) > other.fates.map(fate => fate.portion())
 }
 
 // The most parts that a wider part number than that of `most` allows for.
@@ -227,6 +243,18 @@ fn is_at_limit(callout: Callout, limits: Limits, most: Int) -> Bool {
   if callout.essentials().size < max_parts { return false }
   wider = place_essentials(callout, limits, wider_most(most)) else return true
   wider.list.size > max_parts
+}
+
+// No layout needs more parts than this: one for each essential, detail and word, and one to spare.
+fn enough_parts(callout: Callout, details: [Wording]) -> Int {
+  callout.essentials().size + details.sum(detail => detail.words.size + 1) + 1
+}
+
+// Whether more parts might carry more. With trimming that's so even if a word is too long, since
+// the clauses before it may need them.
+fn Layout.wants_more_parts(self, callout: Callout, details: [Wording], trims: Bool) -> Bool {
+  if not trims { return @ran_out_of_room() }
+  @fates.any(fate => fate is not :sent(_, _)) and @most < enough_parts(callout, details)
 }
 
 // Lays out the callout's essentials, and then `details`, which are in order of importance.
@@ -320,7 +348,8 @@ pub fn lay_out(
     if tried is some(layout) {
       proof room_of_better_layout(callout, details, limits, layout, best)
       better = if best is some(earlier) and not layout.beats(earlier) { earlier } else { layout }
-      if not layout.ran_out_of_room() or is_at_limit(callout, limits, most) { return better }
+      wants_more = layout.wants_more_parts(callout, details, trims)
+      if not wants_more or is_at_limit(callout, limits, most) { return better }
       best = better
     }
 

@@ -70,14 +70,21 @@ fn tell(line: Str) {
 }
 
 fn report_omission(omission: Omission) {
-  claim if succeeds {
+  claim if succeeds and omission.extent is :all(_) {
     any tell(line) returned _ {
       line.starts_with("omitted ") and line.ends_with(omission.detail.text)
     }
   }
 
   detail = omission.detail
-  tell("omitted {detail.kind.name} ({explanation(omission.reason)}): {detail.text}")
+  match omission.extent {
+    :all(reason) => tell("omitted {detail.kind.name} ({explanation(reason)}): {detail.text}")
+    :after_words(count) => {
+      words = detail.text.words().list()
+      (sent, rest) = (words[..count].join(" "), words[count..].join(" "))
+      tell("trimmed {detail.kind.name}: {sent} [not sent: {rest}]")
+    }
+  }
 }
 
 fn report_division(detail: Detail) {

@@ -531,3 +531,97 @@ test "the dispatcher is warned if no part has room for a flag" with scenarios {
     }
   })
 }
+
+test "the first clauses of a casualty are sent, and the dispatcher gets the rest" with scenarios {
+  rest = "suspected pelvic fracture, conscious but not breathing normally"
+  input = north_face_callout(
+    [
+      (:casualty, "woman 34, fell 20 m, {rest}"),
+      (:casualty, "man 40 is uninjured"),
+      (:access, "gate 4471"),
+    ],
+    coordinates: ["NN 16210 71830"],
+    hazards: ["rockfall", "cornice above No 4 Gully"],
+  )
+  with_tool(() => {
+    expect run_command("--trim --max-parts 3", input: input) == CommandResult {
+      stdout: north_face_parts([
+        "G:NN 16210 71830|H:rockfall|X:C",
+        "H:cornice above No 4 Gully|A:gate 4471|X:C",
+        "C:woman 34, fell 20 m,(+)|X:C",
+      ]),
+      stderr: "trimmed casualty: woman 34, fell 20 m, [not sent: {rest}]\n"
+        + "omitted casualty (no room): man 40 is uninjured\n",
+    }
+  })
+}
+
+test "what's kept may be cut over several parts" with scenarios {
+  (kept, rest) = ("man 61 with chest pain is not able to walk,", "very cold and wet since noon")
+  input = at_north_face("casualty", "{kept} {rest}")
+  with_tool(() => {
+    expect run_command("--trim --max-parts 2", input: input) == CommandResult {
+      stdout: north_face_parts([
+        "C:man 61 with chest pain is...|X:C",
+        "C:...not able to walk,(+)|X:C",
+      ]),
+      stderr: "trimmed casualty: {kept} [not sent: {rest}]\n",
+    }
+  })
+}
+
+test "a single page is trimmed and flagged" with scenarios {
+  input = north_face_callout([
+    (:casualty, "man 45, broken left ankle"),
+    (:equipment, "stretcher, oxygen, splints"),
+    (:weather, "fog"),
+  ])
+  with_tool(() => {
+    expect run_command("--trim --max-parts 1", input: input) == CommandResult {
+      stdout: "#2027-014|M:North Face car park|C:man 45, broken left ankle|E:stretcher,(+)|X:E\n",
+      stderr: "trimmed equipment: stretcher, [not sent: oxygen, splints]\n"
+        + "omitted weather (no room): fog\n",
+    }
+  })
+}
+
+test "an abbreviation's dot is no place to trim, and the report spells it out" with scenarios {
+  rest = "Sturz über ungefähr zwanzig Meter ins Geröll, ansprechbar"
+  input = at_north_face("casualty", "Frau 34, {rest}")
+    .replace("North Face car park", "Parkplatz am Eibsee")
+  options = "--trim --max-parts 1 --abbreviations team.csv --language de"
+  with_tool(() => {
+    write_file("team.csv", "language,phrase,abbreviation\nde,ungefähr,ca.\n")
+    expect run_command(options, input: input) == CommandResult {
+      stdout: "#2027-014|M:Parkplatz am Eibsee|C:Frau 34,(+)|X:C\n",
+      stderr: "trimmed casualty: Frau 34, [not sent: {rest}]\n",
+    }
+  })
+}
+
+test "a negation gets its warning only if it's among the clauses that are sent" with scenarios {
+  negation = "not conscious and is hanging on the rope below,"
+  rest = "his friend has gone down for help"
+  input = at_north_face("casualty", "man 45, {negation} {rest}")
+  with_tool(() => {
+    expect run_command("--trim --max-parts 2", input: input).stderr
+      == "trimmed casualty: man 45, [not sent: {negation} {rest}]\n"
+    expect run_command("--trim --max-parts 3", input: input).stderr
+      == "trimmed casualty: man 45, {negation} [not sent: {rest}]\n"
+        + "warning: a negation was cut in casualty: man 45, {negation} {rest}\n"
+  })
+}
+
+test "a second part is added for the clauses before a word that's too long" with scenarios {
+  kept = "ring his brother on 07700 900123,"
+  rest = "map at example.org/maps/north-face/second-pitch/ledge"
+  input = north_face_callout([(:contact, "{kept} {rest}"), (:note, "bring tea")], coordinates: [
+    "NN 16210 71830",
+  ])
+  with_tool(() => {
+    expect run_command("--trim", input: input) == CommandResult {
+      stdout: north_face_parts(["G:NN 16210 71830|N:bring tea|X:T", "T:{kept}(+)|X:T"]),
+      stderr: "trimmed contact: {kept} [not sent: {rest}]\n",
+    }
+  })
+}

@@ -2,15 +2,25 @@
 // takes a piece for the whole.
 part proofs/pieces
 
+import ./clauses { ClauseEnd }
 import ./negations { Word, ends_clause }
 import ./page { Field, escaped_size, field_size, text_width }
 import ./spaced_numbers
 
 const mark = "..."
+const trim_mark = "(+)"  // It has to take the same room as `mark`.
 
 // A detail in the words that are sent. The last has no next word to be tied to.
-pub data Wording { tag: Char, words: List<Word> }
-  where words.is_empty() or not words[words.size - 1].is_tied
+pub data Wording {
+  tag: Char,
+  words: List<Word>,
+  clause_ends: List<ClauseEnd> = [],  // where it may be trimmed
+  is_trimmed: Bool = false,           // these are only the detail's first clauses
+} where words.is_empty() or not words[words.size - 1].is_tied
+
+pub fn Wording.trimmed_at(self, end: ClauseEnd) -> Wording {
+  Wording { tag: @tag, words: copy @words[..end.sent], is_trimmed: true }
+}
 
 // Some of the words, with a mark on each side that has more.
 pub spec fn Wording.excerpt_text(self, from: Int, to: Int) -> [u8] {
@@ -19,7 +29,8 @@ pub spec fn Wording.excerpt_text(self, from: Int, to: Int) -> [u8] {
   require 0 <= from <= to <= @words.size
 
   joined = @words[from..to].map(word => word.text.bytes).join(" ")
-  (if from > 0 { "..." } else { "" }) + joined + if to < @words.size { "..." } else { "" }
+  closing = if to < @words.size { "..." } else if @is_trimmed { "(+)" } else { "" }
+  (if from > 0 { "..." } else { "" }) + joined + closing
 }
 
 // How many bytes of a page those words take up as a piece of their own.
@@ -35,7 +46,7 @@ fn Wording.excerpt(self, from: Size, to: Size) -> Field {
 
   var text: Text = if from > 0 { mark } else { "" }
   text.add(@words[from..to].map(word => word.text[..]).join(" "))
-  if to < @words.size { text.add(mark) }
+  if to < @words.size { text.add(mark) } else if @is_trimmed { text.add(trim_mark) }
   Field { tag: @tag, text }
 }
 
@@ -106,10 +117,10 @@ pub spec fn Wording.spares_numbers(self, count: Int, room: Int) -> Bool {
 // Cutting at clauses reads better, and cutting at words takes less room.
 pub type Cuts = at_clauses | at_words
 
-// How many of the first words fit in `room`, along with a mark if any are left over.
-fn fitting_count(words: [Word], room: Int) -> Size {
-  claim result <= words.size and (result == 0 or room_for_first(words, result) <= room)
-  claim every more in result + 1..=words.size { room_for_first(words, more) > room }
+// How many of the first words fit in `room`, along with a mark if any are left over or trimmed off.
+fn fitting_count(words: [Word], is_trimmed: Bool, room: Int) -> Size {
+  claim result <= words.size and (result == 0 or room_for_first(words, is_trimmed, result) <= room)
+  claim every more in result + 1..=words.size { room_for_first(words, is_trimmed, more) > room }
 
   var count: Size = 0, width = 0
   for at, word in words {
@@ -121,7 +132,7 @@ fn fitting_count(words: [Word], room: Int) -> Size {
     if width + mark.size <= room { count = at + 1 }
   }
 
-  words.size
+  if is_trimmed { count } else { words.size }
 }
 
 // How many of the words to keep in order to end on a clause, unless that would lose over half.
@@ -131,20 +142,20 @@ fn clause_count(words: [Word]) -> Size {
 }
 
 // How many of the first words make the next piece. It's 0 if not even one fits.
-fn piece_count(words: [Word], room: Int, cuts: Cuts) -> Size {
-  claim result <= words.size and (result == 0 or room_for_first(words, result) <= room)
+fn piece_count(words: [Word], is_trimmed: Bool, room: Int, cuts: Cuts) -> Size {
+  claim result <= words.size and (result == 0 or room_for_first(words, is_trimmed, result) <= room)
   claim if result == 0 {
-    every count in 1..=words.size { room_for_first(words, count) > room }
+    every count in 1..=words.size { room_for_first(words, is_trimmed, count) > room }
   }
 
   // A cut divides a negation only if every cut that fits would.
   claim if 0 < result < words.size and words[result - 1].is_tied {
     every at, word in words {
-      word.is_tied or (at >= result and room_for_first(words, at + 1) > room)
+      word.is_tied or (at >= result and room_for_first(words, is_trimmed, at + 1) > room)
     }
   }
 
-  fitting = fitting_count(words, room)
+  fitting = fitting_count(words, is_trimmed, room)
   if fitting == words.size { return fitting }
   wanted = if cuts is :at_clauses { clause_count(words[..fitting]) } else { fitting }
 
@@ -260,7 +271,7 @@ pub fn cut(detail: Wording, first_room: Int, room: Int, cuts: Cuts) -> List<Piec
     opening = Field { tag: detail.tag, text: if from == 0 { "" } else { mark } }
     rest = detail.words[from..]
     piece_room = if from == 0 { first_room } else { room }
-    count = piece_count(rest, piece_room - opening.width(), cuts)
+    count = piece_count(rest, detail.is_trimmed, piece_room - opening.width(), cuts)
     if count == 0 { return none }
     to = detail.end_before_number(from, from + count, room)
     if to == from { return none }
@@ -268,7 +279,7 @@ pub fn cut(detail: Wording, first_room: Int, room: Int, cuts: Cuts) -> List<Piec
     if divides_negation and piece_room < room { return none }
 
     proof size_of_excerpt(detail, from, to)
-    proof fewer_words_fit(rest, to - from, count)
+    proof fewer_words_fit(rest, detail.is_trimmed, to - from, count)
     proof if divides_negation {
       if rest[count - 1].is_tied {
         divided_negation_is_too_long(detail, from, to, room)

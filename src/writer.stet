@@ -1,5 +1,6 @@
 // Decides which pages a callout becomes, and what's left out of them.
 import ./callout { Callout, Detail }
+import ./clauses
 import ./glossary { Entry, Glossary }
 import ./layout { Fate, Layout, Limits, Overlong, Reason }
 import ./negations
@@ -7,7 +8,10 @@ import ./page { Field, Page }
 import ./phrases
 import ./pieces { Wording }
 
-pub data Omission { detail: Detail, reason: Reason }
+// How much of a detail is left out. A trim counts the dispatcher's words.
+pub type Extent = all(Reason) | after_words(Size)
+
+pub data Omission { detail: Detail, extent: Extent }
 
 // The callout's details from the most important to the least, each with the words that stand for it
 // and what became of them. Only the claims read this, and they tie it to the pages and the reports.
@@ -38,10 +42,11 @@ spec fn omissions_of(details: [Detail], fates: [Fate]) -> [Omission] {
   if not 0 < fates.size <= details.size { return [] }
   at = fates.size - 1
   earlier = omissions_of(details, fates[..at])
-  if fates[at] is :omitted(reason) {
-    earlier + [Omission { detail: details[at], reason }]
-  } else {
-    earlier
+  match fates[at] {
+    :sent(_, _) => earlier
+    :trimmed(_, _, kept) =>
+      earlier + [Omission { detail: details[at], extent: :after_words(kept.end.typed) }]
+    :omitted(reason) => earlier + [Omission { detail: details[at], extent: :all(reason) }]
   }
 }
 
@@ -67,7 +72,20 @@ spec fn is_wording_of(wording: Wording, detail: Detail, safe: Glossary) -> Bool 
 fn shortened(detail: Detail, safe: Glossary) -> Wording {
   claim is_wording_of(result, detail, safe)
 
-  Wording { tag: detail.kind.tag, words: negations.tied_words(safe.shorten(detail.text)) }
+  rewrites = safe.shorten(detail.text)
+  Wording {
+    tag: detail.kind.tag,
+    words: negations.tied_words(rewrites),
+    clause_ends: clauses.ends_in(rewrites),
+  }
+}
+
+fn left_out(fate: Fate) -> Extent? {
+  match fate {
+    :sent(_, _) => none
+    :trimmed(_, _, kept) => :after_words(kept.end.typed)
+    :omitted(reason) => :all(reason)
+  }
 }
 
 // What the dispatcher has to be told: the omissions, and the details with a divided negation.
@@ -84,7 +102,7 @@ fn reports(details: [Detail], fates: [Fate]) -> (List<Omission>, List<Detail>) {
 
   var omissions = List<Omission>(), divided = List<Detail>()
   for at, fate in fates {
-    if fate is :omitted(reason) { omissions.push(Omission { detail: details[at], reason }) }
+    if left_out(fate) is some(extent) { omissions.push(Omission { detail: details[at], extent }) }
     if fate.divides_negation() { divided.push(details[at]) }
   }
 

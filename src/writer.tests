@@ -20,7 +20,10 @@ fn written(callout: Callout, page_bytes: Int, max_parts: layout.Count? = none) -
 fn Message.lines(self) -> List<Text> { @pages.map(page => page.encoded()) }
 
 fn Message.omitted(self) -> List<(Text, Reason)> {
-  @omissions.map(omission => (copy omission.detail.text, omission.reason))
+  @omissions.map(omission => {
+    :all(reason) = omission.extent else panic("it was trimmed")
+    (copy omission.detail.text, reason)
+  })
 }
 
 test "details are ranked only when the callout doesn't fit" {
@@ -435,4 +438,62 @@ test "what a part could hold goes by the room beside the flag" {
   callout = at_hut([(:casualty, too_long), (:note, text)], hazards: ["rockfall in the gully"])
   expect texts_tagged(with_trim(callout, 40).pages, 'N') == [text]
   expect texts_tagged(with_trim(callout, 39).pages, 'N') == [first, second]
+}
+
+test "as many clauses are kept as fit beside the mark and the flag" {
+  callout = at_hut([(:casualty, "man, cold, wet, hip injury")])
+  expect with_trim(callout, 33, max_parts: 1).lines() == ["#7|M:hut|C:man, cold, wet,(+)|X:C"]
+  expect with_trim(callout, 32, max_parts: 1).lines() == ["#7|M:hut|C:man, cold,(+)|X:C"]
+  expect with_trim(callout, 22, max_parts: 1).lines() == ["#7|M:hut|C:man,(+)|X:C"]
+  expect with_trim(callout, 21, max_parts: 1).lines() == ["#7|M:hut|X:C"]
+}
+
+test "what's kept is placed before the next detail, which may be trimmed too" {
+  callout = at_hut([(:note, "dog"), (:access, "ski, {too_long}"), (:casualty, "man, {too_long}")])
+  expect written(callout, 32, max_parts: 1).lines() == ["#7|M:hut|N:dog"]
+  expect with_trim(callout, 32, max_parts: 1).lines() == ["#7|M:hut|C:man,(+)|A:ski,(+)|X:C"]
+}
+
+test "if no clause can be placed, the reason is the one for the whole detail" {
+  text = "a b c d e f g h i j k l, {too_long}"
+  expect with_trim(at_hut([(:note, text)]), 30, max_parts: 1).omitted() == [(text, :word_too_long)]
+}
+
+test "the mark doesn't hide a spaced number that it follows" {
+  callout = at_hut([(:contact, "ring his son on 07700 900123, or else his wife at work")])
+  expect texts_tagged(with_trim(callout, 45, max_parts: 2).pages, 'T')
+    == ["ring his son on...", "...07700 900123,(+)"]
+}
+
+test "a trimmed detail has the abbreviations of the whole" {
+  team =
+    glossary.entries_in("language,phrase,abbreviation\nen,north,N\nen,east,E\nen,no entry,NE", "en")
+  callout = at_hut([(:access, "go north, then north east to the dam")])
+  expect write(callout, team, Limits { page_bytes: 30, max_parts: 1 }, trims: true).lines()
+    == ["#7|M:hut|A:go north,(+)|X:A"]
+}
+
+test "the layout with more of a detail is sent, and of two that tie the narrower" {
+  callout = at_hut([(:casualty, "man, very cold and wet, {too_long}")])
+  expect with_trim(callout, 40).lines()
+    == ["#7|P:1/2|M:hut|C:man, very cold...|X:C", "#7|P:2/2|M:hut|C:...and wet,(+)|X:C"]
+  expect with_trim(callout, 41).lines() == ["#7|M:hut|C:man, very cold and wet,(+)|X:C"]
+}
+
+test "notes can't cost a casualty a clause by widening the part number" {
+  notes: List<(Kind, Text)> = List.filled(12, (Kind.note, "has a dog"))
+  message = with_trim(at_hut(notes + [(:casualty, "man, hypothermic, {too_long}")]), 39)
+  expect message.pages.size == 9
+  expect texts_tagged(message.pages, 'C') == ["man,...", "...hypothermic,(+)"]
+}
+
+test "the search for a layout ends, however much room there is for a part number" {
+  callout = at_hut([(:note, "dog, {"x".repeat(2000)}")])
+  expect with_trim(callout, 1000).lines() == ["#7|M:hut|N:dog,(+)|X:N"]
+}
+
+test "a hazard that leaves no room for a part number is still named if a flag fits" {
+  // Such a hazard leaves under six bytes of its page, so nothing trimmed can go beside it.
+  message = with_trim(at_hut([(:note, "a, b")], hazards: ["avalanche"]), 25)
+  expect message.lines() == ["#7|M:hut|H:avalanche|X:N"] and message.overlong?.excess == 1
 }

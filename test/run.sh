@@ -39,6 +39,11 @@ echo '{"incident": "7", "meeting_point": "hut", "details": [{"kind": "casualty",
 expect_exit 4 sh -c '"$PROGRAM" in --page-bytes 10 2> /dev/full'
 echo '#7|M:hut' | diff - out
 
+# Or when a trim is.
+sed 's/cold/man, cold and wet/' in > clauses
+expect_exit 4 sh -c '"$PROGRAM" clauses --trim --page-bytes 22 2> /dev/full'
+echo '#7|M:hut|C:man,(+)|X:C' | diff - out
+
 # With nothing to report, nothing is lost.
 expect_exit 0 sh -c '"$PROGRAM" in 2> /dev/full'
 

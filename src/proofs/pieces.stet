@@ -3,11 +3,11 @@ part of pieces
 
 spec fn joined_size(words: [Word]) -> Int { words.sum(word => escaped_size(word.text) + 1) - 1 }
 
-// The room that the first `count` words take, along with a mark if any are left over.
-spec fn room_for_first(words: [Word], count: Int) -> Int {
+// The room that the first `count` words take, with a mark if any are left over or trimmed off.
+spec fn room_for_first(words: [Word], is_trimmed: Bool, count: Int) -> Int {
   require 0 <= count <= words.size
 
-  joined_size(words[..count]) + if count < words.size { mark.size } else { 0 }
+  joined_size(words[..count]) + if count < words.size or is_trimmed { mark.size } else { 0 }
 }
 
 proof fn size_of_joined(words: [Word]) {
@@ -21,7 +21,7 @@ proof fn size_of_excerpt(detail: Wording, from: Int, to: Int) {
   require 0 <= from < to <= detail.words.size
   claim detail.excerpt_size(from, to)
     == field_size(detail.tag, if from == 0 { "" } else { mark })
-      + room_for_first(detail.words[from..], to - from)
+      + room_for_first(detail.words[from..], detail.is_trimmed, to - from)
 
   size_of_joined(detail.words[from..to])
 }
@@ -36,7 +36,7 @@ proof fn divided_negation_is_too_long(detail: Wording, from: Int, to: Int, room:
 
   require every word in detail.words[from..to] { word.is_tied }
   require every at, word in rest {
-    word.is_tied or opening + room_for_first(rest, at + 1) > room
+    word.is_tied or opening + room_for_first(rest, detail.is_trimmed, at + 1) > room
   }
 
   require not detail.is_in_negation(from) or detail.negation_size(from) > room
@@ -46,9 +46,9 @@ proof fn divided_negation_is_too_long(detail: Wording, from: Int, to: Int, room:
   if not detail.is_in_negation(from) { size_of_excerpt(detail, from, detail.negation_end(to)) }
 }
 
-proof fn fewer_words_fit(words: [Word], fewer: Int, count: Int) {
+proof fn fewer_words_fit(words: [Word], is_trimmed: Bool, fewer: Int, count: Int) {
   require 0 < fewer <= count <= words.size, fewer == count or count < words.size
-  claim room_for_first(words, fewer) <= room_for_first(words, count)
+  claim room_for_first(words, is_trimmed, fewer) <= room_for_first(words, is_trimmed, count)
 }
 
 proof fn same_negation(detail: Wording, from: Int, to: Int) {

@@ -1,6 +1,7 @@
 import ./callout
 import ./phrases { Rewrite }
 import ./samples
+import ./sentences
 
 fn note(text: Str) -> Wording {
   rewrites = text.words().map(word => Rewrite { typed: word, sent: word })
@@ -35,4 +36,28 @@ test "the pieces fit, and join up into the detail" (
   }
 
   expect pieces.map(piece => copy piece.field.text).join("").replace("......", " ") == text
+}
+
+test "a trim is cut as the whole would be, until its last piece fits with the mark" (
+  sentence: sentences.Sentence,
+  room: Room,
+  cuts: Cuts,
+) {
+  kept = "{sentences.typed(sentence)} 45,"
+  trimmed = Wording { ..note(kept), is_trimmed: true }
+  whole = cut(note("{kept} and so on"), room, room, cuts) else return
+  var expected = List<Text>()
+  for piece in whole {
+    rest = kept.words().list()[piece.from..].join(" ")
+    last = "{if piece.from > 0 { "..." } else { "" }}{rest}(+)"
+    if "|N:{last}".size <= room {
+      expected.push(last)
+      break
+    }
+
+    expected.push(piece.field.text)
+  }
+
+  pieces = cut(trimmed, room, room, cuts) else panic("the whole could be cut")
+  expect pieces.map(piece => copy piece.field.text) == expected
 }

@@ -63,3 +63,17 @@ run = subprocess.run(
 )
 assert run.returncode == 0 and run.stdout.count("NN 166 712") == 30_000
 assert run.stderr.splitlines() == [f"warning: a negation was cut in note: {texts[1]}"]
+
+# 100,000 clauses are trimmed, before a word that no part can hold or else at a limit on parts.
+words = ["cold,"] * 50_000 + ["x" * 80] + ["wet,"] * 50_000
+callout["details"] = [{"kind": "note", "text": " ".join(words)}]
+for limit in [[], ["--max-parts", "3000"]]:
+    run = subprocess.run(
+        [os.environ["PROGRAM"], "--trim", *limit],
+        input=json.dumps(callout), capture_output=True, text=True, timeout=120,
+    )
+    pages, sent = run.stdout.splitlines(), run.stdout.count("cold,")
+    assert run.returncode == 0 and (len(pages) == 3000 if limit else sent == 50_000)
+    assert all(page.endswith("...|X:N") for page in pages[:-1]) and pages[-1].endswith(",(+)|X:N")
+    kept, rest = " ".join(words[:sent]), " ".join(words[sent:])
+    assert run.stderr == f"trimmed note: {kept} [not sent: {rest}]\n"

@@ -2,21 +2,28 @@
 part of layout
 
 spec fn is_on_parts(list: [Part], detail: Wording, fate: Fate) -> Bool {
-  :sent(first, sent) = fate else return true
-  detail.is_cut_into(sent) and holds_in_turn(list, first, fate.fields())
+  fate.is_cut_from(detail) and holds_in_turn(list, fate.first_part(), fate.fields())
 }
 
-// The parts have room for what the fate says is sent.
-spec fn can_be_met(parts: Parts, fate: Fate, max_parts: Int) -> Bool {
-  :sent(first, sent) = fate else return true
-  parts.has_room_for(first, fate.fields()) and first + sent.size <= max(parts.list.size, max_parts)
+// Each part that has a piece of the detail had room for the flag.
+spec fn is_on_flagged_parts(list: [Part], fate: Fate) -> Bool {
+  first = fate.first_part()
+  every at in first..first + fate.pieces().size { at < list.size and list[at].free >= 0 }
+}
+
+// The detail is cut as it should be, and the parts have room for its pieces.
+spec fn is_sound_plan(fate: Fate, parts: Parts, detail: Wording, max_parts: Int) -> Bool {
+  fate.is_cut_from(detail)
+    and fate.cuts_safely(detail, parts.room)
+    and parts.has_room_for(fate.first_part(), fate.fields())
+    and fate.first_part() + fate.pieces().size <= max(parts.list.size, max_parts)
+    and fate.pieces().size <= detail.words.size + 1
 }
 
 // Tries the ways to cut the detail up, beginning with the one that reads best.
 fn plan_long_detail(parts: Parts, detail: Wording, max_parts: Int) -> Fate {
-  claim can_be_met(parts, result, max_parts)
-  claim if result is :sent(_, sent) { detail.is_cut_into(sent) }
-  claim result.cuts_safely(detail, parts.room)
+  claim is_sound_plan(result, parts, detail, max_parts) and result is not :trimmed(_, _, _)
+  claim if result is :omitted(:no_room) { parts.list.size + detail.words.size >= max_parts }
 
   ways = [
     pieces.cut(detail, parts.room, parts.room, :at_clauses),
@@ -39,6 +46,8 @@ fn plan_long_detail(parts: Parts, detail: Wording, max_parts: Int) -> Fate {
 
 // What would become of all of the detail, if it were placed next.
 fn plan_detail(parts: Parts, detail: Wording, max_parts: Int) -> Fate {
+  claim is_sound_plan(result, parts, detail, max_parts) and result is not :trimmed(_, _, _)
+
   whole = detail.whole()
   if whole.field.width() > parts.room { return plan_long_detail(parts, detail, max_parts) }
   at = parts.find_room(whole.field, max_parts) else return :omitted(:no_room)
@@ -48,6 +57,11 @@ fn plan_detail(parts: Parts, detail: Wording, max_parts: Int) -> Fate {
 // What would become of the detail, if just its clauses up to `end` were placed next. It's none if
 // they can't be.
 fn plan_trim(parts: Parts, detail: Wording, end: ClauseEnd, max_parts: Int) -> Fate? {
+  proved require detail.clause_ends.has(end)
+  claim if result is some(fate) {
+    is_sound_plan(fate, parts, detail, max_parts) and fate is :trimmed(_, _, _)
+  }
+
   wording = detail.trimmed_at(end)
   :sent(first, sent) = plan_detail(parts, wording, max_parts) else return none
   :trimmed(first, sent, Kept { wording, end })
@@ -56,20 +70,35 @@ fn plan_trim(parts: Parts, detail: Wording, end: ClauseEnd, max_parts: Int) -> F
 // Keeps as many clauses as can be placed. Fewer clauses are cut in the same places as more, since
 // both marks take the same room. So they fit wherever more would, and a binary search is enough.
 fn plan_longest_trim(parts: Parts, detail: Wording, max_parts: Int) -> Fate? {
+  claim if result is some(fate) {
+    is_sound_plan(fate, parts, detail, max_parts) and fate is :trimmed(_, _, _)
+  }
+
   ends = detail.clause_ends
   fitting = ends.partition_point(end => plan_trim(parts, detail, end, max_parts) is not none)
   plan_trim(parts, detail, try ends[..fitting].last(), max_parts)
 }
 
 // Tells the team that some or all of this detail is missing.
-pub fn flag_for(detail: Wording) -> Field { Field { tag: 'X', text: "{detail.tag}" } }
+fn flag_for(detail: Wording) -> Field { Field { tag: 'X', text: "{detail.tag}" } }
 
 fn place_detail(edit parts: Parts, detail: Wording, max_parts: Int, trims: Bool) -> Fate {
   claim old parts.list.size <= parts.list.size <= max(old parts.list.size, max_parts)
   claim gains(old parts.list, parts.list, result.fields())
   claim is_on_parts(parts.list, detail, result)
   claim result.cuts_safely(detail, parts.room)
-  claim if detail.excerpt_size(0, detail.words.size) <= parts.room {
+  claim is_on_flagged_parts(parts.list, result)
+  claim parts.full_room() == (old parts).full_room()
+  claim trims or result is not :trimmed(_, _, _)
+  claim if trims and result is not :sent(_, _) and old parts.flag is none {
+    parts.flag is some(flag) and flag.tag == 'X' and flag.text == "{detail.tag}"
+  } else {
+    parts.flag == old parts.flag and keeps_flags(old parts.list, parts.list)
+  }
+
+  claim parts.list.size <= old parts.list.size + detail.words.size + 1
+  claim if result is :omitted(:no_room) { old parts.list.size + detail.words.size >= max_parts }
+  claim if detail.excerpt_size(0, detail.words.size) <= old parts.room {
     parts.list.size <= old parts.list.size + 1
       and goes_whole(result, old parts.list.size < max_parts)
   }
@@ -88,29 +117,54 @@ fn place_detail(edit parts: Parts, detail: Wording, max_parts: Int, trims: Bool)
 }
 
 fn place_details(edit parts: Parts, details: [Wording], max_parts: Int, trims: Bool) -> List<Fate> {
+  proved require parts.flag is none
   claim old parts.list.size <= parts.list.size <= max(old parts.list.size, max_parts)
   claim gains(old parts.list, parts.list, result.flat_map(fate => fate.fields()))
   claim result.size == details.size
     and every at, detail in details { is_on_parts(parts.list, detail, result[at]) }
 
-  claim cut_safely(details, result, parts.room)
-  claim if each_fits_whole(details, parts.room) {
-    every fate in result {
-      goes_whole(fate, old parts.list.size + details.size <= max_parts)
+  claim cut_safely(details, result, old parts.room, parts.flag)
+  claim parts.full_room() == old parts.room
+  claim is_right_flag(parts.flag, details, result, trims) and (trims or trims_none(result))
+  claim parts.flag is none or every rank in first_incomplete(result)..result.size {
+    is_on_flagged_parts(parts.list, result[rank])
+  }
+
+  claim if result.has(:omitted(:no_room)) {
+    old parts.list.size + parts_for_words(details) > max_parts
+  }
+
+  claim if each_fits_whole(details, old parts.room) {
+    has_spare_parts = old parts.list.size + details.size <= max_parts
+    if has_spare_parts or not trims {
+      every fate in result { goes_whole(fate, has_spare_parts) }
     }
   }
 
-  claim begin_as_alone(old parts, details, max_parts, result)
+  claim begin_as_alone(old parts, details, max_parts, trims, result)
 
   var fates = List<Fate>()
   for at, detail in details {
-    invariant if each_fits_whole(details, parts.room) {
-      parts.list.size <= old parts.list.size + at and every fate in fates {
+    invariant if each_fits_whole(details, old parts.room)
+        and (old parts.list.size + details.size <= max_parts or not trims) {
+      parts.flag is none and parts.list.size <= old parts.list.size + at and every fate in fates {
         goes_whole(fate, old parts.list.size + details.size <= max_parts)
       }
     }
 
-    invariant pass(old parts, details[..at], max_parts) is some(done) and done.parts == parts
+    invariant parts.full_room() == old parts.room
+    invariant is_right_flag(parts.flag, details, fates, trims) and (trims or trims_none(fates))
+    invariant cut_safely(details, fates, old parts.room, parts.flag)
+    invariant parts.flag is none or every rank in first_incomplete(fates)..fates.size {
+      is_on_flagged_parts(parts.list, fates[rank])
+    }
+
+    invariant parts.list.size <= old parts.list.size + parts_for_words(details[..at])
+    invariant if fates.has(:omitted(:no_room)) {
+      old parts.list.size + parts_for_words(details[..at]) > max_parts
+    }
+
+    invariant pass(old parts, details[..at], max_parts, trims) is some(done) and done.parts == parts
     invariant fates.size == at
       and gains(old parts.list, parts.list, fates.flat_map(fate => fate.fields()))
     invariant every done, fate in fates { is_on_parts(parts.list, details[done], fate) }

@@ -4,7 +4,7 @@ part filling, layout_terms, proofs/layout, proofs/rank
 import ./callout { Callout }
 import ./clauses { ClauseEnd }
 import ./page { Field, Page, escaped_size, field_size, total_size }
-import ./parts { Part, Parts, Room, copies, gains, holds, holds_in_turn, keeps }
+import ./parts { Part, Parts, Room, copies, flag_size, gains, holds, holds_in_turn, keeps_flags }
 import ./pieces { Piece, Wording }
 
 pub type Count = Int where it >= 1
@@ -40,6 +40,7 @@ pub data Layout {
   pages: List<Page>,
   fates: List<Fate>,  // one for each detail, in the order that the details were given
   most: Int,          // each part left room for the number of this many
+  flag: Field?,       // it's on the pages that had room for it
 }
 
 fn Layout.ran_out_of_room(self) -> Bool { @fates.has(:omitted(:no_room)) }
@@ -61,6 +62,7 @@ pub Refusal is Shown {
 fn part_page(callout: Callout, number: Int, total: Int, body: [Field]) -> Page {
   proved require 1 <= number <= total
   claim total == 1 or has_number(result, number, total)
+  claim body.is_empty() or result.fields.last() == body.last()
   claim every field: Field {
     field.tag is 'P' | 'M' or result.fields.count_of(field) == body.count_of(field)
   }
@@ -120,6 +122,7 @@ fn place_essentials(callout: Callout, limits: Limits, most: Int) -> Parts? {
   claim if essentials_fit(callout, limits, most) { result is not none }
   claim if result is some(parts) {
     parts.room == capacity(callout, limits, most)
+      and parts.flag is none
       and parts.list.size <= min(most, callout.essential_fields().size + 1)
       and every field in callout.essential_fields() { holds(parts.list, field) }
   }
@@ -152,7 +155,7 @@ fn numbered_pages(callout: Callout, parts: Parts) -> List<Page> {
 
   claim every at, page in result { result.size == 1 or has_number(page, at + 1, result.size) }
   claim every limits: Limits {
-    if parts.room <= capacity(callout, limits, result.size) {
+    if parts.full_room() <= capacity(callout, limits, result.size) {
       every page in result { page.size() <= limits.page_bytes }
     }
   }
@@ -161,8 +164,13 @@ fn numbered_pages(callout: Callout, parts: Parts) -> List<Page> {
     every field in part.fields { result[at].fields.has(field) }
   }
 
+  claim every at, part in parts.list {
+    if parts.flag is not none and part.free >= 0 { result[at].fields.last() == parts.flag }
+  }
+
   claim every field: Field {
     field.tag is 'P' | 'M'
+      or parts.flag == field
       or result.sum(page => page.fields.count_of(field)) == copies(parts.list, field)
   }
 
@@ -184,11 +192,15 @@ fn attempt(
 ) -> Layout? {
   proved require most >= 1
   claim if result is some(layout) { delivers(layout.pages, callout) }
-  claim if result is some(layout) { accounts_for(layout.pages, callout, details, layout.fates) }
+  claim if result is some(layout) {
+    accounts_for(layout.pages, callout, details, layout.fates, layout.flag)
+  }
+
+  claim if result is some(layout) { layout.marks_what_is_missing(details, trims) }
   claim if result is some(layout) { layout.pages.size <= most and layout.most == most }
   claim if result is some(layout) {
     total = if layout.pages.size == 1 { 1 } else { most }
-    cut_safely(details, layout.fates, capacity(callout, limits, total))
+    cut_safely(details, layout.fates, capacity(callout, limits, total), layout.flag)
   }
 
   claim if result is some(layout) { are_numbered_and_fit(layout.pages, limits) }
@@ -198,24 +210,37 @@ fn attempt(
 
   claim if essentials_fit(callout, limits, most) { result is not none }
   claim (result is not none) == places_essentials(callout, limits, most)
-  claim if result is some(layout) { are_as_placed(layout.fates, callout, details, limits, most) }
-  claim if result is some(layout) { goes_by_rank(callout, details, limits, most, layout.fates) }
+  claim if result is some(layout) {
+    are_as_placed(layout.fates, callout, details, limits, most, trims)
+  }
+
+  claim if result is some(layout) { sends_as_many(callout, details, limits, most, layout.fates) }
+  claim if result is some(layout) and not trims {
+    goes_by_rank(callout, details, limits, most, layout.fates)
+      and sends_no_more(callout, details, limits, most, layout.fates)
+  }
+
+  claim if result is some(layout) and layout.ran_out_of_room() {
+    callout.essential_fields().size + parts_for_words(details)
+      >= min(most, limits.max_parts else most)
+  }
+
   claim if result is some(layout) and each_fits_whole(details, capacity(callout, limits, most)) {
     sends_first(layout.fates, details.size)
-      or (layout.ran_out_of_room()
+      or ((trims or layout.ran_out_of_room())
         and ample_parts(callout, details) > min(most, limits.max_parts else most))
   }
 
   var parts = try place_essentials(callout, limits, most)
   fates = place_details(edit parts, details, min(most, limits.max_parts else most), trims)
-  proof placing_goes_by_rank(callout, details, limits, most, fates)
+  proof placing_goes_by_rank(callout, details, limits, most, trims, fates)
   prove every field in callout.essential_fields() { holds(parts.list, field) }
-  Layout { pages: numbered_pages(callout, parts), fates, most }
+  Layout { pages: numbered_pages(callout, parts), fates, most, flag: parts.flag }
 }
 
 // The better layout carries more of the most important detail on which they differ.
 fn Layout.beats(self, other: Layout) -> Bool {
-  claim result == (which_are_sent(@fates) > which_are_sent(other.fates))
+  claim result == (portions(@fates) > portions(other.fates))
   claim every count in 0..=min(@fates.size, other.fates.size) {
     if sends_first(@fates, count) or sends_first(other.fates, count) {
       sends_first(if result { @fates } else { other.fates }, count)
@@ -247,6 +272,8 @@ fn is_at_limit(callout: Callout, limits: Limits, most: Int) -> Bool {
 
 // No layout needs more parts than this: one for each essential, detail and word, and one to spare.
 fn enough_parts(callout: Callout, details: [Wording]) -> Int {
+  claim result == callout.essential_fields().size + parts_for_words(details) + 1
+
   callout.essentials().size + details.sum(detail => detail.words.size + 1) + 1
 }
 
@@ -268,10 +295,15 @@ pub fn lay_out(
   trims: Bool = false,
 ) -> Layout {
   claim if succeeds { delivers(result.pages, callout) }
-  claim if succeeds { accounts_for(result.pages, callout, details, result.fates) }
   claim if succeeds {
-    one_part = part_room(callout, details, limits, result.most, result.pages.size, result.fates)
-    cut_safely(details, result.fates, one_part)
+    accounts_for(result.pages, callout, details, result.fates, result.flag)
+  }
+
+  claim if succeeds { result.marks_what_is_missing(details, trims) }
+  claim if succeeds {
+    one_part =
+      part_room(callout, details, limits, result.most, result.pages.size, result.fates, trims)
+    cut_safely(details, result.fates, one_part, result.flag)
   }
 
   claim if succeeds { are_numbered_and_fit(result.pages, limits) }
@@ -280,29 +312,53 @@ pub fn lay_out(
   }
 
   claim if can_be_paged(callout, limits) { succeeds }
+  claim succeeds == will_place_essentials(callout, limits, 1)
   claim if succeeds and has_ample_room(callout, details, limits) {
     sends_first(result.fates, details.size)
   }
 
   claim if succeeds {
-    are_as_placed(result.fates, callout, details, limits, result.most)
+    are_as_placed(result.fates, callout, details, limits, result.most, trims)
   }
 
   // Together, these two say that details which are all sent by themselves are sent whatever
   // follows.
-  claim if succeeds and sends_first(result.fates, details.size) {
-    will_send_all(callout, details, limits, 1)
+  claim if succeeds and not trims and sends_first(result.fates, details.size) {
+    will_send_all(callout, details, limits, 1) and sends_all(callout, details, limits, result.most)
   }
 
   claim every count in 0..=details.size {
-    if succeeds and will_send_all(callout, details[..count], limits, 1) {
+    if succeeds and not trims and will_send_all(callout, details[..count], limits, 1) {
       sends_first(result.fates, count)
+    }
+  }
+
+  // And these two say that trimming costs none of the details before the first omission.
+  claim if succeeds and not trims {
+    is_compared(callout, details, limits, result.most)
+      and sends_no_more(callout, details, limits, result.most, result.fates)
+  }
+
+  claim every other: Int {
+    if succeeds and trims and is_compared(callout, details, limits, other) {
+      sends_as_many(callout, details, limits, other, result.fates)
+    }
+  }
+
+  claim every other: Int {
+    if succeeds and result.flag is not none and is_compared(callout, details, limits, other) {
+      is_preferred(callout, details, limits, result.most, result.fates, other)
     }
   }
 
   var best: Layout? = none, most = 1
   loop {
-    invariant most == 1 or is_all_nines(most)
+    invariant is_width(most)
+    invariant is_compared(callout, details, limits, most)
+    invariant will_place_essentials(callout, limits, 1)
+      == (best is not none or will_place_essentials(callout, limits, most))
+    invariant if best is some(kept) { kept.most < most }
+    invariant if trims { is_best_below(callout, details, limits, most, best) }
     invariant if has_ample_room(callout, details, limits) {
       (best is some(kept) and sends_first(kept.fates, details.size))
         or capacity(callout, limits, most)
@@ -311,11 +367,11 @@ pub fn lay_out(
 
     invariant if will_send_all(callout, details, limits, most)
         or (best is some(kept) and sends_first(kept.fates, details.size)) {
-      will_send_all(callout, details, limits, 1)
+      trims or will_send_all(callout, details, limits, 1)
     }
 
     invariant every count in 0..=details.size {
-      if will_send_all(callout, details[..count], limits, 1) {
+      if not trims and will_send_all(callout, details[..count], limits, 1) {
         will_send_all(callout, details[..count], limits, most)
           or (best is some(kept) and sends_first(kept.fates, count))
       }
@@ -330,11 +386,11 @@ pub fn lay_out(
     }
 
     invariant if best is some(kept) {
-      one_part = part_room(callout, details, limits, kept.most, kept.pages.size, kept.fates)
-      cut_safely(details, kept.fates, one_part)
+      one_part = part_room(callout, details, limits, kept.most, kept.pages.size, kept.fates, trims)
+      cut_safely(details, kept.fates, one_part, kept.flag)
     }
 
-    invariant follows_narrower(callout, details, limits, most, best)
+    invariant follows_narrower(callout, details, limits, most, trims, best)
     invariant if best is not none { essentials_keep_to_limit(callout, limits, most) }
     invariant if essentials_fit(callout, limits, 1) { most == 1 or best is not none }
     invariant if can_be_paged(callout, limits) and best is none {
@@ -344,9 +400,9 @@ pub fn lay_out(
     proof more_digits_than_nines(most, callout.essential_fields().size)
     proof more_digits_than_nines(most, ample_parts(callout, details))
     tried = attempt(callout, details, limits, most, trims)
-    proof first_details_go_on(callout, details, limits, most, tried)
+    proof if not trims { first_details_go_on(callout, details, limits, most, tried) }
     if tried is some(layout) {
-      proof room_of_better_layout(callout, details, limits, layout, best)
+      proof room_of_better_layout(callout, details, limits, trims, layout, best)
       better = if best is some(earlier) and not layout.beats(earlier) { earlier } else { layout }
       wants_more = layout.wants_more_parts(callout, details, trims)
       if not wants_more or is_at_limit(callout, limits, most) { return better }

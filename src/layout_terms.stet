@@ -15,24 +15,54 @@ pub spec fn carries(pages: [Page], field: Field) -> Bool {
   any page in pages { page.fields.has(field) }
 }
 
-// If its fate says that the detail was sent, all its words are on consecutive pages, in order.
+pub spec fn Fate.first_part(self) -> Int {
+  if self is :sent(first, _) | :trimmed(first, _, _) { first } else { 0 }
+}
+
+pub spec fn Fate.pieces(self) -> [Piece] {
+  if self is :sent(_, sent) | :trimmed(_, sent, _) { sent } else { [] }
+}
+
+pub spec fn Fate.fields(self) -> [Field] { @pieces().map(piece => piece.field) }
+
+// What the pieces were cut from: the detail, or what's kept of it.
+pub spec fn Fate.source(self, detail: Wording) -> Wording {
+  if self is :trimmed(_, _, kept) { kept.wording } else { detail }
+}
+
+// It's the detail's words up to the end of a clause, and is marked as trimmed.
+pub spec fn Kept.is_start_of(self, detail: Wording) -> Bool {
+  detail.clause_ends.has(@end)
+    and @end.sent <= detail.words.size
+    and @wording.words == detail.words[..@end.sent]
+    and @wording.tag == detail.tag
+    and @wording.is_trimmed
+}
+
+// The pieces have all the words that the fate says are sent, in order.
+pub spec fn Fate.is_cut_from(self, detail: Wording) -> Bool {
+  match self {
+    :sent(_, sent) => detail.is_cut_into(sent)
+    :trimmed(_, sent, kept) => kept.is_start_of(detail) and kept.wording.is_cut_into(sent)
+    :omitted(_) => true
+  }
+}
+
+// What its fate says was sent of the detail is on consecutive pages.
 pub spec fn is_on_pages(pages: [Page], detail: Wording, fate: Fate) -> Bool {
-  :sent(first, sent) = fate else return true
-  detail.is_cut_into(sent) and every at, piece in sent {
+  first = fate.first_part()
+  fate.is_cut_from(detail) and every at, piece in fate.pieces() {
     first + at < pages.size and pages[first + at].fields.has(piece.field)
   }
 }
 
-pub spec fn Fate.fields(self) -> [Field] {
-  if self is :sent(_, sent) { sent.map(piece => piece.field) } else { [] }
-}
-
-// Apart from their headings, the pages have the essentials and the pieces that were sent, each
-// once, and nothing else. So one field can't pass for two details that are alike.
-pub spec fn have_just(pages: [Page], callout: Callout, fates: [Fate]) -> Bool {
+// Apart from their headings and the flag, the pages have the essentials and the pieces that were
+// sent, each once, and nothing else. So one field can't pass for two details that are alike.
+pub spec fn have_just(pages: [Page], callout: Callout, fates: [Fate], flag: Field?) -> Bool {
   meant = callout.essential_fields() + fates.flat_map(fate => fate.fields())
   every field: Field {
     field.tag is 'P' | 'M'
+      or flag == field
       or pages.sum(page => page.fields.count_of(field)) == meant.count_of(field)
   }
 }
@@ -43,19 +73,60 @@ pub spec fn accounts_for(
   callout: Callout,
   details: [Wording],
   fates: [Fate],
+  flag: Field?,
 ) -> Bool {
   fates.size == details.size
-    and have_just(pages, callout, fates)
+    and have_just(pages, callout, fates, flag)
     and every at, detail in details { is_on_pages(pages, detail, fates[at]) }
 }
 
-pub spec fn Fate.cuts_safely(self, detail: Wording, room: Int) -> Bool {
-  if self is :sent(_, sent) { detail.cuts_safely(sent, room) } else { true }
+// The position of the first detail that isn't sent whole, or else the number of details.
+pub spec fn first_incomplete(fates: [Fate]) -> Int {
+  opaque
+
+  claim 0 <= result and sends_first(fates, result)
+  claim result == fates.size or fates[result] is not :sent(_, _)
+
+  fates.find_where(fate => fate is not :sent(_, _)) else fates.size
 }
 
-// No negation or spaced number is divided that `room` could hold.
-pub spec fn cut_safely(details: [Wording], fates: [Fate], room: Int) -> Bool {
-  fates.size <= details.size and every at, fate in fates { fate.cuts_safely(details[at], room) }
+// There's a flag just if trimming is on and a detail is incomplete, and it has the first one's tag.
+pub spec fn is_right_flag(flag: Field?, details: [Wording], fates: [Fate], trims: Bool) -> Bool {
+  at = first_incomplete(fates)
+  field = flag else return not trims or at == fates.size
+  trims
+    and at < min(fates.size, details.size)
+    and field.tag == 'X'
+    and field.text == "{details[at].tag}"
+}
+
+// The flag ends each page that shows the first incomplete detail, or any after it.
+pub spec fn are_flagged(pages: [Page], fates: [Fate], flag: Field?) -> Bool {
+  flag is none or every rank in first_incomplete(fates)..fates.size {
+    first = fates[rank].first_part()
+    every at in first..first + fates[rank].pieces().size {
+      at < pages.size and pages[at].fields.last() == flag
+    }
+  }
+}
+
+pub spec fn trims_none(fates: [Fate]) -> Bool {
+  every fate in fates { fate is not :trimmed(_, _, _) }
+}
+
+pub spec fn Fate.cuts_safely(self, detail: Wording, room: Int) -> Bool {
+  @source(detail).cuts_safely(@pieces(), room)
+}
+
+// No negation or spaced number is divided that `room` could hold, beside the flag from the first
+// incomplete detail on.
+pub spec fn cut_safely(details: [Wording], fates: [Fate], room: Int, flag: Field?) -> Bool {
+  fates.size <= details.size and every at, fate in fates {
+    fate.cuts_safely(
+      details[at],
+      if at < first_incomplete(fates) { room } else { room - flag_size(flag) },
+    )
+  }
 }
 
 pub spec fn digit_count(number: Int) -> Int {
@@ -78,15 +149,26 @@ pub spec fn are_as_placed(
   details: [Wording],
   limits: Limits,
   most: Int,
+  trims: Bool,
 ) -> Bool {
-  attempted(callout, details, limits, most) is some(done) and done.fates == fates
+  attempted(callout, details, limits, most, trims) is some(done) and done.fates == fates
 }
 
-spec fn which_are_sent(fates: [Fate]) -> [Bool] { fates.map(fate => fate is :sent(_, _)) }
+// For each detail, how many of its words are sent, with all of them counting as most.
+spec fn portions(fates: [Fate]) -> [Int] {
+  fates.map(fate => if fate is :trimmed(_, _, kept) {
+    kept.end.sent
+  } else if fate is :sent(_, _) {
+    Int.max_value()
+  } else {
+    0
+  })
+}
 
 // What one of `total` parts could hold, if they left room for the number of `most`. That's their
 // capacity, with one exception. The callout ran out of room in 9 parts, or 99 and so on, and these
 // are no more parts than that, yet send a more important detail. Then the wider number counts.
+// With trimming, it counts if they carry more than the narrower layout does.
 pub spec fn part_room(
   callout: Callout,
   details: [Wording],
@@ -94,12 +176,12 @@ pub spec fn part_room(
   most: Int,
   total: Int,
   fates: [Fate],
+  trims: Bool,
 ) -> Int {
   opaque
   fewer = most / 10
-  packs_better = if attempted(callout, details, limits, fewer) is some(narrower) {
-    narrower.fates.has(:omitted(:no_room))
-      and which_are_sent(fates) > which_are_sent(narrower.fates)
+  packs_better = if attempted(callout, details, limits, fewer, trims) is some(narrower) {
+    (trims or narrower.fates.has(:omitted(:no_room))) and portions(fates) > portions(narrower.fates)
   } else {
     true  // Not even the essentials had room.
   }
@@ -195,4 +277,52 @@ spec fn essentials_keep_to_limit(callout: Callout, limits: Limits, most: Int) ->
     or (1 <= most <= Int.max_value()
       and place_essentials(callout, limits, most) is some(parts)
       and parts.list.size <= max_parts)
+}
+
+// A part for each of the details and each of their words.
+pub spec fn parts_for_words(details: [Wording]) -> Int {
+  details.sum(detail => detail.words.size + 1)
+}
+
+// It's 1, for the single page, or the most parts that some width of part number allows for.
+spec fn is_width(most: Int) -> Bool { most == 1 or is_all_nines(most) }
+
+// Neither the essentials nor the limit on parts rule out the next width after that of `most`.
+spec fn may_widen(callout: Callout, limits: Limits, most: Int) -> Bool {
+  if not 1 <= most <= Int.max_value() { return false }
+  each_fits(callout.essential_fields(), capacity(callout, limits, next_most(most)))
+    and (not places_essentials(callout, limits, most) or not is_at_limit(callout, limits, most))
+}
+
+// One of the attempts, from the one at `most` parts on, has room for the essentials.
+pub spec fn will_place_essentials(callout: Callout, limits: Limits, most: Int) -> Bool {
+  decreases max(Int.max_value() + 1 - most, 0)
+
+  places_essentials(callout, limits, most)
+    or (may_widen(callout, limits, most)
+      and will_place_essentials(callout, limits, next_most(most)))
+}
+
+// The limits allow this width of part number, and the last width hadn't a part for every word.
+pub spec fn is_compared(callout: Callout, details: [Wording], limits: Limits, most: Int) -> Bool {
+  is_width(most)
+    and most / 10 <= callout.essential_fields().size + parts_for_words(details)
+    and every fewer in 1..most {
+      if is_width(fewer) { may_widen(callout, limits, fewer) }
+    }
+}
+
+// The layout for `most` parts has these fates. It carries more than the trimmed one for `other`
+// parts, or else as much and is no wider.
+pub spec fn is_preferred(
+  callout: Callout,
+  details: [Wording],
+  limits: Limits,
+  most: Int,
+  fates: [Fate],
+  other: Int,
+) -> Bool {
+  rival = attempted(callout, details, limits, other, trims: true) else return true
+  portions(fates) > portions(rival.fates)
+    or (portions(fates) == portions(rival.fates) and most <= other)
 }

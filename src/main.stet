@@ -76,6 +76,16 @@ fn report_omission(omission: Omission) {
     }
   }
 
+  claim if succeeds and omission.extent is :after_words(count) {
+    words = omission.detail.text.word_list()
+    count <= words.size and any tell(line) returned _ {
+      line.starts_with("trimmed ")
+        and line.bytes.ends_with(
+          words[..count].join(" ") + " [not sent: " + words[count..].join(" ") + "]"
+        )
+    }
+  }
+
   detail = omission.detail
   match omission.extent {
     :all(reason) => tell("omitted {detail.kind.name} ({explanation(reason)}): {detail.text}")

@@ -38,7 +38,7 @@ spec fn opens(word: [u8]) -> Bool {
   word.size <= Size.max_items() and is_utf8(word) and negates(word)
 }
 
-spec fn closes(word: [u8]) -> Bool { word.size > 0 and ",.;!?".has(word[word.size - 1]) }
+pub spec fn closes(word: [u8]) -> Bool { word.size > 0 and ",.;!?".has(word[word.size - 1]) }
 
 // A negation is open after some words if one began among them, or was open before them, and no
 // clause has ended since.

@@ -44,10 +44,15 @@ pub spec fn gains(before: [Part], after: [Part], added: [Field]) -> Bool {
 }
 
 // The fields are on consecutive parts, beginning with `first`.
-pub spec fn holds_in_turn(list: [Part], first: Size, fields: [Field]) -> Bool {
+pub spec fn holds_in_turn(list: [Part], first: Int, fields: [Field]) -> Bool {
   every at, field in fields {
-    first + at < list.size and list[first + at].fields.has(field)
+    0 <= first + at < list.size and list[first + at].fields.has(field)
   }
+}
+
+// Each part that had room for the flag still has.
+pub spec fn keeps_flags(before: [Part], after: [Part]) -> Bool {
+  before.size <= after.size and every at, part in before { part.free < 0 or after[at].free >= 0 }
 }
 
 // There is always a first part, even if it has nothing but its heading.
@@ -58,6 +63,10 @@ pub fn Parts.new(room: Room) -> Parts {
 // Gives the flag to each part that has room for it, and to each that's added later. Only the first
 // flag counts.
 pub fn Parts.raise_flag(edit self, flag: Field) {
+  claim if old @flag is none { @flag == flag } else { self == old self }
+  claim @full_room() == (old self).full_room()
+  claim @list.size == old @list.size and gains(old @list, @list, [])
+
   if @flag is not none { return }
   width = flag.width()
   @flag = flag
@@ -78,6 +87,8 @@ fn Parts.add_to(edit self, at: Size, field: Field) {
   proved require at < @list.size and field_size(field.tag, field.text) <= @list[at].free
   claim @list.size == old @list.size and @list[at].fields.has(field)
   claim gains(old @list, @list, [field])
+  claim @list[at].free == old @list[at].free - field_size(field.tag, field.text)
+  claim every other, part in old @list { other == at or @list[other] == part }
 
   edit part = @list[at]
   part.fields.push(field)
@@ -141,8 +152,18 @@ pub fn Parts.put(edit self, first: Size, fields: [Field]) {
   claim @list[0].free >= old @list[0].free - total_size(fields)
   claim gains(old @list, @list, fields)
   claim holds_in_turn(@list, first, fields)
+  claim keeps_flags(old @list, @list)
+    and every at in first..first + fields.size { @list[at].free >= 0 }
 
   for at, field in fields {
+    invariant @list.size == max(old @list.size, first + at)
+    invariant every later in first + at..@list.size { @list[later] == (old @list)[later] }
+    invariant @list[0].free >= old @list[0].free - total_size(fields[..at])
+    invariant gains(old @list, @list, fields[..at])
+    invariant holds_in_turn(@list, first, fields[..at])
+    invariant keeps_flags(old @list, @list)
+      and every done in first..first + at { @list[done].free >= 0 }
+
     if first + at < @list.size { @add_to(first + at, field) } else { @add_part(field) }
   }
 }

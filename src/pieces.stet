@@ -257,7 +257,10 @@ pub fn Wording.whole(self) -> Piece {
 // to fit `first_room`.
 pub fn cut(detail: Wording, first_room: Int, room: Int, cuts: Cuts) -> List<Piece>? {
   claim if result is some(pieces) { detail.cuts_safely(pieces, room) }
-  claim if result is some(pieces) { detail.is_cut_into(pieces) }
+  claim if result is some(pieces) {
+    detail.is_cut_into(pieces) and pieces.size <= detail.words.size
+  }
+
   claim if result is some(pieces) {
     every piece in pieces {
       field_size(piece.field.tag, piece.field.text) <= max(first_room, room)
@@ -266,7 +269,7 @@ pub fn cut(detail: Wording, first_room: Int, room: Int, cuts: Cuts) -> List<Piec
 
   var pieces = List<Piece>(), from = 0
   while from < detail.words.size {
-    invariant from == end_of(pieces) and from <= detail.words.size
+    invariant from == end_of(pieces) and pieces.size <= from <= detail.words.size
 
     opening = Field { tag: detail.tag, text: if from == 0 { "" } else { mark } }
     rest = detail.words[from..]

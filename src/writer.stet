@@ -20,6 +20,7 @@ pub spec data Account {
   wordings: List<Wording> = [],
   fates: List<Fate> = [],
   most: Int = 1,  // each part left room for the number of this many
+  flag: Field? = none,
 }
 
 pub data Message {
@@ -52,7 +53,7 @@ spec fn omissions_of(details: [Detail], fates: [Fate]) -> [Omission] {
 
 // One of the detail's pieces ends inside a negation.
 spec fn is_divided(wording: Wording, fate: Fate) -> Bool {
-  fate is :sent(_, sent) and any piece in sent { wording.is_in_negation(piece.to) }
+  any piece in fate.pieces() { fate.source(wording).is_in_negation(piece.to) }
 }
 
 fn ranked_details(callout: Callout) -> List<Detail> {
@@ -67,6 +68,8 @@ spec fn is_wording_of(wording: Wording, detail: Detail, safe: Glossary) -> Bool 
     and phrases.cover(rewrites, detail.text)
     and safe.allows(rewrites)
     and negations.are_words_of(wording.words, rewrites)
+    and clauses.are_ends_in(wording.clause_ends, rewrites)
+    and not wording.is_trimmed
 }
 
 fn shortened(detail: Detail, safe: Glossary) -> Wording {
@@ -155,14 +158,51 @@ pub fn write(
       and result.with_divided_negation.is_empty()
   }
 
-  // Otherwise each detail is either on the pages in full or among the omissions, and not both.
+  // Otherwise each detail is either on the pages in full or among the omissions, and not both. If
+  // it's trimmed, its first clauses are on the pages, and the omission says how many words those
+  // are.
   spec is_long = callout.uncut_page().size() > limits.page_bytes
   claim if succeeds and is_long {
-    Account { details, wordings, fates, .. } = result.account
+    Account { details, wordings, fates, flag, .. } = result.account
     is_ranking_of(details, callout)
       and wordings.size == details.size
-      and layout.accounts_for(result.pages, callout, wordings, fates)
+      and layout.accounts_for(result.pages, callout, wordings, fates, flag)
+      and (trims or layout.trims_none(fates))
       and result.omissions == omissions_of(details, fates)
+  }
+
+  // With trimming, a part that shows a detail while a more important one is incomplete has the
+  // flag, which names the most important such detail.
+  claim if succeeds and is_long {
+    Account { wordings, fates, flag, .. } = result.account
+    layout.is_right_flag(flag, wordings, fates, trims)
+      and layout.are_flagged(result.pages, fates, flag)
+  }
+
+  claim if succeeds {
+    result.lacks_flag
+      == (result.account.flag is some(flag) and not layout.carries(result.pages, flag))
+  }
+
+  // Whether a callout is refused depends on neither its details nor trimming.
+  claim succeeds == (not is_long or layout.will_place_essentials(callout, limits, 1))
+
+  // The details that rank above the first one omitted without trimming are still sent whole.
+  claim if succeeds and is_long {
+    Account { wordings, fates, .. } = result.account
+    if layout.lay_out(callout, wordings, limits) returns plain {
+      layout.sends_first(fates, layout.first_incomplete(plain.fates))
+    }
+  }
+
+  // No other width of part number carries more once it's trimmed, and no narrower one as much.
+  claim if succeeds and result.account.flag is not none {
+    Account { wordings, fates, most, .. } = result.account
+    every other: Int {
+      if layout.is_compared(callout, wordings, limits, other) {
+        layout.is_preferred(callout, wordings, limits, most, fates, other)
+      }
+    }
   }
 
   // Nothing is omitted if each detail could have a part of its own.
@@ -192,15 +232,15 @@ pub fn write(
   // On those pages, a negation that one part could hold is never divided. Nor is a spaced number,
   // unless a negation begins or ends inside it.
   claim if succeeds and is_long {
-    Account { wordings, fates, most, .. } = result.account
-    one_part = layout.part_room(callout, wordings, limits, most, result.pages.size, fates)
-    layout.cut_safely(wordings, fates, one_part)
+    Account { wordings, fates, most, flag, .. } = result.account
+    one_part = layout.part_room(callout, wordings, limits, most, result.pages.size, fates, trims)
+    layout.cut_safely(wordings, fates, one_part, flag)
   }
 
   // A detail that has its place on the parts is never withdrawn.
   claim if succeeds and is_long {
     Account { wordings, fates, most, .. } = result.account
-    layout.are_as_placed(fates, callout, wordings, limits, most)
+    layout.are_as_placed(fates, callout, wordings, limits, most, trims)
   }
 
   // There's a warning for each detail that has a negation divided, and for no other.
@@ -229,7 +269,17 @@ pub fn write(
   details = ranked_details(callout)
   safe = Glossary(abbreviations, callout.texts())
   wordings = details.map(detail => shortened(detail, safe))
-  Layout { pages, fates, most } = layout.lay_out(callout, wordings, limits, trims)
+  Layout { pages, fates, most, flag } = layout.lay_out(callout, wordings, limits, trims)
+  prove every count in 0..=wordings.size {
+    if layout.lay_out(callout, wordings[..count], limits) returns alone {
+      if layout.sends_first(alone.fates, count) { layout.sends_first(fates, count) }
+    }
+  } by {
+    layout.first_details_are_compared(callout, wordings, limits, count)
+    cases trims
+  }
+
+  prove every at, fate in fates { fate.divides_negation() == is_divided(wordings[at], fate) }
   (omissions, with_divided_negation) = reports(details, fates)
   overlong = if omissions.is_empty() or limits.max_parts == 1 {
     none
@@ -237,10 +287,8 @@ pub fn write(
     layout.too_long_to_number(callout, limits)
   }
 
-  lacks_flag = trims
-    and not omissions.is_empty()
-    and not pages.any(page => page.fields.any(field => field.tag == 'X'))
-  spec account = Account { details, wordings, fates, most }
+  lacks_flag = flag is some(field) and not pages.any(page => page.fields.has(field))
+  spec account = Account { details, wordings, fates, most, flag }
   Message {
     pages,
     omissions,

@@ -37,22 +37,23 @@ proof fn more_digits_than_nines(nines: Int, larger: Int) {
 
 // What becomes of a detail that one part could hold whole.
 spec fn goes_whole(fate: Fate, has_spare_part: Bool) -> Bool {
-  :omitted(reason) = fate else return true
-  reason is :no_room and not has_spare_part
+  fate is :sent(_, _) or (fate is not :omitted(:word_too_long) and not has_spare_part)
 }
 
-// The attempt before the one at `most` parts ran out of room, and `best` is at least as good as it.
+// The attempt before the one at `most` parts ran out of room, unless it trimmed, and `best` is at
+// least as good as it.
 spec fn follows_narrower(
   callout: Callout,
   details: [Wording],
   limits: Limits,
   most: Int,
+  trims: Bool,
   best: Layout?,
 ) -> Bool {
-  narrower = attempted(callout, details, limits, most / 10) else return true
-  narrower.fates.has(:omitted(:no_room))
+  narrower = attempted(callout, details, limits, most / 10, trims) else return true
+  (trims or narrower.fates.has(:omitted(:no_room)))
     and best is some(kept)
-    and which_are_sent(kept.fates) >= which_are_sent(narrower.fates)
+    and portions(kept.fates) >= portions(narrower.fates)
 }
 
 // A layout that beats the earlier ones either has as wide a part number as it left room for, or is
@@ -61,6 +62,7 @@ proof fn room_of_better_layout(
   callout: Callout,
   details: [Wording],
   limits: Limits,
+  trims: Bool,
   layout: Layout,
   best: Layout?,
 ) {
@@ -68,11 +70,41 @@ proof fn room_of_better_layout(
   spec total = layout.pages.size
 
   require most == 1 or is_all_nines(most), 1 <= total <= most
-  require follows_narrower(callout, details, limits, most, best)
+  require follows_narrower(callout, details, limits, most, trims, best)
 
-  claim (best is some(kept) and which_are_sent(layout.fates) <= which_are_sent(kept.fates))
-    or part_room(callout, details, limits, most, total, layout.fates)
+  claim (best is some(kept) and portions(layout.fates) <= portions(kept.fates))
+    or part_room(callout, details, limits, most, total, layout.fates, trims)
       == capacity(callout, limits, if total == 1 { 1 } else { most })
 
   more_digits_than_nines(most / 10, total)
+}
+
+proof fn no_width_between(fewer: Int, more: Int) {
+  about is_width(fewer), is_width(more)
+  claim if is_width(fewer) and is_width(more) and fewer < more { next_most(fewer) <= more }
+
+  if fewer > 9 { no_width_between(fewer / 10, more / 10) }
+}
+
+spec fn Layout.marks_what_is_missing(self, details: [Wording], trims: Bool) -> Bool {
+  is_right_flag(@flag, details, @fates, trims)
+    and are_flagged(@pages, @fates, @flag)
+    and (trims or trims_none(@fates))
+}
+
+// No trimmed layout for fewer than `most` parts is better than `best`.
+spec fn is_best_below(
+  callout: Callout,
+  details: [Wording],
+  limits: Limits,
+  most: Int,
+  best: Layout?,
+) -> Bool {
+  every other in 1..most {
+    if is_width(other) and places_essentials(callout, limits, other) {
+      best is some(kept)
+        and is_preferred(callout, details, limits, kept.most, kept.fates, other)
+        and sends_as_many(callout, details, limits, other, kept.fates)
+    }
+  }
 }

@@ -4,28 +4,34 @@
 part of layout
 
 // `place_detail`, in a form that a claim can call.
-fn placed(parts: Parts, detail: Wording, max_parts: Int) -> (Parts, Fate)? {
+fn placed(parts: Parts, detail: Wording, max_parts: Int, trims: Bool) -> (Parts, Fate)? {
   var filled = copy parts
-  fate = place_detail(edit filled, detail, max_parts, trims: false)
+  fate = place_detail(edit filled, detail, max_parts, trims)
   (filled, fate)
 }
 
 spec data Pass { parts: Parts, fates: List<Fate> }
 
 // What `place_details` does.
-spec fn pass(start: Parts, details: [Wording], max_parts: Int) -> Pass? {
+spec fn pass(start: Parts, details: [Wording], max_parts: Int, trims: Bool) -> Pass? {
   claim if result is some(done) { done.fates.size == details.size }
 
   last = details.last() else return Pass { parts: start, fates: [] }
-  earlier = try pass(start, details[..details.size - 1], max_parts)
-  (parts, fate) = try placed(earlier.parts, last, max_parts)
+  earlier = try pass(start, details[..details.size - 1], max_parts, trims)
+  (parts, fate) = try placed(earlier.parts, last, max_parts, trims)
   Pass { parts, fates: earlier.fates + [fate] }
 }
 
 // The first details, however many, fared as they would have alone.
-spec fn begin_as_alone(start: Parts, details: [Wording], max_parts: Int, fates: [Fate]) -> Bool {
+spec fn begin_as_alone(
+  start: Parts,
+  details: [Wording],
+  max_parts: Int,
+  trims: Bool,
+  fates: [Fate],
+) -> Bool {
   fates.size <= details.size and every count in 0..=fates.size {
-    pass(start, details[..count], max_parts) is some(alone) and alone.fates == fates[..count]
+    pass(start, details[..count], max_parts, trims) is some(alone) and alone.fates == fates[..count]
   }
 }
 
@@ -34,20 +40,33 @@ spec fn places_essentials(callout: Callout, limits: Limits, most: Int) -> Bool {
 }
 
 // What `attempt` does.
-spec fn attempted(callout: Callout, details: [Wording], limits: Limits, most: Int) -> Pass? {
+spec fn attempted(
+  callout: Callout,
+  details: [Wording],
+  limits: Limits,
+  most: Int,
+  trims: Bool,
+) -> Pass? {
   if not 1 <= most <= Int.max_value() { return none }
-  pass(try place_essentials(callout, limits, most), details, min(most, limits.max_parts else most))
+  pass(
+    try place_essentials(callout, limits, most),
+    details,
+    min(most, limits.max_parts else most),
+    trims,
+  )
 }
 
-// The attempt at `most` parts sends all of these details.
+// The attempt at `most` parts sends all of these details, with no trimming.
 spec fn sends_all(callout: Callout, details: [Wording], limits: Limits, most: Int) -> Bool {
   opaque
-  attempted(callout, details, limits, most) is some(done) and sends_first(done.fates, details.size)
+  attempted(callout, details, limits, most, trims: false) is some(done)
+    and sends_first(done.fates, details.size)
 }
 
 spec fn runs_out(callout: Callout, details: [Wording], limits: Limits, most: Int) -> Bool {
   opaque
-  attempted(callout, details, limits, most) is some(done) and done.fates.has(:omitted(:no_room))
+  attempted(callout, details, limits, most, trims: false) is some(done)
+    and done.fates.has(:omitted(:no_room))
 }
 
 // What an attempt that ends with these fates has in common with one at just the first details.
@@ -67,31 +86,79 @@ spec fn goes_by_rank(
     }
 }
 
-proof fn placing_goes_by_rank(
+// If all the details are sent without trimming, then trimming changes nothing.
+spec fn pass_alike(start: Parts, details: [Wording], max_parts: Int) -> Bool {
+  plain = pass(start, details, max_parts, trims: false) else return true
+  trimming = pass(start, details, max_parts, trims: true) else return true
+  trimming == plain or not sends_first(plain.fates, details.size)
+}
+
+proof fn trimming_waits_for_an_omission(start: Parts, details: [Wording], max_parts: Int) {
+  claim pass_alike(start, details, max_parts)
+
+  if details.size > 0 {
+    trimming_waits_for_an_omission(start, details[..details.size - 1], max_parts)
+  }
+}
+
+// These fates send the first details whole if the untrimmed attempt at `most` parts does.
+spec fn sends_as_many(
   callout: Callout,
   details: [Wording],
   limits: Limits,
   most: Int,
   fates: [Fate],
+) -> Bool {
+  every count in 0..=details.size {
+    if sends_all(callout, details[..count], limits, most) { sends_first(fates, count) }
+  }
+}
+
+// And the other way round.
+spec fn sends_no_more(
+  callout: Callout,
+  details: [Wording],
+  limits: Limits,
+  most: Int,
+  fates: [Fate],
+) -> Bool {
+  every count in 0..=details.size {
+    if sends_first(fates, count) { sends_all(callout, details[..count], limits, most) }
+  }
+}
+
+proof fn placing_goes_by_rank(
+  callout: Callout,
+  details: [Wording],
+  limits: Limits,
+  most: Int,
+  trims: Bool,
+  fates: [Fate],
 ) {
   require 1 <= most <= Int.max_value(), fates.size == details.size
   require place_essentials(callout, limits, most) is some(start)
-    and begin_as_alone(start, details, min(most, limits.max_parts else most), fates)
+    and begin_as_alone(start, details, min(most, limits.max_parts else most), trims, fates)
 
-  claim are_as_placed(fates, callout, details, limits, most)
-  claim goes_by_rank(callout, details, limits, most, fates)
+  claim are_as_placed(fates, callout, details, limits, most, trims)
+  claim trims or goes_by_rank(callout, details, limits, most, fates)
+  claim sends_as_many(callout, details, limits, most, fates)
+  claim trims or sends_no_more(callout, details, limits, most, fates)
+
+  start = place_essentials(callout, limits, most) else return
+  max_parts = min(most, limits.max_parts else most)
+  prove every count in 0..=details.size { pass_alike(start, details[..count], max_parts) } by {
+    trimming_waits_for_an_omission(start, details[..count], max_parts)
+  }
 }
 
 spec fn next_most(most: Int) -> Int {
   if most == 1 { 9 } else { most * 10 + 9 }
 }
 
-// After the attempt at `most` parts, `lay_out` makes another.
+// After the attempt at `most` parts, `lay_out` makes another if it isn't trimming.
 spec fn goes_on(callout: Callout, details: [Wording], limits: Limits, most: Int) -> Bool {
-  if not 1 <= most <= Int.max_value() { return false }
-  each_fits(callout.essential_fields(), capacity(callout, limits, next_most(most)))
-    and (not places_essentials(callout, limits, most)
-      or (not is_at_limit(callout, limits, most) and runs_out(callout, details, limits, most)))
+  may_widen(callout, limits, most)
+    and (not places_essentials(callout, limits, most) or runs_out(callout, details, limits, most))
 }
 
 // One of the attempts that `lay_out` makes, from the one at `most` parts on, sends all the details.
@@ -122,4 +189,23 @@ proof fn first_details_go_on(
           and will_send_all(callout, details[..count], limits, next_most(most)))
     }
   }
+}
+
+// If the first details are all sent by themselves, it's at a width that trimming compares too.
+pub proof fn first_details_are_compared(
+  callout: Callout,
+  details: [Wording],
+  limits: Limits,
+  count: Int,
+) {
+  require 0 <= count <= details.size
+
+  claim if lay_out(callout, details[..count], limits) returns alone {
+    if sends_first(alone.fates, count) {
+      is_compared(callout, details, limits, alone.most)
+        and sends_all(callout, details[..count], limits, alone.most)
+    }
+  }
+
+  prove parts_for_words(details[..count]) <= parts_for_words(details)
 }

@@ -497,3 +497,45 @@ test "a hazard that leaves no room for a part number is still named if a flag fi
   message = with_trim(at_hut([(:note, "a, b")], hazards: ["avalanche"]), 25)
   expect message.lines() == ["#7|M:hut|H:avalanche|X:N"] and message.overlong?.excess == 1
 }
+
+test "with trimming, each word reaches the display or the dispatcher, and gaps are flagged" (
+  sample: Sample,
+  page_bytes: PageBytes,
+  max_parts: MaxParts?,
+) {
+  // A sample's details seldom have a clause to trim after, so each is given some.
+  var callout = Callout.parse(sample.source())
+  for edit detail in callout.details {
+    detail.text = List.filled(4, "not moving, {detail.text}").join(" ")
+  }
+
+  team = samples.team[..each(0, samples.team.size)]
+  limits = Limits { page_bytes, max_parts }
+  _ = write(callout, team, limits) catch _ { return }
+  message = write(callout, team, limits, trims: true)
+  expect message.lines().all(line => line.size <= page_bytes)
+  seen = message.lines().map(line => OldPager.parse(line))
+
+  var expected = copy callout.details
+  for Omission { detail, extent } in message.omissions {
+    _ = expected.remove(expected.find(detail) else panic("it was reported twice"))
+    :after_words(count) = extent else continue
+    kept = detail.text.words().list()[..count].join(" ")
+    expect kept.ends_with(",") and kept != detail.text
+    expected.push(Detail { kind: detail.kind, text: "{kept}(+)" })
+  }
+
+  expect sorted_details(details_read(seen)) == sorted_details(expected)
+
+  worst = message.omissions.map(omission => omission.detail.kind).min_by(kind => Int(kind)) else {
+    expect texts_tagged(seen, 'X').is_empty()
+    return
+  }
+
+  for page in seen {
+    shows_lesser = Kind.all[Int(worst) + 1..].any(kind => texts_tagged([page], kind.tag).size > 0)
+    if shows_lesser or texts_tagged([page], 'X').size > 0 {
+      expect page.fields.last() == Field { tag: 'X', text: "{worst.tag}" }
+    }
+  }
+}

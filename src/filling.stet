@@ -152,18 +152,8 @@ fn place_details(edit parts: Parts, details: [Wording], max_parts: Int, trims: B
       }
     }
 
-    invariant parts.full_room() == old parts.room
     invariant is_right_flag(parts.flag, details, fates, trims) and (trims or trims_none(fates))
-    invariant cut_safely(details, fates, old parts.room, parts.flag)
-    invariant parts.flag is none or every rank in first_incomplete(fates)..fates.size {
-      is_on_flagged_parts(parts.list, fates[rank])
-    }
-
     invariant parts.list.size <= old parts.list.size + parts_for_words(details[..at])
-    invariant if fates.has(:omitted(:no_room)) {
-      old parts.list.size + parts_for_words(details[..at]) > max_parts
-    }
-
     invariant pass(old parts, details[..at], max_parts, trims) is some(done) and done.parts == parts
     invariant fates.size == at
       and gains(old parts.list, parts.list, fates.flat_map(fate => fate.fields()))

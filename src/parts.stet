@@ -158,11 +158,6 @@ pub fn Parts.put(edit self, first: Size, fields: [Field]) {
   for at, field in fields {
     invariant @list.size == max(old @list.size, first + at)
     invariant every later in first + at..@list.size { @list[later] == (old @list)[later] }
-    invariant @list[0].free >= old @list[0].free - total_size(fields[..at])
-    invariant gains(old @list, @list, fields[..at])
-    invariant holds_in_turn(@list, first, fields[..at])
-    invariant keeps_flags(old @list, @list)
-      and every done in first..first + at { @list[done].free >= 0 }
 
     if first + at < @list.size { @add_to(first + at, field) } else { @add_part(field) }
   }

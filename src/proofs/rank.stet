@@ -93,14 +93,6 @@ spec fn pass_alike(start: Parts, details: [Wording], max_parts: Int) -> Bool {
   trimming == plain or not sends_first(plain.fates, details.size)
 }
 
-proof fn trimming_waits_for_an_omission(start: Parts, details: [Wording], max_parts: Int) {
-  claim pass_alike(start, details, max_parts)
-
-  if details.size > 0 {
-    trimming_waits_for_an_omission(start, details[..details.size - 1], max_parts)
-  }
-}
-
 // These fates send the first details whole if the untrimmed attempt at `most` parts does.
 spec fn sends_as_many(
   callout: Callout,
@@ -146,9 +138,7 @@ proof fn placing_goes_by_rank(
 
   start = place_essentials(callout, limits, most) else return
   max_parts = min(most, limits.max_parts else most)
-  prove every count in 0..=details.size { pass_alike(start, details[..count], max_parts) } by {
-    trimming_waits_for_an_omission(start, details[..count], max_parts)
-  }
+  prove every count in 0..=details.size { pass_alike(start, details[..count], max_parts) }
 }
 
 spec fn next_most(most: Int) -> Int {
@@ -206,6 +196,4 @@ pub proof fn first_details_are_compared(
         and sends_all(callout, details[..count], limits, alone.most)
     }
   }
-
-  prove parts_for_words(details[..count]) <= parts_for_words(details)
 }

@@ -406,7 +406,10 @@ pub fn lay_out(
       better = if best is some(earlier) and not layout.beats(earlier) { earlier } else { layout }
 
       // Without this step, the claims about trimming take a long search.
-      prove if trims { is_best_below(callout, details, limits, next_most(most), better) }
+      prove if trims {
+        is_best_below(callout, details, limits, next_most(most), better)
+      }
+
       wants_more = layout.wants_more_parts(callout, details, trims)
       if not wants_more or is_at_limit(callout, limits, most) { return better }
       best = better

@@ -1,7 +1,7 @@
 # Notes
 
 ## Open questions
-- **Should `+` still be used as an abbreviation with `--trim`?** It is, since a trimmed detail keeps the abbreviations of the whole. So with `en,positive,+`, "test (positive)" is sent as `test (+)`, which looks much like a trim. So does a `(+)` that the dispatcher typed.
+None.
 
 ## Rules that must always hold
 1. Whichever part reaches me, it tells me the incident number and where to meet.
@@ -32,6 +32,7 @@
 - Every part is given the room of the one with the widest number. So a negation or a spaced number that would just fit beside `9/9` is divided if there's a tenth part. The four bytes for a flag have to be free in that room too.
 - A detail is cut up only if no part could hold it whole. It goes on consecutive parts, is cut after a clause where room allows and never inside a word, and without `--trim` is sent in full or not at all.
 - With `--trim`, the reason for omitting the first incomplete detail goes by a part's whole room. For later ones it goes by the room beside the flag, so "a word is too long" can be said of a word that would fit without one.
+- `+` is used as an abbreviation like any other, and a typed `(+)` is sent as typed. The trim mark follows a clause's punctuation with no space, on a part that has the flag.
 - Flags don't count when layouts are compared. So a single page with no room for a flag is sent rather than two flagged parts that carry no more.
 - A negating word is one even if no space sets it apart, as in "pulse:none", "cold,not" or "is--not". One that's joined on by a single hyphen or apostrophe isn't, as in "no-one" or "Pas-de-Calais".
 - An abbreviation that stands for any word of a negation is wholly inside that negation. One that spans two negations makes them one.

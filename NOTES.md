@@ -1,7 +1,8 @@
 # Notes
 
 ## Open questions
-None.
+- **Should a local row hold inside a longer regional phrase?** It doesn't, since the longest phrase wins. So with a local `en,fracture,fracture` and a regional `en,open fracture,open fx`, the team gets `open fx`.
+- **Should a local phrase that's spelled out keep its words from being abbreviated?** It doesn't, just as in one table. So with a local `en,north gully,north gully` and a regional `en,north,N`, the team gets `N gully`, unless that's the region's abbreviation for "north gully" (rule 17).
 
 ## Rules that must always hold
 1. Whichever part reaches me, it tells me the incident number and where to meet.
@@ -20,6 +21,8 @@ None.
 14. With `--trim`, each detail reaches me whole, or as its first whole clauses and `(+)`, or not at all.
 15. With `--trim`, the details that rank above the first one omitted without it still reach me whole.
 16. `--trim` never makes a callout refused, and changes nothing if nothing would be omitted.
+17. A phrase that our own table lists never reaches me as an abbreviation that only the region gives for it.
+18. Without `--local-abbreviations`, the pages, the reports and the exit code are as they were before that option.
 
 ## Other rules
 - As in the old formatter, each run of spaces and control characters becomes one space, even in a hazard, and a blank coordinate, hazard or detail is dropped with no report.
@@ -45,6 +48,9 @@ None.
 - Rule 3 comes before rule 7. If a note has "FX" in it, `fx` isn't used for "fracture" anywhere in the callout, even if that note is omitted, and even if a casualty is then too long to send.
 - A meaning in another language isn't a second meaning.
 - A language's name is compared ignoring case, invisible characters and the spaces around it. One with no abbreviations gets a warning and unabbreviated pages.
-- A callout waits for its table until the read ends, however long that takes.
+- A second meaning may be in either table, even in a regional row that the local table overrides, since a reader may know that row.
+- If none of a phrase's local abbreviations is safe, the region's isn't used instead.
+- Trouble with either table means that neither is used, by rules 10 and 17. The one warning is about the first trouble, and the regional table is read first.
+- A callout waits for each table until the read ends, however long that takes.
 - A row of the table with a blank language is damage, unless all its cells are empty.
 - In a report on standard error, a mark that changes the direction of text is shown as U+FFFD.

@@ -6,10 +6,13 @@ import ./phrases { Rewrite }
 
 pub type Cell = Text where not one_line(phrases.without_invisible(it)).is_empty(), "can't be blank"
 
-// A row of the team's table.
+// A row of either table.
 pub data Entry { language: Cell, phrase: Cell, abbreviation: Cell }
 
 Entry is csv.Csv
+
+// The rows in the recipient's language, from the region's table and from the team's own.
+pub data Tables { regional: List<Entry> = [], local: List<Entry> = [] }
 
 // A row whose cells may be blank.
 data Columns { language: Text, phrase: Text, abbreviation: Text }
@@ -24,7 +27,7 @@ fn check_columns(source: Str) {
 // It's empty if the name is blank.
 fn language_key(name: Str) -> Text { unicode.name_key(one_line(phrases.without_invisible(name))) }
 
-// Reads the team's table, and returns its entries in one language. A row that names another may
+// Reads a table, and returns its entries in one language. A row that names another may
 // have blank cells. It fails at the first trouble of any other kind.
 pub fn entries_in(source: Str, language: Str) -> List<Entry> {
   check_columns(source)
@@ -56,12 +59,28 @@ fn look(text: Str) -> Text {
 }
 
 // An entry, in the forms by which it's compared.
-data Abbreviation { text: Text, look: Text, meaning: Text, meaning_look: Text }
+data Abbreviation {
+  text: Text,
+  look: Text,
+  meaning: Text,
+  meaning_look: Text,
+  is_overridden: Bool,  // it's the region's, and the local table lists its phrase
+}
 
-fn Abbreviation.new(entry: Entry) -> Abbreviation {
+fn Entry.meaning(self) -> Text { phrases.key(one_line(@phrase)) }
+
+fn Abbreviation.new(entry: Entry, is_overridden: Bool) -> Abbreviation {
   text = one_line(entry.abbreviation)
-  phrase = one_line(entry.phrase)
-  Abbreviation { text, look: look(text), meaning: phrases.key(phrase), meaning_look: look(phrase) }
+  meaning_look = look(one_line(entry.phrase))
+  Abbreviation { text, look: look(text), meaning: entry.meaning(), meaning_look, is_overridden }
+}
+
+// Every row of both tables. One that's overridden is kept, since a reader may still know it, so it
+// can give another abbreviation a second meaning.
+fn Tables.approved(self) -> List<Abbreviation> {
+  listed = Set.of(@local.map(entry => entry.meaning()))
+  @regional.map(entry => Abbreviation(entry, is_overridden: listed.has(entry.meaning())))
+    + @local.map(entry => Abbreviation(entry, is_overridden: false))
 }
 
 // If the callout already has something that looks like the abbreviation, nothing says that the
@@ -78,7 +97,7 @@ fn choose(approved: [Abbreviation], in_callout: Set<Text>) -> Map<Text, Abbrevia
   // The team approved each one for this meaning.
   claim every meaning, used in result { approved.has(used) and used.meaning == meaning }
 
-  // A reader who looks one up, in either column of the table, finds no other meaning.
+  // A reader who looks one up, in either column of either table, finds no other meaning.
   claim every meaning, used in result {
     every row in approved {
       if row.look == used.look or row.meaning_look == used.look { row.meaning == meaning }
@@ -89,7 +108,7 @@ fn choose(approved: [Abbreviation], in_callout: Set<Text>) -> Map<Text, Abbrevia
 
   var chosen = Map<Text, Abbreviation>()
   for candidate in approved {
-    if not candidate.has_one_meaning(approved, in_callout) { continue }
+    if candidate.is_overridden or not candidate.has_one_meaning(approved, in_callout) { continue }
     if chosen.get(candidate.meaning) is some(best) and best.text.size <= candidate.text.size {
       continue
     }
@@ -129,21 +148,16 @@ fn looks_in(texts: [Text], max_words: Size) -> Set<Text> {
 
 pub type Glossary {
   by_meaning: Map<Text, Abbreviation>,
-  by_look: Map<Text, List<Abbreviation>>,  // the whole table, as a reader would look things up
+  by_look: Map<Text, List<Abbreviation>>,  // both tables, as a reader would look things up
   max_words: Size,
   max_letters: Size,
   max_look_size: Size,
 }
 
-// The team approved it, nothing else in the table looks like it, and nor does any phrase of up to
+// The team approved it, nothing else in the tables looks like it, and nor does any phrase of up to
 // `max_words` that the dispatcher wrote.
-spec fn Abbreviation.is_safe(
-  self,
-  entries: [Entry],
-  callout_texts: [Text],
-  max_words: Size,
-) -> Bool {
-  approved = entries.map(entry => Abbreviation(entry))
+spec fn Abbreviation.is_safe(self, tables: Tables, callout_texts: [Text], max_words: Size) -> Bool {
+  approved = tables.approved()
   approved.has(self)
     and @text.char_count() <= max_words
     and every row in approved {
@@ -154,9 +168,9 @@ spec fn Abbreviation.is_safe(
     }
 }
 
-pub spec fn Glossary.is_safe(self, entries: [Entry], callout_texts: [Text]) -> Bool {
+pub spec fn Glossary.is_safe(self, tables: Tables, callout_texts: [Text]) -> Bool {
   every meaning, used in @by_meaning {
-    used.meaning == meaning and used.is_safe(entries, as_read(callout_texts), @max_letters)
+    used.meaning == meaning and used.is_safe(tables, as_read(callout_texts), @max_letters)
   }
 }
 
@@ -170,11 +184,11 @@ pub spec fn Glossary.allows(self, rewrites: [Rewrite]) -> Bool {
   }
 }
 
-// `entries` are in the recipient's language, and `callout_texts` are all of the callout's texts.
-pub fn Glossary.new(entries: [Entry], callout_texts: [Text]) -> Glossary {
-  claim result.is_safe(entries, callout_texts)
+// `callout_texts` are all of the callout's texts.
+pub fn Glossary.new(tables: Tables, callout_texts: [Text]) -> Glossary {
+  claim result.is_safe(tables, callout_texts)
 
-  approved = entries.map(entry => Abbreviation(entry))
+  approved = tables.approved()
 
   // The dispatcher may have put a space after each letter of an abbreviation.
   max_letters = approved.map(abbreviation => abbreviation.text.char_count()).max() else 0

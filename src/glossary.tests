@@ -5,7 +5,8 @@ fn Glossary.shown(self, line: Str) -> Text {
 }
 
 fn shortened(line: Str, rows: [Str], language: Str = "en") -> Text {
-  Glossary(entries_in(header + rows.join("\n"), language), [line]).shown(line)
+  regional = entries_in(header + rows.join("\n"), language)
+  Glossary(Tables { regional }, [line]).shown(line)
 }
 
 test "whole words are abbreviated, whatever their case and the punctuation around them" {
@@ -155,7 +156,7 @@ test "a reader can tell what each abbreviation stands for" (
 ) {
   source = header + rows.map(((phrase, short)) => "en,{phrase.name},{short.name}\n").join("")
   line = words.map(word => word.name).join(" ")
-  shown = Glossary(entries_in(source, "en"), [line]).shown(line)
+  shown = Glossary(Tables { regional: entries_in(source, "en") }, [line]).shown(line)
   expect shown.words().count() == words.size
 
   for at, word in shown.words().list() {
@@ -211,5 +212,68 @@ test "a phrase doesn't count as written because its letters are inside other wor
       expect shortened(typed, ["en,{typed},Q Z", "en,{inner},Z"])
         == if written.has(inner) { shortest } else { typed }
     }
+  }
+}
+
+fn with_both(line: Str, regional: [Str], local: [Str]) -> Text {
+  tables = Tables {
+    regional: entries_in(header + regional.join("\n"), "en"),
+    local: entries_in(header + local.join("\n"), "en"),
+  }
+
+  Glossary(tables, [line]).shown(line)
+}
+
+test "a local row overrides the region's, however its phrase was typed" {
+  local = each("en,Hütte path,Hütte pth", "en, HU\u{308}TTE\u{a0} Path ,Hütte pth")
+  expect with_both("hütte path", ["en,Hütte path,HP"], [local]) == "Hütte pth"
+}
+
+test "the region's abbreviation doesn't stand in for a local one that can't be used" {
+  regional: List<Str> = ["en,fracture,fx", "en,frost,fr"]
+  unusable = each("fracture", "broken bone", "fr", "frost", "leg")
+  expect with_both("leg fracture", regional, ["en,fracture,{unusable}"]) == "leg fracture"
+}
+
+test "a second meaning in the other table rules out both, even if its row is overridden" {
+  line = "fixed rope, fracture"
+  expect with_both(line, ["en,fracture,fx"], ["en,fixed rope,FX"]) == line
+  expect with_both(line, ["en,fracture,fx"], ["en,fixed rope,FX", "en,fracture,frac"])
+    == "fixed rope, frac"
+  expect with_both(line, ["en,fracture,fx", "en,fixed rope,FX"], ["en,fracture,frac"])
+    == "fixed rope, frac"
+}
+
+test "local abbreviations don't spell a regional one for something else, even if it's overridden" {
+  local: List<Str> = ["en,north,N", "en,east,E", "en,no entry,shut"]
+  expect with_both("north east", ["en,no entry,NE"], local[..each(2, 3)]) == "north east"
+}
+
+test "the longest phrase wins, whichever table it's in" {
+  (regional, local) = each(("en,north,N", "en,north gully,NG"), ("en,north gully,NG", "en,north,N"))
+  expect with_both("north gully, north ridge", [regional], [local]) == "NG, N ridge"
+}
+
+// Longer tables would give nearly every abbreviation a second meaning.
+type FewRows = List<(Word, Word)> where it.size <= 3
+
+fn as_csv(rows: [(Word, Word)]) -> Text {
+  rows.map(((phrase, short)) => "en,{phrase.name},{short.name}\n").join("")
+}
+
+test "a word gets the shortest safe abbreviation in the local table, or else in the region's" (
+  regional: FewRows,
+  local: FewRows,
+) {
+  for word in Word.all {
+    others = (regional + local).filter(((phrase, _)) => phrase != word)
+    own = if local.any(((phrase, _)) => phrase == word) { local } else { regional }
+    var expected = word
+    for (phrase, short) in own {
+      is_safe = others.all(other => other.0 != short and other.1 != short)
+      if phrase == word and is_safe and short.name.size < expected.name.size { expected = short }
+    }
+
+    expect with_both(word.name, [as_csv(regional)], [as_csv(local)]) == expected.name
   }
 }

@@ -4,7 +4,7 @@ import io
 import printf
 import ./callout { Callout, Detail }
 import ./display
-import ./glossary { Entry }
+import ./glossary { Tables }
 import ./layout { Count, Limits, Reason }
 import ./writer { Message, Omission }
 
@@ -35,20 +35,20 @@ fn read_callout(options: Options) -> Callout {
 
 // No trouble with the table is a reason to hold a callout back. But a damaged row may hide a second
 // meaning, so none of a damaged table is used.
-fn read_abbreviations(options: Options) -> List<Entry> {
-  claim if io.read_text failed _ or glossary.entries_in failed _ { result.is_empty() }
+fn read_abbreviations(options: Options) -> Tables {
+  claim if io.read_text failed _ or glossary.entries_in failed _ { result == Tables {} }
 
-  (some(file), some(language)) = (options.abbreviations, options.language) else return []
+  (some(file), some(language)) = (options.abbreviations, options.language) else return Tables {}
   entries = glossary.entries_in(io.read_text(file.path()), language) catch e {
     Log.line("warning: no abbreviations were used: {e}")
-    return []
+    return Tables {}
   }
 
   if entries.is_empty() {
     Log.line("warning: there are no abbreviations for {language}")
   }
 
-  entries
+  Tables { regional: entries }
 }
 
 table explanation(reason: Reason) -> Str {

@@ -144,7 +144,7 @@ fn Case.modeled(self) -> Model? {
   best
 }
 
-const team = glossary.entries_in(sentences.team, "en")
+const team = glossary.Tables { regional: glossary.entries_in(sentences.team, "en") }
 
 fn Case.check(self) {
   callout = Callout {

@@ -1,7 +1,7 @@
 // Decides which pages a callout becomes, and what's left out of them.
 import ./callout { Callout, Detail }
 import ./clauses
-import ./glossary { Entry, Glossary }
+import ./glossary { Glossary, Tables }
 import ./layout { Fate, Layout, Limits, Overlong, Reason }
 import ./negations
 import ./page { Field, Page }
@@ -112,10 +112,10 @@ fn reports(details: [Detail], fates: [Fate]) -> (List<Omission>, List<Detail>) {
   (omissions, divided)
 }
 
-// `abbreviations` are the team's, in the recipient's language. `trims` is the option `--trim`.
+// `trims` is the option `--trim`.
 pub fn write(
   callout: Callout,
-  abbreviations: [Entry],
+  abbreviations: Tables,
   limits: Limits,
   trims: Bool = false,
 ) -> Message {

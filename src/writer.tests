@@ -1,4 +1,5 @@
 import ./callout { Kind }
+import ./glossary { Entry }
 import ./layout { Refusal }
 import ./old_pager { OldPager }
 import ./page { Field }
@@ -14,7 +15,7 @@ fn at_hut(details: [(Kind, Text)], hazards: [Text] = []) -> Callout {
 }
 
 fn written(callout: Callout, page_bytes: Int, max_parts: layout.Count? = none) -> Message {
-  write(callout, [], Limits { page_bytes, max_parts })
+  write(callout, Tables {}, Limits { page_bytes, max_parts })
 }
 
 fn Message.lines(self) -> List<Text> { @pages.map(page => page.encoded()) }
@@ -164,10 +165,13 @@ test "a detail is reported once, however many of its negations are divided" {
 }
 
 test "a negation that begins a piece isn't divided at an abbreviation's dot" {
-  team = [
-    Entry { language: "en", phrase: "about", abbreviation: "ca." },
-    Entry { language: "en", phrase: "St. Anton", abbreviation: "StA" },
-  ]
+  team = Tables {
+    regional: [
+      Entry { language: "en", phrase: "about", abbreviation: "ca." },
+      Entry { language: "en", phrase: "St. Anton", abbreviation: "StA" },
+    ],
+  }
+
   callout = at_hut([(:access, "no way on for about 2km to St. Anton so take skis")])
   expect texts_tagged(write(callout, team, Limits { page_bytes: 48 }).pages, 'A')
     == ["no way on for ca. 2km to StA...", "...so take skis"]
@@ -175,11 +179,14 @@ test "a negation that begins a piece isn't divided at an abbreviation's dot" {
 
 // The pieces of a note on parts that hold 24 bytes of it, with a slash between them.
 fn cut_note(text: Str) -> Text {
-  team = [
-    Entry { language: "en", phrase: "no response", abbreviation: "0 resp" },
-    Entry { language: "en", phrase: "St. Anton", abbreviation: "SA" },
-    Entry { language: "en", phrase: "the summit shelter", abbreviation: "NN 166 712" },
-  ]
+  team = Tables {
+    regional: [
+      Entry { language: "en", phrase: "no response", abbreviation: "0 resp" },
+      Entry { language: "en", phrase: "St. Anton", abbreviation: "SA" },
+      Entry { language: "en", phrase: "the summit shelter", abbreviation: "NN 166 712" },
+    ],
+  }
+
   callout = at_hut([(:note, text)], hazards: ["rockfall in the gully"])
   texts_tagged(write(callout, team, Limits { page_bytes: 41 }).pages, 'N').join("/")
 }
@@ -259,7 +266,7 @@ test "with no limit on parts, no detail is omitted as the part number widens" {
   }
 }
 
-const north = [Entry { language: "en", phrase: "north", abbreviation: "N" }]
+const north = Tables { regional: [Entry { language: "en", phrase: "north", abbreviation: "N" }] }
 
 fn all_north() -> Callout {
   Callout {
@@ -296,7 +303,7 @@ test "an abbreviation isn't used if any field already has it" {
 }
 
 test "one meaning comes before rank, even if a casualty is then too long" {
-  team = [Entry { language: "en", phrase: "fracture", abbreviation: "fx" }]
+  team = Tables { regional: [Entry { language: "en", phrase: "fracture", abbreviation: "fx" }] }
   limits = Limits { page_bytes: 17, max_parts: 1 }
   expect write(at_hut([(:casualty, "leg fracture")]), team, limits).lines() == ["#7|M:hut|C:leg fx"]
 
@@ -363,7 +370,7 @@ test "what the display reads keeps the rules" (
   max_parts: MaxParts?,
 ) {
   callout = Callout.parse(sample.source())
-  team = samples.team[..each(0, samples.team.size)]
+  team = Tables { regional: samples.team[..each(0, samples.team.size)] }
   message = write(callout, team, Limits { page_bytes, max_parts }) catch _ {
     expect not can_be_sent(callout, page_bytes)
     return
@@ -398,7 +405,7 @@ test "less important details don't change which of the others are omitted" (
   callout = Callout.parse(sample.source())
   if not can_be_sent(callout, page_bytes) { return }
   important = callout.details.filter(detail => Int(detail.kind) <= Int(cutoff))
-  team = samples.team[..each(0, samples.team.size)]
+  team = Tables { regional: samples.team[..each(0, samples.team.size)] }
   limits = Limits { page_bytes, max_parts }
   alone = write(Callout { ..callout, details: important }, team, limits)
   together = write(callout, team, limits)
@@ -407,7 +414,7 @@ test "less important details don't change which of the others are omitted" (
 }
 
 fn with_trim(callout: Callout, page_bytes: Int, max_parts: layout.Count? = none) -> Message {
-  write(callout, [], Limits { page_bytes, max_parts }, trims: true)
+  write(callout, Tables {}, Limits { page_bytes, max_parts }, trims: true)
 }
 
 const too_long = "Lawinenverschüttetensuchgerätebatterie"
@@ -466,8 +473,9 @@ test "the mark doesn't hide a spaced number that it follows" {
 }
 
 test "a trimmed detail has the abbreviations of the whole" {
-  team =
+  regional =
     glossary.entries_in("language,phrase,abbreviation\nen,north,N\nen,east,E\nen,no entry,NE", "en")
+  team = Tables { regional }
   callout = at_hut([(:access, "go north, then north east to the dam")])
   expect write(callout, team, Limits { page_bytes: 30, max_parts: 1 }, trims: true).lines()
     == ["#7|M:hut|A:go north,(+)|X:A"]
@@ -509,7 +517,7 @@ test "with trimming, each word reaches the display or the dispatcher, and gaps a
     detail.text = List.filled(4, "not moving, {detail.text}").join(" ")
   }
 
-  team = samples.team[..each(0, samples.team.size)]
+  team = Tables { regional: samples.team[..each(0, samples.team.size)] }
   limits = Limits { page_bytes, max_parts }
   _ = write(callout, team, limits) catch _ { return }
   message = write(callout, team, limits, trims: true)

@@ -4,19 +4,24 @@ import io
 import printf
 import ./callout { Callout, Detail }
 import ./display
-import ./glossary { Tables }
+import ./glossary { Entry, Tables }
 import ./layout { Count, Limits, Reason }
 import ./writer { Message, Omission }
 
 // Writes a mountain rescue callout as pager messages, one to a line.
 data Options {
   callout: cli.File?,  // the callout in JSON, or else standard input
-  abbreviations: cli.File?,  // the team's abbreviations, in CSV
+  abbreviations: cli.File?,  // the region's abbreviations, in CSV
+  local_abbreviations: cli.File?,  // the team's own abbreviations, which override the region's
   language: Text?,  // the recipient's language
   page_bytes: Count = 80,  // how many bytes a page holds
   max_parts: Count?,  // omit the details that don't fit in this many parts
   trim: Bool,  // send the first clauses of a detail that doesn't fit, and flag what's missing
-} where (abbreviations is none) == (language is none), "--abbreviations and --language go together"
+}
+  where local_abbreviations is none or language is not none,
+    "--local-abbreviations needs --language",
+    local_abbreviations is not none or (abbreviations is none) == (language is none),
+    "--abbreviations and --language go together"
 
 Options is cli.Cli { callout as "CALLOUT" }
 
@@ -33,22 +38,32 @@ fn read_callout(options: Options) -> Callout {
   Callout.parse(io.reader_or_stdin(options.callout?.path()).read_all())
 }
 
-// No trouble with the table is a reason to hold a callout back. But a damaged row may hide a second
-// meaning, so none of a damaged table is used.
+fn read_table(file: cli.File?, language: Str) -> List<Entry> {
+  given = file else return []
+  glossary.entries_in(io.read_text(given.path()), language)
+}
+
+// No trouble with a table is a reason to hold a callout back. But a damaged row may hide a second
+// meaning, or a phrase that the team overrides, so trouble with one table rules out both.
 fn read_abbreviations(options: Options) -> Tables {
   claim if io.read_text failed _ or glossary.entries_in failed _ { result == Tables {} }
 
-  (some(file), some(language)) = (options.abbreviations, options.language) else return Tables {}
-  entries = glossary.entries_in(io.read_text(file.path()), language) catch e {
+  language = options.language else return Tables {}
+  regional = read_table(options.abbreviations, language) catch e {
     Log.line("warning: no abbreviations were used: {e}")
     return Tables {}
   }
 
-  if entries.is_empty() {
+  local = read_table(options.local_abbreviations, language) catch e {
+    Log.line("warning: no abbreviations were used: {e} (the local table)")
+    return Tables {}
+  }
+
+  if regional.is_empty() and local.is_empty() {
     Log.line("warning: there are no abbreviations for {language}")
   }
 
-  Tables { regional: entries }
+  Tables { regional, local }
 }
 
 table explanation(reason: Reason) -> Str {

@@ -625,3 +625,145 @@ test "a second part is added for the clauses before a word that's too long" with
     }
   })
 }
+
+const header = "language,phrase,abbreviation\n"
+
+const region = "en,helicopter,heli\nen,fracture,fx\nen,suspected,susp\nen,north,N\n"
+  + "en,search dog,SAR dog\nen,visibility,vis\nde,Hubschrauber,Heli\n"
+
+const our_ridge = "en,Observatory Ridge,Obs Rdg\n"
+const both_tables = "--abbreviations region.csv --local-abbreviations ours.csv --language en"
+
+fn with_tables(local: Str, scene: fn()) {
+  with_tool(() => {
+    write_file("region.csv", header + region)
+    write_file("ours.csv", header + local)
+    scene()
+  })
+}
+
+fn at_torlundy(details: [(Kind, Text)], hazards: [Text] = []) -> Text {
+  json.encode(Callout {
+    incident: "2417",
+    meeting_point: "Torlundy car park",
+    coordinates: ["NN 166 712"],
+    hazards: copy hazards,
+    details: details.map(((kind, text)) => Detail { kind, text }),
+  })
+}
+
+fn torlundy_page(fields: Str) -> Text { "#2417|M:Torlundy car park|G:NN 166 712|{fields}\n" }
+
+const on_the_ridge = at_torlundy([
+  (:casualty, "man, suspected ankle fracture"),
+  (:situation, "helicopter to Observatory Ridge"),
+])
+
+test "the local abbreviations are used beside the region's" with scenarios {
+  with_tables(our_ridge, () => {
+    expect run_command(both_tables, input: on_the_ridge)
+      == CommandResult { stdout: torlundy_page("C:man, susp ankle fx|S:heli to Obs Rdg") }
+  })
+}
+
+test "a local abbreviation is used even if the region's is shorter" with scenarios {
+  input =
+    at_torlundy([(:casualty, "man, suspected ankle fracture"), (:access, "Helicopter at 1400")])
+  with_tables("en,HELICOPTER,chopper\n", () => {
+    expect run_command(both_tables, input: input)
+      == CommandResult { stdout: torlundy_page("C:man, susp ankle fx|A:chopper at 1400") }
+  })
+}
+
+test "a local row can have a word spelled out" with scenarios {
+  input = at_torlundy([(:casualty, "man of 45, suspected left ankle fracture")])
+  with_tables("en,fracture,fracture\n", () => {
+    expect run_command(both_tables, input: input)
+      == CommandResult { stdout: torlundy_page("C:man of 45, susp left ankle fracture") }
+  })
+}
+
+test "the longest phrase of either table wins, and a hazard is still sent in full" with scenarios {
+  input = at_torlundy(
+    [(:situation, "search north gully, then north ridge"), (:equipment, "search dog")],
+    hazards: ["ice in north gully"],
+  )
+  with_tables("en,north gully,NG\nen,search,srch\n", () => {
+    expect run_command(both_tables, input: input) == CommandResult {
+      stdout: "#2417|P:1/2|M:Torlundy car park|G:NN 166 712|H:ice in north gully|E:SAR dog\n"
+        + "#2417|P:2/2|M:Torlundy car park|S:srch NG, then N ridge\n",
+    }
+  })
+}
+
+test "the local table may be the only one" with scenarios {
+  input = at_torlundy([(:situation, "helicopter to the top of Observatory Ridge")])
+  with_tables(our_ridge, () => {
+    expect run_command("--local-abbreviations ours.csv --language en", input: input)
+      == CommandResult { stdout: torlundy_page("S:helicopter to the top of Obs Rdg") }
+  })
+}
+
+test "a local row in another language overrides nothing" with scenarios {
+  input = at_torlundy([(:access, "helicopter is waiting for better visibility")])
+  with_tables("fr,helicopter,hélico\nen,better,btr\n", () => {
+    expect run_command(both_tables, input: input)
+      == CommandResult { stdout: torlundy_page("A:heli is waiting for btr vis") }
+  })
+}
+
+test "a trimmed detail has the local abbreviations" with scenarios {
+  (kept, rest) =
+    ("two on Observatory Ridge,", "leader has a suspected fracture, second is very cold")
+  input = at_torlundy([(:situation, "{kept} {rest}")])
+  with_tables(our_ridge, () => {
+    expect run_command("{both_tables} --max-parts 1 --trim", input: input) == CommandResult {
+      stdout: torlundy_page("S:two on Obs Rdg,(+)|X:S"),
+      stderr: "trimmed situation: {kept} [not sent: {rest}]\n",
+    }
+  })
+}
+
+test "a table needs a language, and a language needs a table" with scenarios {
+  (options, problem) = each(
+    ("--local-abbreviations ours.csv", "--local-abbreviations needs --language"),
+    (both_tables.trim_suffix(" --language en"), "--local-abbreviations needs --language"),
+    ("--abbreviations region.csv", "--abbreviations and --language go together"),
+    ("--language en", "--abbreviations and --language go together"),
+  )
+  with_tables(our_ridge, () => {
+    expect run_command(options, input: at_torlundy([(:casualty, "man 45")]))
+      == CommandResult { exit_code: 2, stderr: "pager: {problem} (see --help)\n" }
+  })
+}
+
+test "there's one warning if neither table has the language, and otherwise none" with scenarios {
+  (regional, local) = (each("en", "de"), each("en", "de"))
+  with_tables("{local},fracture,fracture\n", () => {
+    write_file("region.csv", "{header}{regional},helicopter,heli\n")
+    run = run_command(both_tables, input: on_the_ridge)
+    has_english = regional == "en" or local == "en"
+    expect run.exit_code == 0
+    expect run.stderr
+      == if has_english { "" } else { "warning: there are no abbreviations for en\n" }
+  })
+}
+
+test "trouble with either table gets one warning, and neither is used" with scenarios {
+  (damaged, lost) = (`"phrase: can't be blank, on line 3"`, `"lost.csv": no such file or folder`)
+  (regional, local, cause) = each(
+    ("damaged.csv", "ours.csv", "{damaged}"),
+    ("lost.csv", "ours.csv", "{lost}"),
+    ("region.csv", "damaged.csv", "{damaged} (the local table)"),
+    ("region.csv", "lost.csv", "{lost} (the local table)"),
+    ("damaged.csv", "lost.csv", "{damaged}"),
+  )
+  options = "--abbreviations {regional} --local-abbreviations {local} --language en"
+  with_tables(our_ridge, () => {
+    write_file("damaged.csv", "{header}en,ankle,ank\nen,,heli\n")
+    expect run_command(options, input: on_the_ridge) == CommandResult {
+      stdout: run_command("", input: on_the_ridge).stdout,
+      stderr: "warning: no abbreviations were used: {cause}\n",
+    }
+  })
+}

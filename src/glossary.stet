@@ -199,12 +199,24 @@ pub fn Glossary.new(tables: Tables, callout_texts: [Text]) -> Glossary {
   Glossary { by_meaning, by_look, max_words, max_letters, max_look_size }
 }
 
+fn looks_written(typed: Str) -> Set<Text> { looks_in([typed], typed.words().count()) }
+
 // Whether `seen` is the look of an abbreviation whose phrase isn't in the words it came from.
 fn Glossary.is_misread(self, seen: Str, source: [Rewrite]) -> Bool {
   readings = @by_look.get(seen) else return false
-  typed = source.map(rewrite => rewrite.typed[..]).join(" ")
-  written = looks_in([typed], typed.words().count())
+  written = looks_written(source.map(rewrite => rewrite.typed[..]).join(" "))
   readings.any(reading => not written.has(reading.meaning_look))
+}
+
+// Whether `seen` is the look of an abbreviation that only the region gives for a local phrase, and
+// came from more than one rewrite, as "N gully" does if just "north" is abbreviated.
+fn Glossary.undoes_override(self, seen: Str, source: [Rewrite]) -> Bool {
+  readings = @by_look.get(seen) else return false
+  readings.any(
+    reading => reading.is_overridden
+      and readings.all(other => other.is_overridden or other.meaning != reading.meaning)
+      and not source.any(rewrite => looks_written(rewrite.typed).has(reading.meaning_look))
+  )
 }
 
 // The meanings whose abbreviations are safe alone, but not where they stand. "N" and "E" side by
@@ -230,7 +242,7 @@ fn Glossary.misleading_in(self, rewrites: [Rewrite]) -> Set<Text> {
       source = rewrites[from..to]
       seen = look(words[first..last + 1].join(" "))
       if seen.size > @max_look_size { break }
-      if not @is_misread(seen, source) { continue }
+      if not @is_misread(seen, source) and not @undoes_override(seen, source) { continue }
       for rewrite in source {
         if rewrite.is_replaced() {
           found.add(phrases.key(phrases.without_punctuation(rewrite.typed)))

@@ -277,3 +277,21 @@ test "a word gets the shortest safe abbreviation in the local table, or else in 
     expect with_both(word.name, [as_csv(regional)], [as_csv(local)]) == expected.name
   }
 }
+
+test "shorter phrases don't add up to the region's abbreviation for a local phrase" {
+  regional: List<Str> = ["en,north,N", "en,north gully,N gully", "en,no go,NG"]
+  unusable = each("north gully", "NG")
+  expect with_both("north gully", regional, ["en,north gully,{unusable}"]) == "north gully"
+  expect with_both("north ridge", regional, ["en,north gully,{unusable}"]) == "N ridge"
+}
+
+test "shorter phrases may add up to an abbreviation that both tables give" {
+  regional: List<Str> = ["en,north,N", "en,east,E", "en,northeast,NE"]
+  expect with_both("north east", regional, ["en,northeast,NE"]) == "N E"
+}
+
+test "a longer phrase's abbreviation may have an overridden one among its words" {
+  regional: List<Str> = ["en,fracture,fx", "en,open fracture,open fx"]
+  expect with_both("fracture, open fracture !", regional, ["en,fracture,fracture"])
+    == "fracture, open fx !"
+}

@@ -75,9 +75,28 @@ fn Abbreviation.new(entry: Entry, is_overridden: Bool) -> Abbreviation {
   Abbreviation { text, look: look(text), meaning: entry.meaning(), meaning_look, is_overridden }
 }
 
+spec fn Tables.lists_locally(self, meaning: Str) -> Bool {
+  any entry in @local { entry.meaning() == meaning }
+}
+
+// It's in the local table, or in the region's for a phrase that the local one doesn't list.
+spec fn Tables.gives(self, meaning: Str, text: Str) -> Bool {
+  rows = if @lists_locally(meaning) { @local } else { @regional }
+  any entry in rows {
+    entry.meaning() == meaning and one_line(entry.abbreviation) == text
+  }
+}
+
 // Every row of both tables. One that's overridden is kept, since a reader may still know it, so it
 // can give another abbreviation a second meaning.
 fn Tables.approved(self) -> List<Abbreviation> {
+  claim every entry in @local { result.has(Abbreviation(entry, is_overridden: false)) }
+  claim every entry in @regional {
+    result.has(Abbreviation(entry, is_overridden: @lists_locally(entry.meaning())))
+  }
+
+  claim every row in result { row.is_overridden or @gives(row.meaning, row.text) }
+
   listed = Set.of(@local.map(entry => entry.meaning()))
   @regional.map(entry => Abbreviation(entry, is_overridden: listed.has(entry.meaning())))
     + @local.map(entry => Abbreviation(entry, is_overridden: false))
@@ -96,6 +115,7 @@ fn Abbreviation.has_one_meaning(self, approved: [Abbreviation], in_callout: Set<
 fn choose(approved: [Abbreviation], in_callout: Set<Text>) -> Map<Text, Abbreviation> {
   // The team approved each one for this meaning.
   claim every meaning, used in result { approved.has(used) and used.meaning == meaning }
+  claim every _, used in result { not used.is_overridden }
 
   // A reader who looks one up, in either column of either table, finds no other meaning.
   claim every meaning, used in result {
@@ -159,6 +179,7 @@ pub type Glossary {
 spec fn Abbreviation.is_safe(self, tables: Tables, callout_texts: [Text], max_words: Size) -> Bool {
   approved = tables.approved()
   approved.has(self)
+    and tables.gives(@meaning, @text)
     and @text.char_count() <= max_words
     and every row in approved {
       if row.look == @look or row.meaning_look == @look { row.meaning == @meaning }
@@ -182,6 +203,29 @@ pub spec fn Glossary.allows(self, rewrites: [Rewrite]) -> Bool {
       or (@by_meaning.get(meaning) is some(used)
         and rewrite.sent == phrases.with_phrase(rewrite.typed, used.text))
   }
+}
+
+// A phrase that the local table lists is sent as it was typed, or as a local row has it.
+pub spec fn Tables.is_local_first_in(self, rewrites: [Rewrite]) -> Bool {
+  every rewrite in rewrites {
+    meaning = phrases.key(phrases.without_punctuation(rewrite.typed))
+    if rewrite.sent != rewrite.typed and @lists_locally(meaning) {
+      any entry in @local {
+        entry.meaning() == meaning
+          and rewrite.sent == phrases.with_phrase(rewrite.typed, one_line(entry.abbreviation))
+      }
+    }
+  }
+}
+
+pub proof fn local_comes_first(
+  safe: Glossary,
+  tables: Tables,
+  callout_texts: [Text],
+  rewrites: [Rewrite],
+) {
+  require safe.is_safe(tables, callout_texts), safe.allows(rewrites)
+  claim tables.is_local_first_in(rewrites)
 }
 
 // `callout_texts` are all of the callout's texts.

@@ -39,6 +39,13 @@ fn read_callout(options: Options) -> Callout {
 }
 
 fn read_table(file: cli.File?, language: Str) -> List<Entry> {
+  claim if file is none { succeeds and result.is_empty() }
+  claim if succeeds and file is some(named) {
+    any io.read_text(path, _) returned source {
+      identical(path, named.path()) and result == glossary.entries_in(source, language)
+    }
+  }
+
   given = file else return []
   glossary.entries_in(io.read_text(given.path()), language)
 }
@@ -47,6 +54,18 @@ fn read_table(file: cli.File?, language: Str) -> List<Entry> {
 // meaning, or a phrase that the team overrides, so trouble with one table rules out both.
 fn read_abbreviations(options: Options) -> Tables {
   claim if io.read_text failed _ or glossary.entries_in failed _ { result == Tables {} }
+  claim if options.local_abbreviations is none { result.local.is_empty() }
+
+  // Otherwise each table comes from its own option.
+  claim if options.language is some(wanted) {
+    read_table failed _
+      or ((any read_table(file, named) returned rows {
+        file == options.abbreviations and named == wanted and rows == result.regional
+      })
+        and (any read_table(file, named) returned rows {
+          file == options.local_abbreviations and named == wanted and rows == result.local
+        }))
+  }
 
   language = options.language else return Tables {}
   regional = read_table(options.abbreviations, language) catch e {

@@ -229,6 +229,14 @@ pub fn write(
       and every at, detail in details { is_wording_of(wordings[at], detail, safe) }
   }
 
+  // A phrase in the local table is never replaced by an abbreviation that only the region gives.
+  claim if succeeds and is_long {
+    safe = Glossary(abbreviations, callout.texts())
+    every detail in result.account.details {
+      abbreviations.is_local_first_in(safe.shorten(detail.text))
+    }
+  }
+
   // On those pages, a negation that one part could hold is never divided. Nor is a spaced number,
   // unless a negation begins or ends inside it.
   claim if succeeds and is_long {
@@ -269,6 +277,10 @@ pub fn write(
   details = ranked_details(callout)
   safe = Glossary(abbreviations, callout.texts())
   wordings = details.map(detail => shortened(detail, safe))
+  prove every detail in details { abbreviations.is_local_first_in(safe.shorten(detail.text)) } by {
+    glossary.local_comes_first(safe, abbreviations, callout.texts(), safe.shorten(detail.text))
+  }
+
   Layout { pages, fates, most, flag } = layout.lay_out(callout, wordings, limits, trims)
   prove every count in 0..=wordings.size {
     if layout.lay_out(callout, wordings[..count], limits) returns alone {

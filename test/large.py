@@ -34,6 +34,19 @@ assert all(f"H:{hazard}" in fields for hazard in hazards)
 assert all(f"N:p{n}" in fields for n in range(COUNT))
 assert run.stdout.count("cold") == 100_000
 
+# A local table as large overrides every second phrase, and adds as many of its own.
+rows = [f"en,long phrase {n},q{n}\n" for n in range(0, 2 * COUNT, 2)]
+Path("ours.csv").write_text("language,phrase,abbreviation\n" + "".join(rows))
+tables = ["--abbreviations", "team.csv", "--local-abbreviations", "ours.csv"]
+run = subprocess.run(
+    [os.environ["PROGRAM"], *tables, "--language", "en"],
+    input=json.dumps(callout), capture_output=True, text=True, timeout=120,
+)
+assert (run.returncode, run.stderr) == (0, ""), run.stderr
+
+fields = {field for page in run.stdout.splitlines() for field in page.split("|")}
+assert all((f"N:p{n}" if n % 2 else f"N:q{n}") in fields for n in range(COUNT))
+
 # One negation of 100,000 words, and many of each length around what a part can hold.
 endless = "not" + " cold" * 100_000
 texts = [f"no {n:04} {'x' * (32 + n % 14)} seen at all" for n in range(600)]

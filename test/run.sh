@@ -23,7 +23,7 @@ echo '#7|M:Hütte|H:Eis' > expected
 expect_exit 0 "$PROGRAM" in
 diff expected out
 
-# The example in README.md.
+# The examples in README.md.
 examples=$(dirname "$0")/../examples
 expect_exit 0 "$PROGRAM" "$examples/callout.json" \
   --abbreviations "$examples/abbreviations.csv" --language en --max-parts 3
@@ -33,6 +33,10 @@ diff - out <<'END'
 #2417|P:3/3|M:Torlundy car park|W:vis approx 20 m
 END
 expect_text err 'omitted note (no room): his friend is waiting at the hut'
+
+expect_exit 0 "$PROGRAM" "$examples/callout.json" --local-abbreviations "$examples/local.csv" \
+  --abbreviations "$examples/abbreviations.csv" --language en --max-parts 3
+expect_text out '#2417|P:2/3|M:Torlundy car park|C:man, susp ankle fracture|E:strch'
 
 # The disk is full when the omission is reported.
 echo '{"incident": "7", "meeting_point": "hut", "details": [{"kind": "casualty", "text": "cold"}]}' > in

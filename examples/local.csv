@@ -1,0 +1,3 @@
+language,phrase,abbreviation
+en,fracture,fracture
+en,stretcher,strch

@@ -52,3 +52,62 @@ What's left out:
 11. **Without `--trim`, the team can get a note and no casualty, with no sign of it.** With "man with a suspected ankle fracture", the only page is `#7|M:hut|N:bring tea` (40 bytes, one part).
 12. **A note can cost the casualty.** A note of "FX" rules out `fx`, so "man with ankle fracture" is omitted (30 bytes, one part).
 13. **A long hazard stops the rest.** At 80 bytes, one of 66 has a casualty of "cold" omitted, even without `--max-parts`. With one of 70, nobody is paged.
+
+## 2027-01-08, second review, of commit 5d8371f
+It looked where the first didn't, mainly at where details are cut. Its numbers go on from the first's.
+
+### What was tried
+All of it went through the built program.
+- 5,000 random details, at 36 to 80 bytes and up to 12 parts or no limit, against a separate search for the fewest pieces. None was omitted that could have fitted, no trim could have kept another clause, a larger page never lost a detail, and `--trim` changed nothing if nothing was omitted. Some got a misleading reason (gap 18).
+- 1,000 random German callouts with examples/abbreviations.csv, and again with `/` for the dots in its abbreviations (bug 2).
+- About 90 cases by hand: two casualties, lists after a negation, links, text with no spaces, the bytes to remove in a refusal, rows that pass for another language's, and gaps in README.md and NOTES.md that the first review didn't list.
+- Starting the Python parser through a link, from the PATH, from a deleted or oddly named folder, beside other files called pager.py and json.py, with bad `PYTHON…` variables, without main.foreign, and 40 times at once. None of that went wrong.
+
+### Bugs
+**2. An abbreviation's dot is taken for the end of a clause when a detail is cut.** It's minor: every word is sent or reported. But it draws the cut to just after `V.a.`, `ca.` or `env.`, which parts "suspected" or "about" from what it qualifies. It can also cost a part or a detail.
+
+Run this callout with `--abbreviations examples/abbreviations.csv --language de --max-parts 2`:
+
+    {"incident": "2417", "meeting_point": "Parkplatz am Eibsee", "details": [
+     {"kind": "casualty", "text": "Frau 34 am Grat gestürzt, Verdacht auf Fraktur des linken Unterschenkels"},
+     {"kind": "equipment", "text": "Vakuumtrage"}]}
+
+The right answer is below. NOTES.md says that a detail "is cut after a clause where room allows". README.md says that clauses go by the dispatcher's own words, and that putting in `ca.` ends none. The only clause that ends here is at the comma, and the program does cut there if the table has `V.a/` for `V.a.`.
+
+    #2417|P:1/2|M:Parkplatz am Eibsee|C:Frau 34 am Grat gestürzt,...|E:Vakuumtrage
+    #2417|P:2/2|M:Parkplatz am Eibsee|C:...V.a. Fx des linken Unterschenkels
+
+The program printed these, and reported `omitted equipment (no room): Vakuumtrage`. The second part gives a suspected fracture as a certain one, and the first has ten bytes to spare.
+
+    #2417|P:1/2|M:Parkplatz am Eibsee|C:Frau 34 am Grat gestürzt, V.a....
+    #2417|P:2/2|M:Parkplatz am Eibsee|C:...Fx des linken Unterschenkels
+
+Of the 1,000 German callouts, the dots changed the pages of 173. They left one more detail incomplete in 14, and one fewer in 8.
+
+### For the owner to decide
+As before, each was seen, could hurt a user, and is allowed for by README.md or NOTES.md. Unless it says otherwise, a page is 80 bytes, the incident is `2417` and the meeting point `Torlundy car park`.
+
+Parts that mislead:
+
+14. **A negated list is cut at its comma, with no warning.** "man of 60 found at the foot with no pulse, breathing or response" gives a part `C:...breathing or response`. The comma ends the negation, and is also where a cut is preferred.
+15. **One casualty's state can seem to be another's.** With "man of 60 below the ridge is not breathing normally or responding" and then "boy of 9", part 1 ends `C:man of 60 below the ridge is...|C:boy of 9`, and part 2 goes on `C:...not breathing normally or responding`.
+16. **A phone number with its area code in brackets is halved.** The contact "ring the warden at the hut on (01397) 702361 before setting off" gives a part `T:...702361 before setting off`.
+
+What's left out:
+
+17. **A neater cut can cost a second casualty.** In two parts, "man of 60, fell from ridge, head injury and a broken ankle" is cut after "ridge,", and then "girl of 9 is unconscious" is omitted. With colons for the commas, both are sent.
+18. **One long word costs the whole detail, and the reason given can be wrong.** Without `--trim`, the casualty "man of 60, not breathing, see https://example.org/incident/2417/photo.jpg now" is omitted, and the only page is the heading. The reason is "no room", even with no limit on parts, so nothing points to the link. A longer link gets "a word is too long", as does a sentence of Japanese.
+19. **Even with `--trim`, the team may get no casualty and no flag.** With the hazard "rockfall and a large cornice above No 4 Gully, east", "man of 60, not breathing" is omitted, and only the dispatcher is told.
+20. **The flag can take a detail's place.** In one part, with a casualty that can't be sent, the access "gate code is 4471 and the key is under a flat stone" is sent without `--trim`. With it, the page has just the heading and `X:C`.
+
+Second meanings that get through, with no warning:
+
+21. **A row with a mistyped language is skipped as another language's.** Beside `en,stretcher,str`, a row `en-GB,stream,str`, `eng,stream,str` or `stream,str,` lets `str` be sent. A local table with only `eng,fracture,fracture` lets the region's `fx` through.
+22. **A typed word isn't noticed if it's joined to a number, or by a hyphen.** With `en,minutes,m`, a detail that has "fell 20m" also sends `found 30 m ago`, though "20 m" would prevent that. With `en,north,no`, "north side is open, ridge is a no-go area" is sent as `no side is open`.
+23. **Names and other senses of a word are abbreviated.** With `en,north,N` and `en,left,L`, "Mrs North" is sent as `Mrs N`, and "her son left at 9" as `her son L at 9`.
+
+Reading and refusing a callout:
+
+24. **Some callouts that the old formatter sent now page nobody.** An extra name such as `"time"`, or a blank meeting point, ends with 2, even if the callout would fit. SPEC.md says that callouts that fit match the old formatter.
+25. **An invisible meeting point passes.** With a zero-width space alone, the page shows `M:` and nothing else.
+26. **A refusal can blame the wrong text.** With a meeting point of 72 bytes, it says that the hazard "ice" overfills a part, together with the meeting point, and to remove 9 bytes. The count also always allows for a part number: a lone hazard that's one byte over is told to lose 7 (both with the incident `7`).

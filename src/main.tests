@@ -767,3 +767,38 @@ test "trouble with either table gets one warning, and neither is used" with scen
     }
   })
 }
+
+fn without_grid(details: [(Kind, Text)], hazards: [Text] = []) -> Callout {
+  Callout {
+    incident: "2417",
+    meeting_point: "Torlundy car park",
+    hazards: copy hazards,
+    details: details.map(((kind, text)) => Detail { kind, text }),
+  }
+}
+
+const man_and_boy: List<(Kind, Text)> = [
+  (:casualty, "man of 60 below the ridge is not breathing normally or responding"),
+  (:casualty, "boy of 9"),
+]
+
+test "a second casualty doesn't come between the pieces of the first" with scenarios {
+  with_tool(() => {
+    expect run_command("", input: json.encode(without_grid(man_and_boy))) == CommandResult {
+      stdout: "#2417|P:1/3|M:Torlundy car park|C:man of 60 below the ridge is...\n"
+        + "#2417|P:2/3|M:Torlundy car park|C:...not breathing normally or responding\n"
+        + "#2417|P:3/3|M:Torlundy car park|C:boy of 9\n",
+    }
+  })
+}
+
+test "a lesser kind may use the room between a casualty's pieces" with scenarios {
+  input = json.encode(without_grid(man_and_boy + [(:equipment, "oxygen")]))
+  with_tool(() => {
+    expect run_command("--max-parts 2", input: input) == CommandResult {
+      stdout: "#2417|P:1/2|M:Torlundy car park|C:man of 60 below the ridge is...|E:oxygen\n"
+        + "#2417|P:2/2|M:Torlundy car park|C:...not breathing normally or responding\n",
+      stderr: "omitted casualty (no room): boy of 9\n",
+    }
+  })
+}

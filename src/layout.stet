@@ -3,7 +3,7 @@ part filling, layout_terms, proofs/layout, proofs/rank
 
 import ./callout { Callout }
 import ./clauses { ClauseEnd }
-import ./page { Field, Page, escaped_size, field_size, total_size }
+import ./page { Field, Page, escaped_size, field_size, tagged, total_size }
 import ./parts { Part, Parts, Room, copies, flag_size, gains, holds, holds_in_turn, keeps_flags }
 import ./pieces { Piece, Wording }
 

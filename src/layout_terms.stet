@@ -56,6 +56,16 @@ pub spec fn is_on_pages(pages: [Page], detail: Wording, fate: Fate) -> Bool {
   }
 }
 
+// Someone who reads the pages in order meets nothing else with that tag between two of the pieces.
+pub spec fn is_unbroken(pages: [Page], tag: Char, fate: Fate) -> Bool {
+  first = fate.first_part()
+  every at in 1..fate.fields().size {
+    first + at < pages.size
+      and tagged(pages[first + at - 1].fields, tag).last() == fate.fields()[at - 1]
+      and tagged(pages[first + at].fields, tag).first() == fate.fields()[at]
+  }
+}
+
 // Apart from their headings and the flag, the pages have the essentials and the pieces that were
 // sent, each once, and nothing else. So one field can't pass for two details that are alike.
 pub spec fn have_just(pages: [Page], callout: Callout, fates: [Fate], flag: Field?) -> Bool {

@@ -20,6 +20,10 @@ pub spec fn total_size(fields: [Field]) -> Int {
 
 pub spec fn Page.size(self) -> Int { 1 + escaped_size(@incident) + total_size(@fields) }
 
+pub spec fn tagged(fields: [Field], tag: Char) -> [Field] {
+  fields.filter(field => field.tag == tag)
+}
+
 fn escaped(text: Str) -> Text {
   claim result.size == escaped_size(text) by {
     escaping_adds_a_byte_each(text, '\\')

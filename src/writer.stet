@@ -171,6 +171,12 @@ pub fn write(
       and result.omissions == omissions_of(details, fates)
   }
 
+  // No other detail of its kind comes between two pieces of a detail.
+  claim if succeeds and is_long {
+    Account { details, fates, .. } = result.account
+    every at, fate in fates { layout.is_unbroken(result.pages, details[at].kind.tag, fate) }
+  }
+
   // With trimming, a part that shows a detail while a more important one is incomplete has the
   // flag, which names the most important such detail.
   claim if succeeds and is_long {

@@ -1,3 +1,4 @@
+import random
 import ./callout { Kind }
 import ./glossary { Entry }
 import ./layout { Refusal }
@@ -321,7 +322,7 @@ fn texts_tagged(pages: [Page], tag: Char) -> List<Text> {
 }
 
 // The details that a reader of all the pages gets, by joining each piece to the one that continues
-// it on the next page, and spelling out the abbreviations.
+// it on the next page, and spelling out the abbreviations. None of its kind may come between them.
 fn details_read(pages: [Page]) -> List<Detail> {
   var details = List<Detail>(), begun: Detail? = none
   for page in pages {
@@ -335,6 +336,7 @@ fn details_read(pages: [Page]) -> List<Detail> {
         text = "{earlier.text} {text.trim_prefix("...")}"
       }
 
+      expect begun?.kind != kind and to_continue?.kind != kind
       if text.strip_suffix("...") is some(so_far) {
         expect begun is none
         begun = Detail { kind, text: so_far }
@@ -544,6 +546,26 @@ test "with trimming, each word reaches the display or the dispatcher, and gaps a
     shows_lesser = Kind.all[Int(worst) + 1..].any(kind => texts_tagged([page], kind.tag).size > 0)
     if shows_lesser or texts_tagged([page], 'X').size > 0 {
       expect page.fields.last() == Field { tag: 'X', text: "{worst.tag}" }
+    }
+  }
+}
+
+// Generated callouts seldom have a cut detail and a short one of the same kind.
+test "each kind's details are read one after another, whole or trimmed" {
+  var rng = random.new(29)
+  for _ in 0..300 {
+    var details = List<(Kind, Text)>()
+    for name in ["a", "b", "c", "d", "e", "f"] {
+      words = List.filled_by(1 + rng.below(6), _ => name.repeat(1 + rng.below(12)))
+      details.push((Kind.all[rng.below(2)], words.join(", ")))
+    }
+
+    limits = Limits { page_bytes: 35 + rng.below(20), max_parts: 2 + rng.below(10) }
+    message = write(at_hut(details), Tables {}, limits, trims: rng.below(2) == 0)
+    for kind in Kind.all {
+      var names = texts_tagged(message.pages, kind.tag).map(text => text.trim_prefix("...")[0])
+      names.dedup()
+      expect names.size == Set.of(names).size
     }
   }
 }

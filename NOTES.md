@@ -23,6 +23,7 @@
 16. `--trim` never makes a callout refused, and changes nothing if nothing would be omitted.
 17. A phrase that our own table lists never reaches me as an abbreviation that only the region gives for it.
 18. Without `--local-abbreviations`, the pages, the reports and the exit code are as they were before that option.
+19. Reading the parts in order, I meet no other detail of the same kind between two pieces of one detail.
 
 ## Other rules
 - As in the old formatter, each run of spaces and control characters becomes one space, even in a hazard, and a blank coordinate, hazard or detail is dropped with no report.
@@ -30,7 +31,7 @@
 - There's no limit on parts without `--max-parts`. Coordinates and hazards go past even that, with a warning.
 - Coordinates and hazards are packed in the order given. So they may go past the limit, or be refused for want of room beside a tenth part's number, when another order would have fitted.
 - The kinds rank as casualty, situation, access, equipment, weather, contact, note. Details of one kind rank in the order that they were given.
-- Each field goes in the first part that has room, so a short, minor detail may come before a long, important one, or be sent when that one can't be. The parts aren't always the fewest possible.
+- Each field goes in the first part that has room and that rule 19 allows, so a short, minor detail may come before a long, important one, or be sent when that one can't be. The parts aren't always the fewest possible.
 - A part number takes room, and more from the tenth part on. If that would squeeze out a coordinate, a hazard or a more important detail, there are fewer parts instead, and lesser details are omitted even without `--max-parts`.
 - Every part is given the room of the one with the widest number. So a negation or a spaced number that would just fit beside `9/9` is divided if there's a tenth part. The four bytes for a flag have to be free in that room too.
 - A detail is cut up only if no part could hold it whole. It goes on consecutive parts, is cut after a clause where room allows and never inside a word, and without `--trim` is sent in full or not at all.

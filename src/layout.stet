@@ -67,6 +67,10 @@ fn part_page(callout: Callout, number: Int, total: Int, body: [Field]) -> Page {
     field.tag is 'P' | 'M' or result.fields.count_of(field) == body.count_of(field)
   }
 
+  claim every tag: Char {
+    tag is 'P' | 'M' or tagged(result.fields, tag) == tagged(body, tag)
+  }
+
   claim result.size()
     == "#|M:".size
       + escaped_size(callout.incident)
@@ -136,6 +140,7 @@ fn place_essentials(callout: Callout, limits: Limits, most: Int) -> Parts? {
     invariant parts.list.size <= max(at, 1)
     invariant gains([], parts.list, essentials[..at])
     invariant parts.list[0].free >= parts.room - total_size(essentials[..at])
+    invariant parts.list[0].cut_piece is none
 
     parts.put(try parts.find_room(field, most), [field])
   }
@@ -174,6 +179,8 @@ fn numbered_pages(callout: Callout, parts: Parts) -> List<Page> {
       or result.sum(page => page.fields.count_of(field)) == copies(parts.list, field)
   }
 
+  claim show_in_order(result, parts)
+
   var pages = List<Page>()
   for at in 0..parts.list.size {
     pages.push(part_page(callout, at + 1, parts.list.size, parts.body(at)))
@@ -196,6 +203,7 @@ fn attempt(
     accounts_for(layout.pages, callout, details, layout.fates, layout.flag)
   }
 
+  claim if result is some(layout) { are_unbroken(layout.pages, details, layout.fates) }
   claim if result is some(layout) { layout.marks_what_is_missing(details, trims) }
   claim if result is some(layout) { layout.pages.size <= most and layout.most == most }
   claim if result is some(layout) {
@@ -235,7 +243,9 @@ fn attempt(
   fates = place_details(edit parts, details, min(most, limits.max_parts else most), trims)
   proof placing_goes_by_rank(callout, details, limits, most, trims, fates)
   prove every field in callout.essential_fields() { holds(parts.list, field) }
-  Layout { pages: numbered_pages(callout, parts), fates, most, flag: parts.flag }
+  pages = numbered_pages(callout, parts)
+  prove are_unbroken(pages, details, fates) by { cuts_are_unbroken(pages, parts, details, fates) }
+  Layout { pages, fates, most, flag: parts.flag }
 }
 
 // The better layout carries more of the most important detail on which they differ.
@@ -299,6 +309,7 @@ pub fn lay_out(
     accounts_for(result.pages, callout, details, result.fates, result.flag)
   }
 
+  claim if succeeds { are_unbroken(result.pages, details, result.fates) }
   claim if succeeds { result.marks_what_is_missing(details, trims) }
   claim if succeeds {
     one_part =

@@ -66,6 +66,13 @@ pub spec fn is_unbroken(pages: [Page], tag: Char, fate: Fate) -> Bool {
   }
 }
 
+// That holds of each detail whose tag isn't a heading's or the flag's.
+pub spec fn are_unbroken(pages: [Page], details: [Wording], fates: [Fate]) -> Bool {
+  fates.size == details.size and every at, detail in details {
+    detail.tag is 'P' | 'M' | 'X' or is_unbroken(pages, detail.tag, fates[at])
+  }
+}
+
 // Apart from their headings and the flag, the pages have the essentials and the pieces that were
 // sent, each once, and nothing else. So one field can't pass for two details that are alike.
 pub spec fn have_just(pages: [Page], callout: Callout, fates: [Fate], flag: Field?) -> Bool {

@@ -20,7 +20,8 @@ fn wording(kind: Kind, terms: [Term], is_trimmed: Bool) -> Wording {
   Wording { tag: kind.tag, words, is_trimmed }
 }
 
-data Part { fields: Text = "", flag: Text = "" }
+// `continued` is the tag of a detail that's cut here, and goes on in the next part.
+data Part { fields: Text = "", flag: Text = "", continued: Char? = none }
 
 data Model {
   room: Int,
@@ -39,9 +40,10 @@ fn Model.add(edit self, at: Int, field: Str) {
   @parts[at].fields.add(field)
 }
 
-fn Model.place_field(edit self, field: Str) -> Bool {
+fn Model.place_field(edit self, tag: Char, text: Str) -> Bool {
+  field = "|{tag}:{text}"
   for at in 0..@parts.size {
-    if field.size > @free(at) { continue }
+    if field.size > @free(at) or @parts[at].continued == tag { continue }
     @add(at, field)
     return true
   }
@@ -54,9 +56,9 @@ fn Model.place_field(edit self, field: Str) -> Bool {
 // Places some or all of the detail's terms, or else returns why it can't.
 fn Model.place(edit self, detail: Detail, terms: [Term], mark: Str) -> Reason? {
   room = @room - @flag.size
-  field = "|{detail.kind.tag}:{sentences.sent(terms)}{mark}"
-  if field.size <= room {
-    return if @place_field(field) { none } else { :no_room }
+  text = "{sentences.sent(terms)}{mark}"
+  if "|{detail.kind.tag}:{text}".size <= room {
+    return if @place_field(detail.kind.tag, text) { none } else { :no_room }
   }
 
   words = wording(detail.kind, terms, mark != "")
@@ -70,6 +72,7 @@ fn Model.place(edit self, detail: Detail, terms: [Term], mark: Str) -> Reason? {
     first = @parts.size - if shares { 1 } else { 0 }
     if first + cut.size > @max_parts { continue }
     for at, piece in cut { @add(first + at, "|{detail.kind.tag}:{piece.field.text}") }
+    for at in 0..cut.size - 1 { @parts[first + at].continued = detail.kind.tag }
     if cut.any(piece => piece.divides_negation) { @with_divided_negation.push(detail) }
     return none
   }
@@ -125,7 +128,7 @@ fn Case.modeled(self) -> Model? {
     heading = if most == 1 { "#7|M:hut" } else { "#7|P:{most}/{most}|M:hut" }
     var model = Model { room: @page_bytes - heading.size, max_parts: most }
     if model.room < 0 { break }
-    if not @hazard_sizes.all(size => model.place_field("|H:{"h".repeat(size)}")) { continue }
+    if not @hazard_sizes.all(size => model.place_field('H', "h".repeat(size))) { continue }
 
     model.max_parts = min(most, @max_parts else most)
     if best is not none and model.parts.size > model.max_parts { break }

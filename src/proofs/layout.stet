@@ -35,6 +35,44 @@ proof fn more_digits_than_nines(nines: Int, larger: Int) {
   if nines > 9 { more_digits_than_nines(nines / 10, larger / 10) }
 }
 
+// Apart from the heading and the flag, each page has its part's fields of each tag in their order.
+spec fn show_in_order(pages: [Page], parts: Parts) -> Bool {
+  pages.size == parts.list.size and every at, part in parts.list {
+    every tag: Char {
+      tag is 'P' | 'M'
+        or parts.flag?.tag == tag
+        or tagged(pages[at].fields, tag) == tagged(part.fields, tag)
+    }
+  }
+}
+
+// A cut piece is the last with its tag on its part, and the next piece begins the next part.
+proof fn cuts_are_unbroken(pages: [Page], parts: Parts, details: [Wording], fates: [Fate]) {
+  require show_in_order(pages, parts), parts.flag is none or parts.flag?.tag == 'X'
+  require fates.size == details.size
+    and every at, detail in details { is_on_parts(parts.list, detail, fates[at]) }
+
+  claim are_unbroken(pages, details, fates)
+
+  prove every at, detail in details {
+    detail.tag is 'P' | 'M' | 'X' or is_unbroken(pages, detail.tag, fates[at])
+  } by {
+    cut_is_unbroken(pages, parts, detail, fates[at])
+  }
+}
+
+proof fn cut_is_unbroken(pages: [Page], parts: Parts, detail: Wording, fate: Fate) {
+  require show_in_order(pages, parts), is_on_parts(parts.list, detail, fate)
+  claim detail.tag is 'P' | 'M'
+    or parts.flag?.tag == detail.tag
+    or is_unbroken(pages, detail.tag, fate)
+
+  prove every field in fate.fields() { field.tag == detail.tag }
+  prove every at in 1..fate.fields().size {
+    tagged(parts.list[fate.first_part() + at].fields, detail.tag).first() == fate.fields()[at]
+  }
+}
+
 // What becomes of a detail that one part could hold whole.
 spec fn goes_whole(fate: Fate, has_spare_part: Bool) -> Bool {
   fate is :sent(_, _) or (fate is not :omitted(:word_too_long) and not has_spare_part)

@@ -802,3 +802,19 @@ test "a lesser kind may use the room between a casualty's pieces" with scenarios
     }
   })
 }
+
+test "a cut prefers the dispatcher's comma to an abbreviation's dot" with scenarios {
+  callout = without_grid([
+    (:casualty, "Frau 34 am Grat gestürzt, Verdacht auf Fraktur des linken Unterschenkels"),
+    (:equipment, "Vakuumtrage"),
+  ])
+  input = json.encode(Callout { ..callout, meeting_point: "Parkplatz am Eibsee" })
+  with_tool(() => {
+    write_file("region.csv", "{header}de,Fraktur,Fx\nde,Verdacht auf,V.a.\n")
+    expect run_command("--abbreviations region.csv --language de --max-parts 2", input: input)
+      == CommandResult {
+        stdout: "#2417|P:1/2|M:Parkplatz am Eibsee|C:Frau 34 am Grat gestürzt,...|E:Vakuumtrage\n"
+          + "#2417|P:2/2|M:Parkplatz am Eibsee|C:...V.a. Fx des linken Unterschenkels\n",
+      }
+  })
+}

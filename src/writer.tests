@@ -569,3 +569,67 @@ test "each kind's details are read one after another, whole or trimmed" {
     }
   }
 }
+
+// No term here negates or is a number, so nothing else moves a cut. The last two gain punctuation
+// at their end and in their middle.
+table Term    | typed: Str   | sent: Str | ends_clause: Bool {
+  plain       | "ridge"      | "ridge"   | false
+  comma       | "cold,"      | "cold,"   | true
+  typed_dot   | "Mt."        | "Mt."     | true
+  keeps_comma | "roughly,"   | "ca.,"    | true
+  keeps_dot   | "St. Anton"  | "St. A"   | false
+  gains_mark  | "suspected"  | "susp?"   | false
+  gains_dot   | "search dog" | "S. dog"  | false
+}
+
+const term_table = "language,phrase,abbreviation\nen,roughly,ca.\nen,St. Anton,St. A\n"
+  + "en,suspected,susp?\nen,search dog,S. dog\n"
+
+// The pieces of those terms, with `closing` after the last. Each has the words that fit in `room`,
+// as far as the last clause's end among them unless that would lose over half.
+fn expected_pieces(terms: [Term], closing: Str, room: Int) -> List<Text> {
+  var words = List<Str>(), ends = Set<Int>()
+  for term in terms {
+    words.extend(term.sent.words().list())
+    if term.ends_clause { ends.add(words.size) }
+  }
+
+  var pieces = List<Text>(), from = 0
+  loop {
+    opening = if from > 0 { "..." } else { "" }
+    last = "{opening}{words[from..].join(" ")}{closing}"
+    if last.size <= room { return pieces + [last] }
+
+    var to = words.size - 1
+    while "{opening}{words[from..to].join(" ")}...".size > room { to -= 1 }
+    for end in reverse from + 1..=to {
+      if not ends.has(end) or 2 * (end - from) < to - from { continue }
+      to = end
+      break
+    }
+
+    pieces.push("{opening}{words[from..to].join(" ")}...")
+    from = to
+  }
+}
+
+type Terms = List<Term> where it.size <= 12
+type PieceBytes = Int where 20 <= it <= 30
+
+test "a cut prefers the end of the dispatcher's clause, in a whole detail and in a trim" (
+  drawn: Terms,
+  room: PieceBytes,
+  trims: Bool,
+) {
+  // These are always too long for one page.
+  terms = drawn + List.filled(7, Term.plain) + [:comma]
+  typed = terms.map(term => term.typed).join(" ")
+  callout = at_hut([(:note, if trims { "{typed} {too_long}s" } else { typed })])
+  team = Tables { regional: glossary.entries_in(term_table, "en") }
+  page_bytes = "#7|P:9/9|M:hut|N:".size + room + if trims { "|X:N".size } else { 0 }
+  expected = expected_pieces(terms, if trims { "(+)" } else { "" }, room)
+
+  // A tenth part would have less room, so the longest details are cut more tightly.
+  if expected.size > 9 { return }
+  expect texts_tagged(write(callout, team, Limits { page_bytes }, trims).pages, 'N') == expected
+}

@@ -35,6 +35,7 @@
 - A part number takes room, and more from the tenth part on. If that would squeeze out a coordinate, a hazard or a more important detail, there are fewer parts instead, and lesser details are omitted even without `--max-parts`.
 - Every part is given the room of the one with the widest number. So a negation or a spaced number that would just fit beside `9/9` is divided if there's a tenth part. The four bytes for a flag have to be free in that room too.
 - A detail is cut up only if no part could hold it whole. It goes on consecutive parts, is cut after a clause where room allows and never inside a word, and without `--trim` is sent in full or not at all.
+- For a cut, clauses end just where they do for `--trim`. An abbreviation's own punctuation ends none, though a cut between words may still fall after it.
 - With `--trim`, the reason for omitting the first incomplete detail goes by a part's whole room. For later ones it goes by the room beside the flag, so "a word is too long" can be said of a word that would fit without one.
 - `+` is used as an abbreviation like any other, and a typed `(+)` is sent as typed. The trim mark follows a clause's punctuation with no space, on a part that has the flag.
 - Flags don't count when layouts are compared. So a single page with no room for a flag is sent rather than two flagged parts that carry no more.

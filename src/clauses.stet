@@ -1,5 +1,5 @@
-// Finds where a detail may be trimmed: after each clause but the last. Clauses end by the
-// dispatcher's words, and one that ends inside an abbreviated phrase runs on into the next.
+// Finds where a detail may be trimmed, and is best cut: after each clause but the last. Clauses end
+// by the dispatcher's words, and one that ends inside an abbreviated phrase runs on into the next.
 import ./negations { ends_clause }
 import ./phrases { Rewrite }
 

@@ -3,23 +3,32 @@
 part proofs/pieces
 
 import ./clauses { ClauseEnd }
-import ./negations { Word, ends_clause }
+import ./negations { Word }
 import ./page { Field, escaped_size, field_size, text_width }
 import ./spaced_numbers
 
 const mark = "..."
 const trim_mark = "(+)"  // It has to take the same room as `mark`.
 
-// A detail in the words that are sent. The last has no next word to be tied to.
+// A detail in the words that are sent. The last isn't tied to a next word, and nor is a clause's.
 pub data Wording {
   tag: Char,
   words: List<Word>,
-  clause_ends: List<ClauseEnd> = [],  // where it may be trimmed
+  clause_ends: List<ClauseEnd> = [],  // in order: where it may be trimmed, and is best cut
   is_trimmed: Bool = false,           // these are only the detail's first clauses
-} where words.is_empty() or not words[words.size - 1].is_tied
+}
+  where words.is_empty() or not words[words.size - 1].is_tied,
+    every end in clause_ends {
+      0 < end.sent <= words.size and not words[end.sent - 1].is_tied
+    }
 
 pub fn Wording.trimmed_at(self, end: ClauseEnd) -> Wording {
-  Wording { tag: @tag, words: copy @words[..end.sent], is_trimmed: true }
+  Wording {
+    tag: @tag,
+    words: copy @words[..end.sent],
+    clause_ends: @clause_ends.filter(earlier => earlier.sent < end.sent),
+    is_trimmed: true,
+  }
 }
 
 // Some of the words, with a mark on each side that has more.
@@ -135,35 +144,44 @@ fn fitting_count(words: [Word], is_trimmed: Bool, room: Int) -> Size {
   if is_trimmed { count } else { words.size }
 }
 
-// How many of the words to keep in order to end on a clause, unless that would lose over half.
-fn clause_count(words: [Word]) -> Size {
-  last = words.find_last_where(word => ends_clause(word.text))
-  if last is some(at) and 2 * (at + 1) >= words.size { at + 1 } else { words.size }
+// How many of the `count` words at `from` to keep in order to end on a clause. It's none if that
+// would lose over half.
+fn Wording.clause_count(self, from: Size, count: Size) -> Size? {
+  claim if result is some(kept) {
+    0 < kept <= count and any end in @clause_ends { end.sent == from + kept }
+  }
+
+  reached = @clause_ends.partition_point(end => end.sent <= from + count)
+  last = try @clause_ends[..reached].last()
+  kept = last.sent - from
+  if kept > 0 and 2 * kept >= count { kept } else { none }
 }
 
-// How many of the first words make the next piece. It's 0 if not even one fits.
-fn piece_count(words: [Word], is_trimmed: Bool, room: Int, cuts: Cuts) -> Size {
-  claim result <= words.size and (result == 0 or room_for_first(words, is_trimmed, result) <= room)
+// How many words make the piece that begins at `from`. It's 0 if not even one fits.
+fn Wording.piece_count(self, from: Size, room: Int, cuts: Cuts) -> Size {
+  require from <= @words.size
+
+  spec words = @words[from..]
+  claim result <= words.size and (result == 0 or room_for_first(words, @is_trimmed, result) <= room)
   claim if result == 0 {
-    every count in 1..=words.size { room_for_first(words, is_trimmed, count) > room }
+    every count in 1..=words.size { room_for_first(words, @is_trimmed, count) > room }
   }
 
   // A cut divides a negation only if every cut that fits would.
   claim if 0 < result < words.size and words[result - 1].is_tied {
     every at, word in words {
-      word.is_tied or (at >= result and room_for_first(words, is_trimmed, at + 1) > room)
+      word.is_tied or (at >= result and room_for_first(words, @is_trimmed, at + 1) > room)
     }
   }
 
-  fitting = fitting_count(words, is_trimmed, room)
-  if fitting == words.size { return fitting }
-  wanted = if cuts is :at_clauses { clause_count(words[..fitting]) } else { fitting }
+  rest = @words[from..]
+  fitting = fitting_count(rest, @is_trimmed, room)
+  if fitting == rest.size { return fitting }
+  if cuts is :at_clauses and @clause_count(from, fitting) is some(count) { return count }
 
-  // A cut inside a negation moves back to just before it. If the negation begins the piece, the cut
-  // moves on past it instead, or stays where it is if the negation doesn't fit.
-  last = words[..wanted].find_last_where(word => not word.is_tied)
-    else words[..fitting].find_where(word => not word.is_tied)
-  if last is some(at) { at + 1 } else { wanted }
+  // A cut inside a negation moves back to just before it, unless the negation begins the piece.
+  last = rest[..fitting].find_last_where(word => not word.is_tied)
+  if last is some(at) { at + 1 } else { fitting }
 }
 
 // Whether that cut would divide a spaced number, or a negation after the first `skipped` words.
@@ -272,9 +290,9 @@ pub fn cut(detail: Wording, first_room: Int, room: Int, cuts: Cuts) -> List<Piec
     invariant from == end_of(pieces) and pieces.size <= from <= detail.words.size
 
     opening = Field { tag: detail.tag, text: if from == 0 { "" } else { mark } }
-    rest = detail.words[from..]
+    spec rest = detail.words[from..]
     piece_room = if from == 0 { first_room } else { room }
-    count = piece_count(rest, detail.is_trimmed, piece_room - opening.width(), cuts)
+    count = detail.piece_count(from, piece_room - opening.width(), cuts)
     if count == 0 { return none }
     to = detail.end_before_number(from, from + count, room)
     if to == from { return none }

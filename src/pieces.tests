@@ -5,7 +5,11 @@ import ./sentences
 
 fn note(text: Str) -> Wording {
   rewrites = text.words().map(word => Rewrite { typed: word, sent: word })
-  Wording { tag: 'N', words: negations.tied_words(rewrites) }
+  Wording {
+    tag: 'N',
+    words: negations.tied_words(rewrites),
+    clause_ends: clauses.ends_in(rewrites),
+  }
 }
 
 // The pieces of a note, with a slash between them.

@@ -2,6 +2,7 @@
 // every width of part number. Of the real code, it uses only the cutting of one text into pieces.
 import random
 import ./callout { Callout, Detail, Kind }
+import ./clauses { ClauseEnd }
 import ./glossary
 import ./layout { Limits, Reason }
 import ./negations { Word }
@@ -17,7 +18,14 @@ fn wording(kind: Kind, terms: [Term], is_trimmed: Bool) -> Wording {
     words.push(Word { text, is_tied: spans.any(((from, to)) => from < end < to) })
   }
 
-  Wording { tag: kind.tag, words, is_trimmed }
+  var clause_ends = List<ClauseEnd>()
+  for count in 1..terms.size {
+    if not terms[count - 1].ends_clause { continue }
+    (typed, sent) = (sentences.typed(terms[..count]), sentences.sent(terms[..count]))
+    clause_ends.push(ClauseEnd { typed: typed.words().count(), sent: sent.words().count() })
+  }
+
+  Wording { tag: kind.tag, words, clause_ends, is_trimmed }
 }
 
 // `continued` is the tag of a detail that's cut here, and goes on in the next part.

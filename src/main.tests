@@ -818,3 +818,29 @@ test "a cut prefers the dispatcher's comma to an abbreviation's dot" with scenar
       }
   })
 }
+
+test "a longer phrase beats a shorter one that starts before it" with scenarios {
+  text = "woman of 34, cold and wet, suspected fracture of the lower left leg, conscious"
+  details = [Detail { kind: :casualty, text }]
+  input = json.encode(Callout { incident: "7", meeting_point: "car park", details })
+  with_tables("en,fracture of the lower left leg,L tib fx\n", () => {
+    write_file("region.csv", "{header}en,suspected fracture,susp fx\n")
+    expect run_command("{both_tables} --max-parts 1", input: input) == CommandResult {
+      stdout: "#7|M:car park|C:woman of 34, cold and wet, suspected L tib fx, conscious\n",
+    }
+  })
+}
+
+test "what a longer phrase leaves is abbreviated, and of two as long the earlier" with scenarios {
+  rows = "en,suspected,susp\nen,suspected fracture,SF\nen,fracture of the lower leg,tib fx\n"
+    + "en,gully path,GP\nen,north gully,NG\n"
+  callout = without_grid([
+    (:casualty, "man, suspected fracture of the lower leg"),
+    (:access, "by north gully path"),
+  ])
+  with_tool(() => {
+    write_file("team.csv", header + rows)
+    expect run_command(in_english, input: json.encode(callout))
+      == CommandResult { stdout: "#2417|M:Torlundy car park|C:man, susp tib fx|A:by NG path\n" }
+  })
+}

@@ -1,3 +1,5 @@
+import random
+
 const header = "language,phrase,abbreviation\n"
 
 fn Glossary.shown(self, line: Str) -> Text {
@@ -294,4 +296,42 @@ test "a longer phrase's abbreviation may have an overridden one among its words"
   regional: List<Str> = ["en,fracture,fx", "en,open fracture,open fx"]
   expect with_both("fracture, open fracture !", regional, ["en,fracture,fracture"])
     == "fracture, open fx !"
+}
+
+test "a phrase is passed over only for one that overlaps it, and is longer or as long and earlier" {
+  var rng = random.new(4)
+  for _ in 0..300 {
+    words = List.filled_by(1 + rng.below(10), _ => Place.all[rng.below(3)].name)
+
+    // Each phrase is somewhere in the line, is in either table, and has a safe abbreviation.
+    var listed = Set<Text>(), rows = [List<Text>(), List<Text>()]
+    for _ in 0..5 {
+      phrase = words[rng.below(words.size)..].first_items(1 + rng.below(4)).join(" ")
+      if listed.add(phrase) { rows[rng.below(2)].push("en,{phrase},Q{listed.size}\n") }
+    }
+
+    line = words.join(" ")
+    tables = Tables {
+      regional: entries_in(header + rows[0].join(""), "en"),
+      local: entries_in(header + rows[1].join(""), "en"),
+    }
+
+    var taken = List<(Int, Int)>(), at = 0
+    for rewrite in Glossary(tables, [line]).shorten(line) {
+      count = rewrite.typed.words().count()
+      if rewrite.is_replaced() { taken.push((at, count)) }
+      at += count
+    }
+
+    for from in 0..words.size {
+      for count in 1..=words.size - from {
+        if not listed.has(words[from..from + count].join(" ")) { continue }
+        expect taken.any(
+          ((start, size)) => start < from + count
+            and from < start + size
+            and (size > count or (size == count and start <= from))
+        )
+      }
+    }
+  }
 }

@@ -24,6 +24,7 @@
 17. A phrase that our own table lists never reaches me as an abbreviation that only the region gives for it.
 18. Without `--local-abbreviations`, the pages, the reports and the exit code are as they were before that option.
 19. Reading the parts in order, I meet no other detail of the same kind between two pieces of one detail.
+20. A phrase with an abbreviation to use is passed over only for an overlapping one with at least as many words.
 
 ## Other rules
 - As in the old formatter, each run of spaces and control characters becomes one space, even in a hazard, and a blank coordinate, hazard or detail is dropped with no report.
@@ -44,8 +45,9 @@
 - An abbreviation can make a negation begin or end inside a spaced number, as "0 resp" for "no response" does in "aged 45 0 resp". They go on one part if that could hold them all. Otherwise the number may be divided, with no warning.
 - Around a spaced number, punctuation is whatever Unicode calls that, so `-`, `*` and `#` count, but `£` and `<` don't. Two capitals aren't part of the number if punctuation or `+` sets them apart from it, as in "NN: 166 712" or "UK +44 7700".
 - Only `coordinates` and `hazards` are always sent as typed. A grid reference or a danger inside a detail may be abbreviated, or omitted with that detail.
-- A phrase matches whole words in any case, even in a name, and the longest phrase wins. Punctuation around it is kept, so a phrase in the table that begins or ends with punctuation never matches. A hyphenated word is one word.
+- A phrase matches whole words in any case, even in a name. Punctuation around it is kept, so a phrase in the table that begins or ends with punctuation never matches. A hyphenated word is one word.
 - Of a phrase's safe abbreviations, the shortest is used, and only if it's shorter than the phrase. One that isn't safe is passed over with no message.
+- A phrase that's spelled out in a detail, since its abbreviation would mislead there, has no abbreviation to use in that detail. So rule 3 comes before rule 20.
 - One word of a longer abbreviation is compared only with the table's other abbreviations. So "No gly" is sent for "north gully" beside a typed "no pulse", unless the table has `en,no,no`.
 - Rule 3 comes before rule 7. If a note has "FX" in it, `fx` isn't used for "fracture" anywhere in the callout, even if that note is omitted, and even if a casualty is then too long to send.
 - A meaning in another language isn't a second meaning.

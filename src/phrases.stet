@@ -98,26 +98,84 @@ pub spec fn cover(rewrites: [Rewrite], line: Str) -> Bool {
   rewrites.map(rewrite => rewrite.typed.bytes).join(" ") == line.word_list().join(" ")
 }
 
-// Rewrites the longest phrase at the start of `words` that has a replacement, or else keeps the
-// first word. Returns that, and how many words it stands for.
-fn replace_first(words: [Str], max_words: Size, replacement: fn(Str) -> Text?) -> (Rewrite, Size) {
-  claim 1 <= result.1 <= words.size and result.0.typed == words[..result.1].join(" ")
-  claim result.0.sent == result.0.typed
-    or (replacement(without_punctuation(result.0.typed)) is some(new)
-      and result.0.sent == with_phrase(result.0.typed, new))
+// A phrase that has a replacement, at the words `from..to` of a line.
+data Match { from: Size, to: Size, rewrite: Rewrite } where from < to
 
-  for count in reverse 1..=min(max_words, words.size) {
-    typed = words[..count].join(" ")
-    if replacement(without_punctuation(typed)) is some(new) {
+fn Match.word_count(self) -> Int { @to - @from }
+
+// Every phrase of up to `max_words` that has a replacement.
+fn matches_in(words: [Str], max_words: Size, replacement: fn(Str) -> Text?) -> List<Match> {
+  claim every found in result {
+    found.to <= words.size
+      and found.rewrite.typed == words[found.from..found.to].join(" ")
+      and replacement(without_punctuation(found.rewrite.typed)) is some(new)
+      and found.rewrite.sent == with_phrase(found.rewrite.typed, new)
+  }
+
+  var matches = List<Match>()
+  for from in 0..words.size {
+    for to in from + 1..=min(from + max_words, words.size) {
+      typed = words[from..to].join(" ")
+      new = replacement(without_punctuation(typed)) else continue
       sent = with_phrase(typed, new)
-      return (Rewrite { typed, sent }, count)
+      matches.push(Match { from, to, rewrite: Rewrite { typed, sent } })
     }
   }
 
-  (Rewrite { typed: words[0], sent: words[0] }, 1)
+  matches
 }
 
-// Replaces phrases from left to right. What's put in is never replaced again.
+spec fn Match.overlaps(self, other: Match) -> Bool { @from < other.to and other.from < @to }
+
+// It has more words, or as many and starts no later.
+spec fn Match.ranks_with(self, other: Match) -> Bool {
+  @word_count() > other.word_count()
+    or (@word_count() == other.word_count() and @from <= other.from)
+}
+
+// Chooses among the matches in a line of `size` words.
+fn longest_first(matches: [Match], size: Size) -> List<Match> {
+  require every found in matches { found.to <= size }
+  claim every taken in result { matches.has(taken) }
+  claim every one in result {
+    every other in result { one == other or not one.overlaps(other) }
+  }
+
+  // Each is taken, or passed over for one that overlaps it and has at least as many words.
+  claim every found in matches {
+    any taken in result { taken.overlaps(found) and taken.ranks_with(found) }
+  }
+
+  var chosen = List<Match>(), is_taken = List.filled(size, false)
+  ranked = matches.sorted_by(found => (-found.word_count(), found.from))
+  for done, found in ranked {
+    invariant is_taken.size == size
+    invariant every taken in chosen { ranked[..done].has(taken) }
+    invariant every at in 0..size {
+      is_taken[at] == any taken in chosen { taken.from <= at < taken.to }
+    }
+
+    invariant every one in chosen {
+      every other in chosen { one == other or not one.overlaps(other) }
+    }
+
+    invariant every earlier in ranked[..done] {
+      any taken in chosen { taken.overlaps(earlier) and taken.ranks_with(earlier) }
+    }
+
+    if is_taken[found.from..found.to].has(true) { continue }
+    prove every taken in chosen { not taken.overlaps(found) } by {
+      prove not is_taken[min(max(taken.from, found.from), found.to - 1)]
+    }
+
+    is_taken[found.from..found.to].fill(true)
+    chosen.push(found)
+  }
+
+  chosen
+}
+
+// Replaces phrases from the longest to the shortest. What's put in is never replaced again.
 pub fn replace_all(line: Str, max_words: Size, replacement: fn(Str) -> Text?) -> List<Rewrite> {
   claim cover(result, line)
   claim every rewrite in result {
@@ -127,16 +185,19 @@ pub fn replace_all(line: Str, max_words: Size, replacement: fn(Str) -> Text?) ->
   }
 
   words = line.words().list()
+  chosen = longest_first(matches_in(words, max_words, replacement), words.size)
+  by_start = Map.of(chosen, taken => (taken.from, copy taken))
   var rewrites = List<Rewrite>(), from = 0
   while from < words.size {
     invariant 0 <= from <= words.size and rewrites.is_empty() == (from == 0)
     invariant rewrites.map(rewrite => rewrite.typed.bytes).join(" ")
       == line.word_list()[..from].join(" ")
 
-    (rewrite, count) = replace_first(words[from..], max_words, replacement)
-    proof join_in_two(line.word_list(), from, from + count)
-    rewrites.push(rewrite)
-    from += count
+    taken = by_start.get(from)
+    to = taken?.to else from + 1
+    proof join_in_two(line.word_list(), from, to)
+    rewrites.push(taken?.rewrite else Rewrite { typed: words[from], sent: words[from] })
+    from = to
   }
 
   rewrites

@@ -844,3 +844,14 @@ test "what a longer phrase leaves is abbreviated, and of two as long the earlier
       == CommandResult { stdout: "#2417|M:Torlundy car park|C:man, susp tib fx|A:by NG path\n" }
   })
 }
+
+test "a local phrase overrides the region's despite an apostrophe or a soft hyphen" with scenarios {
+  callout =
+    without_grid([(:situation, "two climbers are stuck in Hell’s Lum, one with a fracture")])
+  with_tables("en,Hell's Lum,HLum\nen,frac\u{ad}ture,fracture\n", () => {
+    write_file("region.csv", "{header}en,Hell’s Lum,HL\nen,fracture,fx\n")
+    expect run_command(both_tables, input: json.encode(callout)) == CommandResult {
+      stdout: "#2417|M:Torlundy car park|S:two climbers are stuck in HLum, one with a fracture\n",
+    }
+  })
+}

@@ -335,3 +335,60 @@ test "a phrase is passed over only for one that overlaps it, and is longer or as
     }
   }
 }
+
+// Checks that two spellings are one phrase: within a table, between the tables, and in a callout.
+fn expect_same_phrase(one: Str, other: Str) {
+  expect shortened(other, ["en,{one},HL"]) == "HL"
+  expect shortened(other, ["en,{one},HL", "en,{other},HL"]) == "HL"
+  for typed in [one, other] {
+    expect with_both(typed, ["en,{one},HL"], ["en,{other},HLm"]) == "HLm"
+    expect with_both(typed, ["en,{one},HL"], ["en,{other},{other}"]) == typed
+  }
+}
+
+test "the style of an apostrophe doesn't make another phrase, but that of a dash does" {
+  for one in "'’‘ʼ".chars {
+    for other in "'’‘ʼ".chars { expect_same_phrase("Hell{one}s Lum", "Hell{other}s Lum") }
+  }
+
+  for dash in "\u{2010}\u{2011}\u{2013}\u{2212}".chars {
+    expect shortened("S{dash}bend", ["en,S-bend,SB"]) == "S{dash}bend"
+    expect with_both("S-bend", ["en,S-bend,SB"], ["en,S{dash}bend,Sbd"]) == "SB"
+  }
+}
+
+test "no invisible character makes another phrase" {
+  set_time_limit(120s)
+  for code in 0..=0x10ffff {
+    char = Char.of(u32(code)) else continue
+    if unicode.is_default_ignorable(char) { expect_same_phrase("hut", "{char}hu{char}t{char}") }
+  }
+}
+
+test "an invisible character makes no other phrase, wherever it is" {
+  unseen = each("\u{ad}", "\u{200b}", " \u{2060} ")
+  chars = "hu\u{308}tte path".char_list()
+  for at in 1..chars.size {
+    if unseen.starts_with(" ") and chars[at] != ' ' { continue }
+    texts = chars.map(char => "{char}")
+    hidden = one_line(texts[..at].join("") + unseen + texts[at..].join(""))
+    expect_same_phrase("hütte path", hidden)
+    expect_same_phrase(hidden, "hütte path")
+  }
+
+  expect with_both("hut", ["en,hut,H"], ["en,{unseen}hut{unseen},ht"]) == "ht"
+}
+
+test "what's invisible neither hides the punctuation around a phrase, nor counts as a word" {
+  unseen = "\u{200b}"
+  rows = ["en,north gully,NG", "en,gully path,GP", "en,north,N"]
+  expect shortened("{unseen}({unseen}north{unseen}),{unseen}", rows) == "{unseen}(N),{unseen}"
+  expect shortened("{unseen} north {unseen}", rows) == "{unseen} N {unseen}"
+  expect shortened("north gully {unseen} path", rows) == "NG {unseen} path"
+}
+
+test "an invisible word doesn't let shorter phrases add up to the region's abbreviation" {
+  line = "north \u{200b} gully"
+  regional: List<Str> = ["en,north,N", "en,gully,G", "en,north gully,NG"]
+  expect with_both(line, regional, ["en,north gully,X", "en,exit,X"]) == line
+}

@@ -21,7 +21,7 @@
 14. With `--trim`, each detail reaches me whole, or as its first whole clauses and `(+)`, or not at all.
 15. With `--trim`, the details that rank above the first one omitted without it still reach me whole.
 16. `--trim` never makes a callout refused, and changes nothing if nothing would be omitted.
-17. A phrase that our own table lists never reaches me as an abbreviation that only the region gives for it.
+17. A phrase that our own table lists never reaches me as an abbreviation that only the region gives for it, whatever its apostrophes or invisible characters.
 18. Without `--local-abbreviations`, the pages, the reports and the exit code are as they were before that option.
 19. Reading the parts in order, I meet no other detail of the same kind between two pieces of one detail.
 20. A phrase with an abbreviation to use is passed over only for an overlapping one with at least as many words.
@@ -46,6 +46,8 @@
 - Around a spaced number, punctuation is whatever Unicode calls that, so `-`, `*` and `#` count, but `£` and `<` don't. Two capitals aren't part of the number if punctuation or `+` sets them apart from it, as in "NN: 166 712" or "UK +44 7700".
 - Only `coordinates` and `hazards` are always sent as typed. A grid reference or a danger inside a detail may be abbreviated, or omitted with that detail.
 - A phrase matches whole words in any case, even in a name. Punctuation around it is kept, so a phrase in the table that begins or ends with punctuation never matches. A hyphenated word is one word.
+- An invisible character in or beside a phrase goes when that's abbreviated, unless punctuation comes between them. A word that has nothing else doesn't count as one.
+- As for second meanings, `ʼ` is an apostrophe but not punctuation. So at either end of a phrase it's part of that phrase, where `'`, `‘` and `’` aren't.
 - Of a phrase's safe abbreviations, the shortest is used, and only if it's shorter than the phrase. One that isn't safe is passed over with no message.
 - A phrase that's spelled out in a detail, since its abbreviation would mislead there, has no abbreviation to use in that detail. So rule 3 comes before rule 20.
 - One word of a longer abbreviation is compared only with the table's other abbreviations. So "No gly" is sent for "north gully" beside a typed "no pulse", unless the table has `en,no,no`.

@@ -49,9 +49,8 @@ fn look(text: Str) -> Text {
   for char in unicode.name_key(phrases.without_punctuation(phrases.without_invisible(text))).chars {
     match char {
       '.' | ' ' => {}
-      '‘' | '’' | '\u{2bc}' => seen.push('\'')
       '\u{2010}'..='\u{2015}' | '\u{2212}' => seen.push('-')
-      else => seen.push_char(char)
+      else => seen.push_char(phrases.with_plain_apostrophe(char))
     }
   }
 
@@ -67,7 +66,7 @@ data Abbreviation {
   is_overridden: Bool,  // it's the region's, and the local table lists its phrase
 }
 
-fn Entry.meaning(self) -> Text { phrases.key(one_line(@phrase)) }
+fn Entry.meaning(self) -> Text { phrases.key(one_line(phrases.without_invisible(@phrase))) }
 
 fn Abbreviation.new(entry: Entry, is_overridden: Bool) -> Abbreviation {
   text = one_line(entry.abbreviation)
@@ -275,7 +274,10 @@ fn Glossary.misleading_in(self, rewrites: [Rewrite]) -> Set<Text> {
   for at, rewrite in rewrites {
     // The team knows an abbreviation such as "w/o" as one word.
     shown = if rewrite.is_replaced() { copy rewrite.sent } else { phrases.spaced(rewrite.sent) }
-    for word in shown.words() { words.push(word) }
+    for word in shown.words() {
+      if not phrases.is_invisible(word) { words.push(word) }
+    }
+
     came_from.grow_to(words.size, at)
   }
 

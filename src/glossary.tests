@@ -361,7 +361,7 @@ test "no invisible character makes another phrase" {
   set_time_limit(120s)
   for code in 0..=0x10ffff {
     char = Char.of(u32(code)) else continue
-    if unicode.is_default_ignorable(char) { expect_same_phrase("hut", "{char}hu{char}t{char}") }
+    if unicode.is_default_ignorable(char) { expect_same_phrase("hell", "{char}he{char}ll{char}") }
   }
 }
 

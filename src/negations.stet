@@ -12,7 +12,7 @@ fn is_alphanumeric(char: Char) -> Bool { unicode.is_letter(char) or unicode.is_d
 // Punctuation sets a negating word apart even with no space, as in "pulse:none", except that a
 // hyphen or an apostrophe between letters makes one word of them.
 fn has_negating_word(word: Str) -> Bool {
-  key = phrases.key(phrases.spaced(word)).replace("’", "'")
+  key = phrases.folded(phrases.spaced(word)).replace("’", "'")
   unicode
     .split_where(key, char => not is_alphanumeric(char) and char is not '-' | '\'')
     .any(run => {

@@ -6,17 +6,23 @@ const joiners = "'’-\u{2010}\u{2011}"
 
 data Span { before: Str, phrase: Str, after: Str }
 
+// An invisible character goes with the phrase, unless punctuation comes between them.
 fn span_of(text: Str) -> Span {
   claim result.before.bytes + result.phrase.bytes + result.after.bytes == text.bytes
 
-  var start: Size? = none, end = 0, at = 0
+  var start: Size? = none, end = 0, after_mark = 0, at = 0
   for char in text.chars {
-    if not punctuation.chars.has(char) {
-      start = start else at
-      end = at + char.utf8_size()
+    next = at + char.utf8_size()
+    if punctuation.chars.has(char) {
+      after_mark = next
+    } else if not unicode.is_default_ignorable(char) {
+      start = start else after_mark
+      end = next
+    } else if end == at {
+      end = next
     }
 
-    at += char.utf8_size()
+    at = next
   }
 
   from = start else end
@@ -29,6 +35,14 @@ pub fn without_punctuation(text: Str) -> Str { span_of(text).phrase }
 pub fn without_invisible(text: Str) -> Text {
   if text.is_ascii() { return text }
   unicode.split_where(text, char => unicode.is_default_ignorable(char)).join("")
+}
+
+pub fn is_invisible(word: Str) -> Bool {
+  word.chars.all(char => unicode.is_default_ignorable(char))
+}
+
+pub fn with_plain_apostrophe(char: Char) -> Char {
+  if char is '‘' | '’' | '\u{2bc}' { '\'' } else { char }
 }
 
 // Whether this is a mark that sets words apart. One hyphen or apostrophe inside a word doesn't.
@@ -57,9 +71,21 @@ fn spaced_word(word: Str) -> Text {
 // The line with a space wherever only punctuation or a symbol sets two words apart.
 pub fn spaced(line: Str) -> Text { line.words().map(word => spaced_word(word)).join(" ") }
 
-// Phrases are the same if they differ only in case, or in how an accent was typed. This keeps ß
-// apart from ss, since "Maße" and "Masse" are different words.
-pub fn key(phrase: Str) -> Text { unicode.fold_simple(unicode.nfc(phrase)) }
+// Ignores case, and how an accent was typed. This keeps ß apart from ss, since "Maße" and "Masse"
+// are different words.
+pub fn folded(text: Str) -> Text { unicode.fold_simple(unicode.nfc(text)) }
+
+// Phrases are the same if they fold alike, apart from invisible characters and the style of an
+// apostrophe.
+pub fn key(phrase: Str) -> Text {
+  var seen = ""
+  for char in without_invisible(phrase).chars {
+    // An invisible word leaves two spaces.
+    if char != ' ' or not seen.ends_with(" ") { seen.push_char(with_plain_apostrophe(char)) }
+  }
+
+  folded(seen)
+}
 
 fn phrase_at(words: [Str], from: Size, count: Size) -> Text {
   without_punctuation(words[from..from + count].join(" "))
@@ -98,10 +124,9 @@ pub spec fn cover(rewrites: [Rewrite], line: Str) -> Bool {
   rewrites.map(rewrite => rewrite.typed.bytes).join(" ") == line.word_list().join(" ")
 }
 
-// A phrase that has a replacement, at the words `from..to` of a line.
-data Match { from: Size, to: Size, rewrite: Rewrite } where from < to
-
-fn Match.word_count(self) -> Int { @to - @from }
+// A phrase that has a replacement, at the words `from..to` of a line. Only those that can be seen
+// count toward `word_count`.
+data Match { from: Size, to: Size, word_count: Size, rewrite: Rewrite } where from < to
 
 // Every phrase of up to `max_words` that has a replacement.
 fn matches_in(words: [Str], max_words: Size, replacement: fn(Str) -> Text?) -> List<Match> {
@@ -114,11 +139,16 @@ fn matches_in(words: [Str], max_words: Size, replacement: fn(Str) -> Text?) -> L
 
   var matches = List<Match>()
   for from in 0..words.size {
-    for to in from + 1..=min(from + max_words, words.size) {
+    if is_invisible(words[from]) { continue }
+    var word_count: Size = 0
+    for to in from + 1..=words.size {
+      if is_invisible(words[to - 1]) { continue }
+      if word_count == max_words { break }
+      word_count += 1
       typed = words[from..to].join(" ")
       new = replacement(without_punctuation(typed)) else continue
       sent = with_phrase(typed, new)
-      matches.push(Match { from, to, rewrite: Rewrite { typed, sent } })
+      matches.push(Match { from, to, word_count, rewrite: Rewrite { typed, sent } })
     }
   }
 
@@ -129,8 +159,7 @@ spec fn Match.overlaps(self, other: Match) -> Bool { @from < other.to and other.
 
 // It has more words, or as many and starts no later.
 spec fn Match.ranks_with(self, other: Match) -> Bool {
-  @word_count() > other.word_count()
-    or (@word_count() == other.word_count() and @from <= other.from)
+  @word_count > other.word_count or (@word_count == other.word_count and @from <= other.from)
 }
 
 // Chooses among the matches in a line of `size` words.
@@ -147,7 +176,7 @@ fn longest_first(matches: [Match], size: Size) -> List<Match> {
   }
 
   var chosen = List<Match>(), is_taken = List.filled(size, false)
-  ranked = matches.sorted_by(found => (-found.word_count(), found.from))
+  ranked = matches.sorted_by(found => (-found.word_count, found.from))
   for done, found in ranked {
     invariant is_taken.size == size
     invariant every taken in chosen { ranked[..done].has(taken) }

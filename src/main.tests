@@ -855,3 +855,28 @@ test "a local phrase overrides the region's despite an apostrophe or a soft hyph
     }
   })
 }
+
+test "the warning about a long hazard shows its quotes as they were typed" with scenarios {
+  hazard = `ice in "Zero" gully and on the approach slopes too`
+  input = json.encode(without_grid([(:casualty, "man of 60")], hazards: [hazard]))
+  with_tool(() => {
+    expect run_command("", input: input) == CommandResult {
+      stdout: "#2417|M:Torlundy car park|H:{hazard}\n",
+      stderr: "omitted casualty (no room): man of 60\n"
+        + "warning: \"{hazard}\" leaves no room for a part number. Bytes to remove: 4\n",
+    }
+  })
+}
+
+test "the refusal of a long hazard shows its quotes and backslash as they were typed"
+    with scenarios {
+  hazard = `ice in "Zero" gully\Point Five and on the approach slopes`
+  with_tool(() => {
+    expect run_command("", input: json.encode(without_grid([], hazards: [hazard])))
+      == CommandResult {
+        exit_code: 1,
+        stderr: "pager: \"{hazard}\" overfills a part, together with the meeting point. "
+          + "Bytes to remove: 12\n",
+      }
+  })
+}

@@ -880,3 +880,40 @@ test "the refusal of a long hazard shows its quotes and backslash as they were t
       }
   })
 }
+
+// Checks that the warning and the refusal show an essential as an omission shows the same words.
+fn expect_shown_alike(typed: Str, is_hazard: Bool) {
+  var callout = Callout { incident: "7", meeting_point: "hut" }
+  if is_hazard { callout.hazards.push(typed) } else { callout.coordinates.push(typed) }
+  page_bytes = Callout.parse(json.encode(callout)).uncut_page().encoded().size
+  callout.details.push(Detail { kind: :note, text: typed })
+  with_tool(() => {
+    warned = run_command("--page-bytes {page_bytes}", input: json.encode(callout))
+    [omission, warning] = warned.stderr.lines() else panic("it should report two lines")
+    shown = omission.cut_text("): ").1 else panic("the note should be omitted")
+    expect warning == "warning: \"{shown}\" leaves no room for a part number. Bytes to remove: 6"
+    expect run_command("--page-bytes {page_bytes - 1}", input: json.encode(callout))
+      == CommandResult {
+        exit_code: 1,
+        stderr: "pager: \"{shown}\" overfills a part, together with the meeting point. "
+          + "Bytes to remove: 7\n",
+      }
+  })
+}
+
+test "an essential is shown as an omission would be, however it begins and ends" (
+  drawn: Text,
+  is_hazard: Bool,
+) with scenarios {
+  expect_shown_alike(each("{drawn}ice{drawn}", "\{\"{drawn}\\"), is_hazard)
+}
+
+test "an essential is shown as an omission would be, however long and in any characters"
+    with scenarios {
+  var typed = ""
+  for code in 0..0x11000 {
+    if Char.of(u32(code)) is some(char) { typed.push_char(char) }
+  }
+
+  expect_shown_alike(typed, each(true, false))
+}

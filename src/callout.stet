@@ -2,6 +2,8 @@
 part proofs/callout
 
 import json { Json }
+import printf
+import system
 import ./page { Field, Page }
 
 // The kinds of detail, from the most important to the least.
@@ -61,6 +63,12 @@ pub fn one_line(text: Str) -> Text {
 
   proof words_show_the_same(spaced)
   spaced.words().list().join(" ")
+}
+
+// The dispatcher's words in double quotes, as an omission shows them. A log's own quoting would
+// escape their quotes and backslashes, and cut them short.
+pub fn quoted(text: Str) -> LogLine {
+  system.unquoted_line("\"{printf.replace_control_chars(text)}\"")
 }
 
 // What there is to see of each text that isn't blank.

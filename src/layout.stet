@@ -1,7 +1,7 @@
 // Divides a callout into numbered parts.
 part filling, layout_terms, proofs/layout, proofs/rank
 
-import ./callout { Callout }
+import ./callout { Callout, quoted }
 import ./clauses { ClauseEnd }
 import ./page { Field, Page, escaped_size, field_size, tagged, total_size }
 import ./parts { Part, Parts, Room, copies, flag_size, gains, holds, holds_in_turn, keeps_flags }
@@ -52,8 +52,10 @@ pub Refusal is Shown {
     match self {
       :heading_too_long(excess) =>
         "the incident number and meeting point overfill a part. Bytes to remove: {excess}"
-      :essential_too_long(field, excess) =>
-        "{field.text} overfills a part, together with the meeting point. Bytes to remove: {excess}"
+      :essential_too_long(field, excess) => {
+        text = quoted(field.text)
+        "{text} overfills a part, together with the meeting point. Bytes to remove: {excess}"
+      }
     }
   }
 }

@@ -2,7 +2,7 @@
 import cli
 import io
 import printf
-import ./callout { Callout, Detail }
+import ./callout { Callout, Detail, quoted }
 import ./display
 import ./glossary { Entry, Tables }
 import ./layout { Count, Limits, Reason }
@@ -228,7 +228,7 @@ fn main() -> u8 {
   }
 
   if message.overlong is some(overlong) {
-    text = quoted_line(overlong.field.text)
+    text = quoted(overlong.field.text)
     Log.line("warning: {text} leaves no room for a part number. Bytes to remove: {overlong.excess}")
   }
 

@@ -242,7 +242,11 @@ pub fn Glossary.new(tables: Tables, callout_texts: [Text]) -> Glossary {
   Glossary { by_meaning, by_look, max_words, max_letters, max_look_size }
 }
 
-fn looks_written(typed: Str) -> Set<Text> { looks_in([typed], typed.words().count()) }
+// A phrase may span any number of invisible words, which add no look.
+fn looks_written(typed: Str) -> Set<Text> {
+  seen = phrases.without_invisible(typed)
+  looks_in([seen], seen.words().count())
+}
 
 // Whether `seen` is the look of an abbreviation whose phrase isn't in the words it came from.
 fn Glossary.is_misread(self, seen: Str, source: [Rewrite]) -> Bool {

@@ -47,6 +47,23 @@ assert (run.returncode, run.stderr) == (0, ""), run.stderr
 fields = {field for page in run.stdout.splitlines() for field in page.split("|")}
 assert all((f"N:p{n}" if n % 2 else f"N:q{n}") in fields for n in range(COUNT))
 
+# Each of 100,000 words is in several phrases, and one phrase spans 100,000 invisible words.
+rows = [f"en,{' '.join(['cold'] * n)},c{n}\n" for n in range(1, 5)]
+Path("ours.csv").write_text("language,phrase,abbreviation\n" + "".join(rows))
+texts = ["cold " * 100_000, "long " + "\u200b " * 100_000 + "phrase 7"]
+callout = {
+    "incident": "7",
+    "meeting_point": "hut",
+    "details": [{"kind": "note", "text": text} for text in texts],
+}
+
+run = subprocess.run(
+    [os.environ["PROGRAM"], *tables, "--language", "en"],
+    input=json.dumps(callout), capture_output=True, text=True, timeout=120,
+)
+assert (run.returncode, run.stderr) == (0, ""), run.stderr
+assert run.stdout.count("c4") == 25_000 and run.stdout.endswith("|N:p7\n")
+
 # One negation of 100,000 words, and many of each length around what a part can hold.
 endless = "not" + " cold" * 100_000
 texts = [f"no {n:04} {'x' * (32 + n % 14)} seen at all" for n in range(600)]

@@ -1,8 +1,7 @@
 # Notes
 
 ## Open questions
-- **Should a local row hold inside a longer regional phrase?** It doesn't, since the longest phrase wins. So with a local `en,fracture,fracture` and a regional `en,open fracture,open fx`, the team gets `open fx`.
-- **Should a local phrase that's spelled out keep its words from being abbreviated?** It doesn't, just as in one table. So with a local `en,north gully,north gully` and a regional `en,north,N`, the team gets `N gully`, unless that's the region's abbreviation for "north gully" (rule 17).
+None.
 
 ## Rules that must always hold
 1. Whichever part reaches me, it tells me the incident number and where to meet.
@@ -22,7 +21,7 @@
 15. With `--trim`, the details that rank above the first one omitted without it still reach me whole.
 16. `--trim` never makes a callout refused, and changes nothing if nothing would be omitted.
 17. A phrase that our own table lists never reaches me as an abbreviation that only the region gives for it, whatever its apostrophes or invisible characters.
-18. Without `--local-abbreviations`, the pages, the reports and the exit code are as they were before that option.
+18. Without `--local-abbreviations`, the pages, the reports and the exit code are as they were before that option. This gives way to rules 19 and 20, and to the rules on where a cut's clauses end, which phrases are the same, and how a long coordinate or hazard is shown.
 19. Reading the parts in order, I meet no other detail of the same kind between two pieces of one detail.
 20. A phrase with an abbreviation to use is passed over only for an overlapping one with at least as many words.
 
@@ -55,6 +54,8 @@
 - A meaning in another language isn't a second meaning.
 - A language's name is compared ignoring case, invisible characters and the spaces around it. One with no abbreviations gets a warning and unabbreviated pages.
 - A second meaning may be in either table, even in a regional row that the local table overrides, since a reader may know that row.
+- A longer regional phrase wins over a local one inside it or overlapping it. So with a local `en,fracture,fracture` and a regional `en,open fracture,open fx`, the team gets `open fx`.
+- A local phrase that's spelled out may still have its words abbreviated. So with a local `en,north gully,north gully` and a regional `en,north,N`, the team gets `N gully`, unless that's the region's abbreviation for "north gully" (rule 17).
 - If none of a phrase's local abbreviations is safe, the region's isn't used instead.
 - Trouble with either table means that neither is used, by rules 10 and 17. The one warning is about the first trouble, and the regional table is read first.
 - A callout waits for each table until the read ends, however long that takes.

@@ -1,4 +1,5 @@
 # Reviews
+Each review describes the commit that it names. Since then, bugs 1 and 2 and gaps 3 and 15 have been fixed, and the owner has made gaps 1 and 2 rules (see NOTES.md).
 
 ## 2027-01-08, of commit dccb098
 

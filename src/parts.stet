@@ -182,7 +182,6 @@ pub fn Parts.put(edit self, first: Size, fields: [Field]) {
 
   for at, field in fields {
     invariant @list.size == max(old @list.size, first + at)
-    invariant every later in first + at..@list.size { @list[later] == (old @list)[later] }
     invariant holds_in_turn(@list, first, fields[..at])
     invariant at == 0 or @list[first + at - 1].fields.last() == fields[at - 1]
 

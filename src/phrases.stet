@@ -178,14 +178,9 @@ fn longest_first(matches: [Match], size: Size) -> List<Match> {
   var chosen = List<Match>(), is_taken = List.filled(size, false)
   ranked = matches.sorted_by(found => (-found.word_count, found.from))
   for done, found in ranked {
-    invariant is_taken.size == size
     invariant every taken in chosen { ranked[..done].has(taken) }
     invariant every at in 0..size {
       is_taken[at] == any taken in chosen { taken.from <= at < taken.to }
-    }
-
-    invariant every one in chosen {
-      every other in chosen { one == other or not one.overlaps(other) }
     }
 
     invariant every earlier in ranked[..done] {

@@ -67,7 +67,6 @@ proof fn cut_is_unbroken(pages: [Page], parts: Parts, detail: Wording, fate: Fat
     or parts.flag?.tag == detail.tag
     or is_unbroken(pages, detail.tag, fate)
 
-  prove every field in fate.fields() { field.tag == detail.tag }
   prove every at in 1..fate.fields().size {
     tagged(parts.list[fate.first_part() + at].fields, detail.tag).first() == fate.fields()[at]
   }

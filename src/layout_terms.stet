@@ -68,6 +68,7 @@ pub spec fn is_unbroken(pages: [Page], tag: Char, fate: Fate) -> Bool {
 
 // That holds of each detail whose tag isn't a heading's or the flag's.
 pub spec fn are_unbroken(pages: [Page], details: [Wording], fates: [Fate]) -> Bool {
+  opaque
   fates.size == details.size and every at, detail in details {
     detail.tag is 'P' | 'M' | 'X' or is_unbroken(pages, detail.tag, fates[at])
   }

@@ -917,3 +917,116 @@ test "an essential is shown as an omission would be, however long and in any cha
 
   expect_shown_alike(typed, each(true, false))
 }
+
+test "a callout that fits is tidied and escaped, but not ranked or abbreviated" with scenarios {
+  details: List<(Kind, Text)> = [
+    (:note, "gate a|b"),
+    (:weather, " "),
+    (:casualty, "ankle\n  fracture"),
+  ]
+  input = json.encode(without_grid(details, hazards: [`ice\snow`]))
+  with_tool(() => {
+    write_file("team.csv", "{header}en,fracture,fx\n")
+    expect run_command(in_english, input: input) == CommandResult {
+      stdout: `#2417|M:Torlundy car park|H:ice\\snow|N:gate a\|b|C:ankle fracture` + "\n",
+    }
+  })
+}
+
+test "an abbreviation that looks like another, or like a typed word, isn't used" with scenarios {
+  input = json.encode(without_grid([
+    (:access, "north bank of the stream, no helicopter"),
+    (:equipment, "one stretcher"),
+  ]))
+  with_tool(() => {
+    write_file(
+      "team.csv",
+      "{header}en,stretcher,str\nen,stream,Str.\nen,north,No\nen,helicopter,heli\n",
+    )
+    expect run_command(in_english, input: input) == CommandResult {
+      stdout: "#2417|M:Torlundy car park|A:north bank of the stream, no heli|E:one stretcher\n",
+    }
+  })
+}
+
+test "a phrase is spelled out only in the detail where it would mislead" with scenarios {
+  input = json.encode(without_grid([
+    (:access, "north east ridge path"),
+    (:weather, "wind north, approximately 40 mph"),
+  ]))
+  with_tool(() => {
+    write_file(
+      "team.csv",
+      "{header}en,north,N\nen,east,E\nen,no entry,NE\nen,approximately,approx\n",
+    )
+    expect run_command(in_english, input: input) == CommandResult {
+      stdout: "#2417|M:Torlundy car park|A:north east ridge path|W:wind N, approx 40 mph\n",
+    }
+  })
+}
+
+test "an overridden regional row still gives a second meaning" with scenarios {
+  input = json.encode(without_grid([
+    (:casualty, "man of 45, suspected ankle fracture"),
+    (:equipment, "one long fixed rope"),
+  ]))
+  with_tables("en,fracture,frac\nen,fixed rope,fx\n", () => {
+    write_file("region.csv", "{header}en,fracture,fx\nen,suspected,susp\n")
+    expect run_command(both_tables, input: input) == CommandResult {
+      stdout: "#2417|M:Torlundy car park|C:man of 45, susp ankle frac|E:one long fixed rope\n",
+    }
+  })
+}
+
+test "a blank local abbreviation rules out both tables" with scenarios {
+  input = json.encode(without_grid([
+    (:casualty, "man of 45, suspected ankle fracture"),
+    (:equipment, "stretcher and oxygen"),
+  ]))
+  with_tables("en,stretcher,strch\nen,fracture,\n", () => {
+    write_file("region.csv", "{header}en,fracture,fx\nen,suspected,susp\n")
+    expect run_command(both_tables, input: input) == CommandResult {
+      stdout: "#2417|P:1/2|M:Torlundy car park|C:man of 45, suspected ankle fracture\n"
+        + "#2417|P:2/2|M:Torlundy car park|E:stretcher and oxygen\n",
+      stderr: "warning: no abbreviations were used: "
+        + "\"abbreviation: can't be blank, on line 3\" (the local table)\n",
+    }
+  })
+}
+
+test "past the limit on parts, a detail may fill a gap that the hazards leave" with scenarios {
+  callout = without_grid([(:casualty, "man of 45, very cold"), (:weather, "fog")], hazards: [
+    "rockfall in the north gully",
+    "cornice on the summit ridge",
+  ])
+  input = json.encode(Callout { ..callout, coordinates: ["NN 16210 71830"] })
+  with_tool(() => {
+    expect run_command("--max-parts 1", input: input) == CommandResult {
+      stdout: "#2417|P:1/2|M:Torlundy car park|G:NN 16210 71830|H:rockfall in the north gully\n"
+        + "#2417|P:2/2|M:Torlundy car park|H:cornice on the summit ridge|W:fog\n",
+      stderr: "omitted casualty (no room): man of 45, very cold\n"
+        + "warning: the coordinates and hazards took 2 parts\n",
+    }
+  })
+}
+
+test "a link that no part can hold costs its detail, and no other" with scenarios {
+  note = "see https://example.org/incident/2417/photos/north-gully.jpg"
+  input = json.encode(without_grid([(:casualty, "man of 60"), (:note, note), (:weather, "fog")]))
+  with_tool(() => {
+    expect run_command("", input: input) == CommandResult {
+      stdout: "#2417|M:Torlundy car park|C:man of 60|W:fog\n",
+      stderr: "omitted note (a word is too long): {note}\n",
+    }
+  })
+}
+
+test "a misspelled name prints no page, and ends with 2" with scenarios {
+  input = `{"incident": "2417", "meeting_point": "Torlundy car park", "hazard": ["rockfall"]}`
+  with_tool(() => {
+    expect run_command("", input: input) == CommandResult {
+      exit_code: 2,
+      stderr: "pager: callout: line 1: hazard isn't allowed here. Did you mean hazards?\n",
+    }
+  })
+}

@@ -12,6 +12,13 @@ pub type Count = Int where it >= 1
 // Details never add a part beyond `max_parts`, but coordinates and hazards may.
 pub data Limits { page_bytes: Count, max_parts: Count? = none }
 
+// How many of the planned parts the details may fill.
+fn Limits.parts_for_details(self, planned_parts: Int) -> Int {
+  claim result == allowed_parts(self, planned_parts)
+
+  min(planned_parts, @max_parts else planned_parts)
+}
+
 pub type Reason = word_too_long | no_room
 
 // A detail's first clauses, up to `end`.
@@ -38,9 +45,9 @@ fn Fate.portion(self) -> Int {
 
 pub data Layout {
   pages: List<Page>,
-  fates: List<Fate>,  // one for each detail, in the order that the details were given
-  most: Int,          // each part left room for the number of this many
-  flag: Field?,       // it's on the pages that had room for it
+  fates: List<Fate>,   // one for each detail, in the order that the details were given
+  planned_parts: Int,  // 1, 9, 99 and so on: each part left room for a number up to this
+  flag: Field?,        // it's on the pages that had room for it
 }
 
 fn Layout.ran_out_of_room(self) -> Bool { @fates.has(:omitted(:no_room)) }
@@ -122,20 +129,20 @@ pub fn too_long_to_number(callout: Callout, limits: Limits) -> Overlong? {
   Overlong { field, excess }
 }
 
-// Returns none if they don't fit in `most` parts.
-fn place_essentials(callout: Callout, limits: Limits, most: Int) -> Parts? {
-  proved require most >= 1
-  claim if essentials_fit(callout, limits, most) { result is not none }
+// Returns none if they don't fit in `planned_parts`.
+fn place_essentials(callout: Callout, limits: Limits, planned_parts: Int) -> Parts? {
+  proved require planned_parts >= 1
+  claim if essentials_fit(callout, limits, planned_parts) { result is not none }
   claim if result is some(parts) {
-    parts.room == capacity(callout, limits, most)
+    parts.room == capacity(callout, limits, planned_parts)
       and parts.flag is none
-      and parts.list.size <= min(most, callout.essential_fields().size + 1)
+      and parts.list.size <= min(planned_parts, callout.essential_fields().size + 1)
       and every field in callout.essential_fields() { holds(parts.list, field) }
   }
 
   claim if result is some(parts) { gains([], parts.list, callout.essential_fields()) }
 
-  var parts = Parts(try Room.of(room(callout, limits, most)))
+  var parts = Parts(try Room.of(room(callout, limits, planned_parts)))
   essentials = callout.essentials()
   for at, field in essentials {
     invariant every placed in essentials[..at] { holds(parts.list, placed) }
@@ -144,7 +151,7 @@ fn place_essentials(callout: Callout, limits: Limits, most: Int) -> Parts? {
     invariant parts.list[0].free >= parts.room - total_size(essentials[..at])
     invariant parts.list[0].cut_piece is none
 
-    parts.put(try parts.find_room(field, most), [field])
+    parts.put(try parts.find_room(field, planned_parts), [field])
   }
 
   parts
@@ -191,15 +198,16 @@ fn numbered_pages(callout: Callout, parts: Parts) -> List<Page> {
   pages
 }
 
-// Lays the callout out in at most `most` parts. Returns none if its essentials don't fit in those.
+// Lays the callout out in at most `planned_parts`. Returns none if its essentials don't fit in
+// those.
 fn attempt(
   callout: Callout,
   details: [Wording],
   limits: Limits,
-  most: Int,
+  planned_parts: Int,
   trims: Bool,
 ) -> Layout? {
-  proved require most >= 1
+  proved require planned_parts >= 1
   claim if result is some(layout) { delivers(layout.pages, callout) }
   claim if result is some(layout) {
     accounts_for(layout.pages, callout, details, layout.fates, layout.flag)
@@ -207,47 +215,54 @@ fn attempt(
 
   claim if result is some(layout) { are_unbroken(layout.pages, details, layout.fates) }
   claim if result is some(layout) { layout.marks_what_is_missing(details, trims) }
-  claim if result is some(layout) { layout.pages.size <= most and layout.most == most }
   claim if result is some(layout) {
-    total = if layout.pages.size == 1 { 1 } else { most }
+    layout.pages.size <= planned_parts and layout.planned_parts == planned_parts
+  }
+
+  claim if result is some(layout) {
+    total = if layout.pages.size == 1 { 1 } else { planned_parts }
     cut_safely(details, layout.fates, capacity(callout, limits, total), layout.flag)
   }
 
   claim if result is some(layout) { are_numbered_and_fit(layout.pages, limits) }
   claim if result is some(layout) {
-    keeps_to_limit(layout.pages.size, essential_parts(callout, limits, most), limits)
+    keeps_to_limit(layout.pages.size, essential_parts(callout, limits, planned_parts), limits)
   }
 
-  claim if essentials_fit(callout, limits, most) { result is not none }
-  claim (result is not none) == places_essentials(callout, limits, most)
+  claim if essentials_fit(callout, limits, planned_parts) { result is not none }
+  claim (result is not none) == places_essentials(callout, limits, planned_parts)
   claim if result is some(layout) {
-    are_as_placed(layout.fates, callout, details, limits, most, trims)
+    are_as_placed(layout.fates, callout, details, limits, planned_parts, trims)
   }
 
-  claim if result is some(layout) { sends_as_many(callout, details, limits, most, layout.fates) }
+  claim if result is some(layout) {
+    sends_as_many(callout, details, limits, planned_parts, layout.fates)
+  }
+
   claim if result is some(layout) and not trims {
-    goes_by_rank(callout, details, limits, most, layout.fates)
-      and sends_no_more(callout, details, limits, most, layout.fates)
+    goes_by_rank(callout, details, limits, planned_parts, layout.fates)
+      and sends_no_more(callout, details, limits, planned_parts, layout.fates)
   }
 
   claim if result is some(layout) and layout.ran_out_of_room() {
     callout.essential_fields().size + parts_for_words(details)
-      >= min(most, limits.max_parts else most)
+      >= allowed_parts(limits, planned_parts)
   }
 
-  claim if result is some(layout) and each_fits_whole(details, capacity(callout, limits, most)) {
+  claim if result is some(layout)
+      and each_fits_whole(details, capacity(callout, limits, planned_parts)) {
     sends_first(layout.fates, details.size)
       or ((trims or layout.ran_out_of_room())
-        and ample_parts(callout, details) > min(most, limits.max_parts else most))
+        and ample_parts(callout, details) > allowed_parts(limits, planned_parts))
   }
 
-  var parts = try place_essentials(callout, limits, most)
-  fates = place_details(edit parts, details, min(most, limits.max_parts else most), trims)
-  proof placing_goes_by_rank(callout, details, limits, most, trims, fates)
+  var parts = try place_essentials(callout, limits, planned_parts)
+  fates = place_details(edit parts, details, limits.parts_for_details(planned_parts), trims)
+  proof placing_goes_by_rank(callout, details, limits, planned_parts, trims, fates)
   prove every field in callout.essential_fields() { holds(parts.list, field) }
   pages = numbered_pages(callout, parts)
   prove are_unbroken(pages, details, fates) by { cuts_are_unbroken(pages, parts, details, fates) }
-  Layout { pages, fates, most, flag: parts.flag }
+  Layout { pages, fates, planned_parts, flag: parts.flag }
 }
 
 // The better layout carries more of the most important detail on which they differ.
@@ -262,23 +277,23 @@ fn Layout.beats(self, other: Layout) -> Bool {
   @fates.map(fate => fate.portion()) > other.fates.map(fate => fate.portion())
 }
 
-// The most parts that a wider part number than that of `most` allows for.
-fn wider_most(most: Int) -> Int {
-  claim result == next_most(most)
+// How many parts to plan for next. It's the most that a part number with one more digit can count.
+fn wider_plan(planned_parts: Int) -> Int {
+  claim result == next_plan(planned_parts)
 
-  if most == 1 { 9 } else { most * 10 + 9 }
+  if planned_parts == 1 { 9 } else { planned_parts * 10 + 9 }
 }
 
-// Whether the limit on parts rules out a wider part number than that of `most`. One takes room, and
-// so may spread the essentials past the limit.
-fn is_at_limit(callout: Callout, limits: Limits, most: Int) -> Bool {
-  proved require most >= 1
-  claim result or essentials_keep_to_limit(callout, limits, next_most(most))
+// Whether the limit on parts rules out a wider part number than that of `planned_parts`. One takes
+// room, and so may spread the essentials past the limit.
+fn is_at_limit(callout: Callout, limits: Limits, planned_parts: Int) -> Bool {
+  proved require planned_parts >= 1
+  claim result or essentials_keep_to_limit(callout, limits, next_plan(planned_parts))
 
   max_parts = limits.max_parts else return false
-  if most >= max_parts { return true }
+  if planned_parts >= max_parts { return true }
   if callout.essentials().size < max_parts { return false }
-  wider = place_essentials(callout, limits, wider_most(most)) else return true
+  wider = place_essentials(callout, limits, wider_plan(planned_parts)) else return true
   wider.list.size > max_parts
 }
 
@@ -293,7 +308,7 @@ fn enough_parts(callout: Callout, details: [Wording]) -> Int {
 // the clauses before it may need them.
 fn Layout.wants_more_parts(self, callout: Callout, details: [Wording], trims: Bool) -> Bool {
   if not trims { return @ran_out_of_room() }
-  @fates.any(fate => fate is not :sent(_, _)) and @most < enough_parts(callout, details)
+  @fates.any(fate => fate is not :sent(_, _)) and @planned_parts < enough_parts(callout, details)
 }
 
 // Lays out the callout's essentials, and then `details`, which are in order of importance.
@@ -314,8 +329,9 @@ pub fn lay_out(
   claim if succeeds { are_unbroken(result.pages, details, result.fates) }
   claim if succeeds { result.marks_what_is_missing(details, trims) }
   claim if succeeds {
-    one_part =
-      part_room(callout, details, limits, result.most, result.pages.size, result.fates, trims)
+    one_part = part_room(
+      callout, details, limits, result.planned_parts, result.pages.size, result.fates, trims,
+    )
     cut_safely(details, result.fates, one_part, result.flag)
   }
 
@@ -331,13 +347,14 @@ pub fn lay_out(
   }
 
   claim if succeeds {
-    are_as_placed(result.fates, callout, details, limits, result.most, trims)
+    are_as_placed(result.fates, callout, details, limits, result.planned_parts, trims)
   }
 
   // Together, these two say that details which are all sent by themselves are sent whatever
   // follows.
   claim if succeeds and not trims and sends_first(result.fates, details.size) {
-    will_send_all(callout, details, limits, 1) and sends_all(callout, details, limits, result.most)
+    will_send_all(callout, details, limits, 1)
+      and sends_all(callout, details, limits, result.planned_parts)
   }
 
   claim every count in 0..=details.size {
@@ -348,8 +365,8 @@ pub fn lay_out(
 
   // And these two say that trimming costs none of the details before the first omission.
   claim if succeeds and not trims {
-    is_compared(callout, details, limits, result.most)
-      and sends_no_more(callout, details, limits, result.most, result.fates)
+    is_compared(callout, details, limits, result.planned_parts)
+      and sends_no_more(callout, details, limits, result.planned_parts, result.fates)
   }
 
   claim every other: Int {
@@ -360,32 +377,32 @@ pub fn lay_out(
 
   claim every other: Int {
     if succeeds and result.flag is not none and is_compared(callout, details, limits, other) {
-      is_preferred(callout, details, limits, result.most, result.fates, other)
+      is_preferred(callout, details, limits, result.planned_parts, result.fates, other)
     }
   }
 
-  var best: Layout? = none, most = 1
+  var best: Layout? = none, planned_parts = 1
   loop {
-    invariant is_width(most)
-    invariant is_compared(callout, details, limits, most)
+    invariant is_width(planned_parts)
+    invariant is_compared(callout, details, limits, planned_parts)
     invariant will_place_essentials(callout, limits, 1)
-      == (best is not none or will_place_essentials(callout, limits, most))
-    invariant if best is some(kept) { kept.most < most }
-    invariant if trims { is_best_below(callout, details, limits, most, best) }
+      == (best is not none or will_place_essentials(callout, limits, planned_parts))
+    invariant if best is some(kept) { kept.planned_parts < planned_parts }
+    invariant if trims { is_best_below(callout, details, limits, planned_parts, best) }
     invariant if has_ample_room(callout, details, limits) {
       (best is some(kept) and sends_first(kept.fates, details.size))
-        or capacity(callout, limits, most)
+        or capacity(callout, limits, planned_parts)
           >= capacity(callout, limits, ample_parts(callout, details))
     }
 
-    invariant if will_send_all(callout, details, limits, most)
+    invariant if will_send_all(callout, details, limits, planned_parts)
         or (best is some(kept) and sends_first(kept.fates, details.size)) {
       trims or will_send_all(callout, details, limits, 1)
     }
 
     invariant every count in 0..=details.size {
       if not trims and will_send_all(callout, details[..count], limits, 1) {
-        will_send_all(callout, details[..count], limits, most)
+        will_send_all(callout, details[..count], limits, planned_parts)
           or (best is some(kept) and sends_first(kept.fates, count))
       }
     }
@@ -395,40 +412,46 @@ pub fn lay_out(
         kept.pages.size <= max_parts and essential_parts(callout, limits, 1) <= max_parts
       }
     } else {
-      essential_parts(callout, limits, most) == essential_parts(callout, limits, 1)
+      essential_parts(callout, limits, planned_parts) == essential_parts(callout, limits, 1)
     }
 
     invariant if best is some(kept) {
-      one_part = part_room(callout, details, limits, kept.most, kept.pages.size, kept.fates, trims)
+      one_part =
+        part_room(callout, details, limits, kept.planned_parts, kept.pages.size, kept.fates, trims)
       cut_safely(details, kept.fates, one_part, kept.flag)
     }
 
-    invariant follows_narrower(callout, details, limits, most, trims, best)
-    invariant if best is not none { essentials_keep_to_limit(callout, limits, most) }
-    invariant if essentials_fit(callout, limits, 1) { most == 1 or best is not none }
+    invariant follows_narrower(callout, details, limits, planned_parts, trims, best)
+    invariant if best is not none { essentials_keep_to_limit(callout, limits, planned_parts) }
+    invariant if essentials_fit(callout, limits, 1) { planned_parts == 1 or best is not none }
     invariant if can_be_paged(callout, limits) and best is none {
-      digit_count(most) <= digit_count(callout.essential_fields().size)
+      digit_count(planned_parts) <= digit_count(callout.essential_fields().size)
     }
 
-    proof more_digits_than_nines(most, callout.essential_fields().size)
-    proof more_digits_than_nines(most, ample_parts(callout, details))
-    tried = attempt(callout, details, limits, most, trims)
-    proof if not trims { first_details_go_on(callout, details, limits, most, tried) }
+    proof more_digits_than_nines(planned_parts, callout.essential_fields().size)
+    proof more_digits_than_nines(planned_parts, ample_parts(callout, details))
+    tried = attempt(callout, details, limits, planned_parts, trims)
+    proof if not trims {
+      first_details_go_on(callout, details, limits, planned_parts, tried)
+    }
+
     if tried is some(layout) {
       proof room_of_better_layout(callout, details, limits, trims, layout, best)
       better = if best is some(earlier) and not layout.beats(earlier) { earlier } else { layout }
 
       // Without this step, the claims about trimming take a long search.
       prove if trims {
-        is_best_below(callout, details, limits, next_most(most), better)
+        is_best_below(callout, details, limits, next_plan(planned_parts), better)
       }
 
       wants_more = layout.wants_more_parts(callout, details, trims)
-      if not wants_more or is_at_limit(callout, limits, most) { return better }
+      if not wants_more or is_at_limit(callout, limits, planned_parts) { return better }
       best = better
     }
 
-    most = wider_most(most)
-    if refusal(callout, room(callout, limits, most)) is some(why) { return best else fail why }
+    planned_parts = wider_plan(planned_parts)
+    if refusal(callout, room(callout, limits, planned_parts)) is some(why) {
+      return best else fail why
+    }
   }
 }

@@ -166,10 +166,10 @@ pub spec fn are_as_placed(
   callout: Callout,
   details: [Wording],
   limits: Limits,
-  most: Int,
+  planned_parts: Int,
   trims: Bool,
 ) -> Bool {
-  attempted(callout, details, limits, most, trims) is some(done) and done.fates == fates
+  attempted(callout, details, limits, planned_parts, trims) is some(done) and done.fates == fates
 }
 
 // For each detail, how many of its words are sent, with all of them counting as most.
@@ -183,21 +183,21 @@ spec fn portions(fates: [Fate]) -> [Int] {
   })
 }
 
-// What one of `total` parts could hold, if they left room for the number of `most`. That's their
-// capacity, with one exception. The callout ran out of room in 9 parts, or 99 and so on, and these
-// are no more parts than that, yet send a more important detail. Then the wider number counts.
-// With trimming, it counts if they carry more than the narrower layout does.
+// What one of `total` parts could hold, if they left room for the number of `planned_parts`. That's
+// their capacity, with one exception. The callout ran out of room in 9 parts, or 99 and so on, and
+// these are no more parts than that, yet send a more important detail. Then the wider number
+// counts. With trimming, it counts if they carry more than the narrower layout does.
 pub spec fn part_room(
   callout: Callout,
   details: [Wording],
   limits: Limits,
-  most: Int,
+  planned_parts: Int,
   total: Int,
   fates: [Fate],
   trims: Bool,
 ) -> Int {
   opaque
-  fewer = most / 10
+  fewer = planned_parts / 10
   packs_better = if attempted(callout, details, limits, fewer, trims) is some(narrower) {
     (trims or narrower.fates.has(:omitted(:no_room))) and portions(fates) > portions(narrower.fates)
   } else {
@@ -207,7 +207,7 @@ pub spec fn part_room(
   capacity(
     callout,
     limits,
-    if is_all_nines(fewer) and 1 < total <= fewer and packs_better { most } else { total },
+    if is_all_nines(fewer) and 1 < total <= fewer and packs_better { planned_parts } else { total },
   )
 }
 
@@ -273,13 +273,22 @@ pub spec fn has_number(page: Page, number: Int, total: Int) -> Bool {
 }
 
 // How many parts the essentials take beside the narrowest part number that they can have, from
-// that of `most` parts on.
-spec fn essential_parts(callout: Callout, limits: Limits, most: Int) -> Int {
-  decreases max(Int.max_value() + 1 - most, 0)
+// that of `planned_parts` on.
+spec fn essential_parts(callout: Callout, limits: Limits, planned_parts: Int) -> Int {
+  decreases max(Int.max_value() + 1 - planned_parts, 0)
 
-  if not 1 <= most <= Int.max_value() { return 0 }
-  if place_essentials(callout, limits, most) is some(parts) { return parts.list.size }
-  essential_parts(callout, limits, next_most(most))
+  if not 1 <= planned_parts <= Int.max_value() { return 0 }
+  if place_essentials(callout, limits, planned_parts) is some(parts) { return parts.list.size }
+  essential_parts(callout, limits, next_plan(planned_parts))
+}
+
+// The details may fill the planned parts, as far as the limit.
+spec fn allowed_parts(limits: Limits, planned_parts: Int) -> Int {
+  if limits.max_parts is some(max_parts) and max_parts < planned_parts {
+    max_parts
+  } else {
+    planned_parts
+  }
 }
 
 // Details add to the `needed` parts only as far as the limit.
@@ -288,12 +297,12 @@ spec fn keeps_to_limit(total: Int, needed: Int, limits: Limits) -> Bool {
   if needed > max_parts { total == needed } else { total <= max_parts }
 }
 
-// Beside the part number of `most` parts, they won't take more than the limit.
-spec fn essentials_keep_to_limit(callout: Callout, limits: Limits, most: Int) -> Bool {
+// Beside the part number of `planned_parts`, they won't take more than the limit.
+spec fn essentials_keep_to_limit(callout: Callout, limits: Limits, planned_parts: Int) -> Bool {
   max_parts = limits.max_parts else return true
   callout.essential_fields().size < max_parts
-    or (1 <= most <= Int.max_value()
-      and place_essentials(callout, limits, most) is some(parts)
+    or (1 <= planned_parts <= Int.max_value()
+      and place_essentials(callout, limits, planned_parts) is some(parts)
       and parts.list.size <= max_parts)
 }
 
@@ -303,44 +312,51 @@ pub spec fn parts_for_words(details: [Wording]) -> Int {
 }
 
 // It's 1, for the single page, or the most parts that some width of part number allows for.
-spec fn is_width(most: Int) -> Bool { most == 1 or is_all_nines(most) }
+spec fn is_width(planned_parts: Int) -> Bool { planned_parts == 1 or is_all_nines(planned_parts) }
 
-// Neither the essentials nor the limit on parts rule out the next width after that of `most`.
-spec fn may_widen(callout: Callout, limits: Limits, most: Int) -> Bool {
-  if not 1 <= most <= Int.max_value() { return false }
-  each_fits(callout.essential_fields(), capacity(callout, limits, next_most(most)))
-    and (not places_essentials(callout, limits, most) or not is_at_limit(callout, limits, most))
+// Neither the essentials nor the limit on parts rule out the next width after that of
+// `planned_parts`.
+spec fn may_widen(callout: Callout, limits: Limits, planned_parts: Int) -> Bool {
+  if not 1 <= planned_parts <= Int.max_value() { return false }
+  each_fits(callout.essential_fields(), capacity(callout, limits, next_plan(planned_parts)))
+    and (not places_essentials(callout, limits, planned_parts)
+      or not is_at_limit(callout, limits, planned_parts))
 }
 
-// One of the attempts, from the one at `most` parts on, has room for the essentials.
-pub spec fn will_place_essentials(callout: Callout, limits: Limits, most: Int) -> Bool {
-  decreases max(Int.max_value() + 1 - most, 0)
+// One of the attempts, from the one at `planned_parts` on, has room for the essentials.
+pub spec fn will_place_essentials(callout: Callout, limits: Limits, planned_parts: Int) -> Bool {
+  decreases max(Int.max_value() + 1 - planned_parts, 0)
 
-  places_essentials(callout, limits, most)
-    or (may_widen(callout, limits, most)
-      and will_place_essentials(callout, limits, next_most(most)))
+  places_essentials(callout, limits, planned_parts)
+    or (may_widen(callout, limits, planned_parts)
+      and will_place_essentials(callout, limits, next_plan(planned_parts)))
 }
 
 // The limits allow this width of part number, and the last width hadn't a part for every word.
-pub spec fn is_compared(callout: Callout, details: [Wording], limits: Limits, most: Int) -> Bool {
-  is_width(most)
-    and most / 10 <= callout.essential_fields().size + parts_for_words(details)
-    and every fewer in 1..most {
+pub spec fn is_compared(
+  callout: Callout,
+  details: [Wording],
+  limits: Limits,
+  planned_parts: Int,
+) -> Bool {
+  is_width(planned_parts)
+    and planned_parts / 10 <= callout.essential_fields().size + parts_for_words(details)
+    and every fewer in 1..planned_parts {
       if is_width(fewer) { may_widen(callout, limits, fewer) }
     }
 }
 
-// The layout for `most` parts has these fates. It carries more than the trimmed one for `other`
+// The layout for `planned_parts` has these fates. It carries more than the trimmed one for `other`
 // parts, or else as much and is no wider.
 pub spec fn is_preferred(
   callout: Callout,
   details: [Wording],
   limits: Limits,
-  most: Int,
+  planned_parts: Int,
   fates: [Fate],
   other: Int,
 ) -> Bool {
   rival = attempted(callout, details, limits, other, trims: true) else return true
   portions(fates) > portions(rival.fates)
-    or (portions(fates) == portions(rival.fates) and most <= other)
+    or (portions(fates) == portions(rival.fates) and planned_parts <= other)
 }

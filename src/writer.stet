@@ -19,7 +19,7 @@ pub spec data Account {
   details: List<Detail> = [],
   wordings: List<Wording> = [],
   fates: List<Fate> = [],
-  most: Int = 1,  // each part left room for the number of this many
+  planned_parts: Int = 1,  // each part left room for a number up to this
   flag: Field? = none,
 }
 
@@ -203,10 +203,10 @@ pub fn write(
 
   // No other width of part number carries more once it's trimmed, and no narrower one as much.
   claim if succeeds and result.account.flag is not none {
-    Account { wordings, fates, most, .. } = result.account
+    Account { wordings, fates, planned_parts, .. } = result.account
     every other: Int {
       if layout.is_compared(callout, wordings, limits, other) {
-        layout.is_preferred(callout, wordings, limits, most, fates, other)
+        layout.is_preferred(callout, wordings, limits, planned_parts, fates, other)
       }
     }
   }
@@ -246,15 +246,16 @@ pub fn write(
   // On those pages, a negation that one part could hold is never divided. Nor is a spaced number,
   // unless a negation begins or ends inside it.
   claim if succeeds and is_long {
-    Account { wordings, fates, most, flag, .. } = result.account
-    one_part = layout.part_room(callout, wordings, limits, most, result.pages.size, fates, trims)
+    Account { wordings, fates, planned_parts, flag, .. } = result.account
+    one_part =
+      layout.part_room(callout, wordings, limits, planned_parts, result.pages.size, fates, trims)
     layout.cut_safely(wordings, fates, one_part, flag)
   }
 
   // A detail that has its place on the parts is never withdrawn.
   claim if succeeds and is_long {
-    Account { wordings, fates, most, .. } = result.account
-    layout.are_as_placed(fates, callout, wordings, limits, most, trims)
+    Account { wordings, fates, planned_parts, .. } = result.account
+    layout.are_as_placed(fates, callout, wordings, limits, planned_parts, trims)
   }
 
   // There's a warning for each detail that has a negation divided, and for no other.
@@ -287,7 +288,7 @@ pub fn write(
     glossary.local_comes_first(safe, abbreviations, callout.texts(), safe.shorten(detail.text))
   }
 
-  Layout { pages, fates, most, flag } = layout.lay_out(callout, wordings, limits, trims)
+  Layout { pages, fates, planned_parts, flag } = layout.lay_out(callout, wordings, limits, trims)
   prove every count in 0..=wordings.size {
     if layout.lay_out(callout, wordings[..count], limits) returns alone {
       if layout.sends_first(alone.fates, count) { layout.sends_first(fates, count) }
@@ -306,7 +307,7 @@ pub fn write(
   }
 
   lacks_flag = flag is some(field) and not pages.any(page => page.fields.has(field))
-  spec account = Account { details, wordings, fates, most, flag }
+  spec account = Account { details, wordings, fates, planned_parts, flag }
   Message {
     pages,
     omissions,

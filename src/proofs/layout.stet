@@ -77,17 +77,17 @@ spec fn goes_whole(fate: Fate, has_spare_part: Bool) -> Bool {
   fate is :sent(_, _) or (fate is not :omitted(:word_too_long) and not has_spare_part)
 }
 
-// The attempt before the one at `most` parts ran out of room, unless it trimmed, and `best` is at
-// least as good as it.
+// The attempt before the one at `planned_parts` ran out of room, unless it trimmed, and `best` is
+// at least as good as it.
 spec fn follows_narrower(
   callout: Callout,
   details: [Wording],
   limits: Limits,
-  most: Int,
+  planned_parts: Int,
   trims: Bool,
   best: Layout?,
 ) -> Bool {
-  narrower = attempted(callout, details, limits, most / 10, trims) else return true
+  narrower = attempted(callout, details, limits, planned_parts / 10, trims) else return true
   (trims or narrower.fates.has(:omitted(:no_room)))
     and best is some(kept)
     and portions(kept.fates) >= portions(narrower.fates)
@@ -103,22 +103,22 @@ proof fn room_of_better_layout(
   layout: Layout,
   best: Layout?,
 ) {
-  spec most = layout.most
+  spec planned_parts = layout.planned_parts
   spec total = layout.pages.size
 
-  require most == 1 or is_all_nines(most), 1 <= total <= most
-  require follows_narrower(callout, details, limits, most, trims, best)
+  require planned_parts == 1 or is_all_nines(planned_parts), 1 <= total <= planned_parts
+  require follows_narrower(callout, details, limits, planned_parts, trims, best)
 
   claim (best is some(kept) and portions(layout.fates) <= portions(kept.fates))
-    or part_room(callout, details, limits, most, total, layout.fates, trims)
-      == capacity(callout, limits, if total == 1 { 1 } else { most })
+    or part_room(callout, details, limits, planned_parts, total, layout.fates, trims)
+      == capacity(callout, limits, if total == 1 { 1 } else { planned_parts })
 
-  more_digits_than_nines(most / 10, total)
+  more_digits_than_nines(planned_parts / 10, total)
 }
 
 proof fn no_width_between(fewer: Int, more: Int) {
   about is_width(fewer), is_width(more)
-  claim if is_width(fewer) and is_width(more) and fewer < more { next_most(fewer) <= more }
+  claim if is_width(fewer) and is_width(more) and fewer < more { next_plan(fewer) <= more }
 
   if fewer > 9 { no_width_between(fewer / 10, more / 10) }
 }
@@ -129,18 +129,18 @@ spec fn Layout.marks_what_is_missing(self, details: [Wording], trims: Bool) -> B
     and (trims or trims_none(@fates))
 }
 
-// No trimmed layout for fewer than `most` parts is better than `best`.
+// No trimmed layout for fewer than `planned_parts` is better than `best`.
 spec fn is_best_below(
   callout: Callout,
   details: [Wording],
   limits: Limits,
-  most: Int,
+  planned_parts: Int,
   best: Layout?,
 ) -> Bool {
-  every other in 1..most {
+  every other in 1..planned_parts {
     if is_width(other) and places_essentials(callout, limits, other) {
       best is some(kept)
-        and is_preferred(callout, details, limits, kept.most, kept.fates, other)
+        and is_preferred(callout, details, limits, kept.planned_parts, kept.fates, other)
         and sends_as_many(callout, details, limits, other, kept.fates)
     }
   }

@@ -35,8 +35,9 @@ spec fn begin_as_alone(
   }
 }
 
-spec fn places_essentials(callout: Callout, limits: Limits, most: Int) -> Bool {
-  1 <= most <= Int.max_value() and place_essentials(callout, limits, most) is not none
+spec fn places_essentials(callout: Callout, limits: Limits, planned_parts: Int) -> Bool {
+  1 <= planned_parts <= Int.max_value()
+    and place_essentials(callout, limits, planned_parts) is not none
 }
 
 // What `attempt` does.
@@ -44,28 +45,33 @@ spec fn attempted(
   callout: Callout,
   details: [Wording],
   limits: Limits,
-  most: Int,
+  planned_parts: Int,
   trims: Bool,
 ) -> Pass? {
-  if not 1 <= most <= Int.max_value() { return none }
+  if not 1 <= planned_parts <= Int.max_value() { return none }
   pass(
-    try place_essentials(callout, limits, most),
+    try place_essentials(callout, limits, planned_parts),
     details,
-    min(most, limits.max_parts else most),
+    allowed_parts(limits, planned_parts),
     trims,
   )
 }
 
-// The attempt at `most` parts sends all of these details, with no trimming.
-spec fn sends_all(callout: Callout, details: [Wording], limits: Limits, most: Int) -> Bool {
+// The attempt at `planned_parts` sends all of these details, with no trimming.
+spec fn sends_all(
+  callout: Callout,
+  details: [Wording],
+  limits: Limits,
+  planned_parts: Int,
+) -> Bool {
   opaque
-  attempted(callout, details, limits, most, trims: false) is some(done)
+  attempted(callout, details, limits, planned_parts, trims: false) is some(done)
     and sends_first(done.fates, details.size)
 }
 
-spec fn runs_out(callout: Callout, details: [Wording], limits: Limits, most: Int) -> Bool {
+spec fn runs_out(callout: Callout, details: [Wording], limits: Limits, planned_parts: Int) -> Bool {
   opaque
-  attempted(callout, details, limits, most, trims: false) is some(done)
+  attempted(callout, details, limits, planned_parts, trims: false) is some(done)
     and done.fates.has(:omitted(:no_room))
 }
 
@@ -74,15 +80,17 @@ spec fn goes_by_rank(
   callout: Callout,
   details: [Wording],
   limits: Limits,
-  most: Int,
+  planned_parts: Int,
   fates: [Fate],
 ) -> Bool {
   opaque
-  runs_out(callout, details, limits, most) == fates.has(:omitted(:no_room))
-    and sends_all(callout, details, limits, most) == sends_first(fates, details.size)
+  runs_out(callout, details, limits, planned_parts) == fates.has(:omitted(:no_room))
+    and sends_all(callout, details, limits, planned_parts) == sends_first(fates, details.size)
     and every count in 0..=details.size {
-      (fates.has(:omitted(:no_room)) or not runs_out(callout, details[..count], limits, most))
-        and (sends_first(fates, count) or not sends_all(callout, details[..count], limits, most))
+      (fates.has(:omitted(:no_room))
+          or not runs_out(callout, details[..count], limits, planned_parts))
+        and (sends_first(fates, count)
+          or not sends_all(callout, details[..count], limits, planned_parts))
     }
 }
 
@@ -93,16 +101,16 @@ spec fn pass_alike(start: Parts, details: [Wording], max_parts: Int) -> Bool {
   trimming == plain or not sends_first(plain.fates, details.size)
 }
 
-// These fates send the first details whole if the untrimmed attempt at `most` parts does.
+// These fates send the first details whole if the untrimmed attempt at `planned_parts` does.
 spec fn sends_as_many(
   callout: Callout,
   details: [Wording],
   limits: Limits,
-  most: Int,
+  planned_parts: Int,
   fates: [Fate],
 ) -> Bool {
   every count in 0..=details.size {
-    if sends_all(callout, details[..count], limits, most) { sends_first(fates, count) }
+    if sends_all(callout, details[..count], limits, planned_parts) { sends_first(fates, count) }
   }
 }
 
@@ -111,11 +119,11 @@ spec fn sends_no_more(
   callout: Callout,
   details: [Wording],
   limits: Limits,
-  most: Int,
+  planned_parts: Int,
   fates: [Fate],
 ) -> Bool {
   every count in 0..=details.size {
-    if sends_first(fates, count) { sends_all(callout, details[..count], limits, most) }
+    if sends_first(fates, count) { sends_all(callout, details[..count], limits, planned_parts) }
   }
 }
 
@@ -123,41 +131,48 @@ proof fn placing_goes_by_rank(
   callout: Callout,
   details: [Wording],
   limits: Limits,
-  most: Int,
+  planned_parts: Int,
   trims: Bool,
   fates: [Fate],
 ) {
-  require 1 <= most <= Int.max_value(), fates.size == details.size
-  require place_essentials(callout, limits, most) is some(start)
-    and begin_as_alone(start, details, min(most, limits.max_parts else most), trims, fates)
+  require 1 <= planned_parts <= Int.max_value(), fates.size == details.size
+  require place_essentials(callout, limits, planned_parts) is some(start)
+    and begin_as_alone(start, details, allowed_parts(limits, planned_parts), trims, fates)
 
-  claim are_as_placed(fates, callout, details, limits, most, trims)
-  claim trims or goes_by_rank(callout, details, limits, most, fates)
-  claim sends_as_many(callout, details, limits, most, fates)
-  claim trims or sends_no_more(callout, details, limits, most, fates)
+  claim are_as_placed(fates, callout, details, limits, planned_parts, trims)
+  claim trims or goes_by_rank(callout, details, limits, planned_parts, fates)
+  claim sends_as_many(callout, details, limits, planned_parts, fates)
+  claim trims or sends_no_more(callout, details, limits, planned_parts, fates)
 
-  start = place_essentials(callout, limits, most) else return
-  max_parts = min(most, limits.max_parts else most)
+  start = place_essentials(callout, limits, planned_parts) else return
+  max_parts = allowed_parts(limits, planned_parts)
   prove every count in 0..=details.size { pass_alike(start, details[..count], max_parts) }
 }
 
-spec fn next_most(most: Int) -> Int {
-  if most == 1 { 9 } else { most * 10 + 9 }
+spec fn next_plan(planned_parts: Int) -> Int {
+  if planned_parts == 1 { 9 } else { planned_parts * 10 + 9 }
 }
 
-// After the attempt at `most` parts, `lay_out` makes another if it isn't trimming.
-spec fn goes_on(callout: Callout, details: [Wording], limits: Limits, most: Int) -> Bool {
-  may_widen(callout, limits, most)
-    and (not places_essentials(callout, limits, most) or runs_out(callout, details, limits, most))
+// After the attempt at `planned_parts`, `lay_out` makes another if it isn't trimming.
+spec fn goes_on(callout: Callout, details: [Wording], limits: Limits, planned_parts: Int) -> Bool {
+  may_widen(callout, limits, planned_parts)
+    and (not places_essentials(callout, limits, planned_parts)
+      or runs_out(callout, details, limits, planned_parts))
 }
 
-// One of the attempts that `lay_out` makes, from the one at `most` parts on, sends all the details.
-spec fn will_send_all(callout: Callout, details: [Wording], limits: Limits, most: Int) -> Bool {
-  decreases max(Int.max_value() + 1 - most, 0)
+// One of the attempts that `lay_out` makes, from the one at `planned_parts` on, sends all the
+// details.
+spec fn will_send_all(
+  callout: Callout,
+  details: [Wording],
+  limits: Limits,
+  planned_parts: Int,
+) -> Bool {
+  decreases max(Int.max_value() + 1 - planned_parts, 0)
 
-  sends_all(callout, details, limits, most)
-    or (goes_on(callout, details, limits, most)
-      and will_send_all(callout, details, limits, next_most(most)))
+  sends_all(callout, details, limits, planned_parts)
+    or (goes_on(callout, details, limits, planned_parts)
+      and will_send_all(callout, details, limits, next_plan(planned_parts)))
 }
 
 // If the first details would go on to a later attempt by themselves, they do so with the rest too.
@@ -165,18 +180,20 @@ proof fn first_details_go_on(
   callout: Callout,
   details: [Wording],
   limits: Limits,
-  most: Int,
+  planned_parts: Int,
   tried: Layout?,
 ) {
-  require 1 <= most <= Int.max_value()
-  require (tried is not none) == places_essentials(callout, limits, most)
-  require if tried is some(layout) { goes_by_rank(callout, details, limits, most, layout.fates) }
+  require 1 <= planned_parts <= Int.max_value()
+  require (tried is not none) == places_essentials(callout, limits, planned_parts)
+  require if tried is some(layout) {
+    goes_by_rank(callout, details, limits, planned_parts, layout.fates)
+  }
 
   claim every count in 0..=details.size {
-    if will_send_all(callout, details[..count], limits, most) {
+    if will_send_all(callout, details[..count], limits, planned_parts) {
       (tried is some(layout) and sends_first(layout.fates, count))
-        or (goes_on(callout, details, limits, most)
-          and will_send_all(callout, details[..count], limits, next_most(most)))
+        or (goes_on(callout, details, limits, planned_parts)
+          and will_send_all(callout, details[..count], limits, next_plan(planned_parts)))
     }
   }
 }
@@ -192,8 +209,8 @@ pub proof fn first_details_are_compared(
 
   claim if lay_out(callout, details[..count], limits) returns alone {
     if sends_first(alone.fates, count) {
-      is_compared(callout, details, limits, alone.most)
-        and sends_all(callout, details[..count], limits, alone.most)
+      is_compared(callout, details, limits, alone.planned_parts)
+        and sends_all(callout, details[..count], limits, alone.planned_parts)
     }
   }
 }

@@ -160,16 +160,16 @@ pub spec fn capacity(callout: Callout, limits: Limits, total: Int) -> Int {
   limits.page_bytes - heading - part_number
 }
 
+// The job of sending just the first `count` details, with no trimming.
+pub spec fn Job.first(self, count: Int) -> Job {
+  require 0 <= count <= @details.size
+
+  Job { callout: @callout, details: @details[..count], limits: @limits }
+}
+
 // Each detail has the fate that placing them once, in order, gives it. None was withdrawn.
-pub spec fn are_as_placed(
-  fates: [Fate],
-  callout: Callout,
-  details: [Wording],
-  limits: Limits,
-  planned_parts: Int,
-  trims: Bool,
-) -> Bool {
-  attempted(callout, details, limits, planned_parts, trims) is some(done) and done.fates == fates
+pub spec fn Job.are_as_placed(self, fates: [Fate], planned_parts: Int) -> Bool {
+  @attempted(planned_parts) is some(done) and done.fates == fates
 }
 
 // For each detail, how many of its words are sent, with all of them counting as most.
@@ -187,26 +187,19 @@ spec fn portions(fates: [Fate]) -> [Int] {
 // their capacity, with one exception. The callout ran out of room in 9 parts, or 99 and so on, and
 // these are no more parts than that, yet send a more important detail. Then the wider number
 // counts. With trimming, it counts if they carry more than the narrower layout does.
-pub spec fn part_room(
-  callout: Callout,
-  details: [Wording],
-  limits: Limits,
-  planned_parts: Int,
-  total: Int,
-  fates: [Fate],
-  trims: Bool,
-) -> Int {
+pub spec fn Job.part_room(self, planned_parts: Int, total: Int, fates: [Fate]) -> Int {
   opaque
   fewer = planned_parts / 10
-  packs_better = if attempted(callout, details, limits, fewer, trims) is some(narrower) {
-    (trims or narrower.fates.has(:omitted(:no_room))) and portions(fates) > portions(narrower.fates)
+  packs_better = if @attempted(fewer) is some(narrower) {
+    (@trims or narrower.fates.has(:omitted(:no_room)))
+      and portions(fates) > portions(narrower.fates)
   } else {
     true  // Not even the essentials had room.
   }
 
   capacity(
-    callout,
-    limits,
+    @callout,
+    @limits,
     if is_all_nines(fewer) and 1 < total <= fewer and packs_better { planned_parts } else { total },
   )
 }
@@ -249,16 +242,14 @@ pub spec fn each_fits_whole(details: [Wording], room: Int) -> Bool {
 }
 
 // A part for each essential and each detail, and one to spare.
-pub spec fn ample_parts(callout: Callout, details: [Wording]) -> Int {
-  callout.essential_fields().size + details.size + 1
-}
+pub spec fn Job.ample_parts(self) -> Int { @callout.essential_fields().size + @details.size + 1 }
 
-pub spec fn has_ample_room(callout: Callout, details: [Wording], limits: Limits) -> Bool {
-  total = ample_parts(callout, details)
-  each_part = capacity(callout, limits, total)
-  each_fits(callout.essential_fields(), each_part)
-    and each_fits_whole(details, each_part)
-    and if limits.max_parts is some(max_parts) { total <= max_parts } else { true }
+pub spec fn Job.has_ample_room(self) -> Bool {
+  total = @ample_parts()
+  each_part = capacity(@callout, @limits, total)
+  each_fits(@callout.essential_fields(), each_part)
+    and each_fits_whole(@details, each_part)
+    and if @limits.max_parts is some(max_parts) { total <= max_parts } else { true }
 }
 
 // The pager cuts none of them off, and if there are several, each begins with its number.
@@ -333,30 +324,18 @@ pub spec fn will_place_essentials(callout: Callout, limits: Limits, planned_part
 }
 
 // The limits allow this width of part number, and the last width hadn't a part for every word.
-pub spec fn is_compared(
-  callout: Callout,
-  details: [Wording],
-  limits: Limits,
-  planned_parts: Int,
-) -> Bool {
+pub spec fn Job.is_compared(self, planned_parts: Int) -> Bool {
   is_width(planned_parts)
-    and planned_parts / 10 <= callout.essential_fields().size + parts_for_words(details)
+    and planned_parts / 10 <= @callout.essential_fields().size + parts_for_words(@details)
     and every fewer in 1..planned_parts {
-      if is_width(fewer) { may_widen(callout, limits, fewer) }
+      if is_width(fewer) { may_widen(@callout, @limits, fewer) }
     }
 }
 
 // The layout for `planned_parts` has these fates. It carries more than the trimmed one for `other`
 // parts, or else as much and is no wider.
-pub spec fn is_preferred(
-  callout: Callout,
-  details: [Wording],
-  limits: Limits,
-  planned_parts: Int,
-  fates: [Fate],
-  other: Int,
-) -> Bool {
-  rival = attempted(callout, details, limits, other, trims: true) else return true
+pub spec fn Job.is_preferred(self, planned_parts: Int, fates: [Fate], other: Int) -> Bool {
+  rival = @attempted(other) else return true
   portions(fates) > portions(rival.fates)
     or (portions(fates) == portions(rival.fates) and planned_parts <= other)
 }

@@ -2,7 +2,7 @@
 import ./callout { Callout, Detail }
 import ./clauses
 import ./glossary { Glossary, Tables }
-import ./layout { Fate, Layout, Limits, Overlong, Reason }
+import ./layout { Fate, Job, Layout, Limits, Overlong, Reason }
 import ./negations
 import ./page { Field, Page }
 import ./phrases
@@ -144,7 +144,8 @@ pub fn write(
 
   // It goes past the limit on parts only as far as the essentials would by themselves.
   claim if succeeds and limits.max_parts is some(max_parts) and result.pages.size > max_parts {
-    if layout.lay_out(callout, [], limits) returns alone { result.pages.size == alone.pages.size }
+    essentials = Job { callout, details: [], limits }
+    if essentials.lay_out() returns alone { result.pages.size == alone.pages.size }
   }
 
   // No detail and no limit on parts can make it refuse a callout whose essentials have room.
@@ -196,7 +197,8 @@ pub fn write(
   // The details that rank above the first one omitted without trimming are still sent whole.
   claim if succeeds and is_long {
     Account { wordings, fates, .. } = result.account
-    if layout.lay_out(callout, wordings, limits) returns plain {
+    untrimmed = Job { callout, details: wordings, limits }
+    if untrimmed.lay_out() returns plain {
       layout.sends_first(fates, layout.first_incomplete(plain.fates))
     }
   }
@@ -204,23 +206,24 @@ pub fn write(
   // No other width of part number carries more once it's trimmed, and no narrower one as much.
   claim if succeeds and result.account.flag is not none {
     Account { wordings, fates, planned_parts, .. } = result.account
+    job = Job { callout, details: wordings, limits, trims }
     every other: Int {
-      if layout.is_compared(callout, wordings, limits, other) {
-        layout.is_preferred(callout, wordings, limits, planned_parts, fates, other)
-      }
+      if job.is_compared(other) { job.is_preferred(planned_parts, fates, other) }
     }
   }
 
   // Nothing is omitted if each detail could have a part of its own.
-  claim if succeeds and layout.has_ample_room(callout, result.account.wordings, limits) {
-    result.omissions.is_empty()
+  claim if succeeds {
+    job = Job { callout, details: result.account.wordings, limits, trims }
+    if job.has_ample_room() { result.omissions.is_empty() }
   }
 
   // If the most important details would all be sent by themselves, none of them is omitted.
   claim if succeeds and is_long {
     Account { wordings, fates, .. } = result.account
+    job = Job { callout, details: wordings, limits, trims }
     every count in 0..=wordings.size {
-      if layout.lay_out(callout, wordings[..count], limits) returns alone {
+      if job.first(count).lay_out() returns alone {
         if layout.sends_first(alone.fates, count) { layout.sends_first(fates, count) }
       }
     }
@@ -247,15 +250,16 @@ pub fn write(
   // unless a negation begins or ends inside it.
   claim if succeeds and is_long {
     Account { wordings, fates, planned_parts, flag, .. } = result.account
-    one_part =
-      layout.part_room(callout, wordings, limits, planned_parts, result.pages.size, fates, trims)
+    job = Job { callout, details: wordings, limits, trims }
+    one_part = job.part_room(planned_parts, result.pages.size, fates)
     layout.cut_safely(wordings, fates, one_part, flag)
   }
 
   // A detail that has its place on the parts is never withdrawn.
   claim if succeeds and is_long {
     Account { wordings, fates, planned_parts, .. } = result.account
-    layout.are_as_placed(fates, callout, wordings, limits, planned_parts, trims)
+    job = Job { callout, details: wordings, limits, trims }
+    job.are_as_placed(fates, planned_parts)
   }
 
   // There's a warning for each detail that has a negation divided, and for no other.
@@ -288,13 +292,14 @@ pub fn write(
     glossary.local_comes_first(safe, abbreviations, callout.texts(), safe.shorten(detail.text))
   }
 
-  Layout { pages, fates, planned_parts, flag } = layout.lay_out(callout, wordings, limits, trims)
+  job = Job { callout, details: wordings, limits, trims }
+  Layout { pages, fates, planned_parts, flag } = job.lay_out()
   prove every count in 0..=wordings.size {
-    if layout.lay_out(callout, wordings[..count], limits) returns alone {
+    if job.first(count).lay_out() returns alone {
       if layout.sends_first(alone.fates, count) { layout.sends_first(fates, count) }
     }
   } by {
-    layout.first_details_are_compared(callout, wordings, limits, count)
+    layout.first_details_are_compared(job, count)
     cases trims
   }
 

@@ -79,39 +79,25 @@ spec fn goes_whole(fate: Fate, has_spare_part: Bool) -> Bool {
 
 // The attempt before the one at `planned_parts` ran out of room, unless it trimmed, and `best` is
 // at least as good as it.
-spec fn follows_narrower(
-  callout: Callout,
-  details: [Wording],
-  limits: Limits,
-  planned_parts: Int,
-  trims: Bool,
-  best: Layout?,
-) -> Bool {
-  narrower = attempted(callout, details, limits, planned_parts / 10, trims) else return true
-  (trims or narrower.fates.has(:omitted(:no_room)))
+spec fn Job.follows_narrower(self, planned_parts: Int, best: Layout?) -> Bool {
+  narrower = @attempted(planned_parts / 10) else return true
+  (@trims or narrower.fates.has(:omitted(:no_room)))
     and best is some(kept)
     and portions(kept.fates) >= portions(narrower.fates)
 }
 
 // A layout that beats the earlier ones either has as wide a part number as it left room for, or is
 // the exception in `part_room`.
-proof fn room_of_better_layout(
-  callout: Callout,
-  details: [Wording],
-  limits: Limits,
-  trims: Bool,
-  layout: Layout,
-  best: Layout?,
-) {
+proof fn room_of_better_layout(job: Job, layout: Layout, best: Layout?) {
   spec planned_parts = layout.planned_parts
   spec total = layout.pages.size
 
   require planned_parts == 1 or is_all_nines(planned_parts), 1 <= total <= planned_parts
-  require follows_narrower(callout, details, limits, planned_parts, trims, best)
+  require job.follows_narrower(planned_parts, best)
 
   claim (best is some(kept) and portions(layout.fates) <= portions(kept.fates))
-    or part_room(callout, details, limits, planned_parts, total, layout.fates, trims)
-      == capacity(callout, limits, if total == 1 { 1 } else { planned_parts })
+    or job.part_room(planned_parts, total, layout.fates)
+      == capacity(job.callout, job.limits, if total == 1 { 1 } else { planned_parts })
 
   more_digits_than_nines(planned_parts / 10, total)
 }
@@ -130,18 +116,12 @@ spec fn Layout.marks_what_is_missing(self, details: [Wording], trims: Bool) -> B
 }
 
 // No trimmed layout for fewer than `planned_parts` is better than `best`.
-spec fn is_best_below(
-  callout: Callout,
-  details: [Wording],
-  limits: Limits,
-  planned_parts: Int,
-  best: Layout?,
-) -> Bool {
+spec fn Job.is_best_below(self, planned_parts: Int, best: Layout?) -> Bool {
   every other in 1..planned_parts {
-    if is_width(other) and places_essentials(callout, limits, other) {
+    if is_width(other) and places_essentials(@callout, @limits, other) {
       best is some(kept)
-        and is_preferred(callout, details, limits, kept.planned_parts, kept.fates, other)
-        and sends_as_many(callout, details, limits, other, kept.fates)
+        and @is_preferred(kept.planned_parts, kept.fates, other)
+        and @sends_as_many(other, kept.fates)
     }
   }
 }

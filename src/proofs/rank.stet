@@ -41,56 +41,35 @@ spec fn places_essentials(callout: Callout, limits: Limits, planned_parts: Int) 
 }
 
 // What `attempt` does.
-spec fn attempted(
-  callout: Callout,
-  details: [Wording],
-  limits: Limits,
-  planned_parts: Int,
-  trims: Bool,
-) -> Pass? {
+spec fn Job.attempted(self, planned_parts: Int) -> Pass? {
   if not 1 <= planned_parts <= Int.max_value() { return none }
   pass(
-    try place_essentials(callout, limits, planned_parts),
-    details,
-    allowed_parts(limits, planned_parts),
-    trims,
+    try place_essentials(@callout, @limits, planned_parts),
+    @details,
+    allowed_parts(@limits, planned_parts),
+    @trims,
   )
 }
 
-// The attempt at `planned_parts` sends all of these details, with no trimming.
-spec fn sends_all(
-  callout: Callout,
-  details: [Wording],
-  limits: Limits,
-  planned_parts: Int,
-) -> Bool {
+// The attempt at `planned_parts` sends all of the details.
+spec fn Job.sends_all(self, planned_parts: Int) -> Bool {
   opaque
-  attempted(callout, details, limits, planned_parts, trims: false) is some(done)
-    and sends_first(done.fates, details.size)
+  @attempted(planned_parts) is some(done) and sends_first(done.fates, @details.size)
 }
 
-spec fn runs_out(callout: Callout, details: [Wording], limits: Limits, planned_parts: Int) -> Bool {
+spec fn Job.runs_out(self, planned_parts: Int) -> Bool {
   opaque
-  attempted(callout, details, limits, planned_parts, trims: false) is some(done)
-    and done.fates.has(:omitted(:no_room))
+  @attempted(planned_parts) is some(done) and done.fates.has(:omitted(:no_room))
 }
 
 // What an attempt that ends with these fates has in common with one at just the first details.
-spec fn goes_by_rank(
-  callout: Callout,
-  details: [Wording],
-  limits: Limits,
-  planned_parts: Int,
-  fates: [Fate],
-) -> Bool {
+spec fn Job.goes_by_rank(self, planned_parts: Int, fates: [Fate]) -> Bool {
   opaque
-  runs_out(callout, details, limits, planned_parts) == fates.has(:omitted(:no_room))
-    and sends_all(callout, details, limits, planned_parts) == sends_first(fates, details.size)
-    and every count in 0..=details.size {
-      (fates.has(:omitted(:no_room))
-          or not runs_out(callout, details[..count], limits, planned_parts))
-        and (sends_first(fates, count)
-          or not sends_all(callout, details[..count], limits, planned_parts))
+  @runs_out(planned_parts) == fates.has(:omitted(:no_room))
+    and @sends_all(planned_parts) == sends_first(fates, @details.size)
+    and every count in 0..=@details.size {
+      (fates.has(:omitted(:no_room)) or not @first(count).runs_out(planned_parts))
+        and (sends_first(fates, count) or not @first(count).sends_all(planned_parts))
     }
 }
 
@@ -102,51 +81,38 @@ spec fn pass_alike(start: Parts, details: [Wording], max_parts: Int) -> Bool {
 }
 
 // These fates send the first details whole if the untrimmed attempt at `planned_parts` does.
-spec fn sends_as_many(
-  callout: Callout,
-  details: [Wording],
-  limits: Limits,
-  planned_parts: Int,
-  fates: [Fate],
-) -> Bool {
-  every count in 0..=details.size {
-    if sends_all(callout, details[..count], limits, planned_parts) { sends_first(fates, count) }
+spec fn Job.sends_as_many(self, planned_parts: Int, fates: [Fate]) -> Bool {
+  every count in 0..=@details.size {
+    if @first(count).sends_all(planned_parts) { sends_first(fates, count) }
   }
 }
 
 // And the other way round.
-spec fn sends_no_more(
-  callout: Callout,
-  details: [Wording],
-  limits: Limits,
-  planned_parts: Int,
-  fates: [Fate],
-) -> Bool {
-  every count in 0..=details.size {
-    if sends_first(fates, count) { sends_all(callout, details[..count], limits, planned_parts) }
+spec fn Job.sends_no_more(self, planned_parts: Int, fates: [Fate]) -> Bool {
+  every count in 0..=@details.size {
+    if sends_first(fates, count) { @first(count).sends_all(planned_parts) }
   }
 }
 
-proof fn placing_goes_by_rank(
-  callout: Callout,
-  details: [Wording],
-  limits: Limits,
-  planned_parts: Int,
-  trims: Bool,
-  fates: [Fate],
-) {
-  require 1 <= planned_parts <= Int.max_value(), fates.size == details.size
-  require place_essentials(callout, limits, planned_parts) is some(start)
-    and begin_as_alone(start, details, allowed_parts(limits, planned_parts), trims, fates)
+proof fn placing_goes_by_rank(job: Job, planned_parts: Int, fates: [Fate]) {
+  require 1 <= planned_parts <= Int.max_value(), fates.size == job.details.size
+  require place_essentials(job.callout, job.limits, planned_parts) is some(start)
+    and begin_as_alone(
+      start,
+      job.details,
+      allowed_parts(job.limits, planned_parts),
+      job.trims,
+      fates,
+    )
 
-  claim are_as_placed(fates, callout, details, limits, planned_parts, trims)
-  claim trims or goes_by_rank(callout, details, limits, planned_parts, fates)
-  claim sends_as_many(callout, details, limits, planned_parts, fates)
-  claim trims or sends_no_more(callout, details, limits, planned_parts, fates)
+  claim job.are_as_placed(fates, planned_parts)
+  claim job.trims or job.goes_by_rank(planned_parts, fates)
+  claim job.sends_as_many(planned_parts, fates)
+  claim job.trims or job.sends_no_more(planned_parts, fates)
 
-  start = place_essentials(callout, limits, planned_parts) else return
-  max_parts = allowed_parts(limits, planned_parts)
-  prove every count in 0..=details.size { pass_alike(start, details[..count], max_parts) }
+  start = place_essentials(job.callout, job.limits, planned_parts) else return
+  max_parts = allowed_parts(job.limits, planned_parts)
+  prove every count in 0..=job.details.size { pass_alike(start, job.details[..count], max_parts) }
 }
 
 spec fn next_plan(planned_parts: Int) -> Int {
@@ -154,63 +120,41 @@ spec fn next_plan(planned_parts: Int) -> Int {
 }
 
 // After the attempt at `planned_parts`, `lay_out` makes another if it isn't trimming.
-spec fn goes_on(callout: Callout, details: [Wording], limits: Limits, planned_parts: Int) -> Bool {
-  may_widen(callout, limits, planned_parts)
-    and (not places_essentials(callout, limits, planned_parts)
-      or runs_out(callout, details, limits, planned_parts))
+spec fn Job.goes_on(self, planned_parts: Int) -> Bool {
+  may_widen(@callout, @limits, planned_parts)
+    and (not places_essentials(@callout, @limits, planned_parts) or @runs_out(planned_parts))
 }
 
 // One of the attempts that `lay_out` makes, from the one at `planned_parts` on, sends all the
 // details.
-spec fn will_send_all(
-  callout: Callout,
-  details: [Wording],
-  limits: Limits,
-  planned_parts: Int,
-) -> Bool {
+spec fn Job.will_send_all(self, planned_parts: Int) -> Bool {
   decreases max(Int.max_value() + 1 - planned_parts, 0)
 
-  sends_all(callout, details, limits, planned_parts)
-    or (goes_on(callout, details, limits, planned_parts)
-      and will_send_all(callout, details, limits, next_plan(planned_parts)))
+  @sends_all(planned_parts)
+    or (@goes_on(planned_parts) and @will_send_all(next_plan(planned_parts)))
 }
 
 // If the first details would go on to a later attempt by themselves, they do so with the rest too.
-proof fn first_details_go_on(
-  callout: Callout,
-  details: [Wording],
-  limits: Limits,
-  planned_parts: Int,
-  tried: Layout?,
-) {
+proof fn first_details_go_on(job: Job, planned_parts: Int, tried: Layout?) {
   require 1 <= planned_parts <= Int.max_value()
-  require (tried is not none) == places_essentials(callout, limits, planned_parts)
-  require if tried is some(layout) {
-    goes_by_rank(callout, details, limits, planned_parts, layout.fates)
-  }
+  require (tried is not none) == places_essentials(job.callout, job.limits, planned_parts)
+  require if tried is some(layout) { job.goes_by_rank(planned_parts, layout.fates) }
 
-  claim every count in 0..=details.size {
-    if will_send_all(callout, details[..count], limits, planned_parts) {
+  claim every count in 0..=job.details.size {
+    if job.first(count).will_send_all(planned_parts) {
       (tried is some(layout) and sends_first(layout.fates, count))
-        or (goes_on(callout, details, limits, planned_parts)
-          and will_send_all(callout, details[..count], limits, next_plan(planned_parts)))
+        or (job.goes_on(planned_parts) and job.first(count).will_send_all(next_plan(planned_parts)))
     }
   }
 }
 
 // If the first details are all sent by themselves, it's at a width that trimming compares too.
-pub proof fn first_details_are_compared(
-  callout: Callout,
-  details: [Wording],
-  limits: Limits,
-  count: Int,
-) {
-  require 0 <= count <= details.size
+pub proof fn first_details_are_compared(job: Job, count: Int) {
+  require 0 <= count <= job.details.size
 
-  claim if lay_out(callout, details[..count], limits) returns alone {
+  claim if job.first(count).lay_out() returns alone {
     if sends_first(alone.fates, count) {
-      is_compared(callout, details, limits, alone.planned_parts)
-        and sends_all(callout, details[..count], limits, alone.planned_parts)
+      job.is_compared(alone.planned_parts) and job.first(count).sends_all(alone.planned_parts)
     }
   }
 }

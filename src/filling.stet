@@ -20,6 +20,11 @@ spec fn is_sound_plan(fate: Fate, parts: Parts, detail: Wording, max_parts: Int)
     and fate.pieces().size <= detail.words.size + 1
 }
 
+// What becomes of a detail that one part could hold whole.
+spec fn goes_whole(fate: Fate, has_spare_part: Bool) -> Bool {
+  fate is :sent(_, _) or (fate is not :omitted(:word_too_long) and not has_spare_part)
+}
+
 // Tries the ways to cut the detail up, beginning with the one that reads best.
 fn plan_long_detail(parts: Parts, detail: Wording, max_parts: Int) -> Fate {
   claim is_sound_plan(result, parts, detail, max_parts) and result is not :trimmed(_, _, _)

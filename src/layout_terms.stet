@@ -1,4 +1,5 @@
-// The terms in which the claims about pages are written. None of this runs.
+// The terms in which claims speak of the pages, and of the room on them. Those for the search are
+// in search_terms.stet, and filling.stet has the few that only it uses. None of this runs.
 part of layout
 
 // Every page has the heading, and each essential is on some page.
@@ -13,6 +14,17 @@ pub spec fn delivers(pages: [Page], callout: Callout) -> Bool {
 
 pub spec fn carries(pages: [Page], field: Field) -> Bool {
   any page in pages { page.fields.has(field) }
+}
+
+// Apart from the heading and the flag, each page has its part's fields of each tag in their order.
+spec fn show_in_order(pages: [Page], parts: Parts) -> Bool {
+  pages.size == parts.list.size and every at, part in parts.list {
+    every tag: Char {
+      tag is 'P' | 'M'
+        or parts.flag?.tag == tag
+        or tagged(pages[at].fields, tag) == tagged(part.fields, tag)
+    }
+  }
 }
 
 pub spec fn Fate.first_part(self) -> Int {
@@ -132,6 +144,12 @@ pub spec fn trims_none(fates: [Fate]) -> Bool {
   every fate in fates { fate is not :trimmed(_, _, _) }
 }
 
+spec fn Layout.marks_what_is_missing(self, details: [Wording], trims: Bool) -> Bool {
+  is_right_flag(@flag, details, @fates, trims)
+    and are_flagged(@pages, @fates, @flag)
+    and (trims or trims_none(@fates))
+}
+
 pub spec fn Fate.cuts_safely(self, detail: Wording, room: Int) -> Bool {
   @source(detail).cuts_safely(@pieces(), room)
 }
@@ -158,50 +176,6 @@ pub spec fn capacity(callout: Callout, limits: Limits, total: Int) -> Int {
   heading = "#|M:".size + escaped_size(callout.incident) + escaped_size(callout.meeting_point)
   part_number = if total > 1 { "|P:/".size + 2 * digit_count(total) } else { 0 }
   limits.page_bytes - heading - part_number
-}
-
-// The job of sending just the first `count` details, with no trimming.
-pub spec fn Job.first(self, count: Int) -> Job {
-  require 0 <= count <= @details.size
-
-  Job { callout: @callout, details: @details[..count], limits: @limits }
-}
-
-// Each detail has the fate that placing them once, in order, gives it. None was withdrawn.
-pub spec fn Job.are_as_placed(self, fates: [Fate], planned_parts: Int) -> Bool {
-  @attempted(planned_parts) is some(done) and done.fates == fates
-}
-
-// For each detail, how many of its words are sent, with all of them counting as most.
-spec fn portions(fates: [Fate]) -> [Int] {
-  fates.map(fate => if fate is :trimmed(_, _, kept) {
-    kept.end.sent
-  } else if fate is :sent(_, _) {
-    Int.max_value()
-  } else {
-    0
-  })
-}
-
-// What one of `total` parts could hold, if they left room for the number of `planned_parts`. That's
-// their capacity, with one exception. The callout ran out of room in 9 parts, or 99 and so on, and
-// these are no more parts than that, yet send a more important detail. Then the wider number
-// counts. With trimming, it counts if they carry more than the narrower layout does.
-pub spec fn Job.part_room(self, planned_parts: Int, total: Int, fates: [Fate]) -> Int {
-  opaque
-  fewer = planned_parts / 10
-  packs_better = if @attempted(fewer) is some(narrower) {
-    (@trims or narrower.fates.has(:omitted(:no_room)))
-      and portions(fates) > portions(narrower.fates)
-  } else {
-    true  // Not even the essentials had room.
-  }
-
-  capacity(
-    @callout,
-    @limits,
-    if is_all_nines(fewer) and 1 < total <= fewer and packs_better { planned_parts } else { total },
-  )
 }
 
 pub spec fn each_fits(fields: [Field], room: Int) -> Bool {
@@ -263,79 +237,8 @@ pub spec fn has_number(page: Page, number: Int, total: Int) -> Bool {
   page.fields.first() is some(field) and field.tag == 'P' and field.text == "{number}/{total}"
 }
 
-// How many parts the essentials take beside the narrowest part number that they can have, from
-// that of `planned_parts` on.
-spec fn essential_parts(callout: Callout, limits: Limits, planned_parts: Int) -> Int {
-  decreases max(Int.max_value() + 1 - planned_parts, 0)
-
-  if not 1 <= planned_parts <= Int.max_value() { return 0 }
-  if place_essentials(callout, limits, planned_parts) is some(parts) { return parts.list.size }
-  essential_parts(callout, limits, next_plan(planned_parts))
-}
-
-// The details may fill the planned parts, as far as the limit.
-spec fn allowed_parts(limits: Limits, planned_parts: Int) -> Int {
-  if limits.max_parts is some(max_parts) and max_parts < planned_parts {
-    max_parts
-  } else {
-    planned_parts
-  }
-}
-
 // Details add to the `needed` parts only as far as the limit.
 spec fn keeps_to_limit(total: Int, needed: Int, limits: Limits) -> Bool {
   max_parts = limits.max_parts else return true
   if needed > max_parts { total == needed } else { total <= max_parts }
-}
-
-// Beside the part number of `planned_parts`, they won't take more than the limit.
-spec fn essentials_keep_to_limit(callout: Callout, limits: Limits, planned_parts: Int) -> Bool {
-  max_parts = limits.max_parts else return true
-  callout.essential_fields().size < max_parts
-    or (1 <= planned_parts <= Int.max_value()
-      and place_essentials(callout, limits, planned_parts) is some(parts)
-      and parts.list.size <= max_parts)
-}
-
-// A part for each of the details and each of their words.
-pub spec fn parts_for_words(details: [Wording]) -> Int {
-  details.sum(detail => detail.words.size + 1)
-}
-
-// It's 1, for the single page, or the most parts that some width of part number allows for.
-spec fn is_width(planned_parts: Int) -> Bool { planned_parts == 1 or is_all_nines(planned_parts) }
-
-// Neither the essentials nor the limit on parts rule out the next width after that of
-// `planned_parts`.
-spec fn may_widen(callout: Callout, limits: Limits, planned_parts: Int) -> Bool {
-  if not 1 <= planned_parts <= Int.max_value() { return false }
-  each_fits(callout.essential_fields(), capacity(callout, limits, next_plan(planned_parts)))
-    and (not places_essentials(callout, limits, planned_parts)
-      or not is_at_limit(callout, limits, planned_parts))
-}
-
-// One of the attempts, from the one at `planned_parts` on, has room for the essentials.
-pub spec fn will_place_essentials(callout: Callout, limits: Limits, planned_parts: Int) -> Bool {
-  decreases max(Int.max_value() + 1 - planned_parts, 0)
-
-  places_essentials(callout, limits, planned_parts)
-    or (may_widen(callout, limits, planned_parts)
-      and will_place_essentials(callout, limits, next_plan(planned_parts)))
-}
-
-// The limits allow this width of part number, and the last width hadn't a part for every word.
-pub spec fn Job.is_compared(self, planned_parts: Int) -> Bool {
-  is_width(planned_parts)
-    and planned_parts / 10 <= @callout.essential_fields().size + parts_for_words(@details)
-    and every fewer in 1..planned_parts {
-      if is_width(fewer) { may_widen(@callout, @limits, fewer) }
-    }
-}
-
-// The layout for `planned_parts` has these fates. It carries more than the trimmed one for `other`
-// parts, or else as much and is no wider.
-pub spec fn Job.is_preferred(self, planned_parts: Int, fates: [Fate], other: Int) -> Bool {
-  rival = @attempted(other) else return true
-  portions(fates) > portions(rival.fates)
-    or (portions(fates) == portions(rival.fates) and planned_parts <= other)
 }

@@ -128,7 +128,7 @@ fn place_details(edit parts: Parts, details: [Wording], max_parts: Int, trims: B
   claim result.size == details.size
     and every at, detail in details { is_on_parts(parts.list, detail, result[at]) }
 
-  claim cut_safely(details, result, old parts.room, parts.flag)
+  claim every_fate_cuts_safely(details, result, old parts.room, parts.flag)
   claim parts.full_room() == old parts.room
   claim is_right_flag(parts.flag, details, result, trims) and (trims or trims_none(result))
   claim parts.flag is none or every rank in first_incomplete(result)..result.size {

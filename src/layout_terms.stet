@@ -156,7 +156,12 @@ pub spec fn Fate.cuts_safely(self, detail: Wording, room: Int) -> Bool {
 
 // No negation or spaced number is divided that `room` could hold, beside the flag from the first
 // incomplete detail on.
-pub spec fn cut_safely(details: [Wording], fates: [Fate], room: Int, flag: Field?) -> Bool {
+pub spec fn every_fate_cuts_safely(
+  details: [Wording],
+  fates: [Fate],
+  room: Int,
+  flag: Field?,
+) -> Bool {
   fates.size <= details.size and every at, fate in fates {
     fate.cuts_safely(
       details[at],

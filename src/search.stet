@@ -14,7 +14,7 @@ pub fn Job.lay_out(self) -> Layout {
   claim if succeeds { result.marks_what_is_missing(@details, @trims) }
   claim if succeeds {
     one_part = @part_room(result.planned_parts, result.pages.size, result.fates)
-    cut_safely(@details, result.fates, one_part, result.flag)
+    every_fate_cuts_safely(@details, result.fates, one_part, result.flag)
   }
 
   claim if succeeds { are_numbered_and_fit(result.pages, @limits) }
@@ -31,22 +31,23 @@ pub fn Job.lay_out(self) -> Layout {
   // Together, these two say that details which are all sent by themselves are sent whatever
   // follows.
   claim if succeeds and not @trims and sends_first(result.fates, @details.size) {
-    @will_send_all(1) and @sends_all(result.planned_parts)
+    @will_all_fit(1) and @all_fit(result.planned_parts)
   }
 
   claim every count in 0..=@details.size {
-    if succeeds and not @trims and @first(count).will_send_all(1) {
+    if succeeds and not @trims and @first(count).will_all_fit(1) {
       sends_first(result.fates, count)
     }
   }
 
   // And these two say that trimming costs none of the details before the first omission.
   claim if succeeds and not @trims {
-    @is_compared(result.planned_parts) and @sends_no_more(result.planned_parts, result.fates)
+    @is_compared(result.planned_parts)
+      and @sends_first_only_if_they_fit(result.planned_parts, result.fates)
   }
 
   claim every other: Int {
-    if succeeds and @trims and @is_compared(other) { @sends_as_many(other, result.fates) }
+    if succeeds and @trims and @is_compared(other) { @sends_first_if_they_fit(other, result.fates) }
   }
 
   claim every other: Int {
@@ -68,14 +69,14 @@ pub fn Job.lay_out(self) -> Layout {
         or capacity(@callout, @limits, planned_parts) >= capacity(@callout, @limits, @ample_parts())
     }
 
-    invariant if @will_send_all(planned_parts)
+    invariant if @will_all_fit(planned_parts)
         or (best is some(kept) and sends_first(kept.fates, @details.size)) {
-      @trims or @will_send_all(1)
+      @trims or @will_all_fit(1)
     }
 
     invariant every count in 0..=@details.size {
-      if not @trims and @first(count).will_send_all(1) {
-        @first(count).will_send_all(planned_parts)
+      if not @trims and @first(count).will_all_fit(1) {
+        @first(count).will_all_fit(planned_parts)
           or (best is some(kept) and sends_first(kept.fates, count))
       }
     }
@@ -90,7 +91,7 @@ pub fn Job.lay_out(self) -> Layout {
 
     invariant if best is some(kept) {
       one_part = @part_room(kept.planned_parts, kept.pages.size, kept.fates)
-      cut_safely(@details, kept.fates, one_part, kept.flag)
+      every_fate_cuts_safely(@details, kept.fates, one_part, kept.flag)
     }
 
     invariant @follows_narrower(planned_parts, best)
@@ -141,7 +142,7 @@ fn Job.attempt(self, planned_parts: Int) -> Layout? {
 
   claim if result is some(layout) {
     total = if layout.pages.size == 1 { 1 } else { planned_parts }
-    cut_safely(@details, layout.fates, capacity(@callout, @limits, total), layout.flag)
+    every_fate_cuts_safely(@details, layout.fates, capacity(@callout, @limits, total), layout.flag)
   }
 
   claim if result is some(layout) { are_numbered_and_fit(layout.pages, @limits) }
@@ -153,10 +154,11 @@ fn Job.attempt(self, planned_parts: Int) -> Layout? {
   claim (result is not none) == places_essentials(@callout, @limits, planned_parts)
   claim if result is some(layout) { @are_as_placed(layout.fates, planned_parts) }
 
-  claim if result is some(layout) { @sends_as_many(planned_parts, layout.fates) }
+  claim if result is some(layout) { @sends_first_if_they_fit(planned_parts, layout.fates) }
 
   claim if result is some(layout) and not @trims {
-    @goes_by_rank(planned_parts, layout.fates) and @sends_no_more(planned_parts, layout.fates)
+    @goes_by_rank(planned_parts, layout.fates)
+      and @sends_first_only_if_they_fit(planned_parts, layout.fates)
   }
 
   claim if result is some(layout) and layout.ran_out_of_room() {

@@ -139,7 +139,7 @@ spec fn portions(fates: [Fate]) -> [Int] {
   })
 }
 
-// The layout for `planned_parts` has these fates. It carries more than the trimmed one for `other`
+// The layout for `planned_parts` has these fates. It carries more than the attempt at `other`
 // parts, or else as much and is no wider.
 pub spec fn Job.is_preferred(self, planned_parts: Int, fates: [Fate], other: Int) -> Bool {
   rival = @attempted(other) else return true
@@ -175,8 +175,8 @@ pub spec fn Job.first(self, count: Int) -> Job {
   Job { callout: @callout, details: @details[..count], limits: @limits }
 }
 
-// The attempt at `planned_parts` sends all of the details.
-spec fn Job.sends_all(self, planned_parts: Int) -> Bool {
+// The attempt at `planned_parts` sends all of the details whole.
+spec fn Job.all_fit(self, planned_parts: Int) -> Bool {
   opaque
   @attempted(planned_parts) is some(done) and sends_first(done.fates, @details.size)
 }
@@ -194,34 +194,33 @@ spec fn Job.goes_on(self, planned_parts: Int) -> Bool {
 
 // One of the attempts that `lay_out` makes, from the one at `planned_parts` on, sends all the
 // details.
-spec fn Job.will_send_all(self, planned_parts: Int) -> Bool {
+spec fn Job.will_all_fit(self, planned_parts: Int) -> Bool {
   decreases max(Int.max_value() + 1 - planned_parts, 0)
 
-  @sends_all(planned_parts)
-    or (@goes_on(planned_parts) and @will_send_all(next_plan(planned_parts)))
+  @all_fit(planned_parts) or (@goes_on(planned_parts) and @will_all_fit(next_plan(planned_parts)))
 }
 
 // What an attempt that ends with these fates has in common with one at just the first details.
 spec fn Job.goes_by_rank(self, planned_parts: Int, fates: [Fate]) -> Bool {
   opaque
   @runs_out(planned_parts) == fates.has(:omitted(:no_room))
-    and @sends_all(planned_parts) == sends_first(fates, @details.size)
+    and @all_fit(planned_parts) == sends_first(fates, @details.size)
     and every count in 0..=@details.size {
       (fates.has(:omitted(:no_room)) or not @first(count).runs_out(planned_parts))
-        and (sends_first(fates, count) or not @first(count).sends_all(planned_parts))
+        and (sends_first(fates, count) or not @first(count).all_fit(planned_parts))
     }
 }
 
-// These fates send the first details whole if the untrimmed attempt at `planned_parts` does.
-spec fn Job.sends_as_many(self, planned_parts: Int, fates: [Fate]) -> Bool {
+// The fates send the first details whole, however many, if those alone all fit `planned_parts`.
+spec fn Job.sends_first_if_they_fit(self, planned_parts: Int, fates: [Fate]) -> Bool {
   every count in 0..=@details.size {
-    if @first(count).sends_all(planned_parts) { sends_first(fates, count) }
+    if @first(count).all_fit(planned_parts) { sends_first(fates, count) }
   }
 }
 
-// And the other way round.
-spec fn Job.sends_no_more(self, planned_parts: Int, fates: [Fate]) -> Bool {
+// The fates send the first details whole, however many, only if those alone all fit.
+spec fn Job.sends_first_only_if_they_fit(self, planned_parts: Int, fates: [Fate]) -> Bool {
   every count in 0..=@details.size {
-    if sends_first(fates, count) { @first(count).sends_all(planned_parts) }
+    if sends_first(fates, count) { @first(count).all_fit(planned_parts) }
   }
 }

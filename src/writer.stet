@@ -252,7 +252,7 @@ pub fn write(
     Account { wordings, fates, planned_parts, flag, .. } = result.account
     job = Job { callout, details: wordings, limits, trims }
     one_part = job.part_room(planned_parts, result.pages.size, fates)
-    layout.cut_safely(wordings, fates, one_part, flag)
+    layout.every_fate_cuts_safely(wordings, fates, one_part, flag)
   }
 
   // A detail that has its place on the parts is never withdrawn.

@@ -23,8 +23,8 @@ proof fn placing_goes_by_rank(job: Job, planned_parts: Int, fates: [Fate]) {
 
   claim job.are_as_placed(fates, planned_parts)
   claim job.trims or job.goes_by_rank(planned_parts, fates)
-  claim job.sends_as_many(planned_parts, fates)
-  claim job.trims or job.sends_no_more(planned_parts, fates)
+  claim job.sends_first_if_they_fit(planned_parts, fates)
+  claim job.trims or job.sends_first_only_if_they_fit(planned_parts, fates)
 
   start = place_essentials(job.callout, job.limits, planned_parts) else return
   max_parts = allowed_parts(job.limits, planned_parts)
@@ -38,9 +38,9 @@ proof fn first_details_go_on(job: Job, planned_parts: Int, tried: Layout?) {
   require if tried is some(layout) { job.goes_by_rank(planned_parts, layout.fates) }
 
   claim every count in 0..=job.details.size {
-    if job.first(count).will_send_all(planned_parts) {
+    if job.first(count).will_all_fit(planned_parts) {
       (tried is some(layout) and sends_first(layout.fates, count))
-        or (job.goes_on(planned_parts) and job.first(count).will_send_all(next_plan(planned_parts)))
+        or (job.goes_on(planned_parts) and job.first(count).will_all_fit(next_plan(planned_parts)))
     }
   }
 }
@@ -51,7 +51,7 @@ pub proof fn first_details_are_compared(job: Job, count: Int) {
 
   claim if job.first(count).lay_out() returns alone {
     if sends_first(alone.fates, count) {
-      job.is_compared(alone.planned_parts) and job.first(count).sends_all(alone.planned_parts)
+      job.is_compared(alone.planned_parts) and job.first(count).all_fit(alone.planned_parts)
     }
   }
 }

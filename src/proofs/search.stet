@@ -7,7 +7,7 @@ spec fn Job.is_best_below(self, planned_parts: Int, best: Layout?) -> Bool {
     if is_width(other) and places_essentials(@callout, @limits, other) {
       best is some(kept)
         and @is_preferred(kept.planned_parts, kept.fates, other)
-        and @sends_as_many(other, kept.fates)
+        and @sends_first_if_they_fit(other, kept.fates)
     }
   }
 }

@@ -5,107 +5,31 @@ part of layout
 
 // Makes attempts at more and more parts, for as long as that may help, and keeps the best.
 pub fn Job.lay_out(self) -> Layout {
-  claim if succeeds { delivers(result.pages, @callout) }
-  claim if succeeds {
-    accounts_for(result.pages, @callout, @details, result.fates, result.flag)
-  }
-
-  claim if succeeds { are_unbroken(result.pages, @details, result.fates) }
-  claim if succeeds { result.marks_what_is_missing(@details, @trims) }
-  claim if succeeds {
-    one_part = @part_room(result.planned_parts, result.pages.size, result.fates)
-    every_fate_cuts_safely(@details, result.fates, one_part, result.flag)
-  }
-
-  claim if succeeds { are_numbered_and_fit(result.pages, @limits) }
+  claim succeeds == will_place_essentials(@callout, @limits, 1)
+  claim if can_be_paged(@callout, @limits) { succeeds }
+  claim if succeeds { @is_met_by(result) and @cuts_only_as_needed(result) }
   claim if succeeds {
     keeps_to_limit(result.pages.size, essential_parts(@callout, @limits, 1), @limits)
   }
 
-  claim if can_be_paged(@callout, @limits) { succeeds }
-  claim succeeds == will_place_essentials(@callout, @limits, 1)
   claim if succeeds and @has_ample_room() { sends_first(result.fates, @details.size) }
-
-  claim if succeeds { @are_as_placed(result.fates, result.planned_parts) }
-
-  // Together, these two say that details which are all sent by themselves are sent whatever
-  // follows.
-  claim if succeeds and not @trims and sends_first(result.fates, @details.size) {
-    @will_all_fit(1) and @all_fit(result.planned_parts)
-  }
-
-  claim every count in 0..=@details.size {
-    if succeeds and not @trims and @first(count).will_all_fit(1) {
-      sends_first(result.fates, count)
-    }
-  }
-
-  // And these two say that trimming costs none of the details before the first omission.
-  claim if succeeds and not @trims {
-    @is_compared(result.planned_parts)
-      and @sends_first_only_if_they_fit(result.planned_parts, result.fates)
-  }
-
-  claim every other: Int {
-    if succeeds and @trims and @is_compared(other) { @sends_first_if_they_fit(other, result.fates) }
-  }
-
-  claim every other: Int {
-    if succeeds and result.flag is not none and @is_compared(other) {
-      @is_preferred(result.planned_parts, result.fates, other)
-    }
-  }
+  claim if succeeds and not @trims { @keeps_rank(result) }
+  claim if succeeds and not @trims { @is_rival_to_trimming(result) }
+  claim if succeeds and @trims { @loses_nothing_by_trimming(result) }
+  claim if succeeds and result.flag is not none { @is_best_of_compared(result) }
 
   var best: Layout? = none, planned_parts = 1
   loop {
-    invariant is_width(planned_parts)
-    invariant @is_compared(planned_parts)
-    invariant will_place_essentials(@callout, @limits, 1)
-      == (best is not none or will_place_essentials(@callout, @limits, planned_parts))
-    invariant if best is some(kept) { kept.planned_parts < planned_parts }
+    invariant @has_reached(planned_parts, best) and @follows_narrower(planned_parts, best)
+    invariant @loses_no_essentials(planned_parts, best) and @loses_no_details(planned_parts, best)
+    invariant if best is some(kept) { @is_met_by(kept) and @cuts_only_as_needed(kept) }
+    invariant if best is some(kept) and not @trims { @is_rival_to_trimming(kept) }
     invariant if @trims { @is_best_below(planned_parts, best) }
-    invariant if @has_ample_room() {
-      (best is some(kept) and sends_first(kept.fates, @details.size))
-        or capacity(@callout, @limits, planned_parts) >= capacity(@callout, @limits, @ample_parts())
-    }
-
-    invariant if @will_all_fit(planned_parts)
-        or (best is some(kept) and sends_first(kept.fates, @details.size)) {
-      @trims or @will_all_fit(1)
-    }
-
-    invariant every count in 0..=@details.size {
-      if not @trims and @first(count).will_all_fit(1) {
-        @first(count).will_all_fit(planned_parts)
-          or (best is some(kept) and sends_first(kept.fates, count))
-      }
-    }
-
-    invariant if best is some(kept) {
-      if @limits.max_parts is some(max_parts) {
-        kept.pages.size <= max_parts and essential_parts(@callout, @limits, 1) <= max_parts
-      }
-    } else {
-      essential_parts(@callout, @limits, planned_parts) == essential_parts(@callout, @limits, 1)
-    }
-
-    invariant if best is some(kept) {
-      one_part = @part_room(kept.planned_parts, kept.pages.size, kept.fates)
-      every_fate_cuts_safely(@details, kept.fates, one_part, kept.flag)
-    }
-
-    invariant @follows_narrower(planned_parts, best)
-    invariant if best is not none { essentials_keep_to_limit(@callout, @limits, planned_parts) }
-    invariant if essentials_fit(@callout, @limits, 1) { planned_parts == 1 or best is not none }
-    invariant if can_be_paged(@callout, @limits) and best is none {
-      digit_count(planned_parts) <= digit_count(@callout.essential_fields().size)
-    }
 
     proof more_digits_than_nines(planned_parts, @callout.essential_fields().size)
     proof more_digits_than_nines(planned_parts, @ample_parts())
     tried = @attempt(planned_parts)
     proof if not @trims { first_details_go_on(self, planned_parts, tried) }
-
     if tried is some(layout) {
       proof room_of_better_layout(self, layout, best)
       better = if best is some(earlier) and not layout.beats(earlier) { earlier } else { layout }
@@ -118,6 +42,7 @@ pub fn Job.lay_out(self) -> Layout {
       best = better
     }
 
+    // If the heading or an essential doesn't fit beside the wider number, no later one will do.
     planned_parts = wider_plan(planned_parts)
     if refusal(@callout, room(@callout, @limits, planned_parts)) is some(why) {
       return best else fail why
@@ -129,13 +54,9 @@ pub fn Job.lay_out(self) -> Layout {
 // those.
 fn Job.attempt(self, planned_parts: Int) -> Layout? {
   proved require planned_parts >= 1
-  claim if result is some(layout) { delivers(layout.pages, @callout) }
-  claim if result is some(layout) {
-    accounts_for(layout.pages, @callout, @details, layout.fates, layout.flag)
-  }
-
-  claim if result is some(layout) { are_unbroken(layout.pages, @details, layout.fates) }
-  claim if result is some(layout) { layout.marks_what_is_missing(@details, @trims) }
+  claim (result is not none) == places_essentials(@callout, @limits, planned_parts)
+  claim if essentials_fit(@callout, @limits, planned_parts) { result is not none }
+  claim if result is some(layout) { @is_met_by(layout) }
   claim if result is some(layout) {
     layout.pages.size <= planned_parts and layout.planned_parts == planned_parts
   }
@@ -145,17 +66,11 @@ fn Job.attempt(self, planned_parts: Int) -> Layout? {
     every_fate_cuts_safely(@details, layout.fates, capacity(@callout, @limits, total), layout.flag)
   }
 
-  claim if result is some(layout) { are_numbered_and_fit(layout.pages, @limits) }
   claim if result is some(layout) {
     keeps_to_limit(layout.pages.size, essential_parts(@callout, @limits, planned_parts), @limits)
   }
 
-  claim if essentials_fit(@callout, @limits, planned_parts) { result is not none }
-  claim (result is not none) == places_essentials(@callout, @limits, planned_parts)
-  claim if result is some(layout) { @are_as_placed(layout.fates, planned_parts) }
-
   claim if result is some(layout) { @sends_first_if_they_fit(planned_parts, layout.fates) }
-
   claim if result is some(layout) and not @trims {
     @goes_by_rank(planned_parts, layout.fates)
       and @sends_first_only_if_they_fit(planned_parts, layout.fates)

@@ -128,6 +128,16 @@ pub spec fn Job.are_as_placed(self, fates: [Fate], planned_parts: Int) -> Bool {
   @attempted(planned_parts) is some(done) and done.fates == fates
 }
 
+// What holds of every attempt's layout, whether or not it's the one that's sent.
+spec fn Job.is_met_by(self, layout: Layout) -> Bool {
+  delivers(layout.pages, @callout)
+    and are_numbered_and_fit(layout.pages, @limits)
+    and accounts_for(layout.pages, @callout, @details, layout.fates, layout.flag)
+    and are_unbroken(layout.pages, @details, layout.fates)
+    and layout.marks_what_is_missing(@details, @trims)
+    and @are_as_placed(layout.fates, layout.planned_parts)
+}
+
 // For each detail, how many of its words are sent, with all of them counting as most.
 spec fn portions(fates: [Fate]) -> [Int] {
   fates.map(fate => if fate is :trimmed(_, _, kept) {
@@ -166,6 +176,12 @@ pub spec fn Job.part_room(self, planned_parts: Int, total: Int, fates: [Fate]) -
     @limits,
     if is_all_nines(fewer) and 1 < total <= fewer and packs_better { planned_parts } else { total },
   )
+}
+
+// It divides no negation or spaced number that one of its parts could hold.
+spec fn Job.cuts_only_as_needed(self, layout: Layout) -> Bool {
+  one_part = @part_room(layout.planned_parts, layout.pages.size, layout.fates)
+  every_fate_cuts_safely(@details, layout.fates, one_part, layout.flag)
 }
 
 // The job of sending just the first `count` details, with no trimming.
@@ -222,5 +238,35 @@ spec fn Job.sends_first_if_they_fit(self, planned_parts: Int, fates: [Fate]) -> 
 spec fn Job.sends_first_only_if_they_fit(self, planned_parts: Int, fates: [Fate]) -> Bool {
   every count in 0..=@details.size {
     if sends_first(fates, count) { @first(count).all_fit(planned_parts) }
+  }
+}
+
+// Of an untrimmed layout: details that are all sent by themselves are sent whatever follows.
+spec fn Job.keeps_rank(self, layout: Layout) -> Bool {
+  (not sends_first(layout.fates, @details.size)
+      or (@will_all_fit(1) and @all_fit(layout.planned_parts)))
+    and every count in 0..=@details.size {
+      if @first(count).will_all_fit(1) { sends_first(layout.fates, count) }
+    }
+}
+
+// Of an untrimmed layout: the details before its first omission all fit a plan that's compared.
+spec fn Job.is_rival_to_trimming(self, layout: Layout) -> Bool {
+  @is_compared(layout.planned_parts)
+    and @sends_first_only_if_they_fit(layout.planned_parts, layout.fates)
+}
+
+// Of a trimmed layout: it sends the first details if they all fit any plan that's compared. With
+// the term above, that says that trimming costs none of the details before the first omission.
+spec fn Job.loses_nothing_by_trimming(self, layout: Layout) -> Bool {
+  every other: Int {
+    if @is_compared(other) { @sends_first_if_they_fit(other, layout.fates) }
+  }
+}
+
+// No plan that's compared carries more, and no narrower one as much.
+spec fn Job.is_best_of_compared(self, layout: Layout) -> Bool {
+  every other: Int {
+    if @is_compared(other) { @is_preferred(layout.planned_parts, layout.fates, other) }
   }
 }

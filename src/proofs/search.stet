@@ -1,5 +1,50 @@
-// Why the layout that `lay_out` keeps is the best of those that it tries.
+// Why the layout that `lay_out` keeps is the best of those that it tries. In the loop's
+// invariants, the attempt at `planned_parts` is next, and `best` is the best of those before it.
 part of layout
+
+// The limits allow this attempt, and `best` came from a narrower one.
+spec fn Job.has_reached(self, planned_parts: Int, best: Layout?) -> Bool {
+  is_width(planned_parts)
+    and @is_compared(planned_parts)
+    and if best is some(kept) { kept.planned_parts < planned_parts } else { true }
+}
+
+// The search has passed no attempt that had room for the essentials without keeping a layout, and
+// it goes past the limit on parts only with its first.
+spec fn Job.loses_no_essentials(self, planned_parts: Int, best: Layout?) -> Bool {
+  will_place = will_place_essentials(@callout, @limits, 1)
+  needed = essential_parts(@callout, @limits, 1)
+  if best is some(kept) {
+    will_place
+      and essentials_keep_to_limit(@callout, @limits, planned_parts)
+      and if @limits.max_parts is some(max_parts) {
+        kept.pages.size <= max_parts and needed <= max_parts
+      } else {
+        true
+      }
+  } else {
+    will_place == will_place_essentials(@callout, @limits, planned_parts)
+      and needed == essential_parts(@callout, @limits, planned_parts)
+      and (planned_parts == 1 or not essentials_fit(@callout, @limits, 1))
+      and (not can_be_paged(@callout, @limits)
+        or digit_count(planned_parts) <= digit_count(@callout.essential_fields().size))
+  }
+}
+
+// Details that some attempt would send whole are sent by `best`, or that attempt is still to come.
+spec fn Job.loses_no_details(self, planned_parts: Int, best: Layout?) -> Bool {
+  has_all = best is some(kept) and sends_first(kept.fates, @details.size)
+  is_roomy =
+    capacity(@callout, @limits, planned_parts) >= capacity(@callout, @limits, @ample_parts())
+  (not @has_ample_room() or has_all or is_roomy)
+    and (@trims or @will_all_fit(1) or not (has_all or @will_all_fit(planned_parts)))
+    and every count in 0..=@details.size {
+      if not @trims and @first(count).will_all_fit(1) {
+        @first(count).will_all_fit(planned_parts)
+          or (best is some(kept) and sends_first(kept.fates, count))
+      }
+    }
+}
 
 // No trimmed layout for fewer than `planned_parts` is better than `best`.
 spec fn Job.is_best_below(self, planned_parts: Int, best: Layout?) -> Bool {

@@ -119,6 +119,11 @@ pub fn write(
   limits: Limits,
   trims: Bool = false,
 ) -> Message {
+  // Only a callout that doesn't fit one page has an account of its details.
+  spec is_long = callout.uncut_page().size() > limits.page_bytes
+
+  // --- The pages ---
+
   // Whichever part arrives, it has the incident number and the meeting point.
   claim if succeeds {
     result.pages.size >= 1 and every page in result.pages {
@@ -140,6 +145,7 @@ pub fn write(
     }
   }
 
+  // Each page fits the pager, and has its right number.
   claim if succeeds { layout.are_numbered_and_fit(result.pages, limits) }
 
   // It goes past the limit on parts only as far as the essentials would by themselves.
@@ -147,9 +153,6 @@ pub fn write(
     essentials = Job { callout, details: [], limits }
     if essentials.lay_out() returns alone { result.pages.size == alone.pages.size }
   }
-
-  // No detail and no limit on parts can make it refuse a callout whose essentials have room.
-  claim if layout.can_be_paged(callout, limits) { succeeds }
 
   // A callout that fits isn't refused, ranked, abbreviated or numbered.
   claim if callout.uncut_page().encoded().size <= limits.page_bytes {
@@ -159,10 +162,18 @@ pub fn write(
       and result.with_divided_negation.is_empty()
   }
 
-  // Otherwise each detail is either on the pages in full or among the omissions, and not both. If
-  // it's trimmed, its first clauses are on the pages, and the omission says how many words those
-  // are.
-  spec is_long = callout.uncut_page().size() > limits.page_bytes
+  // --- Refusals ---
+
+  // No detail and no limit on parts can make it refuse a callout whose essentials have room.
+  claim if layout.can_be_paged(callout, limits) { succeeds }
+
+  // Whether a callout is refused depends on neither its details nor trimming.
+  claim succeeds == (not is_long or layout.will_place_essentials(callout, limits, 1))
+
+  // --- Which details are sent ---
+
+  // Each detail is either on the pages in full or among the omissions, and not both. If it's
+  // trimmed, its first clauses are on the pages, and the omission says how many words those are.
   claim if succeeds and is_long {
     Account { details, wordings, fates, flag, .. } = result.account
     is_ranking_of(details, callout)
@@ -176,40 +187,6 @@ pub fn write(
   claim if succeeds and is_long {
     Account { details, fates, .. } = result.account
     every at, fate in fates { layout.is_unbroken(result.pages, details[at].kind.tag, fate) }
-  }
-
-  // With trimming, a part that shows a detail while a more important one is incomplete has the
-  // flag, which names the most important such detail.
-  claim if succeeds and is_long {
-    Account { wordings, fates, flag, .. } = result.account
-    layout.is_right_flag(flag, wordings, fates, trims)
-      and layout.are_flagged(result.pages, fates, flag)
-  }
-
-  claim if succeeds {
-    result.lacks_flag
-      == (result.account.flag is some(flag) and not layout.carries(result.pages, flag))
-  }
-
-  // Whether a callout is refused depends on neither its details nor trimming.
-  claim succeeds == (not is_long or layout.will_place_essentials(callout, limits, 1))
-
-  // The details that rank above the first one omitted without trimming are still sent whole.
-  claim if succeeds and is_long {
-    Account { wordings, fates, .. } = result.account
-    untrimmed = Job { callout, details: wordings, limits }
-    if untrimmed.lay_out() returns plain {
-      layout.sends_first(fates, layout.first_incomplete(plain.fates))
-    }
-  }
-
-  // No other width of part number carries more once it's trimmed, and no narrower one as much.
-  claim if succeeds and result.account.flag is not none {
-    Account { wordings, fates, planned_parts, .. } = result.account
-    job = Job { callout, details: wordings, limits, trims }
-    every other: Int {
-      if job.is_compared(other) { job.is_preferred(planned_parts, fates, other) }
-    }
   }
 
   // Nothing is omitted if each detail could have a part of its own.
@@ -229,6 +206,15 @@ pub fn write(
     }
   }
 
+  // A detail that has its place on the parts is never withdrawn.
+  claim if succeeds and is_long {
+    Account { wordings, fates, planned_parts, .. } = result.account
+    job = Job { callout, details: wordings, limits, trims }
+    job.are_as_placed(fates, planned_parts)
+  }
+
+  // --- Abbreviations ---
+
   // A detail's words are the dispatcher's, in order, apart from abbreviations that have one
   // meaning.
   claim if succeeds and is_long {
@@ -246,8 +232,10 @@ pub fn write(
     }
   }
 
-  // On those pages, a negation that one part could hold is never divided. Nor is a spaced number,
-  // unless a negation begins or ends inside it.
+  // --- Cuts ---
+
+  // A negation that one part could hold is never divided. Nor is a spaced number, unless a negation
+  // begins or ends inside it.
   claim if succeeds and is_long {
     Account { wordings, fates, planned_parts, flag, .. } = result.account
     job = Job { callout, details: wordings, limits, trims }
@@ -255,12 +243,35 @@ pub fn write(
     layout.every_fate_cuts_safely(wordings, fates, one_part, flag)
   }
 
-  // A detail that has its place on the parts is never withdrawn.
+  // --- Trimming ---
+
+  // With trimming, a part that shows a detail while a more important one is incomplete has the
+  // flag, which names the most important such detail.
   claim if succeeds and is_long {
+    Account { wordings, fates, flag, .. } = result.account
+    layout.is_right_flag(flag, wordings, fates, trims)
+      and layout.are_flagged(result.pages, fates, flag)
+  }
+
+  // The details that rank above the first one omitted without trimming are still sent whole.
+  claim if succeeds and is_long {
+    Account { wordings, fates, .. } = result.account
+    untrimmed = Job { callout, details: wordings, limits }
+    if untrimmed.lay_out() returns plain {
+      layout.sends_first(fates, layout.first_incomplete(plain.fates))
+    }
+  }
+
+  // No other width of part number carries more once it's trimmed, and no narrower one as much.
+  claim if succeeds and result.account.flag is not none {
     Account { wordings, fates, planned_parts, .. } = result.account
     job = Job { callout, details: wordings, limits, trims }
-    job.are_as_placed(fates, planned_parts)
+    every other: Int {
+      if job.is_compared(other) { job.is_preferred(planned_parts, fates, other) }
+    }
   }
+
+  // --- Warnings ---
 
   // There's a warning for each detail that has a negation divided, and for no other.
   claim if succeeds {
@@ -269,6 +280,12 @@ pub fn write(
       result.with_divided_negation.has(detail)
         == any at, fate in fates { details[at] == detail and is_divided(wordings[at], fate) }
     }
+  }
+
+  // The flag is said to be lacking just if one was called for, and no page has it.
+  claim if succeeds {
+    result.lacks_flag
+      == (result.account.flag is some(flag) and not layout.carries(result.pages, flag))
   }
 
   // If a detail is omitted while an essential rules out a second part, the longest one is named.

@@ -2,6 +2,7 @@
 import json
 import server/scenarios { CommandResult, run_command, start_command, write_file }
 import ./callout { Kind }
+import ./headings { Heading, eibsee, grid, hut, nine_or_ten_parts, north_face, torlundy }
 import ./old_pager { OldPager }
 import ./page { Page }
 import ./samples { Sample }
@@ -75,7 +76,7 @@ test "a refused callout prints no page, and ends with 1" with scenarios {
 }
 
 test "a coordinate isn't blamed for a meeting point that's too long" with scenarios {
-  callout = Callout { incident: "7", meeting_point: "hut ".repeat(20), coordinates: ["NN 166 712"] }
+  callout = Heading { ..hut, meeting_point: "hut ".repeat(20) }.callout([], coordinates: grid)
   with_tool(() => {
     run = run_command("", input: json.encode(callout))
     expect run.exit_code == 1 and run.stderr.contains("meeting point")
@@ -84,15 +85,9 @@ test "a coordinate isn't blamed for a meeting point that's too long" with scenar
 
 test "the dispatcher is told which hazard leaves no room for a part number" with scenarios {
   hazard = "ice on the path above the second footbridge"
-  callout = Callout {
-    incident: "2027-014",
-    meeting_point: "North Face car park",
-    hazards: [hazard],
-    details: [Detail { kind: :casualty, text: "woman 34, not breathing" }],
-  }
-
+  input = north_face.input([(:casualty, "woman 34, not breathing")], hazards: [hazard])
   with_tool(() => {
-    expect run_command("", input: json.encode(callout)) == CommandResult {
+    expect run_command("", input: input) == CommandResult {
       stdout: "#2027-014|M:North Face car park|H:{hazard}\n",
       stderr: "omitted casualty (no room): woman 34, not breathing\n"
         + "warning: \"{hazard}\" leaves no room for a part number. Bytes to remove: 3\n",
@@ -105,16 +100,16 @@ test "whatever blocks a part number is named, and removing its excess sends the 
   // Beside "#7|M:hut" and its tag, an essential has 19 bytes, or 13 on a part numbered "1/2".
   (length, is_hazard) = (each(12..=19), each(true, false))
   options = "--page-bytes 30{each("", " --max-parts 1", " --max-parts 2")}"
-  details = [Detail { kind: :casualty, text: each("m", "very cold") }]
+  casualty = each("m", "very cold")
   text = "x".repeat(length)
-  var callout = Callout { incident: "7", meeting_point: "hut", details }
+  var callout = hut.callout([(:casualty, casualty)])
   if is_hazard { callout.hazards.push(text) } else { callout.coordinates.push(text) }
 
   with_tool(() => {
     run = run_command(options, input: json.encode(callout))
     var expected = ""
     if not run.stdout.contains("|C:") {
-      expected.add("omitted casualty (no room): {details[0].text}\n")
+      expected.add("omitted casualty (no room): {casualty}\n")
       if not options.ends_with("--max-parts 1") {
         expected.add("warning: \"{text}\" leaves no room for a part number. ")
         expected.add("Bytes to remove: {length - 13}\n")
@@ -139,7 +134,7 @@ test "a page that the display would misread isn't printed, and ends with 1" with
 }
 
 test "a heading or a word that's too long is named as the cause" with scenarios {
-  input = at_north_face("equipment", "Lawinensuchgerät")
+  input = north_face.input([(:equipment, "Lawinensuchgerät")])
   with_tool(() => {
     expect run_command("--page-bytes 40", input: input) == CommandResult {
       stdout: "#2027-014|M:North Face car park\n",
@@ -184,11 +179,11 @@ test "a damaged or missing table gets a warning and unabbreviated pages" with sc
   with_tool(() => {
     write_file("team.csv", "language,phrase,abbreviation\nen,helicopter,heli\nen,,heli\n")
     expect run_command(in_english, input: by_helicopter) == CommandResult {
-      stdout: north_face_parts(["C:man 45, broken ankle", "A:helicopter lands at the dam"]),
+      stdout: north_face.parts(["C:man 45, broken ankle", "A:helicopter lands at the dam"]),
       stderr: "warning: no abbreviations were used: \"phrase: can't be blank, on line 3\"\n",
     }
 
-    input = at_north_face("casualty", "broken ankle")
+    input = north_face.input([(:casualty, "broken ankle")])
     expect run_command("--abbreviations lost.csv --language en", input: input) == CommandResult {
       stdout: "#2027-014|M:North Face car park|C:broken ankle\n",
       stderr: "warning: no abbreviations were used: \"lost.csv\": no such file or folder\n",
@@ -250,21 +245,6 @@ test "a file that isn't a table gets one warning, with its cause" with scenarios
   })
 }
 
-fn at_north_face(kind: Str, text: Str) -> Text {
-  `{"incident":"2027-014","meeting_point":"North Face car park","details":[`
-    + "\{\"kind\":\"{kind}\",\"text\":\"{text}\"}]}"
-}
-
-// The output that has one of these fields on each part.
-fn north_face_parts(fields: [Str]) -> Text {
-  var lines = ""
-  for at, field in fields {
-    lines.add("#2027-014|P:{at + 1}/{fields.size}|M:North Face car park|{field}\n")
-  }
-
-  lines
-}
-
 test "a cut moves back to just before a negation" with scenarios {
   (before, after) = each(
     ("woman of 34 found at the foot is", "not breathing normally"),
@@ -273,21 +253,20 @@ test "a cut moves back to just before a negation" with scenarios {
     ("climber hanging on a rope", "ISN’T conscious, wet"),
   )
   with_tool(() => {
-    expect run_command("", input: at_north_face("casualty", "{before} {after}"))
-      == CommandResult { stdout: north_face_parts(["C:{before}...", "C:...{after}"]) }
+    expect run_command("", input: north_face.input([(:casualty, "{before} {after}")]))
+      == CommandResult { stdout: north_face.parts(["C:{before}...", "C:...{after}"]) }
   })
 }
 
 test "an abbreviation neither hides a negation nor ends it" with scenarios {
   with_tool(() => {
     write_file("team.csv", "language,phrase,abbreviation\nen,without,w/o\nde,ungefähr,ca.\n")
-    lost = at_north_face("situation", "three walkers lost in cloud without torch or shelter")
+    lost = north_face.input([(:situation, "three walkers lost in cloud without torch or shelter")])
     expect run_command("--abbreviations team.csv --language en", input: lost) == CommandResult {
-      stdout: north_face_parts(["S:three walkers lost in cloud...", "S:...w/o torch or shelter"]),
+      stdout: north_face.parts(["S:three walkers lost in cloud...", "S:...w/o torch or shelter"]),
     }
 
-    no_pulse = at_north_face("casualty", "Frau 34 hat keinen Puls seit ungefähr zwanzig Minuten")
-      .replace("North Face car park", "Parkplatz am Eibsee")
+    no_pulse = eibsee.input([(:casualty, "Frau 34 hat keinen Puls seit ungefähr zwanzig Minuten")])
     expect run_command("--abbreviations team.csv --language de", input: no_pulse) == CommandResult {
       stdout: "#2027-014|P:1/2|M:Parkplatz am Eibsee|C:Frau 34 hat...\n"
         + "#2027-014|P:2/2|M:Parkplatz am Eibsee|C:...keinen Puls seit ca. zwanzig Minuten\n",
@@ -299,16 +278,16 @@ test "a cut after a negation's clause stays where it is" with scenarios {
   text = "no heli, go by the north track past the notice board to the dam"
   fields = ["A:no heli, go by the north track past...", "A:...the notice board to the dam"]
   with_tool(() => {
-    expect run_command("", input: at_north_face("access", text))
-      == CommandResult { stdout: north_face_parts(fields) }
+    expect run_command("", input: north_face.input([(:access, text)]))
+      == CommandResult { stdout: north_face.parts(fields) }
   })
 }
 
 test "a negation that no part could hold is cut, with a warning if it's sent" with scenarios {
   text = "he is not conscious and is hanging on the rope below the second pitch"
   with_tool(() => {
-    expect run_command("", input: at_north_face("casualty", text)) == CommandResult {
-      stdout: north_face_parts([
+    expect run_command("", input: north_face.input([(:casualty, text)])) == CommandResult {
+      stdout: north_face.parts([
         "C:he is...",
         "C:...not conscious and is hanging on...",
         "C:...the rope below the second pitch",
@@ -324,24 +303,18 @@ test "a detail is omitted if moving its cut takes too many parts" with scenarios
     "he is not conscious and is hanging on the rope below the second pitch",
   )
   with_tool(() => {
-    expect run_command("--max-parts 2", input: at_north_face("casualty", text)) == CommandResult {
-      stdout: "#2027-014|M:North Face car park\n",
-      stderr: "omitted casualty (no room): {text}\n",
-    }
+    expect run_command("--max-parts 2", input: north_face.input([(:casualty, text)]))
+      == CommandResult {
+        stdout: "#2027-014|M:North Face car park\n",
+        stderr: "omitted casualty (no room): {text}\n",
+      }
   })
 }
 
 test "a casualty isn't omitted because its negation was divided for a tenth part" with scenarios {
-  texts = [
-    "man",
-    "helmet leg, helmet a ridge ice breathing ice injury cold,",
-    "wet, no leg, never helmet cold, by cold, never a cold,",
-    "breathing ice moving, not ice not never cold, ridge",
-  ]
-  details = texts.map(text => Detail { kind: :casualty, text })
-  input = json.encode(Callout { incident: "7", meeting_point: "hut", details })
+  (callout, page_bytes) = nine_or_ten_parts()
   with_tool(() => {
-    expect run_command("--page-bytes 46", input: input) == CommandResult {
+    expect run_command("--page-bytes {page_bytes}", input: json.encode(callout)) == CommandResult {
       stdout: "#7|P:1/9|M:hut|C:man|C:helmet leg,...\n"
         + "#7|P:2/9|M:hut|C:...helmet a ridge ice...\n"
         + "#7|P:3/9|M:hut|C:...breathing ice injury...\n"
@@ -351,7 +324,7 @@ test "a casualty isn't omitted because its negation was divided for a tenth part
         + "#7|P:7/9|M:hut|C:breathing ice moving,...\n"
         + "#7|P:8/9|M:hut|C:...not ice not never...\n"
         + "#7|P:9/9|M:hut|C:...cold, ridge\n",
-      stderr: "warning: a negation was cut in casualty: {texts[3]}\n",
+      stderr: "warning: a negation was cut in casualty: {callout.details[3].text}\n",
     }
   })
 }
@@ -362,9 +335,9 @@ test "a cut moves back to just before a spaced number that one part could hold" 
     (Kind.situation, "second walker was last seen at", "NN 166 712, heading down"),
     (Kind.equipment, "bring bags 101 102 103 104 105 106", "107 108 109 110 111"),
   )
-  stdout = north_face_parts(["{kind.tag}:{before}...", "{kind.tag}:...{after}"])
+  stdout = north_face.parts(["{kind.tag}:{before}...", "{kind.tag}:...{after}"])
   with_tool(() => {
-    expect run_command("", input: at_north_face(kind.name, "{before} {after}"))
+    expect run_command("", input: north_face.input([(kind, "{before} {after}")]))
       == CommandResult { stdout }
   })
 }
@@ -412,7 +385,7 @@ test "a negation or a number is divided only if no part could hold it, a negatio
     write_file("team.csv", sentences.team)
     run = run_command(
       "--abbreviations team.csv --language en --page-bytes {page_bytes}",
-      input: at_north_face("casualty", typed),
+      input: north_face.input([(:casualty, typed)]),
     )
     pieces = run.stdout.lines().filter_map(line => line.cut_text("|C:").1)
     expect run.exit_code == 0
@@ -437,40 +410,35 @@ test "standard error has a line for each detail that's missing or has a negation
   page_bytes: PageBytes,
   max_parts: MaxParts?,
 ) with scenarios {
-  details = List.filled_by(report.size, at => Detail {
-    kind: Kind.all[at],
-    text: sentences.typed(report[at]),
-  })
+  details = List.filled_by(report.size, at => (Kind.all[at], sentences.typed(report[at])))
 
   // These hazards are too long for one page, so the details are always abbreviated.
-  callout = Callout {
-    incident: "2027-014",
-    meeting_point: "North Face car park",
-    hazards: ["rockfall in the gully", "cornice on the ridge", "river in full spate"],
-    details: details.reversed(),
-  }
+  input = north_face.input(details.reversed(), hazards: [
+    "rockfall in the gully",
+    "cornice on the ridge",
+    "river in full spate",
+  ])
 
   limit = if max_parts is some(count) { " --max-parts {count}" } else { "" }
   with_tool(() => {
     write_file("team.csv", sentences.team)
     options = "{in_english} --page-bytes {page_bytes}"
-    run = run_command("{options}{limit}", input: json.encode(callout))
+    run = run_command("{options}{limit}", input: input)
     pages = run.stdout.lines()
 
     // The wider number counts only where nine parts had no room for what's now sent on them.
-    in_nine =
-      run_command("{options} --max-parts {min(max_parts else 9, 9)}", input: json.encode(callout))
+    in_nine = run_command("{options} --max-parts {min(max_parts else 9, 9)}", input: input)
     packs_better = in_nine.stdout != run.stdout and in_nine.stderr.contains("(no room)")
     widest = if packs_better { max(pages.size, 10) } else { pages.size }
     heading = "#2027-014|P:{widest}/{widest}|M:North Face car park|C:"
 
     var omissions = "", warnings = ""
-    for at, detail in details {
-      pieces = pages.filter_map(page => (try page.cut_text("|{detail.kind.tag}:").1).cut('|').0)
+    for at, (kind, text) in details {
+      pieces = pages.filter_map(page => (try page.cut_text("|{kind.tag}:").1).cut('|').0)
       if pieces.is_empty() {
-        omissions.add("omitted {detail.kind.name} (no room): {detail.text}\n")
+        omissions.add("omitted {kind.name} (no room): {text}\n")
       } else if check_cuts(report[at], pieces, page_bytes - heading.size) {
-        warnings.add("warning: a negation was cut in {detail.kind.name}: {detail.text}\n")
+        warnings.add("warning: a negation was cut in {kind.name}: {text}\n")
       }
     }
 
@@ -482,38 +450,24 @@ test "standard error has a line for each detail that's missing or has a negation
   })
 }
 
-fn north_face_callout(
-  details: [(Kind, Text)],
-  coordinates: [Text] = [],
-  hazards: [Text] = [],
-) -> Text {
-  json.encode(Callout {
-    incident: "2027-014",
-    meeting_point: "North Face car park",
-    coordinates: copy coordinates,
-    hazards: copy hazards,
-    details: details.map(((kind, text)) => Detail { kind, text }),
-  })
-}
-
 test "--trim changes nothing if nothing would be omitted" with scenarios {
   with_tool(() => {
     expect run_command("--trim --max-parts 2", input: by_helicopter) == CommandResult {
-      stdout: north_face_parts(["C:man 45, broken ankle", "A:helicopter lands at the dam"]),
+      stdout: north_face.parts(["C:man 45, broken ankle", "A:helicopter lands at the dam"]),
     }
   })
 }
 
 test "an omitted detail is flagged on the parts that have room" with scenarios {
   ledge = "both are on a ledge below the second pitch of the ridge"
-  input = north_face_callout([
+  input = north_face.input([
     (:note, "bring tea"),
     (:casualty, "man 45, broken ankle, cold but talking"),
     (:situation, ledge),
   ])
   with_tool(() => {
     expect run_command("--trim --max-parts 2", input: input) == CommandResult {
-      stdout: north_face_parts(["C:man 45, broken ankle, cold but talking", "N:bring tea|X:S"]),
+      stdout: north_face.parts(["C:man 45, broken ankle, cold but talking", "N:bring tea|X:S"]),
       stderr: "omitted situation (no room): {ledge}\n",
     }
   })
@@ -521,7 +475,7 @@ test "an omitted detail is flagged on the parts that have room" with scenarios {
 
 test "the dispatcher is warned if no part has room for a flag" with scenarios {
   hazard = "ice on the path above the second footbridge"
-  input = north_face_callout([(:casualty, "woman 34, not breathing")], hazards: [hazard])
+  input = north_face.input([(:casualty, "woman 34, not breathing")], hazards: [hazard])
   with_tool(() => {
     expect run_command("--trim", input: input) == CommandResult {
       stdout: "#2027-014|M:North Face car park|H:{hazard}\n",
@@ -534,7 +488,7 @@ test "the dispatcher is warned if no part has room for a flag" with scenarios {
 
 test "the first clauses of a casualty are sent, and the dispatcher gets the rest" with scenarios {
   rest = "suspected pelvic fracture, conscious but not breathing normally"
-  input = north_face_callout(
+  input = north_face.input(
     [
       (:casualty, "woman 34, fell 20 m, {rest}"),
       (:casualty, "man 40 is uninjured"),
@@ -545,7 +499,7 @@ test "the first clauses of a casualty are sent, and the dispatcher gets the rest
   )
   with_tool(() => {
     expect run_command("--trim --max-parts 3", input: input) == CommandResult {
-      stdout: north_face_parts([
+      stdout: north_face.parts([
         "G:NN 16210 71830|H:rockfall|X:C",
         "H:cornice above No 4 Gully|A:gate 4471|X:C",
         "C:woman 34, fell 20 m,(+)|X:C",
@@ -558,10 +512,10 @@ test "the first clauses of a casualty are sent, and the dispatcher gets the rest
 
 test "what's kept may be cut over several parts" with scenarios {
   (kept, rest) = ("man 61 with chest pain is not able to walk,", "very cold and wet since noon")
-  input = at_north_face("casualty", "{kept} {rest}")
+  input = north_face.input([(:casualty, "{kept} {rest}")])
   with_tool(() => {
     expect run_command("--trim --max-parts 2", input: input) == CommandResult {
-      stdout: north_face_parts([
+      stdout: north_face.parts([
         "C:man 61 with chest pain is...|X:C",
         "C:...not able to walk,(+)|X:C",
       ]),
@@ -571,7 +525,7 @@ test "what's kept may be cut over several parts" with scenarios {
 }
 
 test "a single page is trimmed and flagged" with scenarios {
-  input = north_face_callout([
+  input = north_face.input([
     (:casualty, "man 45, broken left ankle"),
     (:equipment, "stretcher, oxygen, splints"),
     (:weather, "fog"),
@@ -587,8 +541,7 @@ test "a single page is trimmed and flagged" with scenarios {
 
 test "an abbreviation's dot is no place to trim, and the report spells it out" with scenarios {
   rest = "Sturz über ungefähr zwanzig Meter ins Geröll, ansprechbar"
-  input = at_north_face("casualty", "Frau 34, {rest}")
-    .replace("North Face car park", "Parkplatz am Eibsee")
+  input = eibsee.input([(:casualty, "Frau 34, {rest}")])
   options = "--trim --max-parts 1 --abbreviations team.csv --language de"
   with_tool(() => {
     write_file("team.csv", "language,phrase,abbreviation\nde,ungefähr,ca.\n")
@@ -602,7 +555,7 @@ test "an abbreviation's dot is no place to trim, and the report spells it out" w
 test "a negation gets its warning only if it's among the clauses that are sent" with scenarios {
   negation = "not conscious and is hanging on the rope below,"
   rest = "his friend has gone down for help"
-  input = at_north_face("casualty", "man 45, {negation} {rest}")
+  input = north_face.input([(:casualty, "man 45, {negation} {rest}")])
   with_tool(() => {
     expect run_command("--trim --max-parts 2", input: input).stderr
       == "trimmed casualty: man 45, [not sent: {negation} {rest}]\n"
@@ -615,12 +568,12 @@ test "a negation gets its warning only if it's among the clauses that are sent" 
 test "a second part is added for the clauses before a word that's too long" with scenarios {
   kept = "ring his brother on 07700 900123,"
   rest = "map at example.org/maps/north-face/second-pitch/ledge"
-  input = north_face_callout([(:contact, "{kept} {rest}"), (:note, "bring tea")], coordinates: [
+  input = north_face.input([(:contact, "{kept} {rest}"), (:note, "bring tea")], coordinates: [
     "NN 16210 71830",
   ])
   with_tool(() => {
     expect run_command("--trim", input: input) == CommandResult {
-      stdout: north_face_parts(["G:NN 16210 71830|N:bring tea|X:T", "T:{kept}(+)|X:T"]),
+      stdout: north_face.parts(["G:NN 16210 71830|N:bring tea|X:T", "T:{kept}(+)|X:T"]),
       stderr: "trimmed contact: {kept} [not sent: {rest}]\n",
     }
   })
@@ -642,50 +595,45 @@ fn with_tables(local: Str, scene: fn()) {
   })
 }
 
-fn at_torlundy(details: [(Kind, Text)], hazards: [Text] = []) -> Text {
-  json.encode(Callout {
-    incident: "2417",
-    meeting_point: "Torlundy car park",
-    coordinates: ["NN 166 712"],
-    hazards: copy hazards,
-    details: details.map(((kind, text)) => Detail { kind, text }),
-  })
-}
-
-fn torlundy_page(fields: Str) -> Text { "#2417|M:Torlundy car park|G:NN 166 712|{fields}\n" }
-
-const on_the_ridge = at_torlundy([
-  (:casualty, "man, suspected ankle fracture"),
-  (:situation, "helicopter to Observatory Ridge"),
-])
+const on_the_ridge = torlundy.input(
+  [(:casualty, "man, suspected ankle fracture"), (:situation, "helicopter to Observatory Ridge")],
+  coordinates: grid,
+)
 
 test "the local abbreviations are used beside the region's" with scenarios {
   with_tables(our_ridge, () => {
-    expect run_command(both_tables, input: on_the_ridge)
-      == CommandResult { stdout: torlundy_page("C:man, susp ankle fx|S:heli to Obs Rdg") }
+    expect run_command(both_tables, input: on_the_ridge) == CommandResult {
+      stdout: torlundy.page("G:NN 166 712|C:man, susp ankle fx|S:heli to Obs Rdg"),
+    }
   })
 }
 
 test "a local abbreviation is used even if the region's is shorter" with scenarios {
-  input =
-    at_torlundy([(:casualty, "man, suspected ankle fracture"), (:access, "Helicopter at 1400")])
+  input = torlundy.input(
+    [(:casualty, "man, suspected ankle fracture"), (:access, "Helicopter at 1400")],
+    coordinates: grid,
+  )
   with_tables("en,HELICOPTER,chopper\n", () => {
-    expect run_command(both_tables, input: input)
-      == CommandResult { stdout: torlundy_page("C:man, susp ankle fx|A:chopper at 1400") }
+    expect run_command(both_tables, input: input) == CommandResult {
+      stdout: torlundy.page("G:NN 166 712|C:man, susp ankle fx|A:chopper at 1400"),
+    }
   })
 }
 
 test "a local row can have a word spelled out" with scenarios {
-  input = at_torlundy([(:casualty, "man of 45, suspected left ankle fracture")])
+  input =
+    torlundy.input([(:casualty, "man of 45, suspected left ankle fracture")], coordinates: grid)
   with_tables("en,fracture,fracture\n", () => {
-    expect run_command(both_tables, input: input)
-      == CommandResult { stdout: torlundy_page("C:man of 45, susp left ankle fracture") }
+    expect run_command(both_tables, input: input) == CommandResult {
+      stdout: torlundy.page("G:NN 166 712|C:man of 45, susp left ankle fracture"),
+    }
   })
 }
 
 test "the longest phrase of either table wins, and a hazard is still sent in full" with scenarios {
-  input = at_torlundy(
+  input = torlundy.input(
     [(:situation, "search north gully, then north ridge"), (:equipment, "search dog")],
+    coordinates: grid,
     hazards: ["ice in north gully"],
   )
   with_tables("en,north gully,NG\nen,search,srch\n", () => {
@@ -697,28 +645,30 @@ test "the longest phrase of either table wins, and a hazard is still sent in ful
 }
 
 test "the local table may be the only one" with scenarios {
-  input = at_torlundy([(:situation, "helicopter to the top of Observatory Ridge")])
+  input =
+    torlundy.input([(:situation, "helicopter to the top of Observatory Ridge")], coordinates: grid)
   with_tables(our_ridge, () => {
     expect run_command("--local-abbreviations ours.csv --language en", input: input)
-      == CommandResult { stdout: torlundy_page("S:helicopter to the top of Obs Rdg") }
+      == CommandResult { stdout: torlundy.page("G:NN 166 712|S:helicopter to the top of Obs Rdg") }
   })
 }
 
 test "a local row in another language overrides nothing" with scenarios {
-  input = at_torlundy([(:access, "helicopter is waiting for better visibility")])
+  input =
+    torlundy.input([(:access, "helicopter is waiting for better visibility")], coordinates: grid)
   with_tables("fr,helicopter,hélico\nen,better,btr\n", () => {
     expect run_command(both_tables, input: input)
-      == CommandResult { stdout: torlundy_page("A:heli is waiting for btr vis") }
+      == CommandResult { stdout: torlundy.page("G:NN 166 712|A:heli is waiting for btr vis") }
   })
 }
 
 test "a trimmed detail has the local abbreviations" with scenarios {
   (kept, rest) =
     ("two on Observatory Ridge,", "leader has a suspected fracture, second is very cold")
-  input = at_torlundy([(:situation, "{kept} {rest}")])
+  input = torlundy.input([(:situation, "{kept} {rest}")], coordinates: grid)
   with_tables(our_ridge, () => {
     expect run_command("{both_tables} --max-parts 1 --trim", input: input) == CommandResult {
-      stdout: torlundy_page("S:two on Obs Rdg,(+)|X:S"),
+      stdout: torlundy.page("G:NN 166 712|S:two on Obs Rdg,(+)|X:S"),
       stderr: "trimmed situation: {kept} [not sent: {rest}]\n",
     }
   })
@@ -732,7 +682,7 @@ test "a table needs a language, and a language needs a table" with scenarios {
     ("--language en", "--abbreviations and --language go together"),
   )
   with_tables(our_ridge, () => {
-    expect run_command(options, input: at_torlundy([(:casualty, "man 45")]))
+    expect run_command(options, input: torlundy.input([(:casualty, "man 45")], coordinates: grid))
       == CommandResult { exit_code: 2, stderr: "pager: {problem} (see --help)\n" }
   })
 }
@@ -768,15 +718,6 @@ test "trouble with either table gets one warning, and neither is used" with scen
   })
 }
 
-fn without_grid(details: [(Kind, Text)], hazards: [Text] = []) -> Callout {
-  Callout {
-    incident: "2417",
-    meeting_point: "Torlundy car park",
-    hazards: copy hazards,
-    details: details.map(((kind, text)) => Detail { kind, text }),
-  }
-}
-
 const man_and_boy: List<(Kind, Text)> = [
   (:casualty, "man of 60 below the ridge is not breathing normally or responding"),
   (:casualty, "boy of 9"),
@@ -784,7 +725,7 @@ const man_and_boy: List<(Kind, Text)> = [
 
 test "a second casualty doesn't come between the pieces of the first" with scenarios {
   with_tool(() => {
-    expect run_command("", input: json.encode(without_grid(man_and_boy))) == CommandResult {
+    expect run_command("", input: torlundy.input(man_and_boy)) == CommandResult {
       stdout: "#2417|P:1/3|M:Torlundy car park|C:man of 60 below the ridge is...\n"
         + "#2417|P:2/3|M:Torlundy car park|C:...not breathing normally or responding\n"
         + "#2417|P:3/3|M:Torlundy car park|C:boy of 9\n",
@@ -793,7 +734,7 @@ test "a second casualty doesn't come between the pieces of the first" with scena
 }
 
 test "a lesser kind may use the room between a casualty's pieces" with scenarios {
-  input = json.encode(without_grid(man_and_boy + [(:equipment, "oxygen")]))
+  input = torlundy.input(man_and_boy + [(:equipment, "oxygen")])
   with_tool(() => {
     expect run_command("--max-parts 2", input: input) == CommandResult {
       stdout: "#2417|P:1/2|M:Torlundy car park|C:man of 60 below the ridge is...|E:oxygen\n"
@@ -804,11 +745,11 @@ test "a lesser kind may use the room between a casualty's pieces" with scenarios
 }
 
 test "a cut prefers the dispatcher's comma to an abbreviation's dot" with scenarios {
-  callout = without_grid([
+  heading = Heading { ..eibsee, incident: "2417" }
+  input = heading.input([
     (:casualty, "Frau 34 am Grat gestürzt, Verdacht auf Fraktur des linken Unterschenkels"),
     (:equipment, "Vakuumtrage"),
   ])
-  input = json.encode(Callout { ..callout, meeting_point: "Parkplatz am Eibsee" })
   with_tool(() => {
     write_file("region.csv", "{header}de,Fraktur,Fx\nde,Verdacht auf,V.a.\n")
     expect run_command("--abbreviations region.csv --language de --max-parts 2", input: input)
@@ -821,8 +762,7 @@ test "a cut prefers the dispatcher's comma to an abbreviation's dot" with scenar
 
 test "a longer phrase beats a shorter one that starts before it" with scenarios {
   text = "woman of 34, cold and wet, suspected fracture of the lower left leg, conscious"
-  details = [Detail { kind: :casualty, text }]
-  input = json.encode(Callout { incident: "7", meeting_point: "car park", details })
+  input = Heading { incident: "7", meeting_point: "car park" }.input([(:casualty, text)])
   with_tables("en,fracture of the lower left leg,L tib fx\n", () => {
     write_file("region.csv", "{header}en,suspected fracture,susp fx\n")
     expect run_command("{both_tables} --max-parts 1", input: input) == CommandResult {
@@ -834,23 +774,23 @@ test "a longer phrase beats a shorter one that starts before it" with scenarios 
 test "what a longer phrase leaves is abbreviated, and of two as long the earlier" with scenarios {
   rows = "en,suspected,susp\nen,suspected fracture,SF\nen,fracture of the lower leg,tib fx\n"
     + "en,gully path,GP\nen,north gully,NG\n"
-  callout = without_grid([
+  input = torlundy.input([
     (:casualty, "man, suspected fracture of the lower leg"),
     (:access, "by north gully path"),
   ])
   with_tool(() => {
     write_file("team.csv", header + rows)
-    expect run_command(in_english, input: json.encode(callout))
+    expect run_command(in_english, input: input)
       == CommandResult { stdout: "#2417|M:Torlundy car park|C:man, susp tib fx|A:by NG path\n" }
   })
 }
 
 test "a local phrase overrides the region's despite an apostrophe or a soft hyphen" with scenarios {
-  callout =
-    without_grid([(:situation, "two climbers are stuck in Hell’s Lum, one with a fracture")])
+  input =
+    torlundy.input([(:situation, "two climbers are stuck in Hell’s Lum, one with a fracture")])
   with_tables("en,Hell's Lum,HLum\nen,frac\u{ad}ture,fracture\n", () => {
     write_file("region.csv", "{header}en,Hell’s Lum,HL\nen,fracture,fx\n")
-    expect run_command(both_tables, input: json.encode(callout)) == CommandResult {
+    expect run_command(both_tables, input: input) == CommandResult {
       stdout: "#2417|M:Torlundy car park|S:two climbers are stuck in HLum, one with a fracture\n",
     }
   })
@@ -858,7 +798,7 @@ test "a local phrase overrides the region's despite an apostrophe or a soft hyph
 
 test "the warning about a long hazard shows its quotes as they were typed" with scenarios {
   hazard = `ice in "Zero" gully and on the approach slopes too`
-  input = json.encode(without_grid([(:casualty, "man of 60")], hazards: [hazard]))
+  input = torlundy.input([(:casualty, "man of 60")], hazards: [hazard])
   with_tool(() => {
     expect run_command("", input: input) == CommandResult {
       stdout: "#2417|M:Torlundy car park|H:{hazard}\n",
@@ -872,18 +812,17 @@ test "the refusal of a long hazard shows its quotes and backslash as they were t
     with scenarios {
   hazard = `ice in "Zero" gully\Point Five and on the approach slopes`
   with_tool(() => {
-    expect run_command("", input: json.encode(without_grid([], hazards: [hazard])))
-      == CommandResult {
-        exit_code: 1,
-        stderr: "pager: \"{hazard}\" overfills a part, together with the meeting point. "
-          + "Bytes to remove: 12\n",
-      }
+    expect run_command("", input: torlundy.input([], hazards: [hazard])) == CommandResult {
+      exit_code: 1,
+      stderr: "pager: \"{hazard}\" overfills a part, together with the meeting point. "
+        + "Bytes to remove: 12\n",
+    }
   })
 }
 
 // Checks that the warning and the refusal show an essential as an omission shows the same words.
 fn expect_shown_alike(typed: Str, is_hazard: Bool) {
-  var callout = Callout { incident: "7", meeting_point: "hut" }
+  var callout = hut.callout([])
   if is_hazard { callout.hazards.push(typed) } else { callout.coordinates.push(typed) }
   page_bytes = Callout.parse(json.encode(callout)).uncut_page().encoded().size
   callout.details.push(Detail { kind: :note, text: typed })
@@ -924,7 +863,7 @@ test "a callout that fits is tidied and escaped, but not ranked or abbreviated" 
     (:weather, " "),
     (:casualty, "ankle\n  fracture"),
   ]
-  input = json.encode(without_grid(details, hazards: [`ice\snow`]))
+  input = torlundy.input(details, hazards: [`ice\snow`])
   with_tool(() => {
     write_file("team.csv", "{header}en,fracture,fx\n")
     expect run_command(in_english, input: input) == CommandResult {
@@ -934,10 +873,10 @@ test "a callout that fits is tidied and escaped, but not ranked or abbreviated" 
 }
 
 test "an abbreviation that looks like another, or like a typed word, isn't used" with scenarios {
-  input = json.encode(without_grid([
+  input = torlundy.input([
     (:access, "north bank of the stream, no helicopter"),
     (:equipment, "one stretcher"),
-  ]))
+  ])
   with_tool(() => {
     write_file(
       "team.csv",
@@ -950,10 +889,10 @@ test "an abbreviation that looks like another, or like a typed word, isn't used"
 }
 
 test "a phrase is spelled out only in the detail where it would mislead" with scenarios {
-  input = json.encode(without_grid([
+  input = torlundy.input([
     (:access, "north east ridge path"),
     (:weather, "wind north, approximately 40 mph"),
-  ]))
+  ])
   with_tool(() => {
     write_file(
       "team.csv",
@@ -966,10 +905,10 @@ test "a phrase is spelled out only in the detail where it would mislead" with sc
 }
 
 test "an overridden regional row still gives a second meaning" with scenarios {
-  input = json.encode(without_grid([
+  input = torlundy.input([
     (:casualty, "man of 45, suspected ankle fracture"),
     (:equipment, "one long fixed rope"),
-  ]))
+  ])
   with_tables("en,fracture,frac\nen,fixed rope,fx\n", () => {
     write_file("region.csv", "{header}en,fracture,fx\nen,suspected,susp\n")
     expect run_command(both_tables, input: input) == CommandResult {
@@ -979,10 +918,10 @@ test "an overridden regional row still gives a second meaning" with scenarios {
 }
 
 test "a blank local abbreviation rules out both tables" with scenarios {
-  input = json.encode(without_grid([
+  input = torlundy.input([
     (:casualty, "man of 45, suspected ankle fracture"),
     (:equipment, "stretcher and oxygen"),
-  ]))
+  ])
   with_tables("en,stretcher,strch\nen,fracture,\n", () => {
     write_file("region.csv", "{header}en,fracture,fx\nen,suspected,susp\n")
     expect run_command(both_tables, input: input) == CommandResult {
@@ -995,11 +934,11 @@ test "a blank local abbreviation rules out both tables" with scenarios {
 }
 
 test "past the limit on parts, a detail may fill a gap that the hazards leave" with scenarios {
-  callout = without_grid([(:casualty, "man of 45, very cold"), (:weather, "fog")], hazards: [
-    "rockfall in the north gully",
-    "cornice on the summit ridge",
-  ])
-  input = json.encode(Callout { ..callout, coordinates: ["NN 16210 71830"] })
+  input = torlundy.input(
+    [(:casualty, "man of 45, very cold"), (:weather, "fog")],
+    coordinates: ["NN 16210 71830"],
+    hazards: ["rockfall in the north gully", "cornice on the summit ridge"],
+  )
   with_tool(() => {
     expect run_command("--max-parts 1", input: input) == CommandResult {
       stdout: "#2417|P:1/2|M:Torlundy car park|G:NN 16210 71830|H:rockfall in the north gully\n"
@@ -1012,7 +951,7 @@ test "past the limit on parts, a detail may fill a gap that the hazards leave" w
 
 test "a link that no part can hold costs its detail, and no other" with scenarios {
   note = "see https://example.org/incident/2417/photos/north-gully.jpg"
-  input = json.encode(without_grid([(:casualty, "man of 60"), (:note, note), (:weather, "fog")]))
+  input = torlundy.input([(:casualty, "man of 60"), (:note, note), (:weather, "fog")])
   with_tool(() => {
     expect run_command("", input: input) == CommandResult {
       stdout: "#2417|M:Torlundy car park|C:man of 60|W:fog\n",

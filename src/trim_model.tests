@@ -1,9 +1,10 @@
 // A slow model of --trim, written from the ticket's words. It tries every number of clauses and
 // every width of part number. Of the real code, it uses only the cutting of one text into pieces.
 import random
-import ./callout { Callout, Detail, Kind }
+import ./callout { Detail, Kind }
 import ./clauses { ClauseEnd }
 import ./glossary
+import ./headings { hut }
 import ./layout { Limits, Reason }
 import ./negations { Word }
 import ./pieces { Cuts, Wording }
@@ -158,13 +159,10 @@ fn Case.modeled(self) -> Model? {
 const team = glossary.Tables { regional: glossary.entries_in(sentences.team, "en") }
 
 fn Case.check(self) {
-  callout = Callout {
-    incident: "7",
-    meeting_point: "hut",
+  callout = hut.callout(
+    @details.map(((kind, terms)) => (kind, sentences.typed(terms))),
     hazards: @hazard_sizes.map(size => "h".repeat(size)),
-    details: @details.map(((kind, terms)) => Detail { kind, text: sentences.typed(terms) }),
-  }
-
+  )
   limits = Limits { page_bytes: @page_bytes, max_parts: @max_parts }
   plain = writer.write(callout, team, limits) catch _ {
     expect @modeled() is none

@@ -1,19 +1,11 @@
 import random
 import ./callout { Kind }
 import ./glossary { Entry }
+import ./headings { Heading, hut, nine_or_ten_parts }
 import ./layout { Refusal }
 import ./old_pager { OldPager }
 import ./page { Field }
 import ./samples { Sample }
-
-fn at_hut(details: [(Kind, Text)], hazards: [Text] = []) -> Callout {
-  Callout {
-    incident: "7",
-    meeting_point: "hut",
-    hazards: copy hazards,
-    details: details.map(((kind, text)) => Detail { kind, text }),
-  }
-}
 
 fn written(callout: Callout, page_bytes: Int, max_parts: layout.Count? = none) -> Message {
   write(callout, Tables {}, Limits { page_bytes, max_parts })
@@ -29,21 +21,21 @@ fn Message.omitted(self) -> List<(Text, Reason)> {
 }
 
 test "details are ranked only when the callout doesn't fit" {
-  callout = at_hut([(:note, "has a dog"), (:casualty, "very cold")], hazards: ["ice"])
+  callout = hut.callout([(:note, "has a dog"), (:casualty, "very cold")], hazards: ["ice"])
   expect written(callout, 38).lines() == ["#7|M:hut|H:ice|N:has a dog|C:very cold"]
   expect written(callout, 37).lines()
     == ["#7|P:1/2|M:hut|H:ice|C:very cold", "#7|P:2/2|M:hut|N:has a dog"]
 }
 
 test "the least important detail is omitted, and of two alike the later" {
-  callout = at_hut([(:note, "dog"), (:access, "ski"), (:access, "4x4"), (:casualty, "leg")])
+  callout = hut.callout([(:note, "dog"), (:access, "ski"), (:access, "4x4"), (:casualty, "leg")])
   message = written(callout, 20, max_parts: 1)
   expect message.lines() == ["#7|M:hut|C:leg|A:ski"]
   expect message.omitted() == [("4x4", :no_room), ("dog", :no_room)]
 }
 
 test "hazards go past the limit on parts, and details only fill the gaps" {
-  callout = at_hut([(:casualty, "very cold"), (:note, "dog")], hazards: ["avalanche", "ice"])
+  callout = hut.callout([(:casualty, "very cold"), (:note, "dog")], hazards: ["avalanche", "ice"])
   message = written(callout, 26, max_parts: 1)
   expect message.lines() == ["#7|M:hut|H:avalanche|H:ice"]
 
@@ -56,17 +48,17 @@ test "hazards go past the limit on parts, and details only fill the gaps" {
 test "notes don't spread the hazards past the limit by widening the part number" {
   // Two of these share a part beside "9/9", but not beside "10/10".
   hazards: List<Text> = List.filled(12, "rockfall in the northern gully")
-  callout = at_hut(List.filled(12, (Kind.note, "team two is on its way up")), hazards)
-  expect written(at_hut([], hazards), 80, max_parts: 10).pages.size == 6
+  callout = hut.callout(List.filled(12, (Kind.note, "team two is on its way up")), hazards: hazards)
+  expect written(hut.callout([], hazards: hazards), 80, max_parts: 10).pages.size == 6
   expect written(callout, 80, max_parts: 10).pages.size <= 10
 }
 
 test "a hazard or a heading that no part can hold is refused" {
-  expect written(at_hut([], hazards: ["ice", "avalanche"]), 24) fails Refusal.essential_too_long(
-    Field { text: "avalanche", .. },
-    2,
-  )
-  expect written(at_hut([]), 7) fails Refusal.heading_too_long(7)
+  expect written(
+    hut.callout([], hazards: ["ice", "avalanche"]),
+    24,
+  ) fails Refusal.essential_too_long(Field { text: "avalanche", .. }, 2)
+  expect written(hut.callout([]), 7) fails Refusal.heading_too_long(7)
 }
 
 type Length = Int where 1 <= it <= 120
@@ -96,32 +88,32 @@ test "a refused callout is sent once the bytes are removed from what the refusal
 }
 
 test "a hazard that only fits without a part number is sent on one page" {
-  message = written(at_hut([(:note, "dog")], hazards: ["avalanche"]), 20)
+  message = written(hut.callout([(:note, "dog")], hazards: ["avalanche"]), 20)
   expect message.lines() == ["#7|M:hut|H:avalanche"]
   expect message.omitted() == [("dog", :no_room)]
 }
 
 test "the longest essential is blamed for the lack of a part number, but a heading isn't" {
-  callout = Callout { ..at_hut([(:note, "dog")], hazards: ["rock|fall"]), coordinates: ["N"] }
+  callout = hut.callout([(:note, "dog")], coordinates: ["N"], hazards: ["rock|fall"])
   expect written(callout, 25).overlong
     == Overlong { field: Field { tag: 'H', text: "rock|fall" }, excess: 2 }
-  expect written(at_hut([(:note, "dog")]), 10).overlong is none
+  expect written(hut.callout([(:note, "dog")]), 10).overlong is none
 }
 
 test "a tenth part leaves room for its wider number" {
-  callout = at_hut(List.filled(10, (Kind.note, "dog")))
+  callout = hut.callout(List.filled(10, (Kind.note, "dog")))
   expect written(callout, 22).lines().last() == "#7|P:10/10|M:hut|N:dog"
   expect written(callout, 21).lines().last() == "#7|P:9/9|M:hut|N:dog"
   expect written(callout, 21).omitted() == [("dog", :no_room)]
 }
 
 test "notes can't push out a casualty by widening the part number" {
-  callout = at_hut(List.filled(12, (Kind.note, "dog")) + [(:casualty, "ankle")])
+  callout = hut.callout(List.filled(12, (Kind.note, "dog")) + [(:casualty, "ankle")])
   expect written(callout, 22).lines()[0] == "#7|P:1/9|M:hut|C:ankle"
 }
 
 test "a long detail is cut at a clause, or more tightly if parts are short" {
-  callout = at_hut([(:casualty, "man of 60, very cold, hip injury")], hazards: ["ice"])
+  callout = hut.callout([(:casualty, "man of 60, very cold, hip injury")], hazards: ["ice"])
   expect written(callout, 44).lines() == [
     "#7|P:1/3|M:hut|H:ice",
     "#7|P:2/3|M:hut|C:man of 60, very cold,...",
@@ -133,26 +125,27 @@ test "a long detail is cut at a clause, or more tightly if parts are short" {
 
 test "a long detail is sent in full or not at all" {
   text = "man of 60, very cold, hip injury"
-  message = written(at_hut([(:casualty, text)]), 30, max_parts: 2)
+  message = written(hut.callout([(:casualty, text)]), 30, max_parts: 2)
   expect message.lines() == ["#7|M:hut"] and message.omitted() == [(text, :no_room)]
 }
 
 test "a word is never cut" {
-  message = written(at_hut([(:equipment, "Lawinenverschüttetensuchgerät"), (:note, "dog")]), 30)
+  message =
+    written(hut.callout([(:equipment, "Lawinenverschüttetensuchgerät"), (:note, "dog")]), 30)
   expect message.lines() == ["#7|M:hut|N:dog"]
   expect message.omitted() == [("Lawinenverschüttetensuchgerät", :word_too_long)]
 }
 
 test "a negation isn't divided to fill the end of a part" {
   text = "no head or neck injury, very cold"
-  callout = at_hut([(:casualty, text)], hazards: ["ice"])
+  callout = hut.callout([(:casualty, text)], hazards: ["ice"])
   expect texts_tagged(written(callout, 44).pages, 'C')
     == ["no head or neck injury,...", "...very cold"]
   expect written(callout, 44, max_parts: 2).omitted() == [(text, :no_room)]
 }
 
 test "a negation that has to be divided begins a part, however short its first piece is" {
-  callout = at_hut([(:note, "no working Lawinensuchgerät")], hazards: ["ice"])
+  callout = hut.callout([(:note, "no working Lawinensuchgerät")], hazards: ["ice"])
   expect written(callout, 40).lines() == [
     "#7|P:1/3|M:hut|H:ice",
     "#7|P:2/3|M:hut|N:no working...",
@@ -161,7 +154,8 @@ test "a negation that has to be divided begins a part, however short its first p
 }
 
 test "a detail is reported once, however many of its negations are divided" {
-  callout = at_hut([(:note, "no map or torch or tent, no food or hot drink"), (:access, "no heli")])
+  callout =
+    hut.callout([(:note, "no map or torch or tent, no food or hot drink"), (:access, "no heli")])
   expect written(callout, 32).with_divided_negation == [callout.details[0]]
 }
 
@@ -173,7 +167,7 @@ test "a negation that begins a piece isn't divided at an abbreviation's dot" {
     ],
   }
 
-  callout = at_hut([(:access, "no way on for about 2km to St. Anton so take skis")])
+  callout = hut.callout([(:access, "no way on for about 2km to St. Anton so take skis")])
   expect texts_tagged(write(callout, team, Limits { page_bytes: 48 }).pages, 'A')
     == ["no way on for ca. 2km to StA...", "...so take skis"]
 }
@@ -188,7 +182,7 @@ fn cut_note(text: Str) -> Text {
     ],
   }
 
-  callout = at_hut([(:note, text)], hazards: ["rockfall in the gully"])
+  callout = hut.callout([(:note, text)], hazards: ["rockfall in the gully"])
   texts_tagged(write(callout, team, Limits { page_bytes: 41 }).pages, 'N').join("/")
 }
 
@@ -215,23 +209,11 @@ test "a negation that overlaps a spaced number goes with it, or else comes first
 }
 
 test "a detail is omitted rather than divide its spaced number to save a part" {
-  first = at_hut([(:contact, "07700 900123 456 is his son")], hazards: ["ice"])
-  inner = at_hut([(:contact, "ring him on 07700 900123 by noon today")])
+  first = hut.callout([(:contact, "07700 900123 456 is his son")], hazards: ["ice"])
+  inner = hut.callout([(:contact, "ring him on 07700 900123 by noon today")])
   callout = each(first, inner)
   expect written(callout, 41, max_parts: 3).omissions.is_empty()
   expect written(callout, 41, max_parts: 2).omitted() == [(callout.details[0].text, :no_room)]
-}
-
-// These take ten parts if "9/9" is allowed for, but happen to pack into nine if "99/99" is. Returns
-// them with the size of page at which that happens.
-fn nine_or_ten_parts() -> (Callout, Int) {
-  callout = at_hut([
-    (:casualty, "man"),
-    (:casualty, "helmet leg, helmet a ridge ice breathing ice injury cold,"),
-    (:casualty, "wet, no leg, never helmet cold, by cold, never a cold,"),
-    (:casualty, "breathing ice moving, not ice not never cold, ridge"),
-  ])
-  (callout, "#7|P:9/9|M:hut|C:...not ice not never cold,...".size)
 }
 
 test "a negation is divided for a wider part number only if nine parts ran out of room" {
@@ -270,11 +252,8 @@ test "with no limit on parts, no detail is omitted as the part number widens" {
 const north = Tables { regional: [Entry { language: "en", phrase: "north", abbreviation: "N" }] }
 
 fn all_north() -> Callout {
-  Callout {
-    ..at_hut([(:access, "north")], hazards: ["north"]),
-    meeting_point: "north",
-    coordinates: ["north"],
-  }
+  heading = Heading { incident: "7", meeting_point: "north" }
+  heading.callout([(:access, "north")], coordinates: ["north"], hazards: ["north"])
 }
 
 test "only details are abbreviated, and only if the callout doesn't fit" {
@@ -306,9 +285,10 @@ test "an abbreviation isn't used if any field already has it" {
 test "one meaning comes before rank, even if a casualty is then too long" {
   team = Tables { regional: [Entry { language: "en", phrase: "fracture", abbreviation: "fx" }] }
   limits = Limits { page_bytes: 17, max_parts: 1 }
-  expect write(at_hut([(:casualty, "leg fracture")]), team, limits).lines() == ["#7|M:hut|C:leg fx"]
+  expect write(hut.callout([(:casualty, "leg fracture")]), team, limits).lines()
+    == ["#7|M:hut|C:leg fx"]
 
-  message = write(at_hut([(:casualty, "leg fracture"), (:note, "car FX")]), team, limits)
+  message = write(hut.callout([(:casualty, "leg fracture"), (:note, "car FX")]), team, limits)
   expect message.omitted() == [("leg fracture", :word_too_long)]
 }
 
@@ -422,20 +402,20 @@ fn with_trim(callout: Callout, page_bytes: Int, max_parts: layout.Count? = none)
 const too_long = "Lawinenverschüttetensuchgerätebatterie"
 
 test "a flag takes four bytes, and displaces nothing" {
-  callout = at_hut([(:casualty, "leg"), (:equipment, too_long)])
+  callout = hut.callout([(:casualty, "leg"), (:equipment, too_long)])
   expect with_trim(callout, 18).lines() == ["#7|M:hut|C:leg|X:E"]
   expect with_trim(callout, 17).lines() == ["#7|M:hut|C:leg"]
   expect with_trim(callout, 17).lacks_flag and not with_trim(callout, 18).lacks_flag
 }
 
 test "no part is added just for a flag" {
-  message = with_trim(at_hut([(:equipment, too_long)], hazards: ["rockfall", "cornices"]), 26)
+  message = with_trim(hut.callout([(:equipment, too_long)], hazards: ["rockfall", "cornices"]), 26)
   expect message.lines() == ["#7|P:1/2|M:hut|H:rockfall", "#7|P:2/2|M:hut|H:cornices"]
   expect message.lacks_flag
 }
 
 test "the flag stays last, and names the most important detail that's missing" {
-  callout = at_hut([(:note, too_long), (:weather, "fog"), (:access, too_long)])
+  callout = hut.callout([(:note, too_long), (:weather, "fog"), (:access, too_long)])
   expect with_trim(callout, 30).lines() == ["#7|M:hut|W:fog|X:A"]
 }
 
@@ -444,13 +424,13 @@ test "what a part could hold goes by the room beside the flag" {
     ("no rope or axe here", "no rope or axe...", "...here"),
     ("0044 7700 900123 45", "0044 7700...", "...900123 45"),
   )
-  callout = at_hut([(:casualty, too_long), (:note, text)], hazards: ["rockfall in the gully"])
+  callout = hut.callout([(:casualty, too_long), (:note, text)], hazards: ["rockfall in the gully"])
   expect texts_tagged(with_trim(callout, 40).pages, 'N') == [text]
   expect texts_tagged(with_trim(callout, 39).pages, 'N') == [first, second]
 }
 
 test "as many clauses are kept as fit beside the mark and the flag" {
-  callout = at_hut([(:casualty, "man, cold, wet, hip injury")])
+  callout = hut.callout([(:casualty, "man, cold, wet, hip injury")])
   expect with_trim(callout, 33, max_parts: 1).lines() == ["#7|M:hut|C:man, cold, wet,(+)|X:C"]
   expect with_trim(callout, 32, max_parts: 1).lines() == ["#7|M:hut|C:man, cold,(+)|X:C"]
   expect with_trim(callout, 22, max_parts: 1).lines() == ["#7|M:hut|C:man,(+)|X:C"]
@@ -458,18 +438,20 @@ test "as many clauses are kept as fit beside the mark and the flag" {
 }
 
 test "what's kept is placed before the next detail, which may be trimmed too" {
-  callout = at_hut([(:note, "dog"), (:access, "ski, {too_long}"), (:casualty, "man, {too_long}")])
+  callout =
+    hut.callout([(:note, "dog"), (:access, "ski, {too_long}"), (:casualty, "man, {too_long}")])
   expect written(callout, 32, max_parts: 1).lines() == ["#7|M:hut|N:dog"]
   expect with_trim(callout, 32, max_parts: 1).lines() == ["#7|M:hut|C:man,(+)|A:ski,(+)|X:C"]
 }
 
 test "if no clause can be placed, the reason is the one for the whole detail" {
   text = "a b c d e f g h i j k l, {too_long}"
-  expect with_trim(at_hut([(:note, text)]), 30, max_parts: 1).omitted() == [(text, :word_too_long)]
+  expect with_trim(hut.callout([(:note, text)]), 30, max_parts: 1).omitted()
+    == [(text, :word_too_long)]
 }
 
 test "the mark doesn't hide a spaced number that it follows" {
-  callout = at_hut([(:contact, "ring his son on 07700 900123, or else his wife at work")])
+  callout = hut.callout([(:contact, "ring his son on 07700 900123, or else his wife at work")])
   expect texts_tagged(with_trim(callout, 45, max_parts: 2).pages, 'T')
     == ["ring his son on...", "...07700 900123,(+)"]
 }
@@ -478,13 +460,13 @@ test "a trimmed detail has the abbreviations of the whole" {
   regional =
     glossary.entries_in("language,phrase,abbreviation\nen,north,N\nen,east,E\nen,no entry,NE", "en")
   team = Tables { regional }
-  callout = at_hut([(:access, "go north, then north east to the dam")])
+  callout = hut.callout([(:access, "go north, then north east to the dam")])
   expect write(callout, team, Limits { page_bytes: 30, max_parts: 1 }, trims: true).lines()
     == ["#7|M:hut|A:go north,(+)|X:A"]
 }
 
 test "the layout with more of a detail is sent, and of two that tie the narrower" {
-  callout = at_hut([(:casualty, "man, very cold and wet, {too_long}")])
+  callout = hut.callout([(:casualty, "man, very cold and wet, {too_long}")])
   expect with_trim(callout, 40).lines()
     == ["#7|P:1/2|M:hut|C:man, very cold...|X:C", "#7|P:2/2|M:hut|C:...and wet,(+)|X:C"]
   expect with_trim(callout, 41).lines() == ["#7|M:hut|C:man, very cold and wet,(+)|X:C"]
@@ -492,19 +474,19 @@ test "the layout with more of a detail is sent, and of two that tie the narrower
 
 test "notes can't cost a casualty a clause by widening the part number" {
   notes: List<(Kind, Text)> = List.filled(12, (Kind.note, "has a dog"))
-  message = with_trim(at_hut(notes + [(:casualty, "man, hypothermic, {too_long}")]), 39)
+  message = with_trim(hut.callout(notes + [(:casualty, "man, hypothermic, {too_long}")]), 39)
   expect message.pages.size == 9
   expect texts_tagged(message.pages, 'C') == ["man,...", "...hypothermic,(+)"]
 }
 
 test "the search for a layout ends, however much room there is for a part number" {
-  callout = at_hut([(:note, "dog, {"x".repeat(2000)}")])
+  callout = hut.callout([(:note, "dog, {"x".repeat(2000)}")])
   expect with_trim(callout, 1000).lines() == ["#7|M:hut|N:dog,(+)|X:N"]
 }
 
 test "a hazard that leaves no room for a part number is still named if a flag fits" {
   // Such a hazard leaves under six bytes of its page, so nothing trimmed can go beside it.
-  message = with_trim(at_hut([(:note, "a, b")], hazards: ["avalanche"]), 25)
+  message = with_trim(hut.callout([(:note, "a, b")], hazards: ["avalanche"]), 25)
   expect message.lines() == ["#7|M:hut|H:avalanche|X:N"] and message.overlong?.excess == 1
 }
 
@@ -561,7 +543,7 @@ test "each kind's details are read one after another, whole or trimmed" {
     }
 
     limits = Limits { page_bytes: 35 + rng.below(20), max_parts: 2 + rng.below(10) }
-    message = write(at_hut(details), Tables {}, limits, trims: rng.below(2) == 0)
+    message = write(hut.callout(details), Tables {}, limits, trims: rng.below(2) == 0)
     for kind in Kind.all {
       var names = texts_tagged(message.pages, kind.tag).map(text => text.trim_prefix("...")[0])
       names.dedup()
@@ -624,7 +606,7 @@ test "a cut prefers the end of the dispatcher's clause, in a whole detail and in
   // These are always too long for one page.
   terms = drawn + List.filled(7, Term.plain) + [:comma]
   typed = terms.map(term => term.typed).join(" ")
-  callout = at_hut([(:note, if trims { "{typed} {too_long}s" } else { typed })])
+  callout = hut.callout([(:note, if trims { "{typed} {too_long}s" } else { typed })])
   team = Tables { regional: glossary.entries_in(term_table, "en") }
   page_bytes = "#7|P:9/9|M:hut|N:".size + room + if trims { "|X:N".size } else { 0 }
   expected = expected_pieces(terms, if trims { "(+)" } else { "" }, room)

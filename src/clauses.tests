@@ -1,10 +1,8 @@
-import ./glossary { Glossary, Tables }
+import ./table_rows { rewrites_of, tables_of }
 
 // For each place where the line may be trimmed, the typed words and the sent words before it.
 fn ends(line: Str, row: Str = "") -> List<(Int, Int)> {
-  entries = glossary.entries_in("language,phrase,abbreviation\n{row}", "en")
-  ends_in(Glossary(Tables { regional: entries }, [line]).shorten(line))
-    .map(end => (Int(end.typed), Int(end.sent)))
+  ends_in(rewrites_of(line, tables_of([row]))).map(end => (Int(end.typed), Int(end.sent)))
 }
 
 test "a detail may be trimmed after each clause but its last" {

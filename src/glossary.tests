@@ -1,28 +1,25 @@
 import random
+import ./table_rows { csv_of, rewrites_of, tables_of }
 
-const header = "language,phrase,abbreviation\n"
-
-fn Glossary.shown(self, line: Str) -> Text {
-  @shorten(line).map(rewrite => copy rewrite.sent).join(" ")
-}
-
-fn shortened(line: Str, rows: [Str], language: Str = "en") -> Text {
-  regional = entries_in(header + rows.join("\n"), language)
-  Glossary(Tables { regional }, [line]).shown(line)
+// The line as it's sent.
+fn shortened(line: Str, regional: [Str], local: [Str] = [], language: Str = "en") -> Text {
+  rewrites_of(line, tables_of(regional, local, language))
+    .map(rewrite => copy rewrite.sent)
+    .join(" ")
 }
 
 test "whole words are abbreviated, whatever their case and the punctuation around them" {
   expect shortened("«North», northern north-east (north)", ["en,north,N"])
     == "«N», northern north-east (N)"
   expect shortened("north ! ( north ) ...", ["en,north,N"]) == "N ! ( N ) ..."
-  expect shortened("HU\u{308}TTE", ["de,Hütte,Htt"], "de") == "Htt"
-  expect shortened("Masse", ["de,Maße,Ma"], "de") == "Masse"
+  expect shortened("HU\u{308}TTE", ["de,Hütte,Htt"], language: "de") == "Htt"
+  expect shortened("Masse", ["de,Maße,Ma"], language: "de") == "Masse"
 }
 
 test "only the recipient's language counts" {
   rows = ["en,helicopter,heli", "de,Hubschrauber,heli"]
   expect shortened("helicopter Hubschrauber", rows) == "heli Hubschrauber"
-  expect shortened("helicopter Hubschrauber", rows, "DE") == "helicopter heli"
+  expect shortened("helicopter Hubschrauber", rows, language: "DE") == "helicopter heli"
 }
 
 test "the longest phrase wins, but not across punctuation" {
@@ -60,7 +57,7 @@ test "a row is in the language that a reader sees, whether it's sound or damaged
     if not is_unseen { continue }
     row = "\"{char}en{char}\",stream,"
     expect shortened("stretcher", ["en,stretcher,str", "{row}str"]) == "stretcher"
-    expect entries_in(header + row, "en") fails csv.RecordError { .. }
+    expect entries_in(csv_of([row]), "en") fails csv.RecordError { .. }
   }
 }
 
@@ -147,18 +144,21 @@ test "an unconscious casualty isn't sent with the abbreviation for conscious" {
 
 test "a blank abbreviation, which would erase its phrase, is refused" {
   row = each("en,not,", "en,not,\u{a0}", "en,not,\u{ad}", "en,without,\u{200b} \u{feff}")
-  expect entries_in(header + row, "en") fails csv.RecordError { .. }
+  expect entries_in(csv_of([row]), "en") fails csv.RecordError { .. }
 }
 
 type Word = stream | street | stretcher | st | str | s
+
+fn in_english(rows: [(Word, Word)]) -> Text {
+  rows.map(((phrase, short)) => "en,{phrase.name},{short.name}\n").join("")
+}
 
 test "a reader can tell what each abbreviation stands for" (
   rows: List<(Word, Word)>,
   words: List<Word>,
 ) {
-  source = header + rows.map(((phrase, short)) => "en,{phrase.name},{short.name}\n").join("")
   line = words.map(word => word.name).join(" ")
-  shown = Glossary(Tables { regional: entries_in(source, "en") }, [line]).shown(line)
+  shown = shortened(line, [in_english(rows)])
   expect shown.words().count() == words.size
 
   for at, word in shown.words().list() {
@@ -197,8 +197,8 @@ test "no words on a page are short for a place that the dispatcher didn't name" 
   rows: List<(Place, Letters)>,
   places: List<Place>,
 ) {
-  table_rows = rows.map(((place, letters)) => "en,{place.name},{letters.text}\n").join("")
-  shown = shortened(places.map(place => place.name).join(" "), [table_rows])
+  source = rows.map(((place, letters)) => "en,{place.name},{letters.text}\n").join("")
+  shown = shortened(places.map(place => place.name).join(" "), [source])
   seen = runs_of(shown).map(run => squeezed(run))
   expect rows.all(((place, letters)) => places.has(place) or not seen.has(squeezed(letters.text)))
 }
@@ -217,51 +217,38 @@ test "a phrase doesn't count as written because its letters are inside other wor
   }
 }
 
-fn with_both(line: Str, regional: [Str], local: [Str]) -> Text {
-  tables = Tables {
-    regional: entries_in(header + regional.join("\n"), "en"),
-    local: entries_in(header + local.join("\n"), "en"),
-  }
-
-  Glossary(tables, [line]).shown(line)
-}
-
 test "a local row overrides the region's, however its phrase was typed" {
   local = each("en,Hütte path,Hütte pth", "en, HU\u{308}TTE\u{a0} Path ,Hütte pth")
-  expect with_both("hütte path", ["en,Hütte path,HP"], [local]) == "Hütte pth"
+  expect shortened("hütte path", ["en,Hütte path,HP"], [local]) == "Hütte pth"
 }
 
 test "the region's abbreviation doesn't stand in for a local one that can't be used" {
   regional: List<Str> = ["en,fracture,fx", "en,frost,fr"]
   unusable = each("fracture", "broken bone", "fr", "frost", "leg")
-  expect with_both("leg fracture", regional, ["en,fracture,{unusable}"]) == "leg fracture"
+  expect shortened("leg fracture", regional, ["en,fracture,{unusable}"]) == "leg fracture"
 }
 
 test "a second meaning in the other table rules out both, even if its row is overridden" {
   line = "fixed rope, fracture"
-  expect with_both(line, ["en,fracture,fx"], ["en,fixed rope,FX"]) == line
-  expect with_both(line, ["en,fracture,fx"], ["en,fixed rope,FX", "en,fracture,frac"])
+  expect shortened(line, ["en,fracture,fx"], ["en,fixed rope,FX"]) == line
+  expect shortened(line, ["en,fracture,fx"], ["en,fixed rope,FX", "en,fracture,frac"])
     == "fixed rope, frac"
-  expect with_both(line, ["en,fracture,fx", "en,fixed rope,FX"], ["en,fracture,frac"])
+  expect shortened(line, ["en,fracture,fx", "en,fixed rope,FX"], ["en,fracture,frac"])
     == "fixed rope, frac"
 }
 
 test "local abbreviations don't spell a regional one for something else, even if it's overridden" {
   local: List<Str> = ["en,north,N", "en,east,E", "en,no entry,shut"]
-  expect with_both("north east", ["en,no entry,NE"], local[..each(2, 3)]) == "north east"
+  expect shortened("north east", ["en,no entry,NE"], local[..each(2, 3)]) == "north east"
 }
 
 test "the longest phrase wins, whichever table it's in" {
   (regional, local) = each(("en,north,N", "en,north gully,NG"), ("en,north gully,NG", "en,north,N"))
-  expect with_both("north gully, north ridge", [regional], [local]) == "NG, N ridge"
+  expect shortened("north gully, north ridge", [regional], [local]) == "NG, N ridge"
 }
 
 // Longer tables would give nearly every abbreviation a second meaning.
 type FewRows = List<(Word, Word)> where it.size <= 3
-
-fn as_csv(rows: [(Word, Word)]) -> Text {
-  rows.map(((phrase, short)) => "en,{phrase.name},{short.name}\n").join("")
-}
 
 test "a word gets the shortest safe abbreviation in the local table, or else in the region's" (
   regional: FewRows,
@@ -276,25 +263,25 @@ test "a word gets the shortest safe abbreviation in the local table, or else in 
       if phrase == word and is_safe and short.name.size < expected.name.size { expected = short }
     }
 
-    expect with_both(word.name, [as_csv(regional)], [as_csv(local)]) == expected.name
+    expect shortened(word.name, [in_english(regional)], [in_english(local)]) == expected.name
   }
 }
 
 test "shorter phrases don't add up to the region's abbreviation for a local phrase" {
   regional: List<Str> = ["en,north,N", "en,north gully,N gully", "en,no go,NG"]
   unusable = each("north gully", "NG")
-  expect with_both("north gully", regional, ["en,north gully,{unusable}"]) == "north gully"
-  expect with_both("north ridge", regional, ["en,north gully,{unusable}"]) == "N ridge"
+  expect shortened("north gully", regional, ["en,north gully,{unusable}"]) == "north gully"
+  expect shortened("north ridge", regional, ["en,north gully,{unusable}"]) == "N ridge"
 }
 
 test "shorter phrases may add up to an abbreviation that both tables give" {
   regional: List<Str> = ["en,north,N", "en,east,E", "en,northeast,NE"]
-  expect with_both("north east", regional, ["en,northeast,NE"]) == "N E"
+  expect shortened("north east", regional, ["en,northeast,NE"]) == "N E"
 }
 
 test "a longer phrase's abbreviation may have an overridden one among its words" {
   regional: List<Str> = ["en,fracture,fx", "en,open fracture,open fx"]
-  expect with_both("fracture, open fracture !", regional, ["en,fracture,fracture"])
+  expect shortened("fracture, open fracture !", regional, ["en,fracture,fracture"])
     == "fracture, open fx !"
 }
 
@@ -311,13 +298,9 @@ test "a phrase is passed over only for one that overlaps it, and is longer or as
     }
 
     line = words.join(" ")
-    tables = Tables {
-      regional: entries_in(header + rows[0].join(""), "en"),
-      local: entries_in(header + rows[1].join(""), "en"),
-    }
-
+    tables = tables_of([rows[0].join("")], [rows[1].join("")])
     var taken = List<(Int, Int)>(), at = 0
-    for rewrite in Glossary(tables, [line]).shorten(line) {
+    for rewrite in rewrites_of(line, tables) {
       count = rewrite.typed.words().count()
       if rewrite.is_replaced() { taken.push((at, count)) }
       at += count
@@ -341,8 +324,8 @@ fn expect_same_phrase(one: Str, other: Str) {
   expect shortened(other, ["en,{one},HL"]) == "HL"
   expect shortened(other, ["en,{one},HL", "en,{other},HL"]) == "HL"
   for typed in [one, other] {
-    expect with_both(typed, ["en,{one},HL"], ["en,{other},HLm"]) == "HLm"
-    expect with_both(typed, ["en,{one},HL"], ["en,{other},{other}"]) == typed
+    expect shortened(typed, ["en,{one},HL"], ["en,{other},HLm"]) == "HLm"
+    expect shortened(typed, ["en,{one},HL"], ["en,{other},{other}"]) == typed
   }
 }
 
@@ -353,7 +336,7 @@ test "the style of an apostrophe doesn't make another phrase, but that of a dash
 
   for dash in "\u{2010}\u{2011}\u{2013}\u{2212}".chars {
     expect shortened("S{dash}bend", ["en,S-bend,SB"]) == "S{dash}bend"
-    expect with_both("S-bend", ["en,S-bend,SB"], ["en,S{dash}bend,Sbd"]) == "SB"
+    expect shortened("S-bend", ["en,S-bend,SB"], ["en,S{dash}bend,Sbd"]) == "SB"
   }
 }
 
@@ -376,7 +359,7 @@ test "an invisible character makes no other phrase, wherever it is" {
     expect_same_phrase(hidden, "hütte path")
   }
 
-  expect with_both("hut", ["en,hut,H"], ["en,{unseen}hut{unseen},ht"]) == "ht"
+  expect shortened("hut", ["en,hut,H"], ["en,{unseen}hut{unseen},ht"]) == "ht"
 }
 
 test "what's invisible neither hides the punctuation around a phrase, nor counts as a word" {
@@ -390,5 +373,5 @@ test "what's invisible neither hides the punctuation around a phrase, nor counts
 test "an invisible word doesn't let shorter phrases add up to the region's abbreviation" {
   line = "north \u{200b} gully"
   regional: List<Str> = ["en,north,N", "en,gully,G", "en,north gully,NG"]
-  expect with_both(line, regional, ["en,north gully,X", "en,exit,X"]) == line
+  expect shortened(line, regional, ["en,north gully,X", "en,exit,X"]) == line
 }

@@ -7,12 +7,22 @@ import ./old_pager { OldPager }
 import ./page { Page }
 import ./samples { Sample }
 import ./sentences { Sentence }
+import ./table_rows { csv_of }
 
 const short = `{"incident":"7","meeting_point":"hut","hazards":["ice"]}`
-const team = "language,phrase,abbreviation\nen,helicopter,heli\nen,ridge,rdg\n"
+
+// This is in region.csv, unless a test writes its own.
+const regional_rows = ["en,helicopter,heli", "en,ridge,rdg"]
+
+fn write_table(path: Str, rows: [Str]) { write_file(path, "{csv_of(rows)}\n") }
 
 fn with_tool(scene: fn()) {
-  scenarios.run(main, autostart: false, files: [("short.json", short), ("team.csv", team)], scene)
+  scenarios.run(
+    main,
+    autostart: false,
+    files: [("short.json", short), ("region.csv", "{csv_of(regional_rows)}\n")],
+    scene,
+  )
 }
 
 test "a callout comes from a file or from standard input" with scenarios {
@@ -27,7 +37,7 @@ test "a callout that fits matches the old formatter" (sample: Sample, spare: u8)
   expected = OldPager.format(sample.source(), page_bytes)
   with_tool(() => {
     expect run_command(
-      "--abbreviations team.csv --language en --page-bytes {page_bytes}",
+      "--abbreviations region.csv --language en --page-bytes {page_bytes}",
       input: sample.source(),
     ) == CommandResult { stdout: "{expected}\n" }
   })
@@ -149,7 +159,7 @@ test "a heading or a word that's too long is named as the cause" with scenarios 
 }
 
 test "the recipient's language chooses the abbreviations" with scenarios {
-  options = "--page-bytes 41 --abbreviations team.csv --language"
+  options = "--page-bytes 41 --abbreviations region.csv --language"
   with_tool(() => {
     expect run_command("{options} en", input: long)
       == CommandResult { stdout: "#7|M:hut|H:avalanche|H:rockfall|A:by heli\n" }
@@ -160,7 +170,7 @@ test "the recipient's language chooses the abbreviations" with scenarios {
   })
 }
 
-const in_english = "--abbreviations team.csv --language en"
+const in_english = "--abbreviations region.csv --language en"
 
 const by_helicopter = `{"incident":"2027-014","meeting_point":"North Face car park","details":[`
   + `{"kind":"casualty","text":"man 45, broken ankle"},`
@@ -168,7 +178,7 @@ const by_helicopter = `{"incident":"2027-014","meeting_point":"North Face car pa
 
 test "a blank cell in another language's row is ignored" with scenarios {
   with_tool(() => {
-    write_file("team.csv", "language,phrase,abbreviation\nen,helicopter,heli\nde,Hubschrauber,\n")
+    write_table("region.csv", ["en,helicopter,heli", "de,Hubschrauber,"])
     expect run_command(in_english, input: by_helicopter) == CommandResult {
       stdout: "#2027-014|M:North Face car park|C:man 45, broken ankle|A:heli lands at the dam\n",
     }
@@ -177,7 +187,7 @@ test "a blank cell in another language's row is ignored" with scenarios {
 
 test "a damaged or missing table gets a warning and unabbreviated pages" with scenarios {
   with_tool(() => {
-    write_file("team.csv", "language,phrase,abbreviation\nen,helicopter,heli\nen,,heli\n")
+    write_table("region.csv", ["en,helicopter,heli", "en,,heli"])
     expect run_command(in_english, input: by_helicopter) == CommandResult {
       stdout: north_face.parts(["C:man 45, broken ankle", "A:helicopter lands at the dam"]),
       stderr: "warning: no abbreviations were used: \"phrase: can't be blank, on line 3\"\n",
@@ -208,7 +218,7 @@ table Row           | text: Str                | trouble: Str {
 
 test "no table stops a callout, and none of a damaged one is used" (rows: List<Row>)
     with scenarios {
-  var source: Text = team
+  var source = "{csv_of(regional_rows)}\n"
   for row in rows {
     source.add("{row.text}\n")
     if row is :open_quote { break }  // A second one would close it.
@@ -222,7 +232,7 @@ test "no table stops a callout, and none of a damaged one is used" (rows: List<R
         "warning: no abbreviations were used: \"{rows[at].trouble}, on line {at + 4}\"\n"
     }
 
-    write_file("team.csv", source)
+    write_file("region.csv", source)
     expect run_command(in_english, input: by_helicopter) == expected
   })
 }
@@ -234,10 +244,13 @@ test "a file that isn't a table gets one warning, with its cause" with scenarios
       concat(["language,phrase\nde,Grat"]),
       "\"abbreviation: there's no column with this name, on line 1\"",
     ),
-    (concat([team, "de,H", [0xfc], "tte,Htt"]), "\"team.csv\": it isn't UTF-8 text"),
+    (
+      concat([csv_of(regional_rows), "\nde,H", [0xfc], "tte,Htt"]),
+      "\"region.csv\": it isn't UTF-8 text",
+    ),
   )
   with_tool(() => {
-    write_file("team.csv", source)
+    write_file("region.csv", source)
     expect run_command(in_english, input: by_helicopter) == CommandResult {
       stdout: run_command("", input: by_helicopter).stdout,
       stderr: "warning: no abbreviations were used: {cause}\n",
@@ -260,17 +273,18 @@ test "a cut moves back to just before a negation" with scenarios {
 
 test "an abbreviation neither hides a negation nor ends it" with scenarios {
   with_tool(() => {
-    write_file("team.csv", "language,phrase,abbreviation\nen,without,w/o\nde,ungefähr,ca.\n")
+    write_table("region.csv", ["en,without,w/o", "de,ungefähr,ca."])
     lost = north_face.input([(:situation, "three walkers lost in cloud without torch or shelter")])
-    expect run_command("--abbreviations team.csv --language en", input: lost) == CommandResult {
+    expect run_command("--abbreviations region.csv --language en", input: lost) == CommandResult {
       stdout: north_face.parts(["S:three walkers lost in cloud...", "S:...w/o torch or shelter"]),
     }
 
     no_pulse = eibsee.input([(:casualty, "Frau 34 hat keinen Puls seit ungefähr zwanzig Minuten")])
-    expect run_command("--abbreviations team.csv --language de", input: no_pulse) == CommandResult {
-      stdout: "#2027-014|P:1/2|M:Parkplatz am Eibsee|C:Frau 34 hat...\n"
-        + "#2027-014|P:2/2|M:Parkplatz am Eibsee|C:...keinen Puls seit ca. zwanzig Minuten\n",
-    }
+    expect run_command("--abbreviations region.csv --language de", input: no_pulse)
+      == CommandResult {
+        stdout: "#2027-014|P:1/2|M:Parkplatz am Eibsee|C:Frau 34 hat...\n"
+          + "#2027-014|P:2/2|M:Parkplatz am Eibsee|C:...keinen Puls seit ca. zwanzig Minuten\n",
+      }
   })
 }
 
@@ -382,9 +396,9 @@ test "a negation or a number is divided only if no part could hold it, a negatio
 ) with scenarios {
   typed = sentences.typed(sentence)
   with_tool(() => {
-    write_file("team.csv", sentences.team)
+    write_table("region.csv", sentences.regional_rows)
     run = run_command(
-      "--abbreviations team.csv --language en --page-bytes {page_bytes}",
+      "--abbreviations region.csv --language en --page-bytes {page_bytes}",
       input: north_face.input([(:casualty, typed)]),
     )
     pieces = run.stdout.lines().filter_map(line => line.cut_text("|C:").1)
@@ -421,7 +435,7 @@ test "standard error has a line for each detail that's missing or has a negation
 
   limit = if max_parts is some(count) { " --max-parts {count}" } else { "" }
   with_tool(() => {
-    write_file("team.csv", sentences.team)
+    write_table("region.csv", sentences.regional_rows)
     options = "{in_english} --page-bytes {page_bytes}"
     run = run_command("{options}{limit}", input: input)
     pages = run.stdout.lines()
@@ -542,9 +556,9 @@ test "a single page is trimmed and flagged" with scenarios {
 test "an abbreviation's dot is no place to trim, and the report spells it out" with scenarios {
   rest = "Sturz über ungefähr zwanzig Meter ins Geröll, ansprechbar"
   input = eibsee.input([(:casualty, "Frau 34, {rest}")])
-  options = "--trim --max-parts 1 --abbreviations team.csv --language de"
+  options = "--trim --max-parts 1 --abbreviations region.csv --language de"
   with_tool(() => {
-    write_file("team.csv", "language,phrase,abbreviation\nde,ungefähr,ca.\n")
+    write_table("region.csv", ["de,ungefähr,ca."])
     expect run_command(options, input: input) == CommandResult {
       stdout: "#2027-014|M:Parkplatz am Eibsee|C:Frau 34,(+)|X:C\n",
       stderr: "trimmed casualty: Frau 34, [not sent: {rest}]\n",
@@ -579,18 +593,23 @@ test "a second part is added for the clauses before a word that's too long" with
   })
 }
 
-const header = "language,phrase,abbreviation\n"
+const our_ridge = ["en,Observatory Ridge,Obs Rdg"]
 
-const region = "en,helicopter,heli\nen,fracture,fx\nen,suspected,susp\nen,north,N\n"
-  + "en,search dog,SAR dog\nen,visibility,vis\nde,Hubschrauber,Heli\n"
-
-const our_ridge = "en,Observatory Ridge,Obs Rdg\n"
 const both_tables = "--abbreviations region.csv --local-abbreviations ours.csv --language en"
 
-fn with_tables(local: Str, scene: fn()) {
+// Runs the scene with these rows in ours.csv, and a longer table in region.csv.
+fn with_tables(local: [Str], scene: fn()) {
   with_tool(() => {
-    write_file("region.csv", header + region)
-    write_file("ours.csv", header + local)
+    write_table("region.csv", [
+      "en,helicopter,heli",
+      "en,fracture,fx",
+      "en,suspected,susp",
+      "en,north,N",
+      "en,search dog,SAR dog",
+      "en,visibility,vis",
+      "de,Hubschrauber,Heli",
+    ])
+    write_table("ours.csv", local)
     scene()
   })
 }
@@ -613,7 +632,7 @@ test "a local abbreviation is used even if the region's is shorter" with scenari
     [(:casualty, "man, suspected ankle fracture"), (:access, "Helicopter at 1400")],
     coordinates: grid,
   )
-  with_tables("en,HELICOPTER,chopper\n", () => {
+  with_tables(["en,HELICOPTER,chopper"], () => {
     expect run_command(both_tables, input: input) == CommandResult {
       stdout: torlundy.page("G:NN 166 712|C:man, susp ankle fx|A:chopper at 1400"),
     }
@@ -623,7 +642,7 @@ test "a local abbreviation is used even if the region's is shorter" with scenari
 test "a local row can have a word spelled out" with scenarios {
   input =
     torlundy.input([(:casualty, "man of 45, suspected left ankle fracture")], coordinates: grid)
-  with_tables("en,fracture,fracture\n", () => {
+  with_tables(["en,fracture,fracture"], () => {
     expect run_command(both_tables, input: input) == CommandResult {
       stdout: torlundy.page("G:NN 166 712|C:man of 45, susp left ankle fracture"),
     }
@@ -636,7 +655,7 @@ test "the longest phrase of either table wins, and a hazard is still sent in ful
     coordinates: grid,
     hazards: ["ice in north gully"],
   )
-  with_tables("en,north gully,NG\nen,search,srch\n", () => {
+  with_tables(["en,north gully,NG", "en,search,srch"], () => {
     expect run_command(both_tables, input: input) == CommandResult {
       stdout: "#2417|P:1/2|M:Torlundy car park|G:NN 166 712|H:ice in north gully|E:SAR dog\n"
         + "#2417|P:2/2|M:Torlundy car park|S:srch NG, then N ridge\n",
@@ -656,7 +675,7 @@ test "the local table may be the only one" with scenarios {
 test "a local row in another language overrides nothing" with scenarios {
   input =
     torlundy.input([(:access, "helicopter is waiting for better visibility")], coordinates: grid)
-  with_tables("fr,helicopter,hélico\nen,better,btr\n", () => {
+  with_tables(["fr,helicopter,hélico", "en,better,btr"], () => {
     expect run_command(both_tables, input: input)
       == CommandResult { stdout: torlundy.page("G:NN 166 712|A:heli is waiting for btr vis") }
   })
@@ -689,8 +708,8 @@ test "a table needs a language, and a language needs a table" with scenarios {
 
 test "there's one warning if neither table has the language, and otherwise none" with scenarios {
   (regional, local) = (each("en", "de"), each("en", "de"))
-  with_tables("{local},fracture,fracture\n", () => {
-    write_file("region.csv", "{header}{regional},helicopter,heli\n")
+  with_tables(["{local},fracture,fracture"], () => {
+    write_table("region.csv", ["{regional},helicopter,heli"])
     run = run_command(both_tables, input: on_the_ridge)
     has_english = regional == "en" or local == "en"
     expect run.exit_code == 0
@@ -710,7 +729,7 @@ test "trouble with either table gets one warning, and neither is used" with scen
   )
   options = "--abbreviations {regional} --local-abbreviations {local} --language en"
   with_tables(our_ridge, () => {
-    write_file("damaged.csv", "{header}en,ankle,ank\nen,,heli\n")
+    write_table("damaged.csv", ["en,ankle,ank", "en,,heli"])
     expect run_command(options, input: on_the_ridge) == CommandResult {
       stdout: run_command("", input: on_the_ridge).stdout,
       stderr: "warning: no abbreviations were used: {cause}\n",
@@ -751,7 +770,7 @@ test "a cut prefers the dispatcher's comma to an abbreviation's dot" with scenar
     (:equipment, "Vakuumtrage"),
   ])
   with_tool(() => {
-    write_file("region.csv", "{header}de,Fraktur,Fx\nde,Verdacht auf,V.a.\n")
+    write_table("region.csv", ["de,Fraktur,Fx", "de,Verdacht auf,V.a."])
     expect run_command("--abbreviations region.csv --language de --max-parts 2", input: input)
       == CommandResult {
         stdout: "#2417|P:1/2|M:Parkplatz am Eibsee|C:Frau 34 am Grat gestürzt,...|E:Vakuumtrage\n"
@@ -763,8 +782,8 @@ test "a cut prefers the dispatcher's comma to an abbreviation's dot" with scenar
 test "a longer phrase beats a shorter one that starts before it" with scenarios {
   text = "woman of 34, cold and wet, suspected fracture of the lower left leg, conscious"
   input = Heading { incident: "7", meeting_point: "car park" }.input([(:casualty, text)])
-  with_tables("en,fracture of the lower left leg,L tib fx\n", () => {
-    write_file("region.csv", "{header}en,suspected fracture,susp fx\n")
+  with_tables(["en,fracture of the lower left leg,L tib fx"], () => {
+    write_table("region.csv", ["en,suspected fracture,susp fx"])
     expect run_command("{both_tables} --max-parts 1", input: input) == CommandResult {
       stdout: "#7|M:car park|C:woman of 34, cold and wet, suspected L tib fx, conscious\n",
     }
@@ -772,14 +791,19 @@ test "a longer phrase beats a shorter one that starts before it" with scenarios 
 }
 
 test "what a longer phrase leaves is abbreviated, and of two as long the earlier" with scenarios {
-  rows = "en,suspected,susp\nen,suspected fracture,SF\nen,fracture of the lower leg,tib fx\n"
-    + "en,gully path,GP\nen,north gully,NG\n"
+  rows = [
+    "en,suspected,susp",
+    "en,suspected fracture,SF",
+    "en,fracture of the lower leg,tib fx",
+    "en,gully path,GP",
+    "en,north gully,NG",
+  ]
   input = torlundy.input([
     (:casualty, "man, suspected fracture of the lower leg"),
     (:access, "by north gully path"),
   ])
   with_tool(() => {
-    write_file("team.csv", header + rows)
+    write_table("region.csv", rows)
     expect run_command(in_english, input: input)
       == CommandResult { stdout: "#2417|M:Torlundy car park|C:man, susp tib fx|A:by NG path\n" }
   })
@@ -788,8 +812,8 @@ test "what a longer phrase leaves is abbreviated, and of two as long the earlier
 test "a local phrase overrides the region's despite an apostrophe or a soft hyphen" with scenarios {
   input =
     torlundy.input([(:situation, "two climbers are stuck in Hell’s Lum, one with a fracture")])
-  with_tables("en,Hell's Lum,HLum\nen,frac\u{ad}ture,fracture\n", () => {
-    write_file("region.csv", "{header}en,Hell’s Lum,HL\nen,fracture,fx\n")
+  with_tables(["en,Hell's Lum,HLum", "en,frac\u{ad}ture,fracture"], () => {
+    write_table("region.csv", ["en,Hell’s Lum,HL", "en,fracture,fx"])
     expect run_command(both_tables, input: input) == CommandResult {
       stdout: "#2417|M:Torlundy car park|S:two climbers are stuck in HLum, one with a fracture\n",
     }
@@ -865,7 +889,7 @@ test "a callout that fits is tidied and escaped, but not ranked or abbreviated" 
   ]
   input = torlundy.input(details, hazards: [`ice\snow`])
   with_tool(() => {
-    write_file("team.csv", "{header}en,fracture,fx\n")
+    write_table("region.csv", ["en,fracture,fx"])
     expect run_command(in_english, input: input) == CommandResult {
       stdout: `#2417|M:Torlundy car park|H:ice\\snow|N:gate a\|b|C:ankle fracture` + "\n",
     }
@@ -878,10 +902,9 @@ test "an abbreviation that looks like another, or like a typed word, isn't used"
     (:equipment, "one stretcher"),
   ])
   with_tool(() => {
-    write_file(
-      "team.csv",
-      "{header}en,stretcher,str\nen,stream,Str.\nen,north,No\nen,helicopter,heli\n",
-    )
+    write_table("region.csv", [
+      "en,stretcher,str", "en,stream,Str.", "en,north,No", "en,helicopter,heli",
+    ])
     expect run_command(in_english, input: input) == CommandResult {
       stdout: "#2417|M:Torlundy car park|A:north bank of the stream, no heli|E:one stretcher\n",
     }
@@ -894,10 +917,9 @@ test "a phrase is spelled out only in the detail where it would mislead" with sc
     (:weather, "wind north, approximately 40 mph"),
   ])
   with_tool(() => {
-    write_file(
-      "team.csv",
-      "{header}en,north,N\nen,east,E\nen,no entry,NE\nen,approximately,approx\n",
-    )
+    write_table("region.csv", [
+      "en,north,N", "en,east,E", "en,no entry,NE", "en,approximately,approx",
+    ])
     expect run_command(in_english, input: input) == CommandResult {
       stdout: "#2417|M:Torlundy car park|A:north east ridge path|W:wind N, approx 40 mph\n",
     }
@@ -909,8 +931,8 @@ test "an overridden regional row still gives a second meaning" with scenarios {
     (:casualty, "man of 45, suspected ankle fracture"),
     (:equipment, "one long fixed rope"),
   ])
-  with_tables("en,fracture,frac\nen,fixed rope,fx\n", () => {
-    write_file("region.csv", "{header}en,fracture,fx\nen,suspected,susp\n")
+  with_tables(["en,fracture,frac", "en,fixed rope,fx"], () => {
+    write_table("region.csv", ["en,fracture,fx", "en,suspected,susp"])
     expect run_command(both_tables, input: input) == CommandResult {
       stdout: "#2417|M:Torlundy car park|C:man of 45, susp ankle frac|E:one long fixed rope\n",
     }
@@ -922,8 +944,8 @@ test "a blank local abbreviation rules out both tables" with scenarios {
     (:casualty, "man of 45, suspected ankle fracture"),
     (:equipment, "stretcher and oxygen"),
   ])
-  with_tables("en,stretcher,strch\nen,fracture,\n", () => {
-    write_file("region.csv", "{header}en,fracture,fx\nen,suspected,susp\n")
+  with_tables(["en,stretcher,strch", "en,fracture,"], () => {
+    write_table("region.csv", ["en,fracture,fx", "en,suspected,susp"])
     expect run_command(both_tables, input: input) == CommandResult {
       stdout: "#2417|P:1/2|M:Torlundy car park|C:man of 45, suspected ankle fracture\n"
         + "#2417|P:2/2|M:Torlundy car park|E:stretcher and oxygen\n",

@@ -1,4 +1,4 @@
-import ./glossary { Glossary, Tables }
+import ./table_rows { rewrites_of, tables_of }
 
 test "each of the words negates, in any case and whatever punctuation surrounds it" {
   words = "no not never none nor cannot without isn't can’t nicht nie ohne kein keine keinem "
@@ -43,8 +43,7 @@ test negates {
 
 // The line as it's sent, with an underscore for each tie.
 fn ties(line: Str, row: Str = "") -> Text {
-  entries = glossary.entries_in("language,phrase,abbreviation\n{row}", "en")
-  words = tied_words(Glossary(Tables { regional: entries }, [line]).shorten(line))
+  words = tied_words(rewrites_of(line, tables_of([row])))
   words.map(word => word.text + if word.is_tied { "_" } else { " " }).join("").trim_end()
 }
 

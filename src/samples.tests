@@ -1,7 +1,6 @@
 // Callouts for the generated tests.
 import json
 import ./callout { Callout, Detail, Kind }
-import ./glossary { Entry }
 
 // Generated text rarely has the characters that matter to the format, so it's built from these.
 pub table Fragment | text: Str {
@@ -44,16 +43,20 @@ pub fn Sample.source(self) -> Text {
 }
 
 // No fragment has any of these abbreviations, so a test can spell them out again.
-pub const team = [
-  Entry { language: "en", phrase: "ridge", abbreviation: "rdg" },
-  Entry { language: "en", phrase: "not moving", abbreviation: "0 mvg" },
-  Entry { language: "en", phrase: "Lawinenverschüttetensuchgerät", abbreviation: "LVS" },
-  Entry { language: "en", phrase: "NN 166 712", abbreviation: "top" },
-  Entry { language: "en", phrase: "hut", abbreviation: "Q" },
+pub const regional_rows = [
+  "en,ridge,rdg",
+  "en,not moving,0 mvg",
+  "en,Lawinenverschüttetensuchgerät,LVS",
+  "en,NN 166 712,top",
+  "en,hut,Q",
 ]
 
 pub fn spelled_out(sent: Str) -> Text {
   var text: Text = sent
-  for entry in team { text = text.replace(entry.abbreviation, entry.phrase) }
+  for row in regional_rows {
+    [_, phrase, abbreviation] = row.split(',').list() else panic("a row has three cells")
+    text = text.replace(abbreviation, phrase)
+  }
+
   text
 }

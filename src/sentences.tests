@@ -1,8 +1,14 @@
 // Details for the generated tests of cuts. What each term means is written out by hand, so that the
 // tests share nothing with the code that finds negations and spaced numbers, or abbreviates.
 
-pub const team = "language,phrase,abbreviation\nen,without,w/o\nen,roughly,ca.\nen,north east,NE\n"
-  + "en,Lawinenhund,SAR dog\nen,not breathing,0 brth\nen,is never,isnvr\n"
+pub const regional_rows = [
+  "en,without,w/o",
+  "en,roughly,ca.",
+  "en,north east,NE",
+  "en,Lawinenhund,SAR dog",
+  "en,not breathing,0 brth",
+  "en,is never,isnvr",
+]
 
 pub table Term        | typed: Str        | sent: Str         | negates: Bool | ends_clause: Bool {
   plain               | "ridge"           | "ridge"           | false         | false

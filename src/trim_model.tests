@@ -1,14 +1,15 @@
-// A slow model of --trim, written from the ticket's words. It tries every number of clauses and
-// every width of part number. Of the real code, it uses only the cutting of one text into pieces.
+// A slow model of --trim, written from the rules under Trimming in README.md. It tries every
+// number of clauses and every width of part number. Of the real code, it uses only the cutting of
+// one text into pieces.
 import random
 import ./callout { Detail, Kind }
 import ./clauses { ClauseEnd }
-import ./glossary
 import ./headings { hut }
 import ./layout { Limits, Reason }
 import ./negations { Word }
 import ./pieces { Cuts, Wording }
 import ./sentences { Sentence, Term }
+import ./table_rows { tables_of }
 import ./writer { Omission }
 
 fn wording(kind: Kind, terms: [Term], is_trimmed: Bool) -> Wording {
@@ -156,7 +157,7 @@ fn Case.modeled(self) -> Model? {
   best
 }
 
-const team = glossary.Tables { regional: glossary.entries_in(sentences.team, "en") }
+const tables = tables_of(sentences.regional_rows)
 
 fn Case.check(self) {
   callout = hut.callout(
@@ -164,12 +165,12 @@ fn Case.check(self) {
     hazards: @hazard_sizes.map(size => "h".repeat(size)),
   )
   limits = Limits { page_bytes: @page_bytes, max_parts: @max_parts }
-  plain = writer.write(callout, team, limits) catch _ {
+  plain = writer.write(callout, tables, limits) catch _ {
     expect @modeled() is none
     return
   }
 
-  message = writer.write(callout, team, limits, trims: true)
+  message = writer.write(callout, tables, limits, trims: true)
   if plain.omissions.is_empty() {
     expect message.pages == plain.pages and message.omissions.is_empty() and not message.lacks_flag
     expect message.with_divided_negation == plain.with_divided_negation

@@ -1,11 +1,11 @@
 import random
 import ./callout { Kind }
-import ./glossary { Entry }
 import ./headings { Heading, hut, nine_or_ten_parts }
 import ./layout { Refusal }
 import ./old_pager { OldPager }
 import ./page { Field }
 import ./samples { Sample }
+import ./table_rows { tables_of }
 
 fn written(callout: Callout, page_bytes: Int, max_parts: layout.Count? = none) -> Message {
   write(callout, Tables {}, Limits { page_bytes, max_parts })
@@ -160,30 +160,18 @@ test "a detail is reported once, however many of its negations are divided" {
 }
 
 test "a negation that begins a piece isn't divided at an abbreviation's dot" {
-  team = Tables {
-    regional: [
-      Entry { language: "en", phrase: "about", abbreviation: "ca." },
-      Entry { language: "en", phrase: "St. Anton", abbreviation: "StA" },
-    ],
-  }
-
+  tables = tables_of(["en,about,ca.", "en,St. Anton,StA"])
   callout = hut.callout([(:access, "no way on for about 2km to St. Anton so take skis")])
-  expect texts_tagged(write(callout, team, Limits { page_bytes: 48 }).pages, 'A')
+  expect texts_tagged(write(callout, tables, Limits { page_bytes: 48 }).pages, 'A')
     == ["no way on for ca. 2km to StA...", "...so take skis"]
 }
 
 // The pieces of a note on parts that hold 24 bytes of it, with a slash between them.
 fn cut_note(text: Str) -> Text {
-  team = Tables {
-    regional: [
-      Entry { language: "en", phrase: "no response", abbreviation: "0 resp" },
-      Entry { language: "en", phrase: "St. Anton", abbreviation: "SA" },
-      Entry { language: "en", phrase: "the summit shelter", abbreviation: "NN 166 712" },
-    ],
-  }
-
+  tables =
+    tables_of(["en,no response,0 resp", "en,St. Anton,SA", "en,the summit shelter,NN 166 712"])
   callout = hut.callout([(:note, text)], hazards: ["rockfall in the gully"])
-  texts_tagged(write(callout, team, Limits { page_bytes: 41 }).pages, 'N').join("/")
+  texts_tagged(write(callout, tables, Limits { page_bytes: 41 }).pages, 'N').join("/")
 }
 
 test "a spaced number goes by the words as they're sent, and needs room for its marks" {
@@ -249,7 +237,7 @@ test "with no limit on parts, no detail is omitted as the part number widens" {
   }
 }
 
-const north = Tables { regional: [Entry { language: "en", phrase: "north", abbreviation: "N" }] }
+const north = tables_of(["en,north,N"])
 
 fn all_north() -> Callout {
   heading = Heading { incident: "7", meeting_point: "north" }
@@ -283,14 +271,16 @@ test "an abbreviation isn't used if any field already has it" {
 }
 
 test "one meaning comes before rank, even if a casualty is then too long" {
-  team = Tables { regional: [Entry { language: "en", phrase: "fracture", abbreviation: "fx" }] }
+  tables = tables_of(["en,fracture,fx"])
   limits = Limits { page_bytes: 17, max_parts: 1 }
-  expect write(hut.callout([(:casualty, "leg fracture")]), team, limits).lines()
+  expect write(hut.callout([(:casualty, "leg fracture")]), tables, limits).lines()
     == ["#7|M:hut|C:leg fx"]
 
-  message = write(hut.callout([(:casualty, "leg fracture"), (:note, "car FX")]), team, limits)
+  message = write(hut.callout([(:casualty, "leg fracture"), (:note, "car FX")]), tables, limits)
   expect message.omitted() == [("leg fracture", :word_too_long)]
 }
+
+const sample_tables = tables_of(samples.regional_rows)
 
 type PageBytes = Int where 1 <= it <= 240
 type MaxParts = Int where 1 <= it <= 12
@@ -352,8 +342,8 @@ test "what the display reads keeps the rules" (
   max_parts: MaxParts?,
 ) {
   callout = Callout.parse(sample.source())
-  team = Tables { regional: samples.team[..each(0, samples.team.size)] }
-  message = write(callout, team, Limits { page_bytes, max_parts }) catch _ {
+  tables = each(Tables {}, sample_tables)
+  message = write(callout, tables, Limits { page_bytes, max_parts }) catch _ {
     expect not can_be_sent(callout, page_bytes)
     return
   }
@@ -387,10 +377,10 @@ test "less important details don't change which of the others are omitted" (
   callout = Callout.parse(sample.source())
   if not can_be_sent(callout, page_bytes) { return }
   important = callout.details.filter(detail => Int(detail.kind) <= Int(cutoff))
-  team = Tables { regional: samples.team[..each(0, samples.team.size)] }
+  tables = each(Tables {}, sample_tables)
   limits = Limits { page_bytes, max_parts }
-  alone = write(Callout { ..callout, details: important }, team, limits)
-  together = write(callout, team, limits)
+  alone = write(Callout { ..callout, details: important }, tables, limits)
+  together = write(callout, tables, limits)
   expect alone.omissions.map(omission => omission.detail)
     == together.omissions.map(omission => omission.detail).filter(detail => important.has(detail))
 }
@@ -457,11 +447,9 @@ test "the mark doesn't hide a spaced number that it follows" {
 }
 
 test "a trimmed detail has the abbreviations of the whole" {
-  regional =
-    glossary.entries_in("language,phrase,abbreviation\nen,north,N\nen,east,E\nen,no entry,NE", "en")
-  team = Tables { regional }
+  tables = tables_of(["en,north,N", "en,east,E", "en,no entry,NE"])
   callout = hut.callout([(:access, "go north, then north east to the dam")])
-  expect write(callout, team, Limits { page_bytes: 30, max_parts: 1 }, trims: true).lines()
+  expect write(callout, tables, Limits { page_bytes: 30, max_parts: 1 }, trims: true).lines()
     == ["#7|M:hut|A:go north,(+)|X:A"]
 }
 
@@ -501,10 +489,10 @@ test "with trimming, each word reaches the display or the dispatcher, and gaps a
     detail.text = List.filled(4, "not moving, {detail.text}").join(" ")
   }
 
-  team = Tables { regional: samples.team[..each(0, samples.team.size)] }
+  tables = each(Tables {}, sample_tables)
   limits = Limits { page_bytes, max_parts }
-  _ = write(callout, team, limits) catch _ { return }
-  message = write(callout, team, limits, trims: true)
+  _ = write(callout, tables, limits) catch _ { return }
+  message = write(callout, tables, limits, trims: true)
   expect message.lines().all(line => line.size <= page_bytes)
   seen = message.lines().map(line => OldPager.parse(line))
 
@@ -554,22 +542,26 @@ test "each kind's details are read one after another, whole or trimmed" {
 
 // No term here negates or is a number, so nothing else moves a cut. The last two gain punctuation
 // at their end and in their middle.
-table Term    | typed: Str   | sent: Str | ends_clause: Bool {
-  plain       | "ridge"      | "ridge"   | false
-  comma       | "cold,"      | "cold,"   | true
-  typed_dot   | "Mt."        | "Mt."     | true
-  keeps_comma | "roughly,"   | "ca.,"    | true
-  keeps_dot   | "St. Anton"  | "St. A"   | false
-  gains_mark  | "suspected"  | "susp?"   | false
-  gains_dot   | "search dog" | "S. dog"  | false
+table PunctuatedTerm | typed: Str   | sent: Str | ends_clause: Bool {
+  plain              | "ridge"      | "ridge"   | false
+  comma              | "cold,"      | "cold,"   | true
+  typed_dot          | "Mt."        | "Mt."     | true
+  keeps_comma        | "roughly,"   | "ca.,"    | true
+  keeps_dot          | "St. Anton"  | "St. A"   | false
+  gains_mark         | "suspected"  | "susp?"   | false
+  gains_dot          | "search dog" | "S. dog"  | false
 }
 
-const term_table = "language,phrase,abbreviation\nen,roughly,ca.\nen,St. Anton,St. A\n"
-  + "en,suspected,susp?\nen,search dog,S. dog\n"
+const punctuated_rows = [
+  "en,roughly,ca.",
+  "en,St. Anton,St. A",
+  "en,suspected,susp?",
+  "en,search dog,S. dog",
+]
 
 // The pieces of those terms, with `closing` after the last. Each has the words that fit in `room`,
 // as far as the last clause's end among them unless that would lose over half.
-fn expected_pieces(terms: [Term], closing: Str, room: Int) -> List<Text> {
+fn expected_pieces(terms: [PunctuatedTerm], closing: Str, room: Int) -> List<Text> {
   var words = List<Str>(), ends = Set<Int>()
   for term in terms {
     words.extend(term.sent.words().list())
@@ -595,23 +587,23 @@ fn expected_pieces(terms: [Term], closing: Str, room: Int) -> List<Text> {
   }
 }
 
-type Terms = List<Term> where it.size <= 12
+type PunctuatedTerms = List<PunctuatedTerm> where it.size <= 12
 type PieceBytes = Int where 20 <= it <= 30
 
 test "a cut prefers the end of the dispatcher's clause, in a whole detail and in a trim" (
-  drawn: Terms,
+  drawn: PunctuatedTerms,
   room: PieceBytes,
   trims: Bool,
 ) {
   // These are always too long for one page.
-  terms = drawn + List.filled(7, Term.plain) + [:comma]
+  terms = drawn + List.filled(7, PunctuatedTerm.plain) + [:comma]
   typed = terms.map(term => term.typed).join(" ")
   callout = hut.callout([(:note, if trims { "{typed} {too_long}s" } else { typed })])
-  team = Tables { regional: glossary.entries_in(term_table, "en") }
+  tables = tables_of(punctuated_rows)
   page_bytes = "#7|P:9/9|M:hut|N:".size + room + if trims { "|X:N".size } else { 0 }
   expected = expected_pieces(terms, if trims { "(+)" } else { "" }, room)
 
   // A tenth part would have less room, so the longest details are cut more tightly.
   if expected.size > 9 { return }
-  expect texts_tagged(write(callout, team, Limits { page_bytes }, trims).pages, 'N') == expected
+  expect texts_tagged(write(callout, tables, Limits { page_bytes }, trims).pages, 'N') == expected
 }

@@ -1,10 +1,10 @@
 // Chooses which of the team's abbreviations are safe in a callout, and applies them.
 import csv
-import unicode
 import ./callout { one_line }
 import ./phrases { Rewrite }
+import ./sameness { language_key, look, phrase_key, tidied }
 
-pub type Cell = Text where not one_line(phrases.without_invisible(it)).is_empty(), "can't be blank"
+pub type Cell = Text where not tidied(it).is_empty(), "can't be blank"
 
 // A row of either table.
 pub data Entry { language: Cell, phrase: Cell, abbreviation: Cell }
@@ -24,9 +24,6 @@ fn check_columns(source: Str) {
   _ = csv.decode<Columns>(source, ',') catch csv.ParseError(_) { return }
 }
 
-// It's empty if the name is blank.
-fn language_key(name: Str) -> Text { unicode.name_key(one_line(phrases.without_invisible(name))) }
-
 // Reads a table, and returns its entries in one language. A row that names another may
 // have blank cells. It fails at the first trouble of any other kind.
 pub fn entries_in(source: Str, language: Str) -> List<Entry> {
@@ -43,20 +40,6 @@ pub fn entries_in(source: Str, language: Str) -> List<Entry> {
   entries
 }
 
-// How text looks to a hurried reader, who won't tell "N.E." from "ne", or "cont'd" from "cont’d".
-fn look(text: Str) -> Text {
-  var seen = ""
-  for char in unicode.name_key(phrases.without_punctuation(phrases.without_invisible(text))).chars {
-    match char {
-      '.' | ' ' => {}
-      '\u{2010}'..='\u{2015}' | '\u{2212}' => seen.push('-')
-      else => seen.push_char(phrases.with_plain_apostrophe(char))
-    }
-  }
-
-  seen
-}
-
 // An entry, in the forms by which it's compared.
 data Abbreviation {
   text: Text,
@@ -66,7 +49,9 @@ data Abbreviation {
   is_overridden: Bool,  // it's the region's, and the local table lists its phrase
 }
 
-fn Entry.meaning(self) -> Text { phrases.key(one_line(phrases.without_invisible(@phrase))) }
+// Rows with one meaning are for the same phrase. The key would drop invisible characters by itself,
+// but not the space that one at either end of the cell had kept from being trimmed.
+fn Entry.meaning(self) -> Text { phrase_key(tidied(@phrase)) }
 
 fn Abbreviation.new(entry: Entry, is_overridden: Bool) -> Abbreviation {
   text = one_line(entry.abbreviation)
@@ -197,7 +182,7 @@ pub spec fn Glossary.is_safe(self, tables: Tables, callout_texts: [Text]) -> Boo
 // Each rewrite keeps the dispatcher's words, or puts in this glossary's abbreviation for them.
 pub spec fn Glossary.allows(self, rewrites: [Rewrite]) -> Bool {
   every rewrite in rewrites {
-    meaning = phrases.key(phrases.without_punctuation(rewrite.typed))
+    meaning = phrase_key(phrases.without_punctuation(rewrite.typed))
     rewrite.sent == rewrite.typed
       or (@by_meaning.get(meaning) is some(used)
         and rewrite.sent == phrases.with_phrase(rewrite.typed, used.text))
@@ -207,7 +192,7 @@ pub spec fn Glossary.allows(self, rewrites: [Rewrite]) -> Bool {
 // A phrase that the local table lists is sent as it was typed, or as a local row has it.
 pub spec fn Tables.is_local_first_in(self, rewrites: [Rewrite]) -> Bool {
   every rewrite in rewrites {
-    meaning = phrases.key(phrases.without_punctuation(rewrite.typed))
+    meaning = phrase_key(phrases.without_punctuation(rewrite.typed))
     if rewrite.sent != rewrite.typed and @lists_locally(meaning) {
       any entry in @local {
         entry.meaning() == meaning
@@ -295,7 +280,7 @@ fn Glossary.misleading_in(self, rewrites: [Rewrite]) -> Set<Text> {
       if not @is_misread(seen, source) and not @undoes_override(seen, source) { continue }
       for rewrite in source {
         if rewrite.is_replaced() {
-          found.add(phrases.key(phrases.without_punctuation(rewrite.typed)))
+          found.add(phrase_key(phrases.without_punctuation(rewrite.typed)))
         }
       }
     }
@@ -306,7 +291,7 @@ fn Glossary.misleading_in(self, rewrites: [Rewrite]) -> Set<Text> {
 
 // What to send for a phrase, if its meaning isn't one to spell out.
 fn Glossary.shorter(self, phrase: Str, spelled_out: Set<Text>) -> Text? {
-  meaning = phrases.key(phrase)
+  meaning = phrase_key(phrase)
   abbreviation = try @by_meaning.get(meaning)
   if abbreviation.text.size >= phrase.size or spelled_out.has(meaning) { return none }
   abbreviation.text

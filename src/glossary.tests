@@ -1,4 +1,5 @@
 import random
+import unicode
 import ./table_rows { csv_of, rewrites_of, tables_of }
 
 // The line as it's sent.

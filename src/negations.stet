@@ -2,6 +2,7 @@
 // end, and a part that had only its end would say the opposite of what was meant.
 import unicode
 import ./phrases { Rewrite }
+import ./sameness
 
 const negating_words: List<Text> = ["no", "not", "never", "none", "nor", "cannot", "without"]
   + ["nicht", "nie", "ohne", "kein", "keine", "keinem", "keinen", "keiner", "keines"]
@@ -12,7 +13,7 @@ fn is_alphanumeric(char: Char) -> Bool { unicode.is_letter(char) or unicode.is_d
 // Punctuation sets a negating word apart even with no space, as in "pulse:none", except that a
 // hyphen or an apostrophe between letters makes one word of them.
 fn has_negating_word(word: Str) -> Bool {
-  key = phrases.folded(phrases.spaced(word)).replace("’", "'")
+  key = sameness.negation_key(phrases.spaced(word))
   unicode
     .split_where(key, char => not is_alphanumeric(char) and char is not '-' | '\'')
     .any(run => {

@@ -41,10 +41,6 @@ pub fn is_invisible(word: Str) -> Bool {
   word.chars.all(char => unicode.is_default_ignorable(char))
 }
 
-pub fn with_plain_apostrophe(char: Char) -> Char {
-  if char is '‘' | '’' | '\u{2bc}' { '\'' } else { char }
-}
-
 // Whether this is a mark that sets words apart. One hyphen or apostrophe inside a word doesn't.
 fn is_separator(chars: [Char], at: Size) -> Bool {
   if not unicode.is_punctuation_or_symbol(chars[at]) { return false }
@@ -70,22 +66,6 @@ fn spaced_word(word: Str) -> Text {
 
 // The line with a space wherever only punctuation or a symbol sets two words apart.
 pub fn spaced(line: Str) -> Text { line.words().map(word => spaced_word(word)).join(" ") }
-
-// Ignores case, and how an accent was typed. This keeps ß apart from ss, since "Maße" and "Masse"
-// are different words.
-pub fn folded(text: Str) -> Text { unicode.fold_simple(unicode.nfc(text)) }
-
-// Phrases are the same if they fold alike, apart from invisible characters and the style of an
-// apostrophe.
-pub fn key(phrase: Str) -> Text {
-  var seen = ""
-  for char in without_invisible(phrase).chars {
-    // An invisible word leaves two spaces.
-    if char != ' ' or not seen.ends_with(" ") { seen.push_char(with_plain_apostrophe(char)) }
-  }
-
-  folded(seen)
-}
 
 fn phrase_at(words: [Str], from: Size, count: Size) -> Text {
   without_punctuation(words[from..from + count].join(" "))

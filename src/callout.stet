@@ -40,28 +40,31 @@ pub Blank is Shown {
   }
 }
 
-// Unicode's spaces and control characters.
-spec fn is_invisible(code: Int) -> Bool {
+// These are what tidying a callout may change. It keeps invisible characters, such as a soft
+// hyphen.
+spec fn is_space_or_control(code: Int) -> Bool {
   code is 0..=0x20 | 0x7f..=0xa0 | 0x1680 | 0x2000..=0x200a | 0x2028 | 0x2029 | 0x202f | 0x205f
     | 0x3000
 }
 
-// The characters that a reader can see, in order.
-pub spec fn visible(text: [u8]) -> [Int] { utf8_chars(text).filter(code => not is_invisible(code)) }
+// All of the other characters, in order.
+pub spec fn content(text: [u8]) -> [Int] {
+  utf8_chars(text).filter(code => not is_space_or_control(code))
+}
 
 // Trims the text, and makes one space of each run of spaces and control characters.
 pub fn one_line(text: Str) -> Text {
-  claim visible(result) == visible(text)
+  claim content(result) == content(text)
 
   var spaced = ""
   for char in text.chars {
-    invariant visible(spaced) + visible(_rest) == visible(text)
+    invariant content(spaced) + content(_rest) == content(text)
 
     is_gap = char.is_space() or Int(char) is 0..=0x1f | 0x7f..=0x9f
     spaced.push_char(if is_gap { ' ' } else { char })
   }
 
-  proof words_show_the_same(spaced)
+  proof words_keep_content(spaced)
   spaced.words().list().join(" ")
 }
 
@@ -71,36 +74,36 @@ pub fn quoted(text: Str) -> LogLine {
   system.unquoted_line("\"{printf.replace_control_chars(text)}\"")
 }
 
-// What there is to see of each text that isn't blank.
-pub spec fn visible_texts(texts: [Text]) -> [List<Int>] {
-  texts.flat_map(text => if visible(text).size == 0 { [] } else { [visible(text)] })
+// The content of each text that isn't blank.
+pub spec fn content_of_texts(texts: [Text]) -> [List<Int>] {
+  texts.flat_map(text => if content(text).size == 0 { [] } else { [content(text)] })
 }
 
-pub spec fn visible_details(details: [Detail]) -> [(Kind, List<Int>)] {
-  details.flat_map(detail => if visible(detail.text).size == 0 {
+pub spec fn content_of_details(details: [Detail]) -> [(Kind, List<Int>)] {
+  details.flat_map(detail => if content(detail.text).size == 0 {
     []
   } else {
-    [(detail.kind, visible(detail.text))]
+    [(detail.kind, content(detail.text))]
   })
 }
 
 // The two differ only in spaces and control characters, and in entries that have nothing else.
 pub spec fn Callout.reads_as(self, typed: Callout) -> Bool {
-  visible(@incident) == visible(typed.incident)
-    and visible(@meeting_point) == visible(typed.meeting_point)
-    and visible_texts(@coordinates) == visible_texts(typed.coordinates)
-    and visible_texts(@hazards) == visible_texts(typed.hazards)
-    and visible_details(@details) == visible_details(typed.details)
+  content(@incident) == content(typed.incident)
+    and content(@meeting_point) == content(typed.meeting_point)
+    and content_of_texts(@coordinates) == content_of_texts(typed.coordinates)
+    and content_of_texts(@hazards) == content_of_texts(typed.hazards)
+    and content_of_details(@details) == content_of_details(typed.details)
 }
 
 fn nonblank_lines(texts: [Text]) -> List<Text> {
-  claim visible_texts(result) == visible_texts(texts)
+  claim content_of_texts(result) == content_of_texts(texts)
 
   texts.map(text => one_line(text)).filter(line => not line.is_empty())
 }
 
 fn nonblank_details(details: [Detail]) -> List<Detail> {
-  claim visible_details(result) == visible_details(details)
+  claim content_of_details(result) == content_of_details(details)
 
   details
     .map(detail => Detail { kind: detail.kind, text: one_line(detail.text) })
@@ -109,12 +112,12 @@ fn nonblank_details(details: [Detail]) -> List<Detail> {
 
 // Reads a callout from JSON, and tidies its text as the old formatter did.
 pub fn Callout.parse(source: [u8]) -> Callout {
-  // Reading loses no coordinate, hazard or detail, and no visible character of one.
+  // Reading loses no coordinate, hazard or detail, and none of their content.
   claim if succeeds { result.reads_as(json.decode_strict<Callout>(source)) }
 
   // Of the callouts in valid JSON, only one with no incident number or meeting point is rejected.
   claim if json.decode_strict<Callout>(source) returns typed {
-    succeeds or visible(typed.incident).size == 0 or visible(typed.meeting_point).size == 0
+    succeeds or content(typed.incident).size == 0 or content(typed.meeting_point).size == 0
   }
 
   // Skipping an unknown field could lose hazards that were listed under a misspelled name.

@@ -1,44 +1,13 @@
-// Chooses which of the team's abbreviations are safe in a callout, and applies them.
-import csv
+// Chooses which of the two tables' abbreviations are safe in a callout, and applies them.
+part misleading
+
 import ./callout { one_line }
 import ./phrases { Rewrite }
-import ./sameness { language_key, look, phrase_key, tidied }
-
-pub type Cell = Text where not tidied(it).is_empty(), "can't be blank"
-
-// A row of either table.
-pub data Entry { language: Cell, phrase: Cell, abbreviation: Cell }
-
-Entry is csv.Csv
+import ./sameness { look, phrase_key }
+import ./table_file { Entry }
 
 // The rows in the recipient's language, from the region's table and from the team's own.
 pub data Tables { regional: List<Entry> = [], local: List<Entry> = [] }
-
-// A row whose cells may be blank.
-data Columns { language: Text, phrase: Text, abbreviation: Text }
-
-Columns is csv.Csv
-
-// Fails if the header lacks a column, whatever the rows have.
-fn check_columns(source: Str) {
-  _ = csv.decode<Columns>(source, ',') catch csv.ParseError(_) { return }
-}
-
-// Reads a table, and returns its entries in one language. A row that names another may
-// have blank cells. It fails at the first trouble of any other kind.
-pub fn entries_in(source: Str, language: Str) -> List<Entry> {
-  check_columns(source)
-  wanted = language_key(language)
-  var rows = csv.named_reader(source, ','), entries = List<Entry>()
-  while rows.next() {
-    if rows.row.all(cell => cell.is_empty()) { continue }  // A spreadsheet's blank row is ",,".
-    named = language_key(rows.get("language") else panic("the columns were checked"))
-    if not named.is_empty() and named != wanted { continue }
-    entries.push(rows.decode<Entry>())
-  }
-
-  entries
-}
 
 // An entry, in the forms by which it's compared.
 data Abbreviation {
@@ -48,10 +17,6 @@ data Abbreviation {
   meaning_look: Text,
   is_overridden: Bool,  // it's the region's, and the local table lists its phrase
 }
-
-// Rows with one meaning are for the same phrase. The key would drop invisible characters by itself,
-// but not the space that one at either end of the cell had kept from being trimmed.
-fn Entry.meaning(self) -> Text { phrase_key(tidied(@phrase)) }
 
 fn Abbreviation.new(entry: Entry, is_overridden: Bool) -> Abbreviation {
   text = one_line(entry.abbreviation)
@@ -97,7 +62,7 @@ fn Abbreviation.has_one_meaning(self, approved: [Abbreviation], in_callout: Set<
 
 // The shortest safe abbreviation for each meaning that has one.
 fn choose(approved: [Abbreviation], in_callout: Set<Text>) -> Map<Text, Abbreviation> {
-  // The team approved each one for this meaning.
+  // One of the tables gives each one for this meaning.
   claim every meaning, used in result { approved.has(used) and used.meaning == meaning }
   claim every _, used in result { not used.is_overridden }
 
@@ -153,13 +118,13 @@ fn looks_in(texts: [Text], max_words: Size) -> Set<Text> {
 pub type Glossary {
   by_meaning: Map<Text, Abbreviation>,
   by_look: Map<Text, List<Abbreviation>>,  // both tables, as a reader would look things up
-  max_words: Size,
-  max_letters: Size,
+  max_phrase_words: Size,  // of any phrase in `by_meaning`
+  max_abbreviation_words: Size,  // of any abbreviation, if each of its letters is typed as a word
   max_look_size: Size,
 }
 
-// The team approved it, nothing else in the tables looks like it, and nor does any phrase of up to
-// `max_words` that the dispatcher wrote.
+// A row that counts gives it, nothing else in the tables looks like it, and nor does any phrase of
+// up to `max_words` that the dispatcher wrote.
 spec fn Abbreviation.is_safe(self, tables: Tables, callout_texts: [Text], max_words: Size) -> Bool {
   approved = tables.approved()
   approved.has(self)
@@ -175,7 +140,8 @@ spec fn Abbreviation.is_safe(self, tables: Tables, callout_texts: [Text], max_wo
 
 pub spec fn Glossary.is_safe(self, tables: Tables, callout_texts: [Text]) -> Bool {
   every meaning, used in @by_meaning {
-    used.meaning == meaning and used.is_safe(tables, as_read(callout_texts), @max_letters)
+    used.meaning == meaning
+      and used.is_safe(tables, as_read(callout_texts), @max_abbreviation_words)
   }
 }
 
@@ -219,74 +185,12 @@ pub fn Glossary.new(tables: Tables, callout_texts: [Text]) -> Glossary {
   approved = tables.approved()
 
   // The dispatcher may have put a space after each letter of an abbreviation.
-  max_letters = approved.map(abbreviation => abbreviation.text.char_count()).max() else 0
-  by_meaning = choose(approved, looks_in(as_read(callout_texts), max_letters))
-  max_words = by_meaning.keys().map(meaning => meaning.words().count()).max() else 0
+  max_abbreviation_words = approved.map(abbreviation => abbreviation.text.char_count()).max() else 0
+  by_meaning = choose(approved, looks_in(as_read(callout_texts), max_abbreviation_words))
+  max_phrase_words = by_meaning.keys().map(meaning => meaning.words().count()).max() else 0
   by_look = approved.group_by(abbreviation => copy abbreviation.look)
   max_look_size = approved.map(abbreviation => abbreviation.look.size).max() else 0
-  Glossary { by_meaning, by_look, max_words, max_letters, max_look_size }
-}
-
-// A phrase may span any number of invisible words, which add no look.
-fn looks_written(typed: Str) -> Set<Text> {
-  seen = phrases.without_invisible(typed)
-  looks_in([seen], seen.words().count())
-}
-
-// Whether `seen` is the look of an abbreviation whose phrase isn't in the words it came from.
-fn Glossary.is_misread(self, seen: Str, source: [Rewrite]) -> Bool {
-  readings = @by_look.get(seen) else return false
-  written = looks_written(source.map(rewrite => rewrite.typed[..]).join(" "))
-  readings.any(reading => not written.has(reading.meaning_look))
-}
-
-// Whether `seen` is the look of an abbreviation that only the region gives for a local phrase, and
-// came from more than one rewrite, as "N gully" does if just "north" is abbreviated.
-fn Glossary.undoes_override(self, seen: Str, source: [Rewrite]) -> Bool {
-  readings = @by_look.get(seen) else return false
-  readings.any(
-    reading => reading.is_overridden
-      and readings.all(other => other.is_overridden or other.meaning != reading.meaning)
-      and not source.any(rewrite => looks_written(rewrite.typed).has(reading.meaning_look))
-  )
-}
-
-// The meanings whose abbreviations are safe alone, but not where they stand. "N" and "E" side by
-// side may spell the one for "no entry", and a cut may leave one word of an abbreviation on its
-// own.
-fn Glossary.misleading_in(self, rewrites: [Rewrite]) -> Set<Text> {
-  var found = Set<Text>()
-  is_replaced = rewrites.map(rewrite => rewrite.is_replaced())
-  if not is_replaced.has(true) { return found }
-
-  var words = List<Text>(), came_from = List<Size>()
-  for at, rewrite in rewrites {
-    // The team knows an abbreviation such as "w/o" as one word.
-    shown = if rewrite.is_replaced() { copy rewrite.sent } else { phrases.spaced(rewrite.sent) }
-    for word in shown.words() {
-      if not phrases.is_invisible(word) { words.push(word) }
-    }
-
-    came_from.grow_to(words.size, at)
-  }
-
-  for first in 0..words.size {
-    for last in first..min(first + @max_letters, words.size) {
-      (from, to) = (came_from[first], came_from[last] + 1)
-      if not is_replaced[from..to].has(true) { continue }
-      source = rewrites[from..to]
-      seen = look(words[first..last + 1].join(" "))
-      if seen.size > @max_look_size { break }
-      if not @is_misread(seen, source) and not @undoes_override(seen, source) { continue }
-      for rewrite in source {
-        if rewrite.is_replaced() {
-          found.add(phrase_key(phrases.without_punctuation(rewrite.typed)))
-        }
-      }
-    }
-  }
-
-  found
+  Glossary { by_meaning, by_look, max_phrase_words, max_abbreviation_words, max_look_size }
 }
 
 // What to send for a phrase, if its meaning isn't one to spell out.
@@ -304,7 +208,7 @@ pub fn Glossary.shorten(self, line: Str) -> List<Rewrite> {
 
   var spelled_out = Set<Text>()
   loop {
-    rewrites = phrases.replace_all(line, @max_words, phrase => @shorter(phrase, spelled_out))
+    rewrites = phrases.replace_all(line, @max_phrase_words, phrase => @shorter(phrase, spelled_out))
     misleading = @misleading_in(rewrites)
     if misleading.is_empty() { return rewrites }
     spelled_out.add_all(misleading)

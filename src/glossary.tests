@@ -1,5 +1,7 @@
+import csv
 import random
 import unicode
+import ./table_file { entries_in }
 import ./table_rows { csv_of, rewrites_of, tables_of }
 
 // The line as it's sent.

@@ -4,8 +4,9 @@ import io
 import printf
 import ./callout { Callout, Detail, quoted }
 import ./display
-import ./glossary { Entry, Tables }
+import ./glossary { Tables }
 import ./layout { Count, Limits, Reason }
+import ./table_file { Entry }
 import ./writer { Message, Omission }
 
 // Writes a mountain rescue callout as pager messages, one to a line.
@@ -42,18 +43,18 @@ fn read_table(file: cli.File?, language: Str) -> List<Entry> {
   claim if file is none { succeeds and result.is_empty() }
   claim if succeeds and file is some(named) {
     any io.read_text(path, _) returned source {
-      identical(path, named.path()) and result == glossary.entries_in(source, language)
+      identical(path, named.path()) and result == table_file.entries_in(source, language)
     }
   }
 
   given = file else return []
-  glossary.entries_in(io.read_text(given.path()), language)
+  table_file.entries_in(io.read_text(given.path()), language)
 }
 
 // No trouble with a table is a reason to hold a callout back. But a damaged row may hide a second
 // meaning, or a phrase that the team overrides, so trouble with one table rules out both.
 fn read_abbreviations(options: Options) -> Tables {
-  claim if io.read_text failed _ or glossary.entries_in failed _ { result == Tables {} }
+  claim if io.read_text failed _ or table_file.entries_in failed _ { result == Tables {} }
   claim if options.local_abbreviations is none { result.local.is_empty() }
 
   // Otherwise each table comes from its own option.

@@ -1,6 +1,7 @@
 // Tests write a table of abbreviations as a list of its rows, such as ["en,north,N"].
 import ./glossary { Glossary, Tables }
 import ./phrases { Rewrite }
+import ./table_file { entries_in }
 
 // The table's file, with no line break after its last row.
 pub fn csv_of(rows: [Str]) -> Text {
@@ -11,8 +12,8 @@ pub fn csv_of(rows: [Str]) -> Text {
 
 pub fn tables_of(regional: [Str], local: [Str] = [], language: Str = "en") -> Tables {
   Tables {
-    regional: glossary.entries_in(csv_of(regional), language),
-    local: glossary.entries_in(csv_of(local), language),
+    regional: entries_in(csv_of(regional), language),
+    local: entries_in(csv_of(local), language),
   }
 }
 

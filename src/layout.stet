@@ -47,14 +47,17 @@ pub data Layout {
   flag: Field?,        // it's on the pages that had room for it
 }
 
-pub type Refusal = heading_too_long(excess: Int) | essential_too_long(field: Field, excess: Int)
+// A coordinate or a hazard that's `excess` bytes too long for a part.
+pub data Overlong { field: Field, excess: Int }
+
+pub type Refusal = heading_too_long(excess: Int) | essential_too_long(Overlong)
 
 pub Refusal is Shown {
   fn text(self) -> LogLine {
     match self {
       :heading_too_long(excess) =>
         "the incident number and meeting point overfill a part. Bytes to remove: {excess}"
-      :essential_too_long(field, excess) => {
+      :essential_too_long(Overlong { field, excess }) => {
         text = quoted(field.text)
         "{text} overfills a part, together with the meeting point. Bytes to remove: {excess}"
       }
@@ -99,29 +102,34 @@ fn room(callout: Callout, limits: Limits, total: Int) -> Int {
   limits.page_bytes - part_page(callout, total, total, []).encoded().size
 }
 
-fn refusal(callout: Callout, room: Int) -> Refusal? {
-  claim (result is none) == each_fits(callout.essential_fields(), room)
-  claim if result is some(:essential_too_long(field, excess)) {
-    is_widest_excess(callout, room, field, excess)
+// The longest essential, if it doesn't fit in `room`.
+fn overlong_essential(callout: Callout, room: Int) -> Overlong? {
+  claim if result is some(named) {
+    is_widest_excess(callout, room, named.field, named.excess)
   } else {
     not has_too_wide(callout, room)
   }
 
-  if callout.essentials().max_by(field => field.width()) is some(widest) and widest.width() > room {
-    return :essential_too_long(widest, widest.width() - room)
-  }
-
-  if room < 0 { :heading_too_long(-room) } else { none }
+  widest = try callout.essentials().max_by(field => field.width())
+  if widest.width() <= room { return none }
+  Overlong { field: widest, excess: widest.width() - room }
 }
-
-// A coordinate or a hazard that's `excess` bytes too long for any numbered part.
-pub data Overlong { field: Field, excess: Int }
 
 // The longest essential, if it wouldn't fit a part numbered "1/2".
 pub fn too_long_to_number(callout: Callout, limits: Limits) -> Overlong? {
-  some(:essential_too_long(field, excess)) =
-    refusal(callout, room(callout, limits, 2)) else return none
-  Overlong { field, excess }
+  overlong_essential(callout, room(callout, limits, 2))
+}
+
+fn refusal(callout: Callout, room: Int) -> Refusal? {
+  claim (result is none) == each_fits(callout.essential_fields(), room)
+  claim if result is some(:essential_too_long(named)) {
+    is_widest_excess(callout, room, named.field, named.excess)
+  } else {
+    not has_too_wide(callout, room)
+  }
+
+  if overlong_essential(callout, room) is some(overlong) { return :essential_too_long(overlong) }
+  if room < 0 { :heading_too_long(-room) } else { none }
 }
 
 // Returns none if they don't fit in `planned_parts`.

@@ -57,7 +57,7 @@ test "a hazard or a heading that no part can hold is refused" {
   expect written(
     hut.callout([], hazards: ["ice", "avalanche"]),
     24,
-  ) fails Refusal.essential_too_long(Field { text: "avalanche", .. }, 2)
+  ) fails Refusal.essential_too_long(Overlong { field: Field { text: "avalanche", .. }, excess: 2 })
   expect written(hut.callout([]), 7) fails Refusal.heading_too_long(7)
 }
 

@@ -224,7 +224,7 @@ fn main() -> u8 {
     Log.line("warning: no part has room to say that something is missing")
   }
 
-  if limits.max_parts is some(max_parts) and message.pages.size > max_parts {
+  if message.is_over_limit {
     Log.line("warning: the coordinates and hazards took {message.pages.size} parts")
   }
 

@@ -27,8 +27,9 @@ pub data Message {
   pages: List<Page>,
   omissions: List<Omission> = [],
   with_divided_negation: List<Detail> = [],
-  overlong: Overlong? = none,  // what kept the omitted details from having another part
-  lacks_flag: Bool = false,    // a flag was called for, and no part had room for it
+  lacks_flag: Bool = false,     // a flag was called for, and no part had room for it
+  is_over_limit: Bool = false,  // the essentials took more than `max_parts`
+  overlong: Overlong? = none,   // what kept the omitted details from having another part
   account: ProofOnly<Account> = proof_only(Account {}),
 }
 
@@ -288,6 +289,11 @@ pub fn write(
       == (result.account.flag is some(flag) and not layout.carries(result.pages, flag))
   }
 
+  // The pages are said to be over the limit just if there are more than it allows.
+  claim if succeeds {
+    result.is_over_limit == (limits.max_parts is some(max_parts) and result.pages.size > max_parts)
+  }
+
   // If a detail is omitted while an essential rules out a second part, the longest one is named.
   claim if succeeds {
     numbered = layout.capacity(callout, limits, 2)
@@ -329,13 +335,15 @@ pub fn write(
   }
 
   lacks_flag = flag is some(field) and not pages.any(page => page.fields.has(field))
+  is_over_limit = limits.max_parts is some(max_parts) and pages.size > max_parts
   spec account = Account { details, wordings, fates, planned_parts, flag }
   Message {
     pages,
     omissions,
     with_divided_negation,
-    overlong,
     lacks_flag,
+    is_over_limit,
+    overlong,
     account: proof_only(account),
   }
 }

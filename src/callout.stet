@@ -2,8 +2,6 @@
 part proofs/callout
 
 import json { Json }
-import printf
-import system
 import ./page { Field, Page }
 
 // The kinds of detail, from the most important to the least.
@@ -66,12 +64,6 @@ pub fn one_line(text: Str) -> Text {
 
   proof words_keep_content(spaced)
   spaced.words().list().join(" ")
-}
-
-// The dispatcher's words in double quotes, as an omission shows them. A log's own quoting would
-// escape their quotes and backslashes, and cut them short.
-pub fn quoted(text: Str) -> LogLine {
-  system.unquoted_line("\"{printf.replace_control_chars(text)}\"")
 }
 
 // The content of each text that isn't blank.

@@ -3,7 +3,7 @@
 // details, and the parts become pages here.
 part search, filling, layout_terms, search_terms, proofs/layout, proofs/rank, proofs/search
 
-import ./callout { Callout, quoted }
+import ./callout { Callout }
 import ./clauses { ClauseEnd }
 import ./page { Field, Page, escaped_size, field_size, tagged, total_size }
 import ./parts { Part, Parts, Room, copies, flag_size, gains, holds, holds_in_turn, keeps_flags }
@@ -51,19 +51,6 @@ pub data Layout {
 pub data Overlong { field: Field, excess: Int }
 
 pub type Refusal = heading_too_long(excess: Int) | essential_too_long(Overlong)
-
-pub Refusal is Shown {
-  fn text(self) -> LogLine {
-    match self {
-      :heading_too_long(excess) =>
-        "the incident number and meeting point overfill a part. Bytes to remove: {excess}"
-      :essential_too_long(Overlong { field, excess }) => {
-        text = quoted(field.text)
-        "{text} overfills a part, together with the meeting point. Bytes to remove: {excess}"
-      }
-    }
-  }
-}
 
 // A page that stands alone has no part number.
 fn part_page(callout: Callout, number: Int, total: Int, body: [Field]) -> Page {

@@ -1,13 +1,13 @@
 // Reads a callout, and prints its pages once the old parser has read them all back.
 import cli
 import io
-import printf
-import ./callout { Callout, Detail, quoted }
+import ./callout { Callout }
+import ./dispatcher
 import ./display
 import ./glossary { Tables }
-import ./layout { Count, Limits, Reason }
+import ./layout { Count, Limits }
 import ./table_file { Entry }
-import ./writer { Message, Omission }
+import ./writer
 
 // Writes a mountain rescue callout as pager messages, one to a line.
 data Options {
@@ -70,89 +70,18 @@ fn read_abbreviations(options: Options) -> Tables {
 
   language = options.language else return Tables {}
   regional = read_table(options.abbreviations, language) catch e {
-    Log.line("warning: no abbreviations were used: {e}")
+    dispatcher.warn_of_regional_trouble("{e}")
     return Tables {}
   }
 
   local = read_table(options.local_abbreviations, language) catch e {
-    Log.line("warning: no abbreviations were used: {e} (the local table)")
+    dispatcher.warn_of_local_trouble("{e}")
     return Tables {}
   }
 
-  if regional.is_empty() and local.is_empty() {
-    Log.line("warning: there are no abbreviations for {language}")
-  }
+  if regional.is_empty() and local.is_empty() { dispatcher.warn_of_no_rows(language) }
 
   Tables { regional, local }
-}
-
-table explanation(reason: Reason) -> Str {
-  :word_too_long => "a word is too long"
-  :no_room       => "no room"
-}
-
-type Untold {}
-
-// Unlike `io.print_error`, this fails if the line can't be written.
-fn tell(line: Str) {
-  claim if succeeds {
-    any Stderr.write(bytes) returned answer {
-      answer is :done and bytes == printf.replace_control_chars(line).bytes + ['\n']
-    }
-  }
-
-  if Stderr.write("{printf.replace_control_chars(line)}\n") is not :done { fail Untold {} }
-}
-
-fn report_omission(omission: Omission) {
-  claim if succeeds and omission.extent is :all(_) {
-    any tell(line) returned _ {
-      line.starts_with("omitted ") and line.ends_with(omission.detail.text)
-    }
-  }
-
-  claim if succeeds and omission.extent is :after_words(count) {
-    words = omission.detail.text.word_list()
-    count <= words.size and any tell(line) returned _ {
-      line.starts_with("trimmed ")
-        and line.bytes.ends_with(
-          words[..count].join(" ") + " [not sent: " + words[count..].join(" ") + "]"
-        )
-    }
-  }
-
-  detail = omission.detail
-  match omission.extent {
-    :all(reason) => tell("omitted {detail.kind.name} ({explanation(reason)}): {detail.text}")
-    :after_words(count) => {
-      words = detail.text.words().list()
-      (sent, rest) = (words[..count].join(" "), words[count..].join(" "))
-      tell("trimmed {detail.kind.name}: {sent} [not sent: {rest}]")
-    }
-  }
-}
-
-fn report_division(detail: Detail) {
-  claim if succeeds {
-    any tell(line) returned _ {
-      line.starts_with("warning: a negation was cut") and line.ends_with(detail.text)
-    }
-  }
-
-  tell("warning: a negation was cut in {detail.kind.name}: {detail.text}")
-}
-
-fn tell_dispatcher(message: Message) {
-  claim if succeeds {
-    every omission in message.omissions { report_omission(omission) returned _ }
-  }
-
-  claim if succeeds {
-    every detail in message.with_divided_negation { report_division(detail) returned _ }
-  }
-
-  for omission in message.omissions { report_omission(omission) }
-  for detail in message.with_divided_negation { report_division(detail) }
 }
 
 fn main() -> u8 {
@@ -187,7 +116,9 @@ fn main() -> u8 {
   // Apart from help, it ends with 0 only if the pages were printed and the dispatcher was told.
   claim if result == 0 { cli.read failed _ or io.write_stdout returned _ }
   claim if result == 0 {
-    after writer.write(_, _, _, _) returned written { tell_dispatcher(written) returned _ }
+    after writer.write(_, _, _, _) returned written {
+      dispatcher.tell_what_to_pass_on(written) returned _
+    }
   }
 
   // Nor does it end with 0 if a report was lost on its way.
@@ -201,37 +132,30 @@ fn main() -> u8 {
     or (result == 1 and (writer.write failed _ or display.checked_lines failed _))
     or (result == 2 and read_callout failed _)
     or (result == 3 and io.write_stdout failed _)
-    or (result == 4 and io.write_stdout returned _ and tell_dispatcher failed _)
+    or (result == 4 and io.write_stdout returned _ and dispatcher.tell_what_to_pass_on failed _)
 
   claim never uses Stdout except [io.write_stdout, cli.read, cli.report]
 
   options = cli.read<Options>("pager") catch e { return cli.report(e) }
-  callout = read_callout(options) catch e { return io.report(bad_input, "pager: callout: {e}") }
+  callout = read_callout(options) catch e {
+    return io.report(bad_input, dispatcher.bad_callout_line("{e}"))
+  }
+
   abbreviations = read_abbreviations(options)
   limits = Limits { page_bytes: options.page_bytes, max_parts: options.max_parts }
   message = writer.write(callout, abbreviations, limits, options.trim) catch e {
-    return io.report(refused, "pager: {e}")
+    return io.report(refused, dispatcher.refusal_line(e))
   }
 
   lines = display.checked_lines(message.pages, limits.page_bytes) catch e {
-    return io.report(refused, "pager: {e}")
+    return io.report(refused, dispatcher.misread_line("{e}"))
   }
 
-  io.write_stdout(lines) catch e { return io.report(output_lost, "pager: pages were lost: {e}") }
-
-  tell_dispatcher(message) catch _ { return reports_lost }
-  if message.lacks_flag {
-    Log.line("warning: no part has room to say that something is missing")
+  io.write_stdout(lines) catch e {
+    return io.report(output_lost, dispatcher.lost_pages_line("{e}"))
   }
 
-  if message.is_over_limit {
-    Log.line("warning: the coordinates and hazards took {message.pages.size} parts")
-  }
-
-  if message.overlong is some(overlong) {
-    text = quoted(overlong.field.text)
-    Log.line("warning: {text} leaves no room for a part number. Bytes to remove: {overlong.excess}")
-  }
-
+  dispatcher.tell_what_to_pass_on(message) catch _ { return reports_lost }
+  dispatcher.warn_about_pages(message)
   0
 }

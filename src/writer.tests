@@ -1,5 +1,6 @@
 import random
 import ./callout { Kind }
+import ./dispatcher
 import ./headings { Heading, hut, nine_or_ten_parts }
 import ./layout { Refusal }
 import ./old_pager { OldPager }
@@ -74,7 +75,8 @@ test "a refused callout is sent once the bytes are removed from what the refusal
   }
 
   _ = written(callout, 80) catch e {
-    (blamed, some(count)) = "{e}".cut_text("Bytes to remove: ") else panic("it gave no count")
+    (blamed, some(count)) =
+      "{dispatcher.refusal_line(e)}".cut_text("Bytes to remove: ") else panic("it gave no count")
     var excess = count.to_int() else panic("its count isn't a number")
     if blamed.contains("meeting point") {
       callout.meeting_point.truncate(max(place - excess, 1))

@@ -30,6 +30,8 @@ fn plan_long_detail(parts: Parts, detail: Wording, max_parts: Int) -> Fate {
   claim is_sound_plan(result, parts, detail, max_parts) and result is not :trimmed(_, _, _)
   claim if result is :omitted(:no_room) { parts.list.size + detail.words.size >= max_parts }
 
+  // The first two ways give each piece a whole part's room. The third makes the first piece small
+  // enough for what's left of the last part, which may save the part that the limit doesn't allow.
   ways = [
     pieces.cut(detail, parts.room, parts.room, :at_clauses),
     pieces.cut(detail, parts.room, parts.room, :at_words),

@@ -1,5 +1,13 @@
 // Cuts up a detail that's too long for one part. Both sides of each cut are marked, so that nobody
 // takes a piece for the whole.
+//
+// `piece_end` chooses each cut in these steps, none of which moves it forward:
+// 1. It starts after as many words as fit.
+// 2. If cuts are at clauses, it moves to the last clause's end, unless that would lose over half.
+// 3. If it's inside a negation, it moves to just before that. If the negation begins the piece, or
+//    began before it, the cut stays, and the negation is divided. No clause ends inside one.
+// 4. If it's inside a spaced number that one part could hold, it moves to just before that. This
+//    never undoes step 3: a negation that overlaps the number goes with it, or else the cut stays.
 part proofs/pieces
 
 import ./clauses { ClauseEnd }
@@ -8,7 +16,12 @@ import ./page { Field, escaped_size, field_size, text_width }
 import ./spaced_numbers
 
 const mark = "..."
-const trim_mark = "(+)"  // It has to take the same room as `mark`.
+
+// This has to be as wide as `mark`. `fitting_count` leaves one width for either, and so a detail's
+// first clauses are cut where more of it would be. `plan_longest_trim` relies on that.
+const trim_mark = "(+)"
+
+expect trim_mark.size == mark.size
 
 // A detail in the words that are sent. The last isn't tied to a next word, and nor is a clause's.
 pub data Wording {
@@ -123,8 +136,46 @@ pub spec fn Wording.spares_numbers(self, count: Int, room: Int) -> Bool {
     or @number_overlaps_negation(count)
 }
 
+// That cut is inside no negation or spaced number that `room` could hold.
+pub spec fn Wording.is_safe_cut(self, count: Int, room: Int) -> Bool {
+  (not @is_in_negation(count) or @negation_size(count) > room) and @spares_numbers(count, room)
+}
+
 // Cutting at clauses reads better, and cutting at words takes less room.
 pub type Cuts = at_clauses | at_words
+
+// Where the piece that begins at `from` ends, if it has `piece_room` and a part of its own would
+// have `room`. It's none if no word can go in it, or if it would divide a negation for want of the
+// whole room.
+fn Wording.piece_end(self, from: Size, piece_room: Int, room: Int, cuts: Cuts) -> Size? {
+  require from < @words.size
+  proved require @is_safe_cut(from, room)
+  claim if result is some(to) {
+    from < to <= @words.size and @excerpt_size(from, to) <= piece_room and @is_safe_cut(to, room)
+  }
+
+  rest = @words[from..]
+  opening = Field { tag: @tag, text: if from == 0 { "" } else { mark } }
+  fitting = from + fitting_count(rest, @is_trimmed, piece_room - opening.width())
+  if fitting == from { return none }
+
+  at_clause = if cuts is :at_clauses { @back_to_clause(from, fitting) } else { fitting }
+  outside_negation = @back_out_of_negation(from, at_clause)
+  to = @back_out_of_number(from, outside_negation, room)
+  if to == from or (@words[to - 1].is_tied and piece_room < room) { return none }
+
+  proof size_of_excerpt(self, from, to)
+  proof fewer_words_fit(rest, @is_trimmed, to - from, fitting - from)
+  proof if @is_in_negation(to) {
+    if @is_in_negation(outside_negation) {
+      divided_negation_is_too_long(self, from, to, room)
+    } else {
+      same_negation(self, from, to)
+    }
+  }
+
+  to
+}
 
 // How many of the first words fit in `room`, along with a mark if any are left over or trimmed off.
 fn fitting_count(words: [Word], is_trimmed: Bool, room: Int) -> Size {
@@ -144,57 +195,37 @@ fn fitting_count(words: [Word], is_trimmed: Bool, room: Int) -> Size {
   if is_trimmed { count } else { words.size }
 }
 
-// How many of the `count` words at `from` to keep in order to end on a clause. It's none if that
-// would lose over half.
-fn Wording.clause_count(self, from: Size, count: Size) -> Size? {
-  claim if result is some(kept) {
-    0 < kept <= count and any end in @clause_ends { end.sent == from + kept }
-  }
+// Moves the cut at `to` back to the end of a clause, unless the piece would lose over half of its
+// words. The detail's own end is no cut, and stays.
+fn Wording.back_to_clause(self, from: Size, to: Size) -> Size {
+  require from < to <= @words.size
+  claim from < result <= to
+  claim result == to or (to < @words.size and any end in @clause_ends { end.sent == result })
 
-  reached = @clause_ends.partition_point(end => end.sent <= from + count)
-  last = try @clause_ends[..reached].last()
-  kept = last.sent - from
-  if kept > 0 and 2 * kept >= count { kept } else { none }
+  if to == @words.size { return to }
+  reached = @clause_ends.partition_point(end => end.sent <= to)
+  last = @clause_ends[..reached].last() else return to
+  if 2 * (last.sent - from) >= to - from { last.sent } else { to }
 }
 
-// How many words make the piece that begins at `from`. It's 0 if not even one fits.
-fn Wording.piece_count(self, from: Size, room: Int, cuts: Cuts) -> Size {
-  require from <= @words.size
+// Moves the cut at `to` back to just before the negation that it's in, if the piece has words
+// there.
+fn Wording.back_out_of_negation(self, from: Size, to: Size) -> Size {
+  require from < to <= @words.size
+  claim from < result <= to and (result == to or @is_in_negation(to))
 
-  spec words = @words[from..]
-  claim result <= words.size and (result == 0 or room_for_first(words, @is_trimmed, result) <= room)
-  claim if result == 0 {
-    every count in 1..=words.size { room_for_first(words, @is_trimmed, count) > room }
+  // It divides a negation only if every cut up to `to` would.
+  claim if @is_in_negation(result) {
+    result == to and every word in @words[from..to] { word.is_tied }
   }
 
-  // A cut divides a negation only if every cut that fits would.
-  claim if 0 < result < words.size and words[result - 1].is_tied {
-    every at, word in words {
-      word.is_tied or (at >= result and room_for_first(words, @is_trimmed, at + 1) > room)
-    }
-  }
-
-  rest = @words[from..]
-  fitting = fitting_count(rest, @is_trimmed, room)
-  if fitting == rest.size { return fitting }
-  if cuts is :at_clauses and @clause_count(from, fitting) is some(count) { return count }
-
-  // A cut inside a negation moves back to just before it, unless the negation begins the piece.
-  last = rest[..fitting].find_last_where(word => not word.is_tied)
-  if last is some(at) { at + 1 } else { fitting }
+  last_untied = @words[from..to].find_last_where(word => not word.is_tied) else return to
+  from + last_untied + 1
 }
 
-// Whether that cut would divide a spaced number, or a negation after the first `skipped` words.
-fn Wording.is_joined_at(self, count: Size, skipped: Size) -> Bool {
-  require count <= @words.size
-  claim result == (@is_in_number(count) or (count > skipped and @is_in_negation(count)))
-
-  spaced_numbers.is_divided_at(@words, count) or (count > skipped and @words[count - 1].is_tied)
-}
-
-// Where the piece `from..to` ends once its cut has moved back out of any spaced number that `room`
-// could hold. A negation that overlaps the number has to go with it, unless it's divided anyway.
-fn Wording.end_before_number(self, from: Size, to: Size, room: Int) -> Size {
+// Moves the cut at `to` back to just before the spaced number that it's in, if `room` could hold
+// that. A negation that overlaps the number has to go with it, unless it's divided anyway.
+fn Wording.back_out_of_number(self, from: Size, to: Size, room: Int) -> Size {
   require from < to <= @words.size
   claim from <= result <= to and (result == to or @is_in_number(to))
   claim if @spares_numbers(from, room) { @spares_numbers(result, room) }
@@ -203,28 +234,76 @@ fn Wording.end_before_number(self, from: Size, to: Size, room: Int) -> Size {
   }
 
   if not spaced_numbers.is_divided_at(@words, to) { return to }
+  divided_end = @end_of_divided_negation(from, to)
+  start = @joined_start(from, to, divided_end) else return to
+  end = @joined_end(to, divided_end)
+  if @excerpt(start, end).width() <= room { start } else { to }
+}
 
-  // Up to here, the only negation that the cut can move into is one that's divided anyway.
-  var divided_end = if @words[to - 1].is_tied { @words.size } else { from }
-  while divided_end > 0 and @words[divided_end - 1].is_tied {
-    invariant if @is_in_negation(to) {
-      divided_end == @words.size
-    } else {
-      from <= divided_end <= to and every count in from..divided_end { @is_in_negation(count) }
-    }
-
-    divided_end += 1
+// Up to this point, a cut can only be in a negation that's divided anyway, so negations needn't
+// hold words together. It's the end of the one that the last cut divided, if any. If the cut at
+// `to` divides one too, no negation counts, and it's the end of the detail.
+fn Wording.end_of_divided_negation(self, from: Size, to: Size) -> Size {
+  require from < to <= @words.size
+  claim if @is_in_negation(to) {
+    result == @words.size
+  } else {
+    from <= result <= to
+      and not @is_in_negation(result)
+      and every count in from..result { @is_in_negation(count) }
   }
 
-  var start = to, end = to
+  if @words[to - 1].is_tied { return @words.size }
+  var end = from
+  while end > 0 and @words[end - 1].is_tied {
+    invariant from <= end <= to and every count in from..end { @is_in_negation(count) }
+
+    end += 1
+  }
+
+  end
+}
+
+// Whether that cut would divide a spaced number, or a negation after `divided_end`.
+fn Wording.is_joined_at(self, count: Size, divided_end: Size) -> Bool {
+  require count <= @words.size
+  claim result == (@is_in_number(count) or (count > divided_end and @is_in_negation(count)))
+
+  spaced_numbers.is_divided_at(@words, count) or (count > divided_end and @words[count - 1].is_tied)
+}
+
+// Where the words that are joined across the cut at `to` start. It's none if that's before `from`.
+fn Wording.joined_start(self, from: Size, to: Size, divided_end: Size) -> Size? {
+  require from < to <= @words.size
+  proved require @is_in_number(to) and (divided_end == @words.size or not @is_in_negation(to))
+  claim if result is some(start) {
+    from <= start <= to
+      and not @is_joined_at(start, divided_end)
+      and (@number_overlaps_negation(to) or start == @number_start(to))
+  } else {
+    @number_overlaps_negation(to) or (@is_in_number(from) and @shares_number(from, to))
+  }
+
+  var start = to
   while @is_joined_at(start, divided_end) {
     invariant @number_overlaps_negation(to)
       or (@shares_number(start, to) and @number_start(start) == @number_start(to))
 
-    if start == from { return to }
+    if start == from { return none }
     start -= 1
   }
 
+  start
+}
+
+// Where those words end.
+fn Wording.joined_end(self, to: Size, divided_end: Size) -> Size {
+  require to <= @words.size
+  proved require @is_in_number(to) and (divided_end == @words.size or not @is_in_negation(to))
+  claim to <= result <= @words.size
+  claim @number_overlaps_negation(to) or result == @number_end(to)
+
+  var end = to
   while @is_joined_at(end, divided_end) {
     invariant @number_overlaps_negation(to)
       or (@shares_number(end, to) and @number_end(end) == @number_end(to))
@@ -232,7 +311,7 @@ fn Wording.end_before_number(self, from: Size, to: Size, room: Int) -> Size {
     end += 1
   }
 
-  if @excerpt(start, end).width() <= room { start } else { to }
+  end
 }
 
 // The words `from..to` of a detail.
@@ -258,10 +337,7 @@ pub spec fn Wording.is_cut_into(self, pieces: [Piece]) -> Bool {
 
 // No piece ends inside a negation or a spaced number that `room` could hold.
 pub spec fn Wording.cuts_safely(self, pieces: [Piece], room: Int) -> Bool {
-  every piece in pieces {
-    (not @is_in_negation(piece.to) or @negation_size(piece.to) > room)
-      and @spares_numbers(piece.to, room)
-  }
+  every piece in pieces { @is_safe_cut(piece.to, room) }
 }
 
 pub fn Wording.whole(self) -> Piece {
@@ -289,26 +365,8 @@ pub fn cut(detail: Wording, first_room: Int, room: Int, cuts: Cuts) -> List<Piec
   while from < detail.words.size {
     invariant from == end_of(pieces) and pieces.size <= from <= detail.words.size
 
-    opening = Field { tag: detail.tag, text: if from == 0 { "" } else { mark } }
-    spec rest = detail.words[from..]
-    piece_room = if from == 0 { first_room } else { room }
-    count = detail.piece_count(from, piece_room - opening.width(), cuts)
-    if count == 0 { return none }
-    to = detail.end_before_number(from, from + count, room)
-    if to == from { return none }
+    to = try detail.piece_end(from, if from == 0 { first_room } else { room }, room, cuts)
     divides_negation = detail.words[to - 1].is_tied
-    if divides_negation and piece_room < room { return none }
-
-    proof size_of_excerpt(detail, from, to)
-    proof fewer_words_fit(rest, detail.is_trimmed, to - from, count)
-    proof if divides_negation {
-      if rest[count - 1].is_tied {
-        divided_negation_is_too_long(detail, from, to, room)
-      } else {
-        same_negation(detail, from, to)
-      }
-    }
-
     pieces.push(Piece { from, to, field: detail.excerpt(from, to), divides_negation })
     from = to
   }

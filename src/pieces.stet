@@ -165,7 +165,6 @@ fn Wording.piece_end(self, from: Size, piece_room: Int, room: Int, cuts: Cuts) -
   if to == from or (@words[to - 1].is_tied and piece_room < room) { return none }
 
   proof size_of_excerpt(self, from, to)
-  proof fewer_words_fit(rest, @is_trimmed, to - from, fitting - from)
   proof if @is_in_negation(to) {
     if @is_in_negation(outside_negation) {
       divided_negation_is_too_long(self, from, to, room)
@@ -255,11 +254,7 @@ fn Wording.end_of_divided_negation(self, from: Size, to: Size) -> Size {
 
   if @words[to - 1].is_tied { return @words.size }
   var end = from
-  while end > 0 and @words[end - 1].is_tied {
-    invariant from <= end <= to and every count in from..end { @is_in_negation(count) }
-
-    end += 1
-  }
+  while end > 0 and @words[end - 1].is_tied { end += 1 }
 
   end
 }

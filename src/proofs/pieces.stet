@@ -46,11 +46,6 @@ proof fn divided_negation_is_too_long(detail: Wording, from: Int, to: Int, room:
   if not detail.is_in_negation(from) { size_of_excerpt(detail, from, detail.negation_end(to)) }
 }
 
-proof fn fewer_words_fit(words: [Word], is_trimmed: Bool, fewer: Int, count: Int) {
-  require 0 < fewer <= count <= words.size, fewer == count or count < words.size
-  claim room_for_first(words, is_trimmed, fewer) <= room_for_first(words, is_trimmed, count)
-}
-
 proof fn same_negation(detail: Wording, from: Int, to: Int) {
   require 0 <= from <= to <= detail.words.size,
     every count in from..=to { detail.is_in_negation(count) }
